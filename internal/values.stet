@@ -1,0 +1,38 @@
+// The values that callers pass in and get back. Each is checked once, where it's made, so the
+// solvers never meet a NaN or a latitude that's off the globe.
+
+pub type Problem = bad_radii | bad_latitude | bad_longitude
+
+pub Problem is Shown {
+  fn text(self) -> Text {
+    match self {
+      :bad_radii => "the radii must be finite and above 0, and the polar one can't be the larger"
+      :bad_latitude => "a latitude must be from -90 to 90 degrees"
+      :bad_longitude => "a longitude must be finite"
+    }
+  }
+}
+
+// A place on the globe, in degrees. North and east are positive.
+pub type Point { pub readonly latitude: F64, pub readonly longitude: F64 }
+  where -90.0 <= latitude <= 90.0 and -180.0 <= longitude <= 180.0
+
+pub Point is Equal
+
+// A longitude beyond 180 degrees east or west is brought into that range, so 350 becomes -10.
+pub fn Point.new(latitude: F64, longitude: F64) -> Point fails Problem {
+  claim succeeds == (-90.0 <= latitude <= 90.0 and longitude.is_finite())
+  claim if succeeds { identical(result.latitude, latitude) }
+  claim if succeeds and longitude.abs() <= 180.0 { identical(result.longitude, longitude) }
+
+  if not (-90.0 <= latitude <= 90.0) { fail :bad_latitude }
+  if not longitude.is_finite() { fail :bad_longitude }
+  Point { latitude, longitude: wrap_longitude(longitude) }
+}
+
+// Brings a finite longitude into the range -180 to 180, with no rounding.
+fn wrap_longitude(degrees: F64) -> F64 {
+  if degrees.abs() <= 180.0 { return degrees }
+  east = degrees.floor_mod(360.0)
+  if east > 180.0 { east - 360.0 } else { east }
+}

@@ -1,0 +1,32 @@
+import ellipsoid { Ellipsoid, Point }
+
+test "a sphere or a flattened globe is accepted" {
+  expect Ellipsoid(6_371_000.0, each(6_371_000.0, 6_350_000.0, 1.0)) succeeds
+}
+
+test "radii that make no sense are refused" {
+  bad = each(0.0, -1.0, F64.nan(), F64.infinity())
+  expect Ellipsoid(bad, 1.0) fails :bad_radii
+  expect Ellipsoid(1.0, bad) fails :bad_radii
+  expect Ellipsoid(bad, bad) fails :bad_radii
+}
+
+test "swapped radii are refused" { expect Ellipsoid(6_356_752.0, 6_378_137.0) fails :bad_radii }
+
+test "a point that's off the globe is refused" {
+  expect Point(each(90.000001, -91.0, F64.nan(), F64.infinity()), 0.0) fails :bad_latitude
+  expect Point(0.0, each(F64.nan(), F64.infinity(), -F64.infinity())) fails :bad_longitude
+}
+
+test "a longitude is brought into range exactly" {
+  (given, stored) = each(
+    (180.0, 180.0),
+    (-180.0, -180.0),
+    (350.0, -10.0),
+    (-190.5, 169.5),
+    (720.25, 0.25),
+    (1e20, -80.0),
+  )
+
+  expect Point(0.0, given).longitude == stored
+}
