@@ -1,0 +1,101 @@
+// Sines, cosines and arctangents as polynomials. They only choose between values and never branch,
+// so a loop that calls them can run in SIMD lanes.
+import math { pi }
+
+// An angle, as its sine and cosine.
+pub data Angle { sin: F64, cos: F64 }
+
+// Chebyshev fits in x^2, highest power first, for sin(x) / x and cos(x) up to 45 degrees.
+const sine_terms = [
+  1.5918115263265974e-10, -2.505113165023518e-8, 2.7557316101617874e-6, -0.00019841269836756774,
+  0.008333333333330948, -0.16666666666666666, 1.0,
+]
+
+const cosine_terms = [
+  -1.1367988423294987e-11, 2.0875886564482672e-9, -2.755731556524682e-7, 2.4801587293690305e-5,
+  -0.001388888888888077, 0.04166666666666664, -0.5, 1.0,
+]
+
+// The same for atan(x) / x, up to the tangent of 22.5 degrees.
+const arctangent_terms = [
+  -0.019175404711104935, 0.03923044778479309, -0.050854078345894844, 0.05858140904866328,
+  -0.06664510525508936, 0.07692183125376892, -0.0909090457530649, 0.11111111015187018,
+  -0.14285714284665682, 0.19999999999995516, -0.3333333333333333, 1.0,
+]
+
+const tan_22_5_degrees = 0.41421356237309503
+
+// The terms have the highest power first.
+pub inline fn polynomial<n>(x: F64, terms: [F64; n]) -> F64 {
+  var sum = terms[0]
+  for i in 1..n { sum = sum.mul_add(x, terms[i]) }
+  sum
+}
+
+// Right angles are taken off in degrees, where that's exact. So a pole's cosine is exactly 0, and
+// so is the date line's sine.
+pub inline fn Angle.of_degrees(degrees: F64) -> Angle {
+  quarters = (degrees * (1.0 / 90.0)).round_half_even()
+  Angle.of_quarters(quarters, quarters.mul_add(-90.0, degrees) * (pi / 180.0))
+}
+
+pub inline fn Angle.of_radians(radians: F64) -> Angle {
+  quarters = (radians * (2.0 / pi)).round_half_even()
+  Angle.of_quarters(quarters, quarters.mul_add(-pi / 2.0, radians))
+}
+
+// A whole number of right angles, and then up to half of one, in radians.
+inline fn Angle.of_quarters(quarters: F64, rest: F64) -> Angle {
+  turn = (quarters * 0.25).round_half_even().mul_add(-4.0, quarters)  // This is from -2 to 2.
+  whole = Angle { sin: turn * (2.0 - turn.abs()), cos: 1.0 - turn.abs() }
+  square = rest * rest
+  whole.plus(Angle {
+    sin: rest * polynomial(square, sine_terms),
+    cos: polynomial(square, cosine_terms),
+  })
+}
+
+// The direction of the vector (x, y), which mustn't be zero.
+pub inline fn Angle.of_vector(y: F64, x: F64) -> Angle {
+  scale = 1.0 / y.mul_add(y, x * x).sqrt()
+  Angle { sin: y * scale, cos: x * scale }
+}
+
+pub inline fn Angle.plus(self, other: Angle) -> Angle {
+  Angle {
+    sin: @sin.mul_add(other.cos, @cos * other.sin),
+    cos: @cos.mul_add(other.cos, -@sin * other.sin),
+  }
+}
+
+// The angle of the vector (x, y) in radians, from -pi to pi. A zero vector gives 0, and the sign of
+// a zero is ignored.
+pub inline fn atan2(y: F64, x: F64) -> F64 {
+  is_steep = y.abs() > x.abs()
+  small = if is_steep { x.abs() } else { y.abs() }
+  large = if is_steep { y.abs() } else { x.abs() }
+
+  // Past 22.5 degrees it measures from the diagonal, which keeps the polynomial short.
+  is_near_diagonal = small > tan_22_5_degrees * large
+  rise = if is_near_diagonal { small - large } else { small }
+  run = if is_near_diagonal { small + large } else if large == 0.0 { 1.0 } else { large }
+  slope = rise / run
+  base = if is_near_diagonal { pi / 4.0 } else { 0.0 }
+
+  in_octant = slope.mul_add(polynomial(slope * slope, arctangent_terms), base)
+  in_quadrant = if is_steep { pi / 2.0 - in_octant } else { in_octant }
+  in_half = if x < 0.0 { pi - in_quadrant } else { in_quadrant }
+  if y < 0.0 { -in_half } else { in_half }
+}
+
+// The compass bearing of a direction, in degrees from 0 up to but not including 360.
+pub inline fn bearing_of(east: F64, north: F64) -> F64 {
+  signed = atan2(east, north) * (180.0 / pi)
+  bearing = if signed < 0.0 { signed + 360.0 } else { signed.abs() }
+  if bearing == 360.0 { 0.0 } else { bearing }
+}
+
+// Brings an angle of a few turns into the range -180 to 180, with no rounding.
+pub inline fn wrap_degrees(degrees: F64) -> F64 {
+  (degrees / 360.0).round_half_even().mul_add(-360.0, degrees)
+}
