@@ -1,4 +1,5 @@
 // A globe's size, and the ratios that the solvers work with.
+import ./trig { Angle }
 
 pub data Shape {
   equatorial_radius: F64,
@@ -7,15 +8,25 @@ pub data Shape {
   axis_ratio: F64,
   flattening: F64,
   eccentricity_squared: F64,
+  second_eccentricity_squared: F64,
 }
 
 pub fn Shape.new(equatorial_radius: F64, polar_radius: F64) -> Shape {
   flattening = (equatorial_radius - polar_radius) / equatorial_radius
+  axis_ratio = polar_radius / equatorial_radius
+  eccentricity_squared = flattening * (2.0 - flattening)
   Shape {
     equatorial_radius,
     polar_radius,
-    axis_ratio: polar_radius / equatorial_radius,
+    axis_ratio,
     flattening,
-    eccentricity_squared: flattening * (2.0 - flattening),
+    eccentricity_squared,
+    second_eccentricity_squared: eccentricity_squared / (axis_ratio * axis_ratio),
   }
+}
+
+// A point's latitude on the auxiliary sphere, where each geodesic is a great circle.
+pub inline fn Shape.reduced_latitude(self, degrees: F64) -> Angle {
+  latitude = Angle.of_degrees(degrees)
+  Angle.of_vector(@axis_ratio * latitude.sin, latitude.cos)
 }

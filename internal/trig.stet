@@ -25,6 +25,9 @@ const arctangent_terms = [
 
 const tan_22_5_degrees = 0.41421356237309503
 
+// Up to this many radians, a few terms of a Taylor series have a float's full precision.
+pub const max_small_angle = 0.025
+
 // The terms have the highest power first.
 pub inline fn polynomial<n>(x: F64, terms: [F64; n]) -> F64 {
   var sum = terms[0]
@@ -53,6 +56,21 @@ inline fn Angle.of_quarters(quarters: F64, rest: F64) -> Angle {
     sin: rest * polynomial(square, sine_terms),
     cos: polynomial(square, cosine_terms),
   })
+}
+
+// For an angle of at most max_small_angle.
+pub inline fn Angle.of_small(radians: F64) -> Angle {
+  square = radians * radians
+  Angle {
+    sin: radians * polynomial(square, [-1.0 / 5040.0, 1.0 / 120.0, -1.0 / 6.0, 1.0]),
+    cos: polynomial(square, [-1.0 / 720.0, 1.0 / 24.0, -0.5, 1.0]),
+  }
+}
+
+// The radians from another angle to this one, if they're at most max_small_angle apart.
+pub inline fn Angle.small_turn_from(self, other: Angle) -> F64 {
+  sine = @sin.mul_add(other.cos, -@cos * other.sin)
+  sine * polynomial(sine * sine, [15.0 / 336.0, 3.0 / 40.0, 1.0 / 6.0, 1.0])
 }
 
 // The direction of the vector (x, y), which mustn't be zero.

@@ -50,3 +50,13 @@ test "wrapping stays in range on both sides of the date line" {
   expect wrap_degrees(degrees).abs() <= 180.0
   expect (degrees - wrap_degrees(degrees)).floor_mod(360.0) == 0.0
 }
+
+test "the short series are good for every small angle" {
+  for step in -100..=100 {
+    radians = max_small_angle * F64(step) / 100.0
+    expect Angle.of_small(radians).is_near(radians, 2e-16)
+
+    turn = Angle.of_radians(1.0 + radians).small_turn_from(Angle.of_radians(1.0))
+    expect (turn - radians).abs() <= 5e-16
+  }
+}

@@ -1,7 +1,7 @@
 // The values that callers pass in and get back. Each is checked once, where it's made, so the
 // solvers never meet a NaN or a latitude that's off the globe.
 
-pub type Problem = bad_radii | bad_latitude | bad_longitude
+pub type Problem = bad_radii | bad_latitude | bad_longitude | different_sizes
 
 pub Problem is Shown {
   fn text(self) -> Text {
@@ -9,6 +9,7 @@ pub Problem is Shown {
       :bad_radii => "the radii must be finite and above 0, and the polar one can't be the larger"
       :bad_latitude => "a latitude must be from -90 to 90 degrees"
       :bad_longitude => "a longitude must be finite"
+      :different_sizes => "there must be as many ends as starts"
     }
   }
 }
@@ -36,3 +37,10 @@ fn wrap_longitude(degrees: F64) -> F64 {
   east = degrees.floor_mod(360.0)
   if east > 180.0 { east - 360.0 } else { east }
 }
+
+// The shortest way between two points. A bearing is the direction of travel, in degrees clockwise
+// from north, from 0 up to but not including 360.
+pub data Geodesic { distance: F64, start_bearing: F64, end_bearing: F64 }
+
+// An answer, or word that none was found. There's never a guess.
+pub type Solution<T> = converged(T) | not_converged

@@ -1,0 +1,60 @@
+// The plain versions that the package is compared with. They take one pair at a time, use the
+// standard library's trigonometry, and call nothing of the package's solvers.
+import ellipsoid { Geodesic, Point }
+import math { pi }
+
+pub data Globe { a: F64, b: F64 }
+
+fn Globe.reduced_latitude(self, point: Point) -> F64 {
+  latitude = point.latitude.to_radians()
+  (@b * latitude.sin()).atan2(@a * latitude.cos())
+}
+
+// From -pi to pi.
+fn longitude_between(start: Point, end: Point) -> F64 {
+  ((end.longitude - start.longitude + 180.0).floor_mod(360.0) - 180.0).to_radians()
+}
+
+// Vincenty's inverse formula, as his paper has it. It returns none if it doesn't settle.
+pub fn Globe.vincenty(self, start: Point, end: Point) -> Geodesic? {
+  f = (@a - @b) / @a
+  (u1, u2) = (@reduced_latitude(start), @reduced_latitude(end))
+  (sin_u1, cos_u1, sin_u2, cos_u2) = (u1.sin(), u1.cos(), u2.sin(), u2.cos())
+  longitude = longitude_between(start, end)
+  var lambda = longitude
+  for _ in 0..200 {
+    (sin_lambda, cos_lambda) = (lambda.sin(), lambda.cos())
+    north = cos_u1 * sin_u2 - sin_u1 * cos_u2 * cos_lambda
+    sin_sigma = ((cos_u2 * sin_lambda).powi(2) + north.powi(2)).sqrt()
+    cos_sigma = sin_u1 * sin_u2 + cos_u1 * cos_u2 * cos_lambda
+    if sin_sigma == 0.0 { return none }
+
+    sigma = sin_sigma.atan2(cos_sigma)
+    sin_alpha = cos_u1 * cos_u2 * sin_lambda / sin_sigma
+    cos2_alpha = 1.0 - sin_alpha * sin_alpha
+    cos_m = if cos2_alpha == 0.0 { 0.0 } else { cos_sigma - 2.0 * sin_u1 * sin_u2 / cos2_alpha }
+    c = f / 16.0 * cos2_alpha * (4.0 + f * (4.0 - 3.0 * cos2_alpha))
+    second = cos_sigma * (2.0 * cos_m * cos_m - 1.0)
+    next = longitude + (1.0 - c) * f * sin_alpha * (sigma + c * sin_sigma * (cos_m + c * second))
+    if next.abs() > pi { return none }
+    if (next - lambda).abs() > 1e-12 {
+      lambda = next
+      continue
+    }
+
+    uu = cos2_alpha * (@a * @a - @b * @b) / (@b * @b)
+    big_a = 1.0 + uu / 16384.0 * (4096.0 + uu * (-768.0 + uu * (320.0 - 175.0 * uu)))
+    big_b = uu / 1024.0 * (256.0 + uu * (-128.0 + uu * (74.0 - 47.0 * uu)))
+    third = cos_m * (4.0 * sin_sigma * sin_sigma - 3.0) * (4.0 * cos_m * cos_m - 3.0)
+    delta_sigma = big_b * sin_sigma * (cos_m + big_b / 4.0 * (second - big_b / 6.0 * third))
+    return Geodesic {
+      distance: @b * big_a * (sigma - delta_sigma),
+      start_bearing: bearing(cos_u2 * sin_lambda, north),
+      end_bearing: bearing(cos_u1 * sin_lambda, cos_u1 * sin_u2 * cos_lambda - sin_u1 * cos_u2),
+    }
+  }
+
+  none
+}
+
+fn bearing(east: F64, north: F64) -> F64 { east.atan2(north).to_degrees().floor_mod(360.0) }
