@@ -9,6 +9,8 @@ pub data Shape {
   flattening: F64,
   eccentricity_squared: F64,
   second_eccentricity_squared: F64,
+  // The widest arc beside the equator that integrals.stet can take in one panel, in radians.
+  equator_panel: F64,
 }
 
 pub fn Shape.new(equatorial_radius: F64, polar_radius: F64) -> Shape {
@@ -22,6 +24,9 @@ pub fn Shape.new(equatorial_radius: F64, polar_radius: F64) -> Shape {
     flattening,
     eccentricity_squared,
     second_eccentricity_squared: eccentricity_squared / (axis_ratio * axis_ratio),
+    // That's how far off the real line the integrands' singularities are. A panel of 1e-8 is off by
+    // at most its square, whatever they do there.
+    equator_panel: max((axis_ratio / eccentricity_squared.sqrt()).asinh(), 1e-8),
   }
 }
 
