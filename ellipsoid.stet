@@ -4,7 +4,10 @@
 
 pub module
 
+import math { pi }
 import ./internal/inverse_lanes
+import ./internal/inverse_search
+import ./internal/series
 import ./internal/lanes { lane_count }
 import ./internal/shape { Shape }
 import ./internal/values
@@ -14,23 +17,34 @@ pub type Geodesic = values.Geodesic
 pub type Solution<T> = values.Solution<T>
 pub type Problem = values.Problem
 
+// The hardest pairs take about half this many steps, and most take fewer than 15.
+pub const default_search_steps = 200
+
 // A globe that's flattened at the poles, or a sphere.
-pub type Ellipsoid { shape: Shape }
+pub type Ellipsoid { shape: Shape, max_search_steps: Size }
 
 // A polar radius that's the larger is refused, since it usually means that the two were swapped.
-pub fn Ellipsoid.new(equatorial_radius: F64, polar_radius: F64) -> Ellipsoid fails Problem {
+// A pair whose search needs more than `max_search_steps` is reported as `not_converged`.
+pub fn Ellipsoid.new(
+  equatorial_radius: F64,
+  polar_radius: F64,
+  max_search_steps: Size = default_search_steps,
+) -> Ellipsoid fails Problem {
   claim succeeds == (0.0 < polar_radius <= equatorial_radius and equatorial_radius.is_finite())
 
   if not (0.0 < polar_radius <= equatorial_radius and equatorial_radius.is_finite()) {
     fail :bad_radii
   }
 
-  Ellipsoid { shape: Shape(equatorial_radius, polar_radius) }
+  Ellipsoid { shape: Shape(equatorial_radius, polar_radius), max_search_steps }
 }
 
 // The Earth, as GPS has it.
 pub fn Ellipsoid.wgs84() -> Ellipsoid {
-  Ellipsoid { shape: Shape(6_378_137.0, 6_356_752.314245179) }
+  Ellipsoid {
+    shape: Shape(6_378_137.0, 6_356_752.314245179),
+    max_search_steps: default_search_steps,
+  }
 }
 
 // Finds the shortest way from each start to the end that has the same index.
@@ -40,14 +54,26 @@ pub fn Ellipsoid.measure(self, starts: [Point], ends: [Point]) -> List<Solution<
   claim if succeeds { result.size == starts.size }
 
   if starts.size != ends.size { fail :different_sizes }
+  if series.max_arc(@shape) < pi {
+    return List.filled_by(starts.size, i => @search_between(starts[i], ends[i]))
+  }
 
   var solutions = List<Solution<Geodesic>>()
   solutions.reserve(starts.size)
   for first in 0..starts.size by lane_count {
     last = min(first + lane_count, starts.size)
     block = inverse_lanes.solve(@shape, starts[first..last], ends[first..last])
-    for i in first..last { solutions.push(block.solution(i - first)) }
+    for i in first..last {
+      solutions.push(match block.settled_way(i - first) {
+        some(way) => :converged(way)
+        none => @search_between(starts[i], ends[i])
+      })
+    }
   }
 
   solutions
+}
+
+fn Ellipsoid.search_between(self, start: Point, end: Point) -> Solution<Geodesic> {
+  inverse_search.solve(@shape, start, end, @max_search_steps)
 }

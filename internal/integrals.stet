@@ -8,7 +8,11 @@
 // and the longitude on the globe falls behind the sphere's by e^2 sin(azimuth) / (1 + h).
 import math { pi }
 import ./shape { Shape }
-import ./trig { Angle }
+import ./trig { Angle, atan2 }
+
+// How near to its target a search over these integrals has to come, in radians or equatorial radii.
+// It's a few times their rounding error, and 0.00006 mm on the Earth.
+pub const tolerance = 1e-14
 
 // Gauss-Legendre quadrature from 0 to 1.
 const node_count = 16
@@ -33,6 +37,17 @@ pub data Circle {
   azimuth: Angle,
   // The radians from that crossing to the start.
   start: F64,
+}
+
+// The circle that leaves a reduced latitude on a bearing.
+pub fn Circle.through(latitude: Angle, bearing: Angle) -> Circle {
+  Circle {
+    azimuth: Angle {
+      sin: bearing.sin * latitude.cos,
+      cos: bearing.cos.hypot(bearing.sin * latitude.sin),
+    },
+    start: atan2(latitude.sin, bearing.cos * latitude.cos),
+  }
 }
 
 // The length is in equatorial radii, and the shift is as in series.stet.

@@ -7,27 +7,23 @@ import ./lanes { AngleRow, Lane, Row, lane_count, padded, zeros }
 import ./series { Arc }
 import ./shape { Shape }
 import ./trig { Angle, atan2, bearing_of, max_small_angle }
-import ./values { Geodesic, Point, Solution }
+import ./values { Geodesic, Point }
 
 // Most pairs settle in three rounds. A pair that needs more than this holds up its whole block.
 const max_rounds = 12
-
-// A lane has settled when its arc gives back its shift to within this fraction. On the Earth, such
-// an arc ends within 0.007 mm of the point.
-const tolerance = 1e-10
 
 // Within this many radians of the opposite point, rounding decides which way the arc leads.
 const min_sine_near_antipode = 1e-6
 
 pub type Block { settled: [u64; lane_count], distance: Row, start_bearing: Row, end_bearing: Row }
 
-pub inline fn Block.solution(self, lane: Lane) -> Solution<Geodesic> {
-  if @settled[lane] == 0 { return :not_converged }
-  :converged(Geodesic {
+pub inline fn Block.settled_way(self, lane: Lane) -> Geodesic? {
+  if @settled[lane] == 0 { return none }
+  Geodesic {
     distance: @distance[lane],
     start_bearing: @start_bearing[lane],
     end_bearing: @end_bearing[lane],
-  })
+  }
 }
 
 pub fn solve(shape: Shape, starts: [Point], ends: [Point]) -> Block {
@@ -81,7 +77,7 @@ simd fn solve_full(shape: Shape, starts: [Point], ends: [Point]) -> Block {
       error = arc.longitude_shift(shape) - shift[k]
 
       // An arc that the shift has carried past the opposite meridian isn't the shortest way.
-      is_settled = (error.abs() <= tolerance * shift[k].abs())
+      is_settled = (error.abs() <= series.tolerance * shift[k].abs())
         & (shift[k].abs() <= max_small_angle)
         & (pair.gap.sin * gap.sin[k] >= 0.0)
         & ((angle.cos > 0.0) | (angle.sin >= min_sine_near_antipode))

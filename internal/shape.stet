@@ -15,7 +15,9 @@ pub data Shape {
 
 pub fn Shape.new(equatorial_radius: F64, polar_radius: F64) -> Shape {
   flattening = (equatorial_radius - polar_radius) / equatorial_radius
-  axis_ratio = polar_radius / equatorial_radius
+
+  // The ratio's square mustn't underflow. A thinner globe is the same disc, to 80 digits.
+  axis_ratio = max(polar_radius / equatorial_radius, 1e-100)
   eccentricity_squared = flattening * (2.0 - flattening)
   Shape {
     equatorial_radius,

@@ -86,6 +86,10 @@ pub inline fn Angle.plus(self, other: Angle) -> Angle {
   }
 }
 
+pub inline fn Angle.scaled(self, sin_by: F64, cos_by: F64) -> Angle {
+  Angle { sin: @sin * sin_by, cos: @cos * cos_by }
+}
+
 // The angle of the vector (x, y) in radians, from -pi to pi. A zero vector gives 0, and the sign of
 // a zero is ignored.
 pub inline fn atan2(y: F64, x: F64) -> F64 {

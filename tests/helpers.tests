@@ -6,6 +6,17 @@ pub const millimeter = 0.001
 
 pub const earth = Globe { a: 6_378_137.0, b: 6_356_752.314245179 }
 
+// The lanes take Mars, though only just. The search takes all of the last three.
+pub const globes = [
+  earth,
+  Globe { a: 6_371_000.0, b: 6_371_000.0 },
+  Globe { a: 3_396_190.0, b: 3_377_000.0 },      // Mars
+  Globe { a: 696_342_000.0, b: 696_336_000.0 },  // The Sun
+  Globe { a: 6_378_137.0, b: 6_340_000.0 },
+  Globe { a: 60_268_000.0, b: 54_364_000.0 },  // Saturn
+  Globe { a: 1_000_000.0, b: 200_000.0 },
+]
+
 pub fn solved<T: Copy>(solution: Solution<T>) -> T {
   :converged(answer) = solution else panic("it didn't converge")
   answer
@@ -21,4 +32,32 @@ pub fn degrees_apart(a: F64, b: F64) -> F64 { ((a - b + 180.0).floor_mod(360.0) 
 // Every part of the globe is as likely as any other.
 pub fn any_point(edit rng: Rng) -> Point {
   Point((rng.float() * 2.0 - 1.0).asin().to_degrees(), rng.float() * 360.0 - 180.0)
+}
+
+// A size from 1 down to the last digits of a float, of either sign, or exactly 0.
+fn any_offset(edit rng: Rng) -> F64 {
+  if rng.chance(0.2) { return 0.0 }
+  (rng.float() * 2.0 - 1.0) * 10.0.pow(-16.0 * rng.float().powi(2))
+}
+
+// Moves a point a little, or not at all. A move past a pole stops there.
+fn jittered(edit rng: Rng, latitude: F64, longitude: F64) -> Point {
+  Point((latitude + any_offset(edit rng)).clamp(-90.0, 90.0), longitude + any_offset(edit rng))
+}
+
+// Often at or near a pole, the equator, the date line or the prime meridian.
+pub fn awkward_point(edit rng: Rng) -> Point {
+  point = any_point(edit rng)
+  latitude = [point.latitude, point.latitude, 0.0, 0.0, 90.0, -90.0][rng.below(6)]
+  longitude = [point.longitude, point.longitude, 0.0, 180.0, -180.0][rng.below(5)]
+  jittered(edit rng, latitude, longitude)
+}
+
+// Often at or near the start, its opposite, its meridian or its parallel.
+pub fn awkward_end(edit rng: Rng, start: Point) -> Point {
+  other = awkward_point(edit rng)
+  latitude = [start.latitude, -start.latitude, -start.latitude, other.latitude][rng.below(4)]
+  opposite = start.longitude + 180.0
+  longitude = [start.longitude, opposite, opposite, other.longitude][rng.below(4)]
+  jittered(edit rng, latitude, longitude)
 }

@@ -58,3 +58,46 @@ pub fn Globe.vincenty(self, start: Point, end: Point) -> Geodesic? {
 }
 
 fn bearing(east: F64, north: F64) -> F64 { east.atan2(north).to_degrees().floor_mod(360.0) }
+
+// The shortest distance on any globe, by halving the range of starting bearings.
+pub fn Globe.distance_by_bisection(self, start: Point, end: Point) -> F64 {
+  (u1, u2) = (@reduced_latitude(start), @reduced_latitude(end))
+  (far, near) = if u1.abs() >= u2.abs() { (u1, u2) } else { (u2, u1) }
+
+  // Start south of the equator, if only just.
+  from = -max(far.abs(), 1e-18)
+  to = if far > 0.0 { -near } else { near }
+  target = longitude_between(start, end).abs()
+  var low = -pi / 2.0, high = pi / 2.0
+  for _ in 0..120 {
+    middle = (low + high) / 2.0
+    if middle == low or middle == high { break }
+    if @follow(from, to, middle).0 < target { low = middle } else { high = middle }
+  }
+
+  @follow(from, to, high).1
+}
+
+// The longitude and the distance from one reduced latitude to another, on a bearing that's in
+// radians south of east. These are equations 7 and 8 of Karney's "Algorithms for geodesics".
+fn Globe.follow(self, from: F64, to: F64, south_of_east: F64) -> (F64, F64) {
+  f = (@a - @b) / @a
+  sin_alpha = south_of_east.cos() * from.cos()
+  north1 = -south_of_east.sin() * from.cos()
+  north2 = (north1 * north1 + max((from + to).sin() * (from - to).sin(), 0.0)).sqrt()
+  (sigma1, sigma2) = (from.sin().atan2(north1), to.sin().atan2(north2))
+  omega = (sin_alpha * to.sin()).atan2(north2) - (sin_alpha * from.sin()).atan2(north1)
+
+  kk = (@a * @a - @b * @b) / (@b * @b) * (1.0 - sin_alpha * sin_alpha)
+  intervals = if f < 0.01 { 200 } else { 2000 }
+  step = (sigma2 - sigma1) / F64(intervals)
+  var length = 0.0, lag = 0.0
+  for i in 0..=intervals {  // This is Simpson's rule.
+    weight = if i == 0 or i == intervals { 1.0 } else if i % 2 == 1 { 4.0 } else { 2.0 }
+    root = (1.0 + kk * (sigma1 + step * F64(i)).sin().powi(2)).sqrt()
+    length += weight * step / 3.0 * root
+    lag += weight * step / 3.0 * (2.0 - f) / (1.0 + (1.0 - f) * root)
+  }
+
+  (omega - f * sin_alpha * lag, @b * length)
+}
