@@ -5,6 +5,7 @@
 pub module
 
 import math { pi }
+import ./internal/direct_search
 import ./internal/inverse_lanes
 import ./internal/inverse_search
 import ./internal/series
@@ -14,6 +15,8 @@ import ./internal/values
 
 pub type Point = values.Point
 pub type Geodesic = values.Geodesic
+pub type Trip = values.Trip
+pub type Arrival = values.Arrival
 pub type Solution<T> = values.Solution<T>
 pub type Problem = values.Problem
 
@@ -76,4 +79,11 @@ pub fn Ellipsoid.measure(self, starts: [Point], ends: [Point]) -> List<Solution<
 
 fn Ellipsoid.search_between(self, start: Point, end: Point) -> Solution<Geodesic> {
   inverse_search.solve(@shape, start, end, @max_search_steps)
+}
+
+// Finds where each trip ends, if it goes straight ahead all the way.
+pub fn Ellipsoid.destinations(self, trips: [Trip]) -> List<Solution<Arrival>> {
+  claim result.size == trips.size
+
+  trips.map(trip => direct_search.solve(@shape, trip, @max_search_steps))
 }

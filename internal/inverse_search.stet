@@ -5,13 +5,9 @@
 import math { pi }
 import ./bracket
 import ./integrals { Circle }
-import ./shape { Shape }
+import ./shape { Shape, nudge }
 import ./trig { Angle, atan2, bearing_of, wrap_degrees }
 import ./values { Geodesic, Point, Solution }
-
-// A point on the equator or at a pole is moved this many radians off it. That's too little to
-// change a distance, and gives every bearing from there a circle of its own.
-const nudge = 1e-20
 
 // A geodesic, with its directions as vectors of any length: sin is east and cos is north.
 data Way { distance: F64, start: Angle, end: Angle }

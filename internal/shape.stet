@@ -1,6 +1,10 @@
 // A globe's size, and the ratios that the solvers work with.
 import ./trig { Angle }
 
+// A point on the equator or at a pole may be moved this many radians off it. That's too little to
+// change a distance, and gives every bearing from there a circle of its own.
+pub const nudge = 1e-20
+
 pub data Shape {
   equatorial_radius: F64,
   polar_radius: F64,

@@ -1,7 +1,13 @@
 // The values that callers pass in and get back. Each is checked once, where it's made, so the
 // solvers never meet a NaN or a latitude that's off the globe.
 
-pub type Problem = bad_radii | bad_latitude | bad_longitude | different_sizes
+pub type Problem =
+  | bad_radii
+  | bad_latitude
+  | bad_longitude
+  | bad_bearing
+  | bad_distance
+  | different_sizes
 
 pub Problem is Shown {
   fn text(self) -> Text {
@@ -9,6 +15,8 @@ pub Problem is Shown {
       :bad_radii => "the radii must be finite and above 0, and the polar one can't be the larger"
       :bad_latitude => "a latitude must be from -90 to 90 degrees"
       :bad_longitude => "a longitude must be finite"
+      :bad_bearing => "a bearing must be finite"
+      :bad_distance => "a distance must be finite"
       :different_sizes => "there must be as many ends as starts"
     }
   }
@@ -28,11 +36,16 @@ pub fn Point.new(latitude: F64, longitude: F64) -> Point fails Problem {
 
   if not (-90.0 <= latitude <= 90.0) { fail :bad_latitude }
   if not longitude.is_finite() { fail :bad_longitude }
-  Point { latitude, longitude: wrap_longitude(longitude) }
+  Point { latitude, longitude: wrap(longitude) }
 }
 
-// Brings a finite longitude into the range -180 to 180, with no rounding.
-fn wrap_longitude(degrees: F64) -> F64 {
+// For numbers that a solver has worked out, where one that's out of range would be a bug.
+internal inline fn Point.in_range(latitude: F64, longitude: F64) -> Point {
+  Point { latitude, longitude }
+}
+
+// Brings a finite angle into the range -180 to 180, with no rounding.
+fn wrap(degrees: F64) -> F64 {
   if degrees.abs() <= 180.0 { return degrees }
   east = degrees.floor_mod(360.0)
   if east > 180.0 { east - 360.0 } else { east }
@@ -41,6 +54,24 @@ fn wrap_longitude(degrees: F64) -> F64 {
 // The shortest way between two points. A bearing is the direction of travel, in degrees clockwise
 // from north, from 0 up to but not including 360.
 pub data Geodesic { distance: F64, start_bearing: F64, end_bearing: F64 }
+
+// A place to start, a bearing to set out on, and how far to go. A negative distance goes backward.
+pub type Trip { pub readonly start: Point, pub readonly bearing: F64, pub readonly distance: F64 }
+  where 0.0 <= bearing < 360.0 and distance.is_finite()
+
+pub Trip is Equal
+
+// Any finite bearing will do, so -90 is the same as 270.
+pub fn Trip.new(start: Point, bearing: F64, distance: F64) -> Trip fails Problem {
+  claim succeeds == (bearing.is_finite() and distance.is_finite())
+
+  if not bearing.is_finite() { fail :bad_bearing }
+  if not distance.is_finite() { fail :bad_distance }
+  Trip { start, bearing: bearing.floor_mod(360.0), distance }
+}
+
+// Where a trip ends, and the bearing that it has there.
+pub data Arrival { point: Point, bearing: F64 }
 
 // An answer, or word that none was found. There's never a guess.
 pub type Solution<T> = converged(T) | not_converged

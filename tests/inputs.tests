@@ -1,4 +1,4 @@
-import ellipsoid { Ellipsoid, Point }
+import ellipsoid { Ellipsoid, Point, Trip }
 
 test "a sphere or a flattened globe is accepted" {
   expect Ellipsoid(6_371_000.0, each(6_371_000.0, 6_350_000.0, 1.0)) succeeds
@@ -29,4 +29,11 @@ test "a longitude is brought into range exactly" {
   )
 
   expect Point(0.0, given).longitude == stored
+}
+
+test "a trip needs a finite bearing and distance" {
+  bad = each(F64.nan(), F64.infinity(), -F64.infinity())
+  expect Trip(Point(0.0, 0.0), bad, 1.0) fails :bad_bearing
+  expect Trip(Point(0.0, 0.0), 1.0, bad) fails :bad_distance
+  expect Trip(Point(0.0, 0.0), -90.0, 1.0).bearing == 270.0
 }

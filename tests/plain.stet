@@ -101,3 +101,64 @@ fn Globe.follow(self, from: F64, to: F64, south_of_east: F64) -> (F64, F64) {
 
   (omega - f * sin_alpha * lag, @b * length)
 }
+
+pub type Vector = [F64; 3]
+
+fn plus(v: Vector, w: Vector, times: F64) -> Vector {
+  [v[0] + w[0] * times, v[1] + w[1] * times, v[2] + w[2] * times]
+}
+
+fn dot(v: Vector, w: Vector) -> F64 { v[0] * w[0] + v[1] * w[1] + v[2] * w[2] }
+
+pub fn apart(v: Vector, w: Vector) -> F64 { dot(plus(v, w, -1.0), plus(v, w, -1.0)).sqrt() }
+
+// A place in space, in meters from the globe's center, and a direction there.
+pub data Walker { position: Vector, heading: Vector }
+
+pub fn Globe.position(self, point: Point) -> Vector {
+  (u, lon) = (@reduced_latitude(point), point.longitude.to_radians())
+  [@a * u.cos() * lon.cos(), @a * u.cos() * lon.sin(), @b * u.sin()]
+}
+
+pub fn Globe.walker(self, point: Point, bearing_degrees: F64) -> Walker {
+  (lat, lon) = (point.latitude.to_radians(), point.longitude.to_radians())
+  north = [-lat.sin() * lon.cos(), -lat.sin() * lon.sin(), lat.cos()]
+  east = [-lon.sin(), lon.cos(), 0.0]
+  turn = bearing_degrees.to_radians()
+  Walker {
+    position: @position(point),
+    heading: plus(plus([0.0; 3], north, turn.cos()), east, turn.sin()),
+  }
+}
+
+// Walks straight ahead in small Runge-Kutta steps. This knows nothing of auxiliary spheres: it only
+// bends the path as much as it takes to stay on the surface.
+pub fn Globe.walk(self, start: Point, bearing_degrees: F64, distance: F64) -> Walker {
+  var now = @walker(start, bearing_degrees)
+  tightest_radius = @b * @b / @a
+  steps = (distance.abs() / tightest_radius * 500.0).ceil().to_int() else panic("too far to walk")
+  h = distance / F64(steps)
+  for _ in 0..steps {
+    k1 = @rates(now)
+    k2 = @rates(now.moved(k1, h / 2.0))
+    k3 = @rates(now.moved(k2, h / 2.0))
+    k4 = @rates(now.moved(k3, h))
+    now = now.moved(k1, h / 6.0).moved(k2, h / 3.0).moved(k3, h / 3.0).moved(k4, h / 6.0)
+  }
+
+  now
+}
+
+fn Globe.rates(self, walker: Walker) -> Walker {
+  normal = @gradient(walker.position)
+  bend = -dot(walker.heading, @gradient(walker.heading)) / dot(normal, normal)
+  Walker { position: walker.heading, heading: plus([0.0; 3], normal, bend) }
+}
+
+fn Globe.gradient(self, v: Vector) -> Vector {
+  [v[0] / (@a * @a), v[1] / (@a * @a), v[2] / (@b * @b)]
+}
+
+fn Walker.moved(self, rates: Walker, h: F64) -> Walker {
+  Walker { position: plus(@position, rates.position, h), heading: plus(@heading, rates.heading, h) }
+}

@@ -1,0 +1,73 @@
+import ellipsoid { Arrival, Ellipsoid, Point, Trip }
+import random { Rng }
+import ./helpers {
+  awkward_end, awkward_point, degrees_apart, earth, globes, measured, millimeter, solved,
+}
+import ./plain { Globe, apart }
+
+fn arrival(globe: Globe, trip: Trip) -> Arrival {
+  solved(Ellipsoid(globe.a, globe.b).destinations([trip])[0])
+}
+
+// Up to three quarters of a lap, forward or backward, and often along a meridian or due east.
+fn awkward_trip(edit rng: Rng, globe: Globe) -> Trip {
+  bearing = if rng.chance(0.3) { 90.0 * F64(rng.below(4)) } else { rng.float() * 360.0 }
+  scale = [0.0, 1e-9, 1e-3, 1.0, 4.5, 4.5][rng.below(6)]
+  Trip(awkward_point(edit rng), bearing, (rng.float() * 2.0 - 1.0) * scale * globe.a)
+}
+
+test "the example in Karney's paper" {
+  end = arrival(earth, Trip(Point(40.0, 0.0), 30.0, 10_000_000.0))
+  expect apart(earth.position(end.point), earth.position(Point(41.79331020506, 137.84490004377)))
+    <= millimeter
+  expect degrees_apart(end.bearing, 149.09016931807) <= 1e-8
+}
+
+test "at a pole, north is the way that the point's own meridian runs on" {
+  (bearing, longitude) = each((180.0, 30.0), (90.0, 120.0), (0.0, -150.0))
+  end = arrival(earth, Trip(Point(90.0, 30.0), bearing, 1_000_000.0))
+  expect degrees_apart(end.point.longitude, longitude) <= 1e-12
+  expect degrees_apart(end.bearing, 180.0) <= 1e-12
+}
+
+test "a thousand laps of the equator" {
+  laps = each(1000.25, -999.75)
+  end = arrival(earth, Trip(Point(0.0, 0.0), 90.0, earth.a * (laps * 360.0).to_radians()))
+  expect apart(earth.position(end.point), earth.position(Point(0.0, 90.0))) <= millimeter
+}
+
+test "a trip that's too long to place gets no made-up destination" {
+  globe = Ellipsoid(6_371_000.0, each(6_371_000.0, 6_350_000.0, 1.0))
+  trip = Trip(Point(10.0, 20.0), 30.0, each(1e12, -1e300, F64.max_value()))
+  expect globe.destinations([trip]) == [:not_converged]
+}
+
+test "a trip ends where a walk in small steps does, and heads the same way" (seed: u32) {
+  var rng = random.new(seed)
+  for globe in globes {
+    trip = awkward_trip(edit rng, globe)
+    end = arrival(globe, trip)
+    found = globe.walker(end.point, end.bearing)
+    walked = globe.walk(trip.start, trip.bearing, trip.distance)
+    expect apart(found.position, walked.position) <= millimeter
+    expect apart(found.heading, walked.heading) <= 1e-9
+  }
+}
+
+test "a measured bearing and distance lead to the other point" (seed: u32) {
+  var rng = random.new(seed)
+  for globe in globes {
+    start = awkward_point(edit rng)
+    end = awkward_end(edit rng, start)
+    way = measured(globe, start, end)
+    walked = globe.walk(start, way.start_bearing, way.distance)
+    expect apart(walked.position, globe.position(end)) <= millimeter
+
+    reached = arrival(globe, Trip(start, way.start_bearing, way.distance))
+    expect apart(globe.position(reached.point), globe.position(end)) <= millimeter
+
+    // The bearing at the end leads back again.
+    back = globe.walk(end, way.end_bearing, -way.distance)
+    expect apart(back.position, globe.position(start)) <= millimeter
+  }
+}
