@@ -5,6 +5,7 @@
 pub module
 
 import math { pi }
+import ./internal/direct_lanes
 import ./internal/direct_search
 import ./internal/inverse_lanes
 import ./internal/inverse_search
@@ -85,5 +86,19 @@ fn Ellipsoid.search_between(self, start: Point, end: Point) -> Solution<Geodesic
 pub fn Ellipsoid.destinations(self, trips: [Trip]) -> List<Solution<Arrival>> {
   claim result.size == trips.size
 
-  trips.map(trip => direct_search.solve(@shape, trip, @max_search_steps))
+  max_arc = min(series.max_arc(@shape), direct_search.max_arc)
+  var solutions = List<Solution<Arrival>>()
+  solutions.reserve(trips.size)
+  for first in 0..trips.size by lane_count {
+    last = min(first + lane_count, trips.size)
+    block = direct_lanes.solve(@shape, trips[first..last], max_arc)
+    for i in first..last {
+      solutions.push(match block.settled_arrival(i - first) {
+        some(arrival) => :converged(arrival)
+        none => direct_search.solve(@shape, trips[i], @max_search_steps)
+      })
+    }
+  }
+
+  solutions
 }

@@ -1,5 +1,5 @@
 // Times the package against the plain version, on random pairs of points on the Earth.
-import ellipsoid { Ellipsoid, Point }
+import ellipsoid { Ellipsoid, Point, Trip }
 import random { Rng }
 import extra/timing
 import ../tests/plain { Globe }
@@ -18,6 +18,19 @@ fn main() {
   ends = List.filled_by(batch_size, _ => any_point(edit rng))
   anywhere = timing.inputs_with_size([Pairs { starts, ends }], "pairs", pairs => pairs.starts.size)
 
+  opposites = starts.map(start => {
+    Point(-start.latitude * (1.0 - 0.002 * rng.float()), start.longitude + 179.5 + rng.float())
+  })
+
+  nearly_opposite = timing.inputs_with_size(
+    [Pairs { starts, ends: opposites }],
+    "pairs",
+    pairs => pairs.starts.size,
+  )
+  trips = starts.map(start => Trip(start, rng.float() * 360.0, rng.float() * 2e7))
+  any_trips = timing.inputs_with_size([trips], "trips", list => list.size)
+
+  saturn = Ellipsoid(60_268_000.0, 54_364_000.0)
   earth = Ellipsoid.wgs84()
   plain_earth = Globe { a: 6_378_137.0, b: 6_356_752.314245179 }
   report = timing.run((edit bench) => {
@@ -26,6 +39,14 @@ fn main() {
     })
 
     bench.time("measure", anywhere, pairs => earth.measure(pairs.starts, pairs.ends))
+    bench.time(
+      "measure, nearly opposite",
+      nearly_opposite,
+      pairs => earth.measure(pairs.starts, pairs.ends),
+    )
+    bench.time("measure, on Saturn", anywhere, pairs => saturn.measure(pairs.starts, pairs.ends))
+    bench.time("destinations", any_trips, list => earth.destinations(list))
+    bench.time("destinations, on Saturn", any_trips, list => saturn.destinations(list))
   })
 
   Console.print(report.comparison_text("plain Vincenty"))

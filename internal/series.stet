@@ -8,8 +8,8 @@ import math { pi }
 import ./shape { Shape }
 import ./trig { Angle, polynomial }
 
-// An iteration over these series has settled when a round changes its unknown by no more than this
-// fraction. On the Earth, that's at most 0.007 mm.
+// An iteration has settled when a round would change its correction by no more than this fraction.
+// A correction is at most about the flattening times the arc, so on the Earth that's 0.007 mm.
 pub const tolerance = 1e-10
 
 // The meters that the series may be off by. It leaves half of our millimeter to spare.

@@ -54,6 +54,29 @@ test "a trip ends where a walk in small steps does, and heads the same way" (see
   }
 }
 
+test "a trip's answer is the same in any batch, to the last bit" (seed: u32, size: u8) {
+  var rng = random.new(seed)
+  mars = globes[2]  // Some of its trips are too long for the lanes.
+  trips = List.filled_by(size % 70, _ => awkward_trip(edit rng, mars))
+  for i, solution in Ellipsoid(mars.a, mars.b).destinations(trips) {
+    expect solved(solution) == arrival(mars, trips[i])
+  }
+}
+
+// Otherwise a fault in the lanes would only show as slowness, since the search would step in.
+test "ordinary trips and pairs on the Earth never need the search" (seed: u32) {
+  var rng = random.new(seed)
+  lanes_only = Ellipsoid(earth.a, earth.b, max_search_steps: 0)
+  trips = List.filled_by(40, _ => awkward_trip(edit rng, earth))
+  arrivals = lanes_only.destinations(trips).map(solution => solved(solution).point)
+  for i, solution in lanes_only.measure(trips.map(trip => trip.start), arrivals) {
+    length = trips[i].distance.abs()
+    if length < 19_000_000.0 {
+      expect (solved(solution).distance - length).abs() <= millimeter
+    }
+  }
+}
+
 test "a measured bearing and distance lead to the other point" (seed: u32) {
   var rng = random.new(seed)
   for globe in globes {
