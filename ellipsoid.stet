@@ -4,7 +4,6 @@
 
 pub module
 
-import math { pi }
 import ./internal/direct_lanes
 import ./internal/direct_search
 import ./internal/inverse_lanes
@@ -58,28 +57,22 @@ pub fn Ellipsoid.measure(self, starts: [Point], ends: [Point]) -> List<Solution<
   claim if succeeds { result.size == starts.size }
 
   if starts.size != ends.size { fail :different_sizes }
-  if series.max_arc(@shape) < pi {
-    return List.filled_by(starts.size, i => @search_between(starts[i], ends[i]))
-  }
 
+  max_arc = series.max_arc(@shape)
   var solutions = List<Solution<Geodesic>>()
   solutions.reserve(starts.size)
   for first in 0..starts.size by lane_count {
     last = min(first + lane_count, starts.size)
-    block = inverse_lanes.solve(@shape, starts[first..last], ends[first..last])
+    block = inverse_lanes.solve(@shape, starts[first..last], ends[first..last], max_arc)
     for i in first..last {
       solutions.push(match block.settled_way(i - first) {
         some(way) => :converged(way)
-        none => @search_between(starts[i], ends[i])
+        none => inverse_search.solve(@shape, starts[i], ends[i], @max_search_steps)
       })
     }
   }
 
   solutions
-}
-
-fn Ellipsoid.search_between(self, start: Point, end: Point) -> Solution<Geodesic> {
-  inverse_search.solve(@shape, start, end, @max_search_steps)
 }
 
 // Finds where each trip ends, if it goes straight ahead all the way.

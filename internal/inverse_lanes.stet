@@ -26,14 +26,15 @@ pub inline fn Block.settled_way(self, lane: Lane) -> Geodesic? {
   }
 }
 
-pub fn solve(shape: Shape, starts: [Point], ends: [Point]) -> Block {
+// A pair that's `max_arc` radians apart or more is left unsettled.
+pub fn solve(shape: Shape, starts: [Point], ends: [Point], max_arc: F64) -> Block {
   require 1 <= starts.size <= lane_count, ends.size == starts.size
 
-  if starts.size == lane_count { return solve_full(shape, starts, ends) }
-  solve_full(shape, padded(starts), padded(ends))
+  if starts.size == lane_count { return solve_full(shape, starts, ends, max_arc) }
+  solve_full(shape, padded(starts), padded(ends), max_arc)
 }
 
-simd fn solve_full(shape: Shape, starts: [Point], ends: [Point]) -> Block {
+simd fn solve_full(shape: Shape, starts: [Point], ends: [Point], max_arc: F64) -> Block {
   require starts.size == lane_count, ends.size == lane_count
 
   var start = AngleRow {}, end = AngleRow {}, gap = AngleRow {}
@@ -105,6 +106,7 @@ simd fn solve_full(shape: Shape, starts: [Point], ends: [Point]) -> Block {
       middle: middle[k],
     }
 
+    block.settled[k] = if arc.radians.abs() < max_arc { block.settled[k] } else { 0 }
     excess = arc.excess(series.ripple(shape, arc.sin_azimuth))
     block.distance[k] = series.meters_per_radian(shape, arc.sin_azimuth) * (arc.radians - excess)
     block.start_bearing[k] = bearing_of(pair.east_at_start(), pair.north_at_start())

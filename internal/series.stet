@@ -4,7 +4,6 @@
 // The paper divides by cos^2(alpha) to get cos(2 sigma_m), and needs a special case for the
 // equator. But B and C are multiples of cos^2(alpha), so here that factor is moved from them to
 // cos(2 sigma_m), and nothing is divided.
-import math { pi }
 import ./shape { Shape }
 import ./trig { Angle, polynomial }
 
@@ -12,18 +11,20 @@ import ./trig { Angle, polynomial }
 // A correction is at most about the flattening times the arc, so on the Earth that's 0.007 mm.
 pub const tolerance = 1e-10
 
-// The meters that the series may be off by. It leaves half of our millimeter to spare.
+// The meters that the series may be off by. Measuring a way and then following it can be off
+// by twice this, which is our millimeter.
 const error_budget = 0.0005
 
 // With more flattening than this, a shift could be too large for trig.stet's small angles.
 const max_flattening = 1.0 / 150.0
 
 // The longest arc that the series can be trusted with, in radians. Their error grows with the arc
-// and with the fourth power of the flattening, whose factor here was found by experiment.
+// and with the fourth power of the flattening, whose factor here was found by experiment. On the
+// Earth it's a lap and a half, and on Mars a third of a lap.
 pub fn max_arc(shape: Shape) -> F64 {
   f = shape.flattening
   if f > max_flattening { return 0.0 }
-  error_per_radian = shape.equatorial_radius * (f.powi(4) / (8.0 * pi) + f * tolerance)
+  error_per_radian = shape.equatorial_radius * (f.powi(4) / 16.0 + f * tolerance)
   error_budget / error_per_radian
 }
 

@@ -94,3 +94,20 @@ test "a measured bearing and distance lead to the other point" (seed: u32) {
     expect apart(back.position, globe.position(start)) <= millimeter
   }
 }
+
+// The series are at their worst just before the search takes over, so this tries lengths from 1% of
+// the radius to several laps. Their share of the millimeter is a half.
+test "the lanes hand over to the search before their series drift" {
+  globe = each(earth, globes[2], globes[4])
+  bearing = each(0.0, 45.0, 90.0)
+  start = Point(each(0.0, 30.0, 60.0, 90.0), 0.0)
+  for step in 0..18 {
+    distance = globe.a * 0.01 * 1.45.powi(step)
+    end = arrival(globe, Trip(start, bearing, distance)).point
+    expect apart(globe.position(end), globe.walk(start, bearing, distance).position)
+      <= millimeter / 2.0
+    if distance < 3.0 * globe.a {
+      expect (measured(globe, start, end).distance - distance).abs() <= millimeter
+    }
+  }
+}

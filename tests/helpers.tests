@@ -6,13 +6,13 @@ pub const millimeter = 0.001
 
 pub const earth = Globe { a: 6_378_137.0, b: 6_356_752.314245179 }
 
-// The lanes take Mars, though only just. The search takes all of the last three.
+// On Mars and the globe after the Sun, only shorter ways fit the lanes. On the last two, none do.
 pub const globes = [
   earth,
   Globe { a: 6_371_000.0, b: 6_371_000.0 },
-  Globe { a: 3_396_190.0, b: 3_377_000.0 },      // Mars
+  Globe { a: 3_396_190.0, b: 3_376_200.0 },      // Mars
   Globe { a: 696_342_000.0, b: 696_336_000.0 },  // The Sun
-  Globe { a: 6_378_137.0, b: 6_340_000.0 },
+  Globe { a: 100_000_000.0, b: 99_340_000.0 },
   Globe { a: 60_268_000.0, b: 54_364_000.0 },  // Saturn
   Globe { a: 1_000_000.0, b: 200_000.0 },
 ]
