@@ -4,6 +4,8 @@
 
 pub module
 
+part routes
+
 import ./internal/direct_lanes
 import ./internal/direct_search
 import ./internal/inverse_lanes

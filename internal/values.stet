@@ -7,7 +7,10 @@ pub type Problem =
   | bad_longitude
   | bad_bearing
   | bad_distance
+  | bad_spacing
   | different_sizes
+  | too_many_points
+  | leg_not_converged(Size)
 
 pub Problem is Shown {
   fn text(self) -> Text {
@@ -17,7 +20,10 @@ pub Problem is Shown {
       :bad_longitude => "a longitude must be finite"
       :bad_bearing => "a bearing must be finite"
       :bad_distance => "a distance must be finite"
+      :bad_spacing => "the spacing must be above 0"
       :different_sizes => "there must be as many ends as starts"
+      :too_many_points => "the route would have more points than max_points allows"
+      :leg_not_converged(i) => "the leg that starts at index {i} didn't converge"
     }
   }
 }

@@ -61,3 +61,13 @@ pub fn awkward_end(edit rng: Rng, start: Point) -> Point {
   longitude = [start.longitude, opposite, opposite, other.longitude][rng.below(4)]
   jittered(edit rng, latitude, longitude)
 }
+
+pub fn awkward_route(edit rng: Rng) -> List<Point> {
+  var route: List<Point> = [awkward_point(edit rng)]
+  for i in 0..rng.below(6) {
+    next = if rng.chance(0.5) { awkward_point(edit rng) } else { awkward_end(edit rng, route[i]) }
+    route.push(next)
+  }
+
+  route
+}

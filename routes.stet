@@ -1,0 +1,119 @@
+// Routes, which are lists of points that are joined by the shortest ways between them.
+
+part of ellipsoid
+
+// No list can be longer than this.
+const max_list_size = 1 << 48
+
+// Added points are worked out this many at a time, so that their trips stay in the cache.
+const trips_per_batch = 1024
+
+// `original_indexes` says where each of the given points went, so that a caller can carry over what
+// it knows about them, such as their names or times.
+pub data FilledRoute { points: List<Point>, original_indexes: List<Size> }
+
+// Divides each leg into as few equal steps as it takes for none to be longer than `max_spacing`.
+// If the spacing comes from someone you don't trust, set `max_points`, since a tiny one fills
+// memory.
+pub fn Ellipsoid.add_points(
+  self,
+  route: [Point],
+  max_spacing: F64,
+  max_points: Size = max_list_size,
+) -> FilledRoute fails Problem {
+  claim if succeeds { keeps_route(result.points, result.original_indexes, route) }
+  claim if succeeds { result.points.size <= max_points }
+
+  if not (max_spacing > 0.0) { fail :bad_spacing }
+  if route.size > max_points { fail :too_many_points }
+  if route.is_empty() { return FilledRoute { points: [], original_indexes: [] } }
+
+  // Count first, so that too many points are refused before they take any memory.
+  var legs = List<Leg>(), total: Size = route.size
+  for i, solution in @measure(route[..route.size - 1], route[1..]) {
+    invariant total == route.size + legs.sum(leg => leg.added) and total <= max_points
+
+    :converged(way) = solution else fail :leg_not_converged(i)
+    steps = max((way.distance / max_spacing).ceil(), 1.0)
+    added = (steps - 1.0).to_int(0, max_points - total) else fail :too_many_points
+    legs.push(Leg { start: route[i], way, added })
+    total += added
+  }
+
+  interleave(route, legs, @points_along(legs))
+}
+
+// Every point of the route is in `points`, to the last bit and in the same order, and nothing comes
+// before its first point or after its last.
+pub spec fn keeps_route(points: [Point], indexes: [Size], route: [Point]) -> Bool {
+  indexes.size == route.size
+    and (every i in 0..route.size {
+      indexes[i] < points.size and identical(points[indexes[i]], route[i])
+    })
+    and (every i in 1..route.size { indexes[i - 1] < indexes[i] })
+    and if route.size == 0 {
+      points.size == 0
+    } else {
+      indexes[0] == 0 and indexes[route.size - 1] == points.size - 1
+    }
+}
+
+// `added` counts the points that go between the leg's ends.
+data Leg { start: Point, way: Geodesic, added: Size }
+
+// The added points of all the legs, in order. Legs share batches, so that short ones fill the
+// lanes.
+fn Ellipsoid.points_along(self, legs: [Leg]) -> List<Point> fails Problem {
+  var points = List<Point>(), trips = List<Trip>()
+  for leg in legs {
+    step = leg.way.distance / F64(leg.added + 1)
+    for n in 1..=leg.added {
+      trips.push(Trip(leg.start, leg.way.start_bearing, step * F64(n)))
+      if trips.size == trips_per_batch { @finish_trips(edit trips, edit points, legs) }
+    }
+  }
+
+  @finish_trips(edit trips, edit points, legs)
+  points
+}
+
+// Empties `trips`, and adds their destinations to `points`.
+fn Ellipsoid.finish_trips(self, edit trips: List<Trip>, edit points: List<Point>, legs: [Leg])
+    fails Problem {
+  for solution in @destinations(trips) {
+    :converged(arrival) = solution else fail :leg_not_converged(leg_of_added(legs, points.size))
+    points.push(arrival.point)
+  }
+
+  trips.clear()
+}
+
+// The leg that an added point belongs to, given how many were added before it.
+fn leg_of_added(legs: [Leg], earlier: Size) -> Size {
+  var total = 0
+  for i, leg in legs {
+    total += leg.added
+    if total > earlier { return i }
+  }
+
+  panic("every added point belongs to a leg")
+}
+
+fn interleave(route: [Point], legs: [Leg], added: [Point]) -> FilledRoute {
+  require route.size == legs.size + 1
+  claim keeps_route(result.points, result.original_indexes, route)
+  claim result.points.size == route.size + legs.sum(leg => leg.added)
+
+  var points: List<Point> = [route[0]], original_indexes: List<Size> = [0], used: Size = 0
+  points.reserve(route.size + added.size)
+  for i, leg in legs {
+    invariant keeps_route(points, original_indexes, route[..i + 1])
+
+    points.extend(added[used..used + leg.added])
+    used += leg.added
+    original_indexes.push(points.size)
+    points.push(route[i + 1])
+  }
+
+  FilledRoute { points, original_indexes }
+}
