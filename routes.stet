@@ -117,3 +117,59 @@ fn interleave(route: [Point], legs: [Leg], added: [Point]) -> FilledRoute {
 
   FilledRoute { points, original_indexes }
 }
+
+// Cuts a route wherever it crosses the 180th meridian, so that each piece can be drawn on a flat
+// map. A piece ends at the crossing, and the next begins there, on the map's other edge. A point
+// that's on the line itself is given the longitude of its own piece's edge, 180 or -180.
+pub fn Ellipsoid.split_at_date_line(self, route: [Point]) -> List<List<Point>> fails Problem {
+  claim if succeeds {
+    every piece in result { never_jumps(piece) }
+  }
+
+  first = route.first() else return []
+  first_inland = route.first_where(point => not is_on_date_line(point)) else first
+  var pieces = List<List<Point>>(), piece: List<Point> = [on_side_of(first, first_inland)]
+  for i in 1..route.size {
+    invariant piece.size > 0 and never_jumps(piece)
+    invariant every done in pieces { never_jumps(done) }
+
+    last = piece[piece.size - 1]
+    next = on_side_of(route[i], last)
+    if (next.longitude - last.longitude).abs() > 180.0 {
+      var latitude = last.latitude
+      if not is_on_date_line(last) {
+        latitude = date_line.crossing_latitude(@shape, last, next, @max_search_steps)
+          else fail :leg_not_converged(i - 1)
+        piece.push(edge_beside(last, latitude))
+      }
+
+      pieces.push(replace(edit piece, [edge_beside(next, latitude)]))
+    }
+
+    piece.push(next)
+  }
+
+  pieces.push(piece)
+  pieces
+}
+
+// No step spans more than half of the map.
+pub spec fn never_jumps(piece: [Point]) -> Bool {
+  every i in 1..piece.size { (piece[i].longitude - piece[i - 1].longitude).abs() <= 180.0 }
+}
+
+fn is_on_date_line(point: Point) -> Bool { point.longitude.abs() == 180.0 }
+
+// The same place, moved to the map's edge beside its neighbor if it's on the date line.
+fn on_side_of(point: Point, neighbor: Point) -> Point {
+  if is_on_date_line(point) and neighbor.longitude != 0.0 {
+    edge_beside(neighbor, point.latitude)
+  } else {
+    point
+  }
+}
+
+// A point on whichever edge of the map is nearer to the neighbor.
+fn edge_beside(neighbor: Point, latitude: F64) -> Point {
+  Point(latitude, if neighbor.longitude < 0.0 { -180.0 } else { 180.0 }) catch e { panic("{e}") }
+}

@@ -4,7 +4,7 @@
 data Sample { x: F64, y: F64 }
 
 // Returns an x at which f is within the tolerance of zero. It returns none if f has the same sign
-// at both bounds, or if it runs out of steps or of floats to try.
+// at both bounds, if f gives a NaN, or if it runs out of steps or of floats to try.
 pub fn find_zero(
   low: F64,
   high: F64,
@@ -19,12 +19,13 @@ pub fn find_zero(
   if newest.y.abs() <= tolerance { return low }
   var other = Sample { x: high, y: f(high) }
   if other.y.abs() <= tolerance { return high }
-  if (newest.y < 0.0) == (other.y < 0.0) { return none }
+  if not (newest.y < 0.0 < other.y or other.y < 0.0 < newest.y) { return none }
 
   var x = (low + high) / 2.0
   for _ in 0..max_steps {
     y = f(x)
     if y.abs() <= tolerance { return x }
+    if y.is_nan() { return none }
 
     is_same_side = (y < 0.0) == (newest.y < 0.0)
     dropped = if is_same_side { newest } else { other }

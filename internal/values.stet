@@ -76,6 +76,10 @@ pub fn Trip.new(start: Point, bearing: F64, distance: F64) -> Trip fails Problem
   Trip { start, bearing: bearing.floor_mod(360.0), distance }
 }
 
+internal fn Trip.in_range(start: Point, bearing: F64, distance: F64) -> Trip {
+  Trip { start, bearing, distance }
+}
+
 // Where a trip ends, and the bearing that it has there.
 pub data Arrival { point: Point, bearing: F64 }
 

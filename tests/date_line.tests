@@ -1,0 +1,93 @@
+import ellipsoid { Ellipsoid, Point }
+import random
+import ./helpers { awkward_route, earth, globes, measured, millimeter }
+import ./plain { apart }
+
+// Splits a route along the equator, and writes out its pieces' longitudes.
+fn split(longitudes: [F64]) -> Text {
+  pieces = Ellipsoid.wgs84().split_at_date_line(longitudes.map(longitude => Point(0.0, longitude)))
+  pieces.map(piece => piece.map(point => "{point.longitude}").join(" ")).join(" | ")
+}
+
+test "a route is cut at each crossing, and nowhere else" {
+  expect split([170.0, -170.0]) == "170 180 | -180 -170"
+  expect split([-100.0, 100.0, 170.0, -175.0]) == "-100 -180 | 180 100 170 180 | -180 -175"
+  expect split([-80.0, 80.0, 179.0]) == "-80 80 179"
+  expect split([5.0]) == "5"
+  expect Ellipsoid.wgs84().split_at_date_line([]).is_empty()
+}
+
+test "a point on the line joins its own piece's edge, however it's written" {
+  line = each(180.0, -180.0)
+  expect split([170.0, line, -170.0]) == "170 180 | -180 -170"
+  expect split([170.0, line, 160.0]) == "170 180 160"
+  expect split([170.0, line]) == "170 180"
+  expect split([line, -line, -170.0]) == "-180 -180 -170"
+  expect split([-170.0, line, -line, 170.0]) == "-170 -180 -180 | 180 170"
+}
+
+test "a leg that runs straight over a pole isn't cut" {
+  expect split([90.0, -90.0]) == "90 -90"
+  expect split([0.0, 180.0]) == "0 180"
+}
+
+test "the cut is on the shortest way, and not on the map's straight line" {
+  // By symmetry, the way is at its most northerly halfway along.
+  (west, east) = (Point(50.0, 140.0), Point(50.0, -140.0))
+  way = measured(earth, west, east)
+  halfway = earth.walk(west, way.start_bearing, way.distance / 2.0)
+  pieces = Ellipsoid.wgs84().split_at_date_line([west, east])
+  expect pieces[0][1].latitude > 57.0
+  expect apart(earth.position(pieces[0][1]), halfway.position) <= millimeter
+}
+
+test "a leg to or from a pole is cut at the pole" {
+  (pole, other) = (Point(90.0, 170.0), Point(60.0, -170.0))
+  route = each([pole, other], [other, pole])
+  expect (Ellipsoid.wgs84().split_at_date_line(route)[1][0].latitude - 90.0).abs() <= 1e-11
+}
+
+test "a crossing that doesn't converge is named, and gets no made-up point" {
+  route = [Point(0.0, 100.0), Point(10.0, 170.0), Point(30.0, -170.0)]
+  hurried = Ellipsoid(earth.a, earth.b, max_search_steps: 1)
+  expect hurried.split_at_date_line(route) fails :leg_not_converged(1)
+}
+
+fn is_same_place(a: Point, b: Point) -> Bool {
+  a == b or (a.latitude == b.latitude and a.longitude.abs() == 180.0 and b.longitude.abs() == 180.0)
+}
+
+test "the pieces join up, keep the route's points, and add nothing to its length" (seed: u32) {
+  var rng = random.new(seed)
+  for globe in globes {
+    route = awkward_route(edit rng)
+    pieces = Ellipsoid(globe.a, globe.b).split_at_date_line(route)
+    var kept = 0, extra_length = 0.0
+    for i in 1..route.size {
+      extra_length -= measured(globe, route[i - 1], route[i]).distance
+    }
+
+    for n, piece in pieces {
+      expect piece.size >= min(2, route.size)
+      if n > 0 {
+        cut = pieces[n - 1][pieces[n - 1].size - 1]
+        expect cut.longitude.abs() == 180.0 and piece[0] == Point(cut.latitude, -cut.longitude)
+      }
+
+      for i, point in piece {
+        if kept < route.size and is_same_place(point, route[kept]) {
+          kept += 1
+        } else {
+          expect point.longitude.abs() == 180.0
+        }
+
+        if i > 0 {
+          extra_length += measured(globe, piece[i - 1], point).distance
+        }
+      }
+    }
+
+    expect kept == route.size
+    expect extra_length.abs() <= millimeter * F64(route.size)
+  }
+}
