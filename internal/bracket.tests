@@ -20,3 +20,7 @@ test "no zero is made up" {
   expect find_zero(0.0, 1.0, 1e-14, 200, x => if x == 0.0 { -1.0 } else { F64.nan() }) is none
   expect find_zero(0.0, 2.0, 1e-14, 2, x => x * x - 2.0) is none
 }
+
+test "a NaN between the bounds ends the search" {
+  expect find_zero(-1.0, 3.0, 1e-14, 200, x => if x == 1.0 { F64.nan() } else { x }) is none
+}

@@ -1,4 +1,4 @@
-import ellipsoid { Ellipsoid, Point, Trip }
+import ellipsoid { Ellipsoid, Point, Problem, Trip }
 
 test "a sphere or a flattened globe is accepted" {
   expect Ellipsoid(6_371_000.0, each(6_371_000.0, 6_350_000.0, 1.0)) succeeds
@@ -36,4 +36,9 @@ test "a trip needs a finite bearing and distance" {
   expect Trip(Point(0.0, 0.0), bad, 1.0) fails :bad_bearing
   expect Trip(Point(0.0, 0.0), 1.0, bad) fails :bad_distance
   expect Trip(Point(0.0, 0.0), -90.0, 1.0).bearing == 270.0
+}
+
+test "a problem can be shown to a person" {
+  expect "{Problem.bad_latitude}" == "a latitude must be from -90 to 90 degrees"
+  expect "{Problem.leg_not_converged(3)}" == "the leg that starts at index 3 didn't converge"
 }

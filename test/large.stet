@@ -1,0 +1,37 @@
+// Runs a large batch through the package as a program does, and compares it with the plain version.
+import ellipsoid { Ellipsoid, Point, Trip }
+import random { Rng }
+import ../tests/plain { Globe, apart }
+
+// This isn't a multiple of the number of lanes.
+const pair_count = 200_003
+
+fn any_point(edit rng: Rng) -> Point {
+  Point((rng.float() * 2.0 - 1.0).asin().to_degrees(), rng.float() * 360.0 - 180.0)
+}
+
+fn main() -> u8 {
+  var rng = random.new(7)
+  starts = List.filled_by(pair_count, _ => any_point(edit rng))
+  ends = List.filled_by(pair_count, _ => any_point(edit rng))
+  earth = Ellipsoid.wgs84()
+  plain_earth = Globe { a: 6_378_137.0, b: 6_356_752.314245179 }
+
+  var trips = List<Trip>(), worst_distance = 0.0, worst_miss = 0.0
+  for i, solution in earth.measure(starts, ends) {
+    :converged(way) = solution else panic("pair {i} didn't converge")
+    expected = plain_earth.vincenty(starts[i], ends[i])?.distance
+      else plain_earth.distance_by_bisection(starts[i], ends[i])
+    worst_distance = max(worst_distance, (way.distance - expected).abs())
+    trips.push(Trip(starts[i], way.start_bearing, way.distance))
+  }
+
+  for i, solution in earth.destinations(trips) {
+    :converged(arrival) = solution else panic("trip {i} didn't converge")
+    miss = apart(plain_earth.position(arrival.point), plain_earth.position(ends[i]))
+    worst_miss = max(worst_miss, miss)
+  }
+
+  Console.print("distances differ by up to {worst_distance} m, and trips miss by {worst_miss} m")
+  if worst_distance <= 0.001 and worst_miss <= 0.001 { 0 } else { 1 }
+}
