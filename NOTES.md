@@ -1,8 +1,9 @@
 # Notes
 
 ## Open questions
-- **How flat may a globe be?** SPEC.md gives no limit, but Vincenty's series are only good to a millimeter on a globe that's about as round as Mars. So any flattening is accepted, and a flatter globe gets the slower search for every pair.
+- **How flat may a globe be?** SPEC.md gives no limit, but Vincenty's series are only good to a millimeter on a globe that's about as round as the Earth. Any flattening is accepted, and a way that the series can't be trusted with gets the slower search.
 - **What's the unit?** SPEC.md speaks of a millimeter, so radii and distances are in meters. Angles are in degrees.
+- **May splitting rewrite a point that's exactly on the date line?** It does: 180 becomes -180, or the reverse, to match the edge of the map that its piece is on. It's the same place, and otherwise a route that only touched the line would get a piece of one point. Adding points never does this.
 
 ## Rules that must always hold
 1. A distance is within a millimeter of the plain version's, and it's the length of the shortest way, even between nearly opposite points.
@@ -12,3 +13,15 @@
 5. Adding points to a route keeps every original point, unchanged and in order.
 6. No part of a split route jumps across the map.
 7. A coordinate or a radius that makes no sense is refused, and never turns into a number.
+
+## Other rules
+- From a place to itself, the distance and both bearings are 0.
+- At a pole, a bearing is read as if the point were just short of the pole, on the longitude that it was given with.
+- Where two ways are equally short, as between opposite points, the one on the start's side of the equator is chosen. From the equator itself, it's the northern one.
+- A trip may have any finite bearing, and a negative distance goes backward.
+- A trip of more than 5,000 laps is `not_converged`, since rounding would spoil its answer. Laps are counted in swings north and south, which come faster near the equator of a very flat globe.
+- The millimeter holds for radii up to 10 million km. On a larger globe, a float's rounding is too coarse for it.
+- The date line is the 180th meridian, without the political line's bends.
+- A leg whose ends are exactly 180 degrees of longitude apart runs over a pole, and isn't cut. Any other leg to or from a pole is cut at the pole, if its longitudes are more than 180 degrees apart.
+- An empty route has no points added, and splits into no pieces.
+- `max_points` has no default limit, so a tiny spacing can fill memory.
