@@ -11,8 +11,8 @@ import ./internal/direct_lanes
 import ./internal/direct_search
 import ./internal/inverse_lanes
 import ./internal/inverse_search
-import ./internal/series
 import ./internal/lanes { lane_count }
+import ./internal/series
 import ./internal/shape { Shape }
 import ./internal/values
 
@@ -26,6 +26,9 @@ pub type Problem = values.Problem
 // The hardest pairs take about half this many steps, and most take fewer than 15.
 pub const default_search_steps = 200
 
+// On a larger globe, a distance could overflow a float.
+pub const max_radius = 1e307
+
 // A globe that's flattened at the poles, or a sphere.
 pub type Ellipsoid { shape: Shape, max_search_steps: Size }
 
@@ -36,12 +39,9 @@ pub fn Ellipsoid.new(
   polar_radius: F64,
   max_search_steps: Size = default_search_steps,
 ) -> Ellipsoid fails Problem {
-  claim succeeds == (0.0 < polar_radius <= equatorial_radius and equatorial_radius.is_finite())
+  claim succeeds == (0.0 < polar_radius <= equatorial_radius <= max_radius)
 
-  if not (0.0 < polar_radius <= equatorial_radius and equatorial_radius.is_finite()) {
-    fail :bad_radii
-  }
-
+  if not (0.0 < polar_radius <= equatorial_radius <= max_radius) { fail :bad_radii }
   Ellipsoid { shape: Shape(equatorial_radius, polar_radius), max_search_steps }
 }
 

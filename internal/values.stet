@@ -15,7 +15,7 @@ pub type Problem =
 pub Problem is Shown {
   fn text(self) -> Text {
     match self {
-      :bad_radii => "the radii must be finite and above 0, and the polar one can't be the larger"
+      :bad_radii => "the radii must have 0 < polar <= equatorial <= 1e307"
       :bad_latitude => "a latitude must be from -90 to 90 degrees"
       :bad_longitude => "a longitude must be finite"
       :bad_bearing => "a bearing must be finite"

@@ -1,14 +1,21 @@
-import ellipsoid { Ellipsoid, Point, Problem, Trip }
+import ellipsoid { Ellipsoid, Point, Problem, Trip, max_radius }
 
 test "a sphere or a flattened globe is accepted" {
   expect Ellipsoid(6_371_000.0, each(6_371_000.0, 6_350_000.0, 1.0)) succeeds
 }
 
 test "radii that make no sense are refused" {
-  bad = each(0.0, -1.0, F64.nan(), F64.infinity())
+  bad = each(0.0, -1.0, F64.max_value(), F64.nan(), F64.infinity())
   expect Ellipsoid(bad, 1.0) fails :bad_radii
   expect Ellipsoid(1.0, bad) fails :bad_radii
   expect Ellipsoid(bad, bad) fails :bad_radii
+}
+
+test "the largest globe's distances don't overflow" {
+  globe = Ellipsoid(max_radius, max_radius * each(1.0, 0.5))
+  route = [Point(10.0, 91.0), Point(-10.0, -91.0)]
+  expect globe.measure(route[..1], route[1..])[0] is :converged(way) and way.distance.is_finite()
+  expect globe.split_at_date_line(route).size == 2
 }
 
 test "swapped radii are refused" { expect Ellipsoid(6_356_752.0, 6_378_137.0) fails :bad_radii }
