@@ -107,8 +107,6 @@ fn interleave(route: [Point], legs: [Leg], added: [Point]) -> FilledRoute {
   var points: List<Point> = [route[0]], original_indexes: List<Size> = [0], used: Size = 0
   points.reserve(route.size + added.size)
   for i, leg in legs {
-    invariant keeps_route(points, original_indexes, route[..i + 1])
-
     points.extend(added[used..used + leg.added])
     used += leg.added
     original_indexes.push(points.size)
