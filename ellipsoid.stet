@@ -10,9 +10,9 @@ import ./internal/date_line
 import ./internal/direct_lanes
 import ./internal/direct_search
 import ./internal/inverse_lanes
+import ./internal/inverse_quick
 import ./internal/inverse_search
-import ./internal/lanes { lane_count }
-import ./internal/series
+import ./internal/lanes { add_unsettled, all_lanes, gathered, lane_count, padded, width }
 import ./internal/shape { Shape }
 import ./internal/values
 
@@ -28,6 +28,9 @@ pub const default_search_steps = 200
 
 // On a larger globe, a distance could overflow a float.
 pub const max_radius = 1e307
+
+// What the quick lanes leave unsettled is saved up to about this many, to fill the patient lanes.
+const max_unsettled = 128
 
 // A globe that's flattened at the poles, or a sphere.
 pub type Ellipsoid { shape: Shape, max_search_steps: Size }
@@ -56,33 +59,59 @@ pub fn Ellipsoid.wgs84() -> Ellipsoid {
 // Finds the shortest way from each start to the end that has the same index.
 pub fn Ellipsoid.measure(self, starts: [Point], ends: [Point]) -> List<Solution<Geodesic>>
     fails Problem {
-  claim fails == (starts.size != ends.size)
-  claim if succeeds { result.size == starts.size }
+  tested claim fails == (starts.size != ends.size)
+  tested claim if succeeds { result.size == starts.size }
 
   if starts.size != ends.size { fail :different_sizes }
 
-  max_arc = series.max_arc(@shape)
   var solutions = List<Solution<Geodesic>>()
-  solutions.reserve(starts.size)
-  for first in 0..starts.size by lane_count {
-    last = min(first + lane_count, starts.size)
-    block = inverse_lanes.solve(@shape, starts[first..last], ends[first..last], max_arc)
-    for i in first..last {
-      solutions.push(match block.settled_way(i - first) {
-        some(way) => :converged(way)
-        none => inverse_search.solve(@shape, starts[i], ends[i], @max_search_steps)
-      })
+  var unsettled = List<Size>()
+  var block = inverse_quick.Block {}
+  solutions.reserve_exact(starts.size)
+  for first in 0..starts.size by width {
+    count = min(width, starts.size - first)
+    if count == width {
+      block.solve(@shape, starts[first..first + width], ends[first..first + width])
+    } else {
+      block.solve(@shape, padded(starts[first..]), padded(ends[first..]))
+    }
+
+    // This is faster than testing each lane. The unsettled ones are all written over below.
+    for k in 0..count { solutions.push(:converged(block.way(k))) }
+    if block.settled != all_lanes { add_unsettled(edit unsettled, block.settled, first, count) }
+    if unsettled.size >= max_unsettled or first + count == starts.size {
+      @measure_patiently(starts, ends, unsettled, edit solutions)
+      unsettled.clear()
     }
   }
 
   solutions
 }
 
+// Measures the pairs at some indexes, and puts their answers in the same places.
+fn Ellipsoid.measure_patiently(
+  self,
+  starts: [Point],
+  ends: [Point],
+  indexes: [Size],
+  edit solutions: [Solution<Geodesic>],
+) {
+  for group in indexes.chunks(lane_count) {
+    block = inverse_lanes.solve(@shape, gathered(starts, group), gathered(ends, group))
+    for k, i in group {
+      solutions[i] = match block.settled_way(k) {
+        some(way) => :converged(way)
+        none => inverse_search.solve(@shape, starts[i], ends[i], @max_search_steps)
+      }
+    }
+  }
+}
+
 // Finds where each trip ends, if it goes straight ahead all the way.
 pub fn Ellipsoid.destinations(self, trips: [Trip]) -> List<Solution<Arrival>> {
   claim result.size == trips.size
 
-  max_arc = min(series.max_arc(@shape), direct_search.max_arc)
+  max_arc = min(@shape.series.max_arc, direct_search.max_arc)
   var solutions = List<Solution<Arrival>>()
   solutions.reserve(trips.size)
   for first in 0..trips.size by lane_count {

@@ -28,7 +28,7 @@ pub fn solve(shape: Shape, trips: [Trip], max_arc: F64) -> Block {
   require 1 <= trips.size <= lane_count
 
   if trips.size == lane_count { return solve_full(shape, trips, max_arc) }
-  solve_full(shape, padded(trips), max_arc)
+  solve_full(shape, padded(trips)[..lane_count], max_arc)
 }
 
 simd fn solve_full(shape: Shape, trips: [Trip], max_arc: F64) -> Block {
@@ -42,8 +42,8 @@ simd fn solve_full(shape: Shape, trips: [Trip], max_arc: F64) -> Block {
     bearing.set(k, departure.bearing)
     phase.set(k, phase_of(departure))
     sin_azimuth[k] = departure.sin_azimuth()
-    ripple[k] = series.ripple(shape, sin_azimuth[k])
-    mean_radians[k] = trips[k].distance / series.meters_per_radian(shape, sin_azimuth[k])
+    ripple[k] = shape.series.ripple(sin_azimuth[k])
+    mean_radians[k] = trips[k].distance / shape.series.meters_per_radian(sin_azimuth[k])
     mean_angle.set(k, Angle.of_radians(mean_radians[k]))
   }
 
@@ -90,7 +90,8 @@ simd fn solve_full(shape: Shape, trips: [Trip], max_arc: F64) -> Block {
     }
 
     departure = Departure { latitude: latitude.get(k), bearing: bearing.get(k) }
-    landing = departure.land(shape, trips[k].start.longitude, arc.angle, arc.longitude_shift(shape))
+    landing =
+      departure.land(shape, trips[k].start.longitude, arc.angle, arc.longitude_shift(shape.series))
     block.latitude[k] = landing.latitude
     block.longitude[k] = landing.longitude
     block.bearing[k] = landing.bearing

@@ -1,9 +1,10 @@
-// Vincenty's iteration for the way between two points, with one pair in each lane.
+// Vincenty's iteration for the way between two points, with one pair in each lane. These are the
+// patient lanes, for the pairs that inverse_quick.stet leaves unsettled.
 //
 // The unknown is the shift: how much farther apart in longitude the points are on the auxiliary
 // sphere than on the globe. A guess gives an arc, and the arc gives a better guess. The shift is
 // small, so each round turns the first round's angles by a short series, and calls no full sine.
-import ./lanes { AngleRow, Lane, Row, lane_count, padded, zeros }
+import ./lanes { AngleRow, Lane, Row, lane_count, zeros }
 import ./series { Arc }
 import ./shape { Shape }
 import ./trig { Angle, atan2, bearing_of, max_small_angle }
@@ -26,17 +27,8 @@ pub inline fn Block.settled_way(self, lane: Lane) -> Geodesic? {
   }
 }
 
-// A pair that's `max_arc` radians apart or more is left unsettled.
-pub fn solve(shape: Shape, starts: [Point], ends: [Point], max_arc: F64) -> Block {
-  require 1 <= starts.size <= lane_count, ends.size == starts.size
-
-  if starts.size == lane_count { return solve_full(shape, starts, ends, max_arc) }
-  solve_full(shape, padded(starts), padded(ends), max_arc)
-}
-
-simd fn solve_full(shape: Shape, starts: [Point], ends: [Point], max_arc: F64) -> Block {
-  require starts.size == lane_count, ends.size == lane_count
-
+// A pair that's too far apart for the series is left unsettled.
+pub simd fn solve(shape: Shape, starts: [Point; lane_count], ends: [Point; lane_count]) -> Block {
   var start = AngleRow {}, end = AngleRow {}, gap = AngleRow {}
   for k in 0..lane_count {
     start.set(k, shape.reduced_latitude(starts[k].latitude))
@@ -52,7 +44,7 @@ simd fn solve_full(shape: Shape, starts: [Point], ends: [Point], max_arc: F64) -
     arc = pair.arc(angle, atan2(angle.sin, angle.cos))
     first_angle.set(k, angle)
     first_radians[k] = arc.radians
-    shift[k] = arc.longitude_shift(shape) * pair.newton_factor(arc, shape)
+    shift[k] = arc.longitude_shift(shape.series) * pair.newton_factor(arc, shape)
   }
 
   var block = Block {
@@ -75,7 +67,7 @@ simd fn solve_full(shape: Shape, starts: [Point], ends: [Point], max_arc: F64) -
 
       angle = pair.separation()
       arc = pair.arc(angle, first_radians[k] + angle.small_turn_from(first_angle.get(k)))
-      error = arc.longitude_shift(shape) - shift[k]
+      error = arc.longitude_shift(shape.series) - shift[k]
 
       // An arc that the shift has carried past the opposite meridian isn't the shortest way.
       is_settled = (error.abs() <= series.tolerance * shift[k].abs())
@@ -106,9 +98,9 @@ simd fn solve_full(shape: Shape, starts: [Point], ends: [Point], max_arc: F64) -
       middle: middle[k],
     }
 
-    block.settled[k] = if arc.radians.abs() < max_arc { block.settled[k] } else { 0 }
-    excess = arc.excess(series.ripple(shape, arc.sin_azimuth))
-    block.distance[k] = series.meters_per_radian(shape, arc.sin_azimuth) * (arc.radians - excess)
+    block.settled[k] = if arc.radians.abs() < shape.series.max_arc { block.settled[k] } else { 0 }
+    excess = arc.excess(shape.series.ripple(arc.sin_azimuth))
+    block.distance[k] = shape.series.meters_per_radian(arc.sin_azimuth) * (arc.radians - excess)
     block.start_bearing[k] = bearing_of(pair.east_at_start(), pair.north_at_start())
     block.end_bearing[k] = bearing_of(pair.east_at_end(), pair.north_at_end())
   }
@@ -143,8 +135,7 @@ inline fn Pair.separation(self) -> Angle {
 // The arc between the points, given their separation in both forms.
 inline fn Pair.arc(self, angle: Angle, radians: F64) -> Arc {
   sin_azimuth = @start.cos * @end.cos * @gap.sin * cosecant(angle)
-  middle = sin_azimuth.mul_add(-sin_azimuth, 1.0).mul_add(angle.cos, -2.0 * @start.sin * @end.sin)
-  Arc { radians, angle, sin_azimuth, middle }
+  Arc.between(radians, angle, sin_azimuth, @start.sin * @end.sin)
 }
 
 // Vincenty takes the arc's shift as his next guess. Scaling that step by this factor, as Newton's

@@ -1,15 +1,36 @@
 // Rows of numbers, with one problem in each lane. A loop over a row becomes vector instructions.
+import masks
+import ./series { Arc }
 import ./trig { Angle }
 
-// A row is several vectors, so that the processor has other work while one waits for a division.
+// The quick lanes get every problem first. A row is several vectors, so that the processor has
+// other work while one waits for its last step. Only a short loop over such a row is unrolled,
+// which is why the solvers are written as many.
+pub const width = 32
+
+// The patient lanes get the few problems that are left, and iterate until all have settled.
 pub const lane_count = 16
 
 pub type Lane = Int where 0 <= it < lane_count
+pub type WideLane = Int where 0 <= it < width
 pub type Row = [F64; lane_count]
+pub type WideRow = [F64; width]
 
 pub const zeros: Row = [0.0; lane_count]
+pub const wide_zeros: WideRow = [0.0; width]
+
+// A bit for each quick lane.
+pub type Mask = u32
+
+pub const all_lanes: Mask = 0xffff_ffff
+
+// Two halves compile to mask instructions, where one whole row would go through a vector of bytes.
+pub inline fn mask_of(is_set: fn(WideLane) -> Bool) -> Mask {
+  u32(masks.bitmask_x16(k => is_set(k))) | (u32(masks.bitmask_x16(k => is_set(k + 16))) << 16)
+}
 
 pub data AngleRow { sin: Row = zeros, cos: Row = zeros }
+pub data WideAngles { sin: WideRow = wide_zeros, cos: WideRow = wide_zeros }
 
 pub inline fn AngleRow.get(self, lane: Lane) -> Angle { Angle { sin: @sin[lane], cos: @cos[lane] } }
 
@@ -18,11 +39,72 @@ pub inline fn AngleRow.set(edit self, lane: Lane, angle: Angle) {
   @cos[lane] = angle.cos
 }
 
-// Fills the spare lanes with the first item, which adds no rounds to the block's iteration.
-pub fn padded<T: Plain>(items: [T]) -> [T; lane_count] {
-  require 1 <= items.size <= lane_count
+pub inline fn WideAngles.get(self, lane: WideLane) -> Angle {
+  Angle { sin: @sin[lane], cos: @cos[lane] }
+}
 
-  var block = [items[0]; lane_count]
+pub inline fn WideAngles.set(edit self, lane: WideLane, angle: Angle) {
+  @sin[lane] = angle.sin
+  @cos[lane] = angle.cos
+}
+
+pub data WideArcs {
+  radians: WideRow = wide_zeros,
+  sin: WideRow = wide_zeros,
+  cos: WideRow = wide_zeros,
+  sin_azimuth: WideRow = wide_zeros,
+  middle: WideRow = wide_zeros,
+}
+
+pub inline fn WideArcs.get(self, lane: WideLane) -> Arc {
+  Arc {
+    radians: @radians[lane],
+    angle: Angle { sin: @sin[lane], cos: @cos[lane] },
+    sin_azimuth: @sin_azimuth[lane],
+    middle: @middle[lane],
+  }
+}
+
+pub inline fn WideArcs.set(edit self, lane: WideLane, arc: Arc) {
+  (@radians[lane], @sin[lane], @cos[lane]) = (arc.radians, arc.angle.sin, arc.angle.cos)
+  (@sin_azimuth[lane], @middle[lane]) = (arc.sin_azimuth, arc.middle)
+}
+
+// The angles of the last row of numbers that was seen. A row of a table has the same start in every
+// block, so its angles are only worked out once. No number equals the NaNs that this begins with.
+pub data Remembered { numbers: WideRow = [F64.nan(); width], angles: WideAngles = WideAngles {} }
+
+pub inline fn Remembered.update(edit self, numbers: WideRow, angle_of: fn(F64) -> Angle) {
+  if mask_of(k => numbers[k] != @numbers[k]) == 0 { return }
+  for k in 0..width {
+    @numbers[k] = numbers[k]
+    @angles.set(k, angle_of(numbers[k]))
+  }
+}
+
+// Fills the spare lanes with the first item.
+pub fn padded<T: Plain>(items: [T]) -> [T; width] {
+  require 1 <= items.size <= width
+
+  var block = [items[0]; width]
   block[..items.size].copy_from(items)
+  block
+}
+
+// Adds the index of each of a block's first `count` lanes that hasn't settled.
+pub fn add_unsettled(edit indexes: List<Size>, settled: Mask, first: Size, count: Size) {
+  var rest = u64(~settled)
+  while rest != 0 and masks.first_set_bit(rest) < count {
+    indexes.push(first + masks.first_set_bit(rest))
+    rest = masks.clear_first_set_bit(rest)
+  }
+}
+
+// The items at some indexes. Spare lanes get the first of them, which adds no rounds to the block.
+pub fn gathered<T: Plain>(items: [T], indexes: [Size]) -> [T; lane_count] {
+  require 1 <= indexes.size <= lane_count
+
+  var block = [items[indexes[0]]; lane_count]
+  for k, i in indexes { block[k] = items[i] }
   block
 }

@@ -4,7 +4,6 @@
 // The paper divides by cos^2(alpha) to get cos(2 sigma_m), and needs a special case for the
 // equator. But B and C are multiples of cos^2(alpha), so here that factor is moved from them to
 // cos(2 sigma_m), and nothing is divided.
-import ./shape { Shape }
 import ./trig { Angle, polynomial }
 
 // An iteration has settled when a round would change its correction by no more than this fraction.
@@ -18,14 +17,53 @@ const error_budget = 0.0005
 // With more flattening than this, a shift could be too large for trig.stet's small angles.
 const max_flattening = 1.0 / 150.0
 
-// The longest arc that the series can be trusted with, in radians. Their error grows with the arc
-// and with the fourth power of the flattening, whose factor here was found by experiment. On the
-// Earth it's a lap and a half, and on Mars a third of a lap.
-pub fn max_arc(shape: Shape) -> F64 {
-  f = shape.flattening
-  if f > max_flattening { return 0.0 }
-  error_per_radian = shape.equatorial_radius * (f.powi(4) / 16.0 + f * tolerance)
-  error_budget / error_per_radian
+// What quick_trig.stet's functions can add up to in one answer, in radians.
+const quick_trig_error = 1e-13
+
+// A globe's series. Each list of terms is a polynomial in cos^2(alpha), highest power first.
+pub data Series {
+  meters_terms: [F64; 5],  // b A
+  ripple_terms: [F64; 4],  // B / cos^2(alpha)
+  c_terms: [F64; 2],       // C / cos^2(alpha)
+  shift_terms: [F64; 3],   // (1 - C) f
+  // The longest arc that the series can be trusted with, in radians. On the Earth it's a lap and a
+  // half, and on Mars a third of a lap.
+  max_arc: F64,
+  // The same for the quick lanes. It isn't above 0 on a globe that's too large for them.
+  max_quick_arc: F64,
+}
+
+// `e2` is the second eccentricity, squared.
+pub fn Series.new(a: F64, b: F64, f: F64, e2: F64) -> Series {
+  (e4, e6, e8) = (e2 * e2, e2 * e2 * e2, e2 * e2 * e2 * e2)
+  (c1, c0) = (f * f * (-3.0 / 16.0), f * (1.0 + f) / 4.0)
+
+  // The error grows with the arc and with the fourth power of the flattening, whose factor here was
+  // found by experiment.
+  error_per_radian = a * (f.powi(4) / 16.0 + f * tolerance)
+  max_arc = if f > max_flattening { 0.0 } else { error_budget / error_per_radian }
+
+  // What the quick lanes' last step leaves can add a quarter to that.
+  quick_share = 0.8 * (1.0 - a * quick_trig_error / error_budget)
+  Series {
+    meters_terms: [
+      b * e8 * (-175.0 / 16384.0),
+      b * e6 * (320.0 / 16384.0),
+      b * e4 * (-768.0 / 16384.0),
+      b * e2 * (4096.0 / 16384.0),
+      b,
+    ],
+    ripple_terms: [
+      e8 * (-47.0 / 1024.0),
+      e6 * (74.0 / 1024.0),
+      e4 * (-128.0 / 1024.0),
+      e2 * (256.0 / 1024.0),
+    ],
+    c_terms: [c1, c0],
+    shift_terms: [-f * c1, -f * c0, f],
+    max_arc,
+    max_quick_arc: max_arc * quick_share,
+  }
 }
 
 pub data Arc {
@@ -37,38 +75,41 @@ pub data Arc {
   middle: F64,
 }
 
+// `sine_product` is that of the latitudes at the arc's two ends.
+pub inline fn Arc.between(radians: F64, angle: Angle, sin_azimuth: F64, sine_product: F64) -> Arc {
+  middle = sine_product.mul_add(-2.0, cos_squared(sin_azimuth) * angle.cos)
+  Arc { radians, angle, sin_azimuth, middle }
+}
+
 inline fn cos_squared(sine: F64) -> F64 { sine.mul_add(-sine, 1.0) }
 
 // The meters in a radian of arc, on average around the circle: b A.
-pub inline fn meters_per_radian(shape: Shape, sin_azimuth: F64) -> F64 {
-  u_squared = shape.second_eccentricity_squared * cos_squared(sin_azimuth)
-  terms = [-175.0 / 16384.0, 320.0 / 16384.0, -768.0 / 16384.0, 4096.0 / 16384.0, 1.0]
-  shape.polar_radius * polynomial(u_squared, terms)
+pub inline fn Series.meters_per_radian(self, sin_azimuth: F64) -> F64 {
+  polynomial(cos_squared(sin_azimuth), @meters_terms)
 }
 
 // How much a radian's length varies around the circle: B / cos^2(alpha).
-pub inline fn ripple(shape: Shape, sin_azimuth: F64) -> F64 {
-  u_squared = shape.second_eccentricity_squared * cos_squared(sin_azimuth)
-  terms = [-47.0 / 1024.0, 74.0 / 1024.0, -128.0 / 1024.0, 256.0 / 1024.0]
-  shape.second_eccentricity_squared * polynomial(u_squared, terms)
+pub inline fn Series.ripple(self, sin_azimuth: F64) -> F64 {
+  polynomial(cos_squared(sin_azimuth), @ripple_terms)
 }
+
+inline fn Arc.cos_fourth(self) -> F64 { cos_squared(@sin_azimuth) * cos_squared(@sin_azimuth) }
+
+// cos^4(alpha) cos(4 sigma_m)
+inline fn Arc.double_middle(self) -> F64 { (@middle + @middle).mul_add(@middle, -@cos_fourth()) }
 
 // The radians that the arc has beyond what its length would take on average: delta sigma.
 pub inline fn Arc.excess(self, ripple: F64) -> F64 {
-  cos_fourth = cos_squared(@sin_azimuth) * cos_squared(@sin_azimuth)
-  middle_squared = @middle * @middle
-  second = @angle.cos * middle_squared.mul_add(2.0, -cos_fourth)
-  third = @middle * (@angle.sin * @angle.sin).mul_add(4.0, -3.0)
-    * middle_squared.mul_add(4.0, -3.0 * cos_fourth)
-  ripple * @angle.sin * polynomial(ripple, [third * (-1.0 / 24.0), second * 0.25, @middle])
+  second = @angle.cos * @double_middle()
+  third = @middle * (@angle.sin * @angle.sin).mul_add(-1.0 / 6.0, 1.0 / 8.0)
+    * @double_middle().mul_add(2.0, -@cos_fourth())
+  ripple * @angle.sin * polynomial(ripple, [third, second * 0.25, @middle])
 }
 
 // How much more longitude the arc spans on the sphere than on the globe, in radians: lambda - L.
-pub inline fn Arc.longitude_shift(self, shape: Shape) -> F64 {
-  f = shape.flattening
+pub inline fn Arc.longitude_shift(self, series: Series) -> F64 {
   cos_square = cos_squared(@sin_azimuth)
-  c = f * (1.0 / 16.0) * f.mul_add(cos_square.mul_add(-3.0, 4.0), 4.0)
-  second = @angle.cos * (@middle * @middle).mul_add(2.0, -cos_square * cos_square)
-  sum = (c * @angle.sin).mul_add(c.mul_add(second, @middle), @radians)
-  c.mul_add(-cos_square, 1.0) * f * @sin_azimuth * sum
+  c = polynomial(cos_square, series.c_terms)
+  sum = (c * @angle.sin).mul_add(c.mul_add(@angle.cos * @double_middle(), @middle), @radians)
+  polynomial(cos_square, series.shift_terms) * @sin_azimuth * sum
 }

@@ -1,5 +1,7 @@
 // A globe's size, and the ratios that the solvers work with.
-import ./trig { Angle }
+import ./quick_trig
+import ./series { Series }
+import ./trig { Angle, polynomial }
 
 // A point on the equator or at a pole may be moved this many radians off it. That's too little to
 // change a distance, and gives every bearing from there a circle of its own.
@@ -12,9 +14,9 @@ pub data Shape {
   axis_ratio: F64,
   flattening: F64,
   eccentricity_squared: F64,
-  second_eccentricity_squared: F64,
   // The widest arc beside the equator that integrals.stet can take in one panel, in radians.
   equator_panel: F64,
+  series: Series,
 }
 
 pub fn Shape.new(equatorial_radius: F64, polar_radius: F64) -> Shape {
@@ -23,16 +25,17 @@ pub fn Shape.new(equatorial_radius: F64, polar_radius: F64) -> Shape {
   // The ratio's square mustn't underflow. A thinner globe is the same disc, to 80 digits.
   axis_ratio = max(polar_radius / equatorial_radius, 1e-100)
   eccentricity_squared = flattening * (2.0 - flattening)
+  second_eccentricity_squared = eccentricity_squared / (axis_ratio * axis_ratio)
   Shape {
     equatorial_radius,
     polar_radius,
     axis_ratio,
     flattening,
     eccentricity_squared,
-    second_eccentricity_squared: eccentricity_squared / (axis_ratio * axis_ratio),
     // That's how far off the real line the integrands' singularities are. A panel of 1e-8 is off by
     // at most its square, whatever they do there.
     equator_panel: max((axis_ratio / eccentricity_squared.sqrt()).asinh(), 1e-8),
+    series: Series(equatorial_radius, polar_radius, flattening, second_eccentricity_squared),
   }
 }
 
@@ -40,4 +43,17 @@ pub fn Shape.new(equatorial_radius: F64, polar_radius: F64) -> Shape {
 pub inline fn Shape.reduced_latitude(self, degrees: F64) -> Angle {
   latitude = Angle.of_degrees(degrees)
   Angle.of_vector(@axis_ratio * latitude.sin, latitude.cos)
+}
+
+// A minimax fit for 1 / sqrt(1 - x), up to the e^2 of the flattest globe that the series allow.
+const inverse_root_terms = [
+  0.25514938146795896, 0.2733043508193837, 0.31250088534364795, 0.37499999743455714,
+  0.5000000000024126, 1.0,
+]
+
+// The same with no root or division, for a globe that the series allow.
+pub inline fn Shape.quick_reduced_latitude(self, degrees: F64) -> Angle {
+  latitude = quick_trig.latitude_angle(degrees)
+  scale = polynomial(latitude.sin * latitude.sin * @eccentricity_squared, inverse_root_terms)
+  latitude.scaled(@axis_ratio * scale, scale)
 }

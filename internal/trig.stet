@@ -29,7 +29,7 @@ const tan_22_5_degrees = 0.41421356237309503
 pub const max_small_angle = 0.025
 
 // The terms have the highest power first.
-pub inline fn polynomial<n>(x: F64, terms: [F64; n]) -> F64 {
+pub inline fn polynomial<T: Float, n>(x: T, terms: [T; n]) -> T {
   var sum = terms[0]
   for i in 1..n { sum = sum.mul_add(x, terms[i]) }
   sum

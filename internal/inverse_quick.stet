@@ -1,0 +1,157 @@
+// Vincenty's iteration for the way between two points, in a fixed three rounds, with one pair in
+// each lane. That settles all but the pairs that are within a few degrees of opposite.
+//
+// The unknown is the shift, as in inverse_lanes.stet. The first two rounds are in
+// first_rounds.stet. The third has full precision, and its step is so small that the answers are
+// moved along their slopes instead of being worked out again. Each pair is mirrored so that it
+// heads east.
+import math { pi }
+import ./first_rounds
+import ./lanes { Mask, Remembered, WideAngles, WideArcs, WideRow, mask_of, wide_zeros, width }
+import ./quick_trig { compass_bearing, half_turn_angle, half_turn_degrees, wrapped }
+import ./series { Arc }
+import ./shape { Shape }
+import ./values { Geodesic, Point }
+
+// The last round may change the shift by this fraction of the flattening times the arc. Newton's
+// step leaves about 1e-5 of that, which is the series' tolerance.
+const max_change = 1e-5
+
+// Within 8 degrees of the opposite point, Newton's step leaves more.
+const max_radians = 3.0
+
+// Over a shorter arc, rounding keeps the bearings' vectors from having a length of 1.
+const min_sine = 1e-6
+
+pub data Block {
+  settled: Mask = 0,
+  distance: WideRow = wide_zeros,
+  start_bearing: WideRow = wide_zeros,
+  end_bearing: WideRow = wide_zeros,
+  start_latitudes: Remembered = Remembered {},
+}
+
+// The numbers mean nothing unless the lane has settled.
+pub inline fn Block.way(self, lane: Size) -> Geodesic {
+  Geodesic {
+    distance: @distance[lane],
+    start_bearing: @start_bearing[lane],
+    end_bearing: @end_bearing[lane],
+  }
+}
+
+pub simd fn Block.solve(edit self, shape: Shape, starts: [Point], ends: [Point]) {
+  require starts.size == width, ends.size == width
+
+  var from = wide_zeros, to = wide_zeros, gap = wide_zeros
+  for k in 0..width {
+    (from[k], to[k]) = (starts[k].latitude, ends[k].latitude)
+    gap[k] = wrapped(ends[k].longitude - starts[k].longitude)
+  }
+
+  @iterate(shape, from, to, gap)
+}
+
+// `from` and `to` are latitudes, and `gap` is the degrees east from one to the other.
+inline fn Block.iterate(edit self, shape: Shape, from: WideRow, to: WideRow, gap: WideRow) {
+  @start_latitudes.update(from, degrees => shape.quick_reduced_latitude(degrees))
+  start = @start_latitudes.angles
+  var end = WideAngles {}
+  for k in 0..width { end.set(k, shape.quick_reduced_latitude(to[k])) }
+
+  (shift, newton_factor) = guesses(shape, start, end, gap)
+  var turn = WideAngles {}
+  for k in 0..width { turn.set(k, half_turn_angle(gap[k].abs() + shift[k])) }
+
+  // These are the bearings at the two ends. At first they're scaled by the sine of the arc.
+  var leaving = WideAngles {}, arriving = WideAngles {}
+  for k in 0..width {
+    (cos_sin, sin_cos) = (start.cos[k] * end.sin[k], start.sin[k] * end.cos[k])
+    leaving.sin[k] = end.cos[k] * turn.sin[k]
+    leaving.cos[k] = sin_cos.mul_add(-turn.cos[k], cos_sin)
+    arriving.sin[k] = start.cos[k] * turn.sin[k]
+    arriving.cos[k] = cos_sin.mul_add(turn.cos[k], -sin_cos)
+  }
+
+  var angle = WideAngles {}, cosecant = wide_zeros
+  for k in 0..width {
+    angle.sin[k] = leaving.sin[k].mul_add(leaving.sin[k], leaving.cos[k] * leaving.cos[k]).sqrt()
+    angle.cos[k] = (start.cos[k] * end.cos[k]).mul_add(turn.cos[k], start.sin[k] * end.sin[k])
+    cosecant[k] = 1.0 / angle.sin[k]
+  }
+
+  for k in 0..width {
+    leaving.set(k, leaving.get(k).scaled(cosecant[k], cosecant[k]))
+    arriving.set(k, arriving.get(k).scaled(cosecant[k], cosecant[k]))
+  }
+
+  var radians = wide_zeros, arcs = WideArcs {}
+  for k in 0..width { radians[k] = half_turn_degrees(angle.get(k)) * (pi / 180.0) }
+  for k in 0..width {
+    sin_azimuth = start.cos[k] * leaving.sin[k]
+    arcs.set(k, Arc.between(radians[k], angle.get(k), sin_azimuth, start.sin[k] * end.sin[k]))
+  }
+
+  var change = wide_zeros
+  for k in 0..width {
+    change[k] = arcs.get(k).longitude_shift(shape.series).mul_add(180.0 / pi, -shift[k])
+  }
+
+  max_arc = min(shape.series.max_quick_arc, max_radians)
+  allowed = shape.flattening * (max_change * 180.0 / pi)
+  @settled = mask_of(k => {
+    (change[k].abs() <= allowed * radians[k]) & (radians[k] < max_arc) & (angle.sin[k] > min_sine)
+  })
+
+  // The way falls short of the end by `change` degrees of longitude. Making that up lengthens it,
+  // and swings it around.
+  var ripple = wide_zeros, excess = wide_zeros
+  for k in 0..width { ripple[k] = shape.series.ripple(arcs.sin_azimuth[k]) }
+  for k in 0..width { excess[k] = arcs.get(k).excess(ripple[k]) }
+  for k in 0..width {
+    stretch = change[k] * arcs.sin_azimuth[k] * (shape.equatorial_radius * (pi / 180.0))
+    @distance[k] =
+      shape.series.meters_per_radian(arcs.sin_azimuth[k]).mul_add(radians[k] - excess[k], stretch)
+  }
+
+  for k in 0..width {
+    swing = change[k] * newton_factor[k] * cosecant[k] * end.cos[k]
+    degrees = swing.mul_add(arriving.cos[k], half_turn_degrees(leaving.get(k)))
+    @start_bearing[k] = compass_bearing(degrees, gap[k] < 0.0)
+  }
+
+  for k in 0..width {
+    swing = change[k] * newton_factor[k] * cosecant[k] * start.cos[k]
+    degrees = swing.mul_add(leaving.cos[k], half_turn_degrees(arriving.get(k)))
+    @end_bearing[k] = compass_bearing(degrees, gap[k] < 0.0)
+  }
+}
+
+// The shifts and Newton's factors from the first two rounds. Each change of precision has its own
+// loop, so that the one between them gets vectors that are full of 32-bit floats.
+inline fn guesses(
+  shape: Shape,
+  start: WideAngles,
+  end: WideAngles,
+  gap: WideRow,
+) -> (WideRow, WideRow) {
+  var cos_product = [F32(0); width], sin_product = [F32(0); width], degrees = [F32(0); width]
+  for k in 0..width {
+    cos_product[k] = F32(start.cos[k] * end.cos[k])
+    sin_product[k] = F32(start.sin[k] * end.sin[k])
+    degrees[k] = F32(gap[k].abs())
+  }
+
+  var shifts = [F32(0); width], factors = [F32(0); width]
+  for k in 0..width {
+    guess = first_rounds.guess(F32(shape.flattening), cos_product[k], sin_product[k], degrees[k])
+    (shifts[k], factors[k]) = (guess.shift, guess.newton_factor)
+  }
+
+  var shift = wide_zeros, newton_factor = wide_zeros
+  for k in 0..width {
+    (shift[k], newton_factor[k]) = (F64(shifts[k]), F64(factors[k]))
+  }
+
+  (shift, newton_factor)
+}

@@ -1,0 +1,106 @@
+// The quick lanes against the patient ones, which work out every round in full until it settles.
+import ellipsoid { Ellipsoid, Geodesic, Point }
+import random { Rng }
+import ../internal/inverse_lanes
+import ../internal/inverse_quick
+import ../internal/lanes { gathered, width }
+import ../internal/shape { Shape }
+import ./helpers {
+  any_point, awkward_end, awkward_point, degrees_apart, earth, globes, measured, millimeter, solved,
+}
+import ./plain { Globe }
+
+// As flat as the series allow, and small enough for them to reach all the way around.
+const flattest = Globe { a: 100_000.0, b: 99_334.0 }
+
+// Compares each pair that the quick lanes settle, and counts them.
+fn compare(globe: Globe, starts: [Point], ends: [Point]) -> Int {
+  shape = Shape(globe.a, globe.b)
+  var block = inverse_quick.Block {}, settled = 0
+  block.solve(shape, starts, ends)
+  for half in [0, 16] {
+    indexes = List<Size>.filled_by(16, k => half + k)
+    patient = inverse_lanes.solve(shape, gathered(starts, indexes), gathered(ends, indexes))
+    for k in 0..16 {
+      if (block.settled >> (half + k)) & 1 == 0 { continue }
+      expected = patient.settled_way(k) else panic("only the quick lanes settled this pair")
+      expect_same(globe, block.way(half + k), expected)
+      settled += 1
+    }
+  }
+
+  settled
+}
+
+fn expect_same(globe: Globe, way: Geodesic, expected: Geodesic) {
+  expect (way.distance - expected.distance).abs() <= millimeter / 20.0
+
+  // This is how far to the side the way would end, for each degree that a bearing is off by.
+  sideways = globe.a * (way.distance / globe.a).sin().abs().to_radians()
+  for (bearing, other) in [
+    (way.start_bearing, expected.start_bearing),
+    (way.end_bearing, expected.end_bearing),
+  ] {
+    expect 0.0 <= bearing < 360.0
+    expect degrees_apart(bearing, other) * sideways <= millimeter / 20.0
+  }
+}
+
+test "nearly all pairs on the Earth settle in the quick lanes" {
+  var rng = random.new(1), settled = 0
+  for _ in 0..100 {
+    starts = List.filled_by(width, _ => any_point(edit rng))
+    settled += compare(earth, starts, starts.map(_ => any_point(edit rng)))
+  }
+
+  expect settled >= 99 * width
+}
+
+// Around where the quick lanes give up.
+fn far_from(edit rng: Rng, start: Point) -> Point {
+  latitude = -start.latitude + 20.0 * (rng.float() - 0.5)
+  Point(latitude.clamp(-90.0, 90.0), start.longitude + 170.0 + 20.0 * rng.float())
+}
+
+test "awkward pairs get the patient lanes' answers, on any globe" (seed: u32) {
+  var rng = random.new(seed)
+  for globe in globes.list() + [flattest] {
+    starts = List.filled_by(width, _ => awkward_point(edit rng))
+    _ = compare(globe, starts, starts.map(start => awkward_end(edit rng, start)))
+    _ = compare(globe, starts, starts.map(start => far_from(edit rng, start)))
+  }
+}
+
+test "points that are a float's last digit apart get real bearings" {
+  latitude = each(0.8998521723661602, 42.14081738520555, -63.86603211574533)
+  way = measured(earth, Point(latitude, 10.0), Point(latitude.nextafter(90.0), 10.0))
+  expect way.distance < 1e-8 and 0.0 <= way.start_bearing < 360.0 and 0.0 <= way.end_bearing < 360.0
+}
+
+test "a start that's remembered from the last block changes no answer" (seed: u32) {
+  var rng = random.new(seed)
+  (first, second) = (awkward_point(edit rng), awkward_point(edit rng))
+  starts = List.filled(64 + rng.below(32), first) + List.filled(70, second)
+  ends = starts.map(_ => any_point(edit rng))
+  solutions = Ellipsoid(earth.a, earth.b).measure(starts, ends)
+  for _ in 0..10 {
+    i = rng.below(starts.size)
+    expect solved(solutions[i]) == measured(earth, starts[i], ends[i])
+  }
+}
+
+test "many unsettled pairs each get back to their own place" {
+  var rng = random.new(2)
+  starts = List.filled_by(500, _ => any_point(edit rng))
+  ends = starts.map(start => {
+    if rng.chance(0.7) {
+      Point(-start.latitude, start.longitude + 176.0)
+    } else {
+      any_point(edit rng)
+    }
+  })
+
+  for i, solution in Ellipsoid(earth.a, earth.b).measure(starts, ends) {
+    expect solved(solution) == measured(earth, starts[i], ends[i])
+  }
+}
