@@ -77,8 +77,11 @@ pub fn Ellipsoid.measure(self, starts: [Point], ends: [Point]) -> List<Solution<
     }
 
     // This is faster than testing each lane. The unsettled ones are all written over below.
-    for k in 0..count { solutions.push(:converged(block.way(k))) }
-    if block.settled != all_lanes { add_unsettled(edit unsettled, block.settled, first, count) }
+    for k in 0..count { solutions.push(:converged(block.ways.get(k))) }
+    if block.ways.settled != all_lanes {
+      add_unsettled(edit unsettled, block.ways.settled, first, count)
+    }
+
     if unsettled.size >= max_unsettled or first + count == starts.size {
       @measure_patiently(starts, ends, unsettled, edit solutions)
       unsettled.clear()

@@ -7,11 +7,14 @@
 // heads east.
 import math { pi }
 import ./first_rounds
-import ./lanes { Mask, Remembered, WideAngles, WideArcs, WideRow, mask_of, wide_zeros, width }
-import ./quick_trig { compass_bearing, half_turn_angle, half_turn_degrees, wrapped }
+import ./lanes {
+  Remembered, WideAngles, WideArcs, WideRow, WideWays, all_lanes, mask_of, wide_zeros, width,
+}
+import ./quick_trig { compass_bearing, half_turn_angle, half_turn_degrees, inverse_root, wrapped }
 import ./series { Arc }
 import ./shape { Shape }
-import ./values { Geodesic, Point }
+import ./short_steps
+import ./values { Point }
 
 // The last round may change the shift by this fraction of the flattening times the arc. Newton's
 // step leaves about 1e-5 of that, which is the series' tolerance.
@@ -24,20 +27,9 @@ const max_radians = 3.0
 const min_sine = 1e-6
 
 pub data Block {
-  settled: Mask = 0,
-  distance: WideRow = wide_zeros,
-  start_bearing: WideRow = wide_zeros,
-  end_bearing: WideRow = wide_zeros,
+  ways: WideWays = WideWays {},
+  short_ways: WideWays = WideWays {},
   start_latitudes: Remembered = Remembered {},
-}
-
-// The numbers mean nothing unless the lane has settled.
-pub inline fn Block.way(self, lane: Size) -> Geodesic {
-  Geodesic {
-    distance: @distance[lane],
-    start_bearing: @start_bearing[lane],
-    end_bearing: @end_bearing[lane],
-  }
 }
 
 pub simd fn Block.solve(edit self, shape: Shape, starts: [Point], ends: [Point]) {
@@ -49,7 +41,13 @@ pub simd fn Block.solve(edit self, shape: Shape, starts: [Point], ends: [Point])
     gap[k] = wrapped(ends[k].longitude - starts[k].longitude)
   }
 
-  @iterate(shape, from, to, gap)
+  // Which way a pair is solved depends on that pair alone, so a mixed block goes both ways.
+  short = mask_of(k => short_steps.is_short(shape, from[k], to[k], gap[k]))
+  if short != 0 { short_steps.solve(shape, from, to, gap, edit @ways) }
+  if short == all_lanes { return }
+  if short != 0 { @short_ways = @ways }
+  if shape.series.max_quick_arc > 0.0 { @iterate(shape, from, to, gap) } else { @ways.settled = 0 }
+  if short != 0 { @ways.overlay(@short_ways, short) }
 }
 
 // `from` and `to` are latitudes, and `gap` is the degrees east from one to the other.
@@ -75,9 +73,13 @@ inline fn Block.iterate(edit self, shape: Shape, from: WideRow, to: WideRow, gap
 
   var angle = WideAngles {}, cosecant = wide_zeros
   for k in 0..width {
-    angle.sin[k] = leaving.sin[k].mul_add(leaving.sin[k], leaving.cos[k] * leaving.cos[k]).sqrt()
+    square = leaving.sin[k].mul_add(leaving.sin[k], leaving.cos[k] * leaving.cos[k])
+    cosecant[k] = inverse_root(square)
+    angle.sin[k] = square * cosecant[k]
+  }
+
+  for k in 0..width {
     angle.cos[k] = (start.cos[k] * end.cos[k]).mul_add(turn.cos[k], start.sin[k] * end.sin[k])
-    cosecant[k] = 1.0 / angle.sin[k]
   }
 
   for k in 0..width {
@@ -99,7 +101,7 @@ inline fn Block.iterate(edit self, shape: Shape, from: WideRow, to: WideRow, gap
 
   max_arc = min(shape.series.max_quick_arc, max_radians)
   allowed = shape.flattening * (max_change * 180.0 / pi)
-  @settled = mask_of(k => {
+  @ways.settled = mask_of(k => {
     (change[k].abs() <= allowed * radians[k]) & (radians[k] < max_arc) & (angle.sin[k] > min_sine)
   })
 
@@ -110,20 +112,20 @@ inline fn Block.iterate(edit self, shape: Shape, from: WideRow, to: WideRow, gap
   for k in 0..width { excess[k] = arcs.get(k).excess(ripple[k]) }
   for k in 0..width {
     stretch = change[k] * arcs.sin_azimuth[k] * (shape.equatorial_radius * (pi / 180.0))
-    @distance[k] =
+    @ways.distance[k] =
       shape.series.meters_per_radian(arcs.sin_azimuth[k]).mul_add(radians[k] - excess[k], stretch)
   }
 
   for k in 0..width {
     swing = change[k] * newton_factor[k] * cosecant[k] * end.cos[k]
     degrees = swing.mul_add(arriving.cos[k], half_turn_degrees(leaving.get(k)))
-    @start_bearing[k] = compass_bearing(degrees, gap[k] < 0.0)
+    @ways.start_bearing[k] = compass_bearing(degrees, gap[k] < 0.0)
   }
 
   for k in 0..width {
     swing = change[k] * newton_factor[k] * cosecant[k] * start.cos[k]
     degrees = swing.mul_add(leaving.cos[k], half_turn_degrees(arriving.get(k)))
-    @end_bearing[k] = compass_bearing(degrees, gap[k] < 0.0)
+    @ways.end_bearing[k] = compass_bearing(degrees, gap[k] < 0.0)
   }
 }
 

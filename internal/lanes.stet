@@ -2,6 +2,7 @@
 import masks
 import ./series { Arc }
 import ./trig { Angle }
+import ./values { Geodesic }
 
 // The quick lanes get every problem first. A row is several vectors, so that the processor has
 // other work while one waits for its last step. Only a short loop over such a row is unrolled,
@@ -68,6 +69,33 @@ pub inline fn WideArcs.get(self, lane: WideLane) -> Arc {
 pub inline fn WideArcs.set(edit self, lane: WideLane, arc: Arc) {
   (@radians[lane], @sin[lane], @cos[lane]) = (arc.radians, arc.angle.sin, arc.angle.cos)
   (@sin_azimuth[lane], @middle[lane]) = (arc.sin_azimuth, arc.middle)
+}
+
+// A lane's numbers mean nothing unless it has settled.
+pub data WideWays {
+  settled: Mask = 0,
+  distance: WideRow = wide_zeros,
+  start_bearing: WideRow = wide_zeros,
+  end_bearing: WideRow = wide_zeros,
+}
+
+pub inline fn WideWays.get(self, lane: WideLane) -> Geodesic {
+  Geodesic {
+    distance: @distance[lane],
+    start_bearing: @start_bearing[lane],
+    end_bearing: @end_bearing[lane],
+  }
+}
+
+// Copies some lanes from another row.
+pub inline fn WideWays.overlay(edit self, other: WideWays, lanes: Mask) {
+  @settled = (@settled & ~lanes) | (other.settled & lanes)
+  for k in 0..width {
+    is_copied = (lanes >> k) & 1 != 0
+    @distance[k] = if is_copied { other.distance[k] } else { @distance[k] }
+    @start_bearing[k] = if is_copied { other.start_bearing[k] } else { @start_bearing[k] }
+    @end_bearing[k] = if is_copied { other.end_bearing[k] } else { @end_bearing[k] }
+  }
 }
 
 // The angles of the last row of numbers that was seen. A row of a table has the same start in every

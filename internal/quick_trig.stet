@@ -61,6 +61,17 @@ pub inline fn half_turn_degrees(angle: Angle) -> F64 {
   sine.mul_add(polynomial(sine * sine, arcsine_terms), marks[mark])
 }
 
+// 1 / sqrt(x), to 14 digits. A vector's square root and division take as long as 70
+// multiplications, and hold up all that follows them. For an x of 0, this gives some finite number.
+pub inline fn inverse_root(x: F64) -> F64 {
+  // Halving and negating the exponent is within 7%, and a minimax fit takes that to 2e-5.
+  rough = F64.from_bits(u64(0x5fe6_0000_0000_0000) -% (x.bits() >> 1))
+  near = rough
+    * polynomial(x * rough * rough, [0.446436716813604, -1.3888945030157034, 1.9425037582084221])
+  error = (x * near).mul_add(-near, 1.0)
+  (near * error).mul_add(error.mul_add(0.375, 0.500_000_000_35), near)
+}
+
 // Turns the degrees from north, on the west side or the east, into a compass bearing.
 pub inline fn compass_bearing(degrees: F64, is_west: Bool) -> F64 {
   // Taking any less from 360 could round to 360.

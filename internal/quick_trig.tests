@@ -24,6 +24,16 @@ test "an angle is found from its sine and cosine, and a right angle exactly" {
   }
 }
 
+test "an inverse root has 14 digits, whatever the exponent" {
+  scale = each(1.0, 1e-200, 1e200)
+  for step in 0..=3000 {
+    x = scale * (1.0 + F64(step) / 1000.0)
+    expect (inverse_root(x) * x.sqrt() - 1.0).abs() <= 1e-14
+  }
+
+  expect inverse_root(0.0).is_finite()
+}
+
 test "a compass bearing is never 360" {
   expect compass_bearing(each(0.0, 1e-300, 2.8e-14, 3.1e-14, 1e-13), true) < 360.0
   expect compass_bearing(90.0, true) == 270.0 and compass_bearing(90.0, false) == 90.0

@@ -31,6 +31,8 @@ pub data Series {
   max_arc: F64,
   // The same for the quick lanes. It isn't above 0 on a globe that's too large for them.
   max_quick_arc: F64,
+  // short_steps.stet takes a pair whose latitudes and longitudes differ by fewer degrees than this.
+  max_short_step: F64,
 }
 
 // `e2` is the second eccentricity, squared.
@@ -63,7 +65,15 @@ pub fn Series.new(a: F64, b: F64, f: F64, e2: F64) -> Series {
     shift_terms: [-f * c1, -f * c0, f],
     max_arc,
     max_quick_arc: max_arc * quick_share,
+    max_short_step: if f > max_flattening { 0.0 } else { max_short_step(a, f) },
   }
+}
+
+// A short step takes the meters in a radian from its middle, and so is off by up to a f step^3 / 6.
+// That's kept under 0.005 mm. The other terms that it leaves out are smaller, up to 0.05 degrees.
+fn max_short_step(a: F64, f: F64) -> F64 {
+  allowed_cube = 6.0 * 0.000_005 / (a * f)
+  if allowed_cube >= 0.05.to_radians().powi(3) { 0.05 } else { allowed_cube.cbrt().to_degrees() }
 }
 
 pub data Arc {

@@ -51,9 +51,14 @@ const inverse_root_terms = [
   0.5000000000024126, 1.0,
 ]
 
-// The same with no root or division, for a globe that the series allow.
+// What (axis_ratio * sin, cos) of a latitude has to be scaled by to get its reduced latitude. This
+// and the next function take no root or division, and are only for a globe that the series allow.
+pub inline fn Shape.reducing_scale(self, sin_latitude: F64) -> F64 {
+  polynomial(sin_latitude * sin_latitude * @eccentricity_squared, inverse_root_terms)
+}
+
 pub inline fn Shape.quick_reduced_latitude(self, degrees: F64) -> Angle {
   latitude = quick_trig.latitude_angle(degrees)
-  scale = polynomial(latitude.sin * latitude.sin * @eccentricity_squared, inverse_root_terms)
+  scale = @reducing_scale(latitude.sin)
   latitude.scaled(@axis_ratio * scale, scale)
 }

@@ -22,9 +22,9 @@ fn compare(globe: Globe, starts: [Point], ends: [Point]) -> Int {
     indexes = List<Size>.filled_by(16, k => half + k)
     patient = inverse_lanes.solve(shape, gathered(starts, indexes), gathered(ends, indexes))
     for k in 0..16 {
-      if (block.settled >> (half + k)) & 1 == 0 { continue }
+      if (block.ways.settled >> (half + k)) & 1 == 0 { continue }
       expected = patient.settled_way(k) else panic("only the quick lanes settled this pair")
-      expect_same(globe, block.way(half + k), expected)
+      expect_same(globe, block.ways.get(half + k), expected)
       settled += 1
     }
   }
@@ -69,6 +69,54 @@ test "awkward pairs get the patient lanes' answers, on any globe" (seed: u32) {
     _ = compare(globe, starts, starts.map(start => awkward_end(edit rng, start)))
     _ = compare(globe, starts, starts.map(start => far_from(edit rng, start)))
   }
+}
+
+// Up to `reach` degrees away in each direction.
+fn near(edit rng: Rng, start: Point, reach: F64) -> Point {
+  latitude = start.latitude + reach * (2.0 * rng.float() - 1.0)
+  Point(latitude.clamp(-90.0, 90.0), start.longitude + reach * (2.0 * rng.float() - 1.0))
+}
+
+test "short steps get the patient lanes' answers, alone or among longer ones" (seed: u32) {
+  var rng = random.new(seed)
+  for globe in globes.list() + [flattest] {
+    starts = List.filled_by(width, _ => awkward_point(edit rng))
+    for reach in [0.001, 0.05, 0.07] {
+      _ = compare(globe, starts, starts.map(start => near(edit rng, start, reach)))
+    }
+  }
+}
+
+test "a track's steps all settle in the quick lanes, and agree with the textbook's" (seed: u32) {
+  var rng = random.new(seed)
+  var track: List<Point> = [Point(rng.float() * 160.0 - 80.0, each(179.95, 10.0))]
+  for i in 0..width { track.push(near(edit rng, track[i], 0.05)) }
+  expect compare(earth, track[..width], track[1..]) == width
+
+  for i, solution in Ellipsoid.wgs84().measure(track[..width], track[1..]) {
+    expected = earth.vincenty(track[i], track[i + 1]) else panic("a short step always settles")
+    way = solved(solution)
+    expect (way.distance - expected.distance).abs() <= millimeter / 50.0
+    expect degrees_apart(way.start_bearing, expected.start_bearing) * way.distance <= 0.001
+    expect degrees_apart(way.end_bearing, expected.end_bearing) * way.distance <= 0.001
+  }
+}
+
+test "a short step along a meridian or the equator has an exact bearing" {
+  (start, end, bearing) = each(
+    (Point(51.5, -0.1), Point(51.501, -0.1), 0.0),
+    (Point(51.5, -0.1), Point(51.499, -0.1), 180.0),
+    (Point(0.0, 180.0), Point(0.0, -179.999), 90.0),
+    (Point(0.0, 0.0), Point(0.0, -1e-200), 270.0),
+  )
+
+  way = measured(earth, start, end)
+  expect way.start_bearing == bearing and way.end_bearing == bearing
+}
+
+test "a pole is no distance from itself on a meridian that's close by" {
+  way = measured(earth, Point(90.0, 10.0), Point(90.0, 10.01))
+  expect way == Geodesic { distance: 0.0, start_bearing: 0.0, end_bearing: 0.0 }
 }
 
 test "points that are a float's last digit apart get real bearings" {
