@@ -8,6 +8,7 @@ part routes
 
 import ./internal/date_line
 import ./internal/direct_lanes
+import ./internal/direct_quick
 import ./internal/direct_search
 import ./internal/inverse_lanes
 import ./internal/inverse_quick
@@ -112,21 +113,44 @@ fn Ellipsoid.measure_patiently(
 
 // Finds where each trip ends, if it goes straight ahead all the way.
 pub fn Ellipsoid.destinations(self, trips: [Trip]) -> List<Solution<Arrival>> {
-  claim result.size == trips.size
+  tested claim result.size == trips.size
 
-  max_arc = min(@shape.series.max_arc, direct_search.max_arc)
-  var solutions = List<Solution<Arrival>>()
-  solutions.reserve(trips.size)
-  for first in 0..trips.size by lane_count {
-    last = min(first + lane_count, trips.size)
-    block = direct_lanes.solve(@shape, trips[first..last], max_arc)
-    for i in first..last {
-      solutions.push(match block.settled_arrival(i - first) {
-        some(arrival) => :converged(arrival)
-        none => direct_search.solve(@shape, trips[i], @max_search_steps)
-      })
+  var solutions = List<Solution<Arrival>>(), unsettled = List<Size>(), block = direct_quick.Block {}
+  solutions.reserve_exact(trips.size)
+  for first in 0..trips.size by width {
+    count = min(width, trips.size - first)
+    if count == width {
+      block.solve(@shape, trips[first..first + width])
+    } else {
+      block.solve(@shape, padded(trips[first..]))
+    }
+
+    for k in 0..count { solutions.push(:converged(block.get(k))) }
+    if block.settled != all_lanes { add_unsettled(edit unsettled, block.settled, first, count) }
+    if unsettled.size >= max_unsettled or first + count == trips.size {
+      @follow_patiently(trips, unsettled, edit solutions)
+      unsettled.clear()
     }
   }
 
   solutions
+}
+
+// Follows the trips at some indexes, and puts their answers in the same places.
+fn Ellipsoid.follow_patiently(
+  self,
+  trips: [Trip],
+  indexes: [Size],
+  edit solutions: [Solution<Arrival>],
+) {
+  max_arc = min(@shape.series.max_arc, direct_search.max_arc)
+  for group in indexes.chunks(lane_count) {
+    block = direct_lanes.solve(@shape, gathered(trips, group), max_arc)
+    for k, i in group {
+      solutions[i] = match block.settled_arrival(k) {
+        some(arrival) => :converged(arrival)
+        none => direct_search.solve(@shape, trips[i], @max_search_steps)
+      }
+    }
+  }
 }

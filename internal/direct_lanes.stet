@@ -1,9 +1,10 @@
-// Vincenty's iteration for where a trip ends, with one trip in each lane.
+// Vincenty's iteration for where a trip ends, with one trip in each lane. These are the patient
+// lanes, for the trips that direct_quick.stet leaves unsettled.
 //
 // The unknown is the excess: how much the trip's arc on the auxiliary sphere differs from the arc
 // that its length would take on average.
 import ./departure { Departure, Landing }
-import ./lanes { AngleRow, Lane, Row, lane_count, padded, zeros }
+import ./lanes { AngleRow, Lane, Row, lane_count, zeros }
 import ./series { Arc }
 import ./shape { Shape }
 import ./trig { Angle }
@@ -24,16 +25,7 @@ pub inline fn Block.settled_arrival(self, lane: Lane) -> Arrival? {
 }
 
 // A trip of `max_arc` radians or more is left unsettled.
-pub fn solve(shape: Shape, trips: [Trip], max_arc: F64) -> Block {
-  require 1 <= trips.size <= lane_count
-
-  if trips.size == lane_count { return solve_full(shape, trips, max_arc) }
-  solve_full(shape, padded(trips)[..lane_count], max_arc)
-}
-
-simd fn solve_full(shape: Shape, trips: [Trip], max_arc: F64) -> Block {
-  require trips.size == lane_count
-
+pub simd fn solve(shape: Shape, trips: [Trip; lane_count], max_arc: F64) -> Block {
   var latitude = AngleRow {}, bearing = AngleRow {}, phase = AngleRow {}, mean_angle = AngleRow {}
   var sin_azimuth = zeros, mean_radians = zeros, ripple = zeros
   for k in 0..lane_count {

@@ -2,7 +2,7 @@
 import masks
 import ./series { Arc }
 import ./trig { Angle }
-import ./values { Geodesic }
+import ./values { Geodesic, Point }
 
 // The quick lanes get every problem first. A row is several vectors, so that the processor has
 // other work while one waits for its last step. Only a short loop over such a row is unrolled,
@@ -95,6 +95,16 @@ pub inline fn WideWays.overlay(edit self, other: WideWays, lanes: Mask) {
     @distance[k] = if is_copied { other.distance[k] } else { @distance[k] }
     @start_bearing[k] = if is_copied { other.start_bearing[k] } else { @start_bearing[k] }
     @end_bearing[k] = if is_copied { other.end_bearing[k] } else { @end_bearing[k] }
+  }
+}
+
+// Each half is short enough to have its ranges checked in vectors.
+pub inline fn store_points(latitude: WideRow, longitude: WideRow, edit points: [Point]) {
+  require points.size == width
+
+  for k in 0..16 { points[k] = Point.in_range(latitude[k], longitude[k]) }
+  for k in 0..16 {
+    points[k + 16] = Point.in_range(latitude[k + 16], longitude[k + 16])
   }
 }
 

@@ -43,6 +43,22 @@ pub inline fn half_turn_angle(degrees: F64) -> Angle {
   }
 }
 
+// For an angle of a few turns, either way.
+pub inline fn any_angle(degrees: F64) -> Angle {
+  signed = wrapped(degrees)
+  angle = half_turn_angle(signed.abs())
+  Angle { sin: if signed < 0.0 { 0.0 - angle.sin } else { angle.sin }, cos: angle.cos }
+}
+
+// For a correction of up to a few times the flattening, in radians.
+pub inline fn slight_angle(radians: F64) -> Angle {
+  square = radians * radians
+  Angle {
+    sin: radians * polynomial(square, [1.0 / 120.0, -1.0 / 6.0, 1.0]),
+    cos: polynomial(square, [1.0 / 24.0, -0.5, 1.0]),
+  }
+}
+
 // An angle is measured from the nearest of these marks, which needs no division. Sixteen floats are
 // as many as AVX-512 can look up in one instruction.
 const marks = [
@@ -50,15 +66,35 @@ const marks = [
   180.0,
 ]
 
+type Mark = Int where 0 <= it < 16
+
 const mark_sines = arrays.map(marks, degrees => Angle.of_degrees(degrees).sin)
 const mark_cosines = arrays.map(marks, degrees => Angle.of_degrees(degrees).cos)
+const marks_from_90 = arrays.map(marks, degrees => 90.0 - degrees)
 
-// From 0 to 180. The sine mustn't be negative, and the vector's length has to be 1.
+// cos (1 - 0.47 sin) falls from 1 to -1 nearly in step with the angle.
+inline fn nearest_mark(sin: F64, cos: F64) -> Mark {
+  Int(cos.mul_add(sin.mul_add(7.0 * 0.47, -7.0), rounder + 7.0).bits() & 15)
+}
+
+// From 0 to 180. The sine mustn't be negative, and here and below the vector's length has to be 1.
 pub inline fn half_turn_degrees(angle: Angle) -> F64 {
-  // cos (1 - 0.47 sin) falls from 1 to -1 nearly in step with the angle.
-  mark = Int(angle.cos.mul_add(angle.sin.mul_add(7.0 * 0.47, -7.0), rounder + 7.0).bits() & 15)
+  mark = nearest_mark(angle.sin, angle.cos)
   sine = angle.cos.mul_add(-mark_sines[mark], angle.sin * mark_cosines[mark])
   sine.mul_add(polynomial(sine * sine, arcsine_terms), marks[mark])
+}
+
+// From -90 to 90. The cosine mustn't be negative.
+pub inline fn latitude_degrees(angle: Angle) -> F64 {
+  mark = nearest_mark(angle.cos, angle.sin)
+  sine = angle.cos.mul_add(-mark_cosines[mark], angle.sin * mark_sines[mark])
+  sine.mul_add(polynomial(sine * sine, arcsine_terms), marks_from_90[mark])
+}
+
+// From -180 to 180.
+pub inline fn any_degrees(angle: Angle) -> F64 {
+  degrees = half_turn_degrees(Angle { sin: angle.sin.abs(), cos: angle.cos })
+  if angle.sin < 0.0 { 0.0 - degrees } else { degrees }
 }
 
 // 1 / sqrt(x), to 14 digits. A vector's square root and division take as long as 70

@@ -24,6 +24,19 @@ test "an angle is found from its sine and cosine, and a right angle exactly" {
   }
 }
 
+test "an angle of either sign goes to its sine and cosine, and back" {
+  for step in -1799..=1800 {
+    degrees = F64(step) / 10.0
+    expect is_near(
+      any_angle(degrees + 360.0 * F64(step % 2)),
+      wrapped(degrees + 360.0 * F64(step % 2)),
+    )
+    expect (any_degrees(Angle.of_degrees(degrees)) - degrees).abs() <= 1e-12
+    expect (latitude_degrees(Angle.of_degrees(degrees / 2.0)) - degrees / 2.0).abs() <= 1e-12
+    expect is_near(slight_angle((degrees / 250.0).to_radians()), degrees / 250.0)
+  }
+}
+
 test "an inverse root has 14 digits, whatever the exponent" {
   scale = each(1.0, 1e-200, 1e200)
   for step in 0..=3000 {

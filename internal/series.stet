@@ -26,6 +26,8 @@ pub data Series {
   ripple_terms: [F64; 4],  // B / cos^2(alpha)
   c_terms: [F64; 2],       // C / cos^2(alpha)
   shift_terms: [F64; 3],   // (1 - C) f
+  // The radians in a meter of arc, as a polynomial in the squared sine of the reduced latitude.
+  pace_terms: [F64; 3],
   // The longest arc that the series can be trusted with, in radians. On the Earth it's a lap and a
   // half, and on Mars a third of a lap.
   max_arc: F64,
@@ -63,6 +65,7 @@ pub fn Series.new(a: F64, b: F64, f: F64, e2: F64) -> Series {
     ],
     c_terms: [c1, c0],
     shift_terms: [-f * c1, -f * c0, f],
+    pace_terms: [e4 * 0.375 / b, e2 * -0.5 / b, 1.0 / b],
     max_arc,
     max_quick_arc: max_arc * quick_share,
     max_short_step: if f > max_flattening { 0.0 } else { max_short_step(a, f) },
@@ -101,6 +104,11 @@ pub inline fn Series.meters_per_radian(self, sin_azimuth: F64) -> F64 {
 // How much a radian's length varies around the circle: B / cos^2(alpha).
 pub inline fn Series.ripple(self, sin_azimuth: F64) -> F64 {
   polynomial(cos_squared(sin_azimuth), @ripple_terms)
+}
+
+// The radians in a meter of arc, at a reduced latitude. It has 7 digits, which will do for a slope.
+pub inline fn Series.pace(self, sin_latitude: F64) -> F64 {
+  polynomial(sin_latitude * sin_latitude, @pace_terms)
 }
 
 inline fn Arc.cos_fourth(self) -> F64 { cos_squared(@sin_azimuth) * cos_squared(@sin_azimuth) }

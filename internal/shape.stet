@@ -1,4 +1,5 @@
 // A globe's size, and the ratios that the solvers work with.
+import arrays
 import ./quick_trig
 import ./series { Series }
 import ./trig { Angle, polynomial }
@@ -16,6 +17,9 @@ pub data Shape {
   eccentricity_squared: F64,
   // The widest arc beside the equator that integrals.stet can take in one panel, in radians.
   equator_panel: F64,
+  // The degrees from a reduced latitude to its latitude, over its sine and its cosine. This is a
+  // polynomial in the square of the sine.
+  latitude_terms: [F64; 4],
   series: Series,
 }
 
@@ -35,8 +39,22 @@ pub fn Shape.new(equatorial_radius: F64, polar_radius: F64) -> Shape {
     // That's how far off the real line the integrands' singularities are. A panel of 1e-8 is off by
     // at most its square, whatever they do there.
     equator_panel: max((axis_ratio / eccentricity_squared.sqrt()).asinh(), 1e-8),
+    latitude_terms: latitude_terms(flattening / (2.0 - flattening)),
     series: Series(equatorial_radius, polar_radius, flattening, second_eccentricity_squared),
   }
+}
+
+// That difference is the sum of n^k sin(2 k beta) / k, where n is the third flattening.
+fn latitude_terms(n: F64) -> [F64; 4] {
+  (n2, n3, n4) = (n * n, n * n * n, n * n * n * n)
+  in_radians = [
+    -32.0 * n4,
+    32.0 / 3.0 * n3 + 48.0 * n4,
+    -4.0 * n2 - 32.0 / 3.0 * n3 - 20.0 * n4,
+    2.0 * (n + n2 + n3 + n4),
+  ]
+
+  arrays.map(in_radians, term => term.to_degrees())
 }
 
 // A point's latitude on the auxiliary sphere, where each geodesic is a great circle.
@@ -52,7 +70,7 @@ const inverse_root_terms = [
 ]
 
 // What (axis_ratio * sin, cos) of a latitude has to be scaled by to get its reduced latitude. This
-// and the next function take no root or division, and are only for a globe that the series allow.
+// and the next functions take no root or division, and are only for a globe that the series allow.
 pub inline fn Shape.reducing_scale(self, sin_latitude: F64) -> F64 {
   polynomial(sin_latitude * sin_latitude * @eccentricity_squared, inverse_root_terms)
 }
@@ -61,4 +79,10 @@ pub inline fn Shape.quick_reduced_latitude(self, degrees: F64) -> Angle {
   latitude = quick_trig.latitude_angle(degrees)
   scale = @reducing_scale(latitude.sin)
   latitude.scaled(@axis_ratio * scale, scale)
+}
+
+// The latitude in degrees that has this reduced latitude.
+pub inline fn Shape.quick_latitude(self, reduced: Angle) -> F64 {
+  lift = polynomial(reduced.sin * reduced.sin, @latitude_terms)
+  (reduced.sin * reduced.cos).mul_add(lift, quick_trig.latitude_degrees(reduced))
 }

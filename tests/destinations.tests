@@ -1,19 +1,13 @@
 import ellipsoid { Arrival, Ellipsoid, Point, Trip }
-import random { Rng }
+import random
 import ./helpers {
-  awkward_end, awkward_point, degrees_apart, earth, globes, measured, millimeter, solved,
+  awkward_end, awkward_point, awkward_trip, degrees_apart, earth, globes, measured, millimeter,
+  solved,
 }
 import ./plain { Globe, apart }
 
 fn arrival(globe: Globe, trip: Trip) -> Arrival {
   solved(Ellipsoid(globe.a, globe.b).destinations([trip])[0])
-}
-
-// Up to three quarters of a lap, forward or backward, and often along a meridian or due east.
-fn awkward_trip(edit rng: Rng, globe: Globe) -> Trip {
-  bearing = if rng.chance(0.3) { 90.0 * F64(rng.below(4)) } else { rng.float() * 360.0 }
-  scale = [0.0, 1e-9, 1e-3, 1.0, 4.5, 4.5][rng.below(6)]
-  Trip(awkward_point(edit rng), bearing, (rng.float() * 2.0 - 1.0) * scale * globe.a)
 }
 
 test "the example in Karney's paper" {

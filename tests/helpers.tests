@@ -1,4 +1,4 @@
-import ellipsoid { Ellipsoid, Geodesic, Point, Solution }
+import ellipsoid { Ellipsoid, Geodesic, Point, Solution, Trip }
 import random { Rng }
 import ./plain { Globe }
 
@@ -16,6 +16,9 @@ pub const globes = [
   Globe { a: 60_268_000.0, b: 54_364_000.0 },  // Saturn
   Globe { a: 1_000_000.0, b: 200_000.0 },
 ]
+
+// As flat as the series allow, and small enough for them to reach all the way around.
+pub const flattest = Globe { a: 100_000.0, b: 99_334.0 }
 
 pub fn solved<T: Copy>(solution: Solution<T>) -> T {
   :converged(answer) = solution else panic("it didn't converge")
@@ -70,4 +73,11 @@ pub fn awkward_route(edit rng: Rng) -> List<Point> {
   }
 
   route
+}
+
+// Up to three quarters of a lap, forward or backward, and often along a meridian or due east.
+pub fn awkward_trip(edit rng: Rng, globe: Globe) -> Trip {
+  bearing = if rng.chance(0.3) { 90.0 * F64(rng.below(4)) } else { rng.float() * 360.0 }
+  scale = [0.0, 1e-9, 1e-3, 1.0, 4.5, 4.5][rng.below(6)]
+  Trip(awkward_point(edit rng), bearing, (rng.float() * 2.0 - 1.0) * scale * globe.a)
 }

@@ -6,12 +6,10 @@ import ../internal/inverse_quick
 import ../internal/lanes { gathered, width }
 import ../internal/shape { Shape }
 import ./helpers {
-  any_point, awkward_end, awkward_point, degrees_apart, earth, globes, measured, millimeter, solved,
+  any_point, awkward_end, awkward_point, degrees_apart, earth, flattest, globes, measured,
+  millimeter, solved,
 }
 import ./plain { Globe }
-
-// As flat as the series allow, and small enough for them to reach all the way around.
-const flattest = Globe { a: 100_000.0, b: 99_334.0 }
 
 // Compares each pair that the quick lanes settle, and counts them.
 fn compare(globe: Globe, starts: [Point], ends: [Point]) -> Int {

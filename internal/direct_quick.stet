@@ -1,0 +1,154 @@
+// Vincenty's iteration for where a trip ends, in a fixed two rounds, with one trip in each lane.
+//
+// The unknown is the trip's arc on the auxiliary sphere. The first guess rests on the distance
+// alone, so the trips of a ring share its sine and cosine, as they do their start's. Each round
+// takes Newton's step. Each trip is mirrored so that it sets out eastward.
+import math { pi }
+import ./lanes {
+  Mask, Remembered, WideAngles, WideArcs, WideLane, WideRow, mask_of, wide_zeros, width,
+}
+import ./quick_trig {
+  any_angle, any_degrees, compass_bearing, half_turn_angle, half_turn_degrees, inverse_root,
+  slight_angle, wrapped,
+}
+import ./series { Arc }
+import ./shape { Shape }
+import ./trig { Angle }
+import ./values { Arrival, Point, Trip }
+
+// The second step is taken along a tangent, which is off by half its square.
+const max_last_step = 2e-6
+
+// On a longer arc, the first step wouldn't be a slight angle.
+const max_radians = 10.0
+
+// Within a thousandth of a radian of a pole, a longitude and a bearing need more digits.
+const min_cos_square = 1e-6
+
+// A lane's numbers mean nothing unless it has settled.
+pub data Block {
+  settled: Mask = 0,
+  points: [Point; width] = [Point.in_range(0.0, 0.0); width],
+  bearings: WideRow = wide_zeros,
+  latitudes: Remembered = Remembered {},
+  distances: Remembered = Remembered {},
+}
+
+pub inline fn Block.get(self, lane: WideLane) -> Arrival {
+  Arrival { point: @points[lane], bearing: @bearings[lane] }
+}
+
+pub simd fn Block.solve(edit self, shape: Shape, trips: [Trip]) {
+  require trips.size == width
+
+  var from = wide_zeros, longitude = wide_zeros, compass = wide_zeros, distance = wide_zeros
+  for k in 0..width {
+    (from[k], longitude[k]) = (trips[k].start.latitude, trips[k].start.longitude)
+    (compass[k], distance[k]) = (trips[k].bearing, trips[k].distance)
+  }
+
+  // This is about halfway between the least and the most that a meter can be.
+  radians_per_meter = shape.series.pace(0.5)
+  max_distance = min(shape.series.max_quick_arc, max_radians) / radians_per_meter
+  @settled = mask_of(k => distance[k].abs() < max_distance)
+  if @settled == 0 { return }
+
+  @latitudes.update(from, degrees => shape.quick_reduced_latitude(degrees))
+  @distances.update(distance, meters => any_angle(meters * (radians_per_meter * (180.0 / pi))))
+  start = @latitudes.angles
+
+  var bearing = WideAngles {}
+  for k in 0..width {
+    bearing.set(
+      k,
+      half_turn_angle(if compass[k] > 180.0 { 360.0 - compass[k] } else { compass[k] }),
+    )
+  }
+
+  // A direction times the cosine of its latitude has the same eastward part all along the circle.
+  var east = wide_zeros, north = wide_zeros, meters = wide_zeros, ripple = wide_zeros
+  for k in 0..width {
+    (east[k], north[k]) = (start.cos[k] * bearing.sin[k], start.cos[k] * bearing.cos[k])
+    meters[k] = shape.series.meters_per_radian(east[k])
+    ripple[k] = shape.series.ripple(east[k])
+  }
+
+  // The first round only needs the first term of the excess.
+  var radians = wide_zeros, step = wide_zeros
+  for k in 0..width {
+    angle = @distances.angles.get(k)
+    height = sin_latitude(start.sin[k], north[k], angle)
+    arc = Arc.between(distance[k] * radians_per_meter, angle, east[k], start.sin[k] * height)
+    mean = (ripple[k] * angle.sin).mul_add(-arc.middle, arc.radians)
+    step[k] = meters[k].mul_add(-mean, distance[k]) * shape.series.pace(height)
+    radians[k] = arc.radians + step[k]
+  }
+
+  var angle = WideAngles {}, height = wide_zeros, arcs = WideArcs {}, excess = wide_zeros
+  for k in 0..width {
+    angle.set(k, @distances.angles.get(k).plus(slight_angle(step[k])))
+  }
+
+  for k in 0..width {
+    height[k] = sin_latitude(start.sin[k], north[k], angle.get(k))
+    arcs.set(k, Arc.between(radians[k], angle.get(k), east[k], start.sin[k] * height[k]))
+  }
+
+  for k in 0..width { excess[k] = arcs.get(k).excess(ripple[k]) }
+  for k in 0..width {
+    step[k] = meters[k].mul_add(excess[k] - radians[k], distance[k]) * shape.series.pace(height[k])
+    (sin, cos) = (angle.sin[k], angle.cos[k])
+    angle.set(k, Angle { sin: step[k].mul_add(cos, sin), cos: step[k].mul_add(-sin, cos) })
+  }
+
+  var shift = wide_zeros, end_north = wide_zeros, cos_square = wide_zeros, secant = wide_zeros
+  for k in 0..width {
+    height[k] = sin_latitude(start.sin[k], north[k], angle.get(k))
+    end_north[k] = start.sin[k].mul_add(-angle.sin[k], north[k] * angle.cos[k])
+    cos_square[k] = east[k].mul_add(east[k], end_north[k] * end_north[k])
+  }
+
+  for k in 0..width { secant[k] = inverse_root(cos_square[k]) }
+
+  // The step only matters to the shift's first term.
+  for k in 0..width { arcs.radians[k] += step[k] }
+  for k in 0..width { shift[k] = arcs.get(k).longitude_shift(shape.series) }
+
+  var latitude = wide_zeros, on_sphere = wide_zeros
+  for k in 0..width {
+    latitude[k] = shape.quick_latitude(Angle { sin: height[k], cos: cos_square[k] * secant[k] })
+  }
+
+  for k in 0..width {
+    across = angle.sin[k] * secant[k]
+    along =
+      (start.sin[k] * bearing.cos[k]).mul_add(-across, start.cos[k] * angle.cos[k] * secant[k])
+    on_sphere[k] = any_degrees(Angle { sin: across * bearing.sin[k], cos: along })
+  }
+
+  for k in 0..width {
+    gap = shift[k].mul_add(-180.0 / pi, on_sphere[k])
+    longitude[k] = wrapped(if compass[k] > 180.0 { longitude[k] - gap } else { longitude[k] + gap })
+  }
+
+  for k in 0..width {
+    degrees = half_turn_degrees(Angle { sin: east[k] * secant[k], cos: end_north[k] * secant[k] })
+    @bearings[k] = compass_bearing(degrees, compass[k] > 180.0)
+  }
+
+  @settled &= mask_of(k => (step[k].abs() <= max_last_step) & (cos_square[k] > min_cos_square))
+
+  // A lane that hasn't settled can hold any number, but it still has to make a Point.
+  for k in 0..width {
+    latitude[k] = if (@settled >> k) & 1 != 0 { latitude[k] } else { 0.0 }
+    longitude[k] = if (@settled >> k) & 1 != 0 { longitude[k] } else { 0.0 }
+  }
+
+  lanes.store_points(latitude, longitude, edit @points)
+}
+
+// The sine of the reduced latitude at the end of an arc, from that at its start and its slope
+// there.
+inline fn sin_latitude(start: F64, north: F64, arc: Angle) -> F64 {
+  north.mul_add(arc.sin, start * arc.cos)
+}
