@@ -71,6 +71,9 @@ pub Trip is Equal
 pub fn Trip.new(start: Point, bearing: F64, distance: F64) -> Trip fails Problem {
   claim succeeds == (bearing.is_finite() and distance.is_finite())
 
+  // A remainder costs more than following the trip does.
+  if 0.0 < bearing < 360.0 and distance.is_finite() { return Trip { start, bearing, distance } }
+
   if not bearing.is_finite() { fail :bad_bearing }
   if not distance.is_finite() { fail :bad_distance }
   Trip { start, bearing: bearing.floor_mod(360.0), distance }

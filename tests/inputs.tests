@@ -45,6 +45,11 @@ test "a trip needs a finite bearing and distance" {
   expect Trip(Point(0.0, 0.0), -90.0, 1.0).bearing == 270.0
 }
 
+test "a bearing is brought into range exactly" {
+  bearing = each(0.0, -0.0, 5e-324, 12.3, 360.0.nextafter(0.0), 360.0, 725.5, -1e-20)
+  expect Trip(Point(0.0, 0.0), bearing, 1.0).bearing.bits() == bearing.floor_mod(360.0).bits()
+}
+
 test "a problem can be shown to a person" {
   expect "{Problem.bad_latitude}" == "a latitude must be from -90 to 90 degrees"
   expect "{Problem.leg_not_converged(3)}" == "the leg that starts at index 3 didn't converge"
