@@ -15,6 +15,7 @@ import ./internal/inverse_quick
 import ./internal/inverse_search
 import ./internal/lanes { add_unsettled, all_lanes, gathered, lane_count, padded, width }
 import ./internal/shape { Shape }
+import ./internal/tracing
 import ./internal/values
 
 pub type Point = values.Point

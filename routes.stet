@@ -8,6 +8,9 @@ const max_list_size = 1 << 48
 // Added points are worked out this many at a time, so that their trips stay in the cache.
 const trips_per_batch = 1024
 
+// A leg with fewer added points than this costs more to trace than to follow trip by trip.
+const min_traced_points = 16
+
 // `original_indexes` says where each of the given points went, so that a caller can carry over what
 // it knows about them, such as their names or times.
 pub data FilledRoute { points: List<Point>, original_indexes: List<Size> }
@@ -21,8 +24,8 @@ pub fn Ellipsoid.add_points(
   max_spacing: F64,
   max_points: Size = max_list_size,
 ) -> FilledRoute fails Problem {
-  claim if succeeds { keeps_route(result.points, result.original_indexes, route) }
-  claim if succeeds { result.points.size <= max_points }
+  tested claim if succeeds { keeps_route(result.points, result.original_indexes, route) }
+  tested claim if succeeds { result.points.size <= max_points }
 
   if not (max_spacing > 0.0) { fail :bad_spacing }
   if route.size > max_points { fail :too_many_points }
@@ -30,17 +33,26 @@ pub fn Ellipsoid.add_points(
 
   // Count first, so that too many points are refused before they take any memory.
   var legs = List<Leg>(), total: Size = route.size
+  max_traced_distance = @shape.series.max_quick_arc * @shape.polar_radius
   for i, solution in @measure(route[..route.size - 1], route[1..]) {
     invariant total == route.size + legs.sum(leg => leg.added) and total <= max_points
 
     :converged(way) = solution else fail :leg_not_converged(i)
     steps = max((way.distance / max_spacing).ceil(), 1.0)
     added = (steps - 1.0).to_int(0, max_points - total) else fail :too_many_points
-    legs.push(Leg { start: route[i], way, added })
+    is_traced = added >= min_traced_points and way.distance < max_traced_distance
+    legs.push(Leg {
+      start: route[i],
+      bearing: way.start_bearing,
+      step: way.distance / F64(added + 1),
+      added,
+      is_traced,
+    })
+
     total += added
   }
 
-  interleave(route, legs, @points_along(legs))
+  @interleave(route, legs, @points_along(legs), total)
 }
 
 // Every point of the route is in `points`, to the last bit and in the same order, and nothing comes
@@ -58,22 +70,23 @@ pub spec fn keeps_route(points: [Point], indexes: [Size], route: [Point]) -> Boo
     }
 }
 
-// `added` counts the points that go between the leg's ends.
-data Leg { start: Point, way: Geodesic, added: Size }
+// `added` counts the points that go between the leg's ends, which are `step` meters apart. They
+// come from tracing.stet if the leg is traced, and otherwise each is a trip's destination.
+data Leg { start: Point, bearing: F64, step: F64, added: Size, is_traced: Bool }
 
-// The added points of all the legs, in order. Legs share batches, so that short ones fill the
-// lanes.
+// The added points of all the legs that aren't traced, in order. Legs share batches, so that short
+// ones fill the lanes.
 fn Ellipsoid.points_along(self, legs: [Leg]) -> List<Point> fails Problem {
   var points = List<Point>(), trips = List<Trip>()
   for leg in legs {
-    step = leg.way.distance / F64(leg.added + 1)
+    if leg.is_traced { continue }
     for n in 1..=leg.added {
-      trips.push(Trip(leg.start, leg.way.start_bearing, step * F64(n)))
+      trips.push(Trip(leg.start, leg.bearing, leg.step * F64(n)))
       if trips.size == trips_per_batch { @finish_trips(edit trips, edit points, legs) }
     }
   }
 
-  @finish_trips(edit trips, edit points, legs)
+  if not trips.is_empty() { @finish_trips(edit trips, edit points, legs) }
   points
 }
 
@@ -88,27 +101,41 @@ fn Ellipsoid.finish_trips(self, edit trips: List<Trip>, edit points: List<Point>
   trips.clear()
 }
 
-// The leg that an added point belongs to, given how many were added before it.
+// The leg that a destination belongs to, given how many came before it.
 fn leg_of_added(legs: [Leg], earlier: Size) -> Size {
   var total = 0
   for i, leg in legs {
-    total += leg.added
+    if not leg.is_traced { total += leg.added }
     if total > earlier { return i }
   }
 
   panic("every added point belongs to a leg")
 }
 
-fn interleave(route: [Point], legs: [Leg], added: [Point]) -> FilledRoute {
+fn Ellipsoid.interleave(
+  self,
+  route: [Point],
+  legs: [Leg],
+  added: [Point],
+  total: Size,
+) -> FilledRoute {
   require route.size == legs.size + 1
-  claim keeps_route(result.points, result.original_indexes, route)
-  claim result.points.size == route.size + legs.sum(leg => leg.added)
+  tested claim keeps_route(result.points, result.original_indexes, route)
+  tested claim result.points.size == route.size + legs.sum(leg => leg.added)
 
-  var points: List<Point> = [route[0]], original_indexes: List<Size> = [0], used: Size = 0
-  points.reserve(route.size + added.size)
+  var points = List<Point>(), original_indexes = List<Size>(), used: Size = 0
+  points.reserve_exact(total)
+  original_indexes.reserve_exact(route.size)
+  points.push(route[0])
+  original_indexes.push(0)
   for i, leg in legs {
-    points.extend(added[used..used + leg.added])
-    used += leg.added
+    if leg.is_traced {
+      tracing.add_steps(@shape, leg.start, leg.bearing, leg.step, leg.added, edit points)
+    } else {
+      points.extend(added[used..used + leg.added])
+      used += leg.added
+    }
+
     original_indexes.push(points.size)
     points.push(route[i + 1])
   }

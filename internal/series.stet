@@ -47,8 +47,10 @@ pub fn Series.new(a: F64, b: F64, f: F64, e2: F64) -> Series {
   error_per_radian = a * (f.powi(4) / 16.0 + f * tolerance)
   max_arc = if f > max_flattening { 0.0 } else { error_budget / error_per_radian }
 
-  // What the quick lanes' last step leaves can add a quarter to that.
-  quick_share = 0.8 * (1.0 - a * quick_trig_error / error_budget)
+  // What the quick lanes' last step leaves can add a quarter to that. They also have an error that
+  // doesn't shrink with the arc, from their trigonometry and from series that end at the fourth
+  // power.
+  quick_share = 0.8 * (1.0 - a * (quick_trig_error + f.powi(5) / 20.0) / error_budget)
   Series {
     meters_terms: [
       b * e8 * (-175.0 / 16384.0),

@@ -2,7 +2,7 @@
 import arrays
 import ./quick_trig
 import ./series { Series }
-import ./trig { Angle, polynomial }
+import ./trig { Angle, polynomial, sine_series_terms }
 
 // A point on the equator or at a pole may be moved this many radians off it. That's too little to
 // change a distance, and gives every bearing from there a circle of its own.
@@ -46,14 +46,7 @@ pub fn Shape.new(equatorial_radius: F64, polar_radius: F64) -> Shape {
 
 // That difference is the sum of n^k sin(2 k beta) / k, where n is the third flattening.
 fn latitude_terms(n: F64) -> [F64; 4] {
-  (n2, n3, n4) = (n * n, n * n * n, n * n * n * n)
-  in_radians = [
-    -32.0 * n4,
-    32.0 / 3.0 * n3 + 48.0 * n4,
-    -4.0 * n2 - 32.0 / 3.0 * n3 - 20.0 * n4,
-    2.0 * (n + n2 + n3 + n4),
-  ]
-
+  in_radians = sine_series_terms([n, n * n / 2.0, n * n * n / 3.0, n * n * n * n / 4.0])
   arrays.map(in_radians, term => term.to_degrees())
 }
 

@@ -35,6 +35,17 @@ pub inline fn polynomial<T: Float, n>(x: T, terms: [T; n]) -> T {
   sum
 }
 
+// A sum of c[i] sin(2 (i + 1) x) is sin(x) cos(x) times a polynomial in sin(x)^2, which has these
+// terms.
+pub inline fn sine_series_terms(c: [F64; 4]) -> [F64; 4] {
+  [
+    -128.0 * c[3],
+    32.0 * c[2] + 192.0 * c[3],
+    -8.0 * c[1] - 32.0 * c[2] - 80.0 * c[3],
+    2.0 * c[0] + 4.0 * c[1] + 6.0 * c[2] + 8.0 * c[3],
+  ]
+}
+
 // Right angles are taken off in degrees, where that's exact. So a pole's cosine is exactly 0, and
 // so is the date line's sine.
 pub inline fn Angle.of_degrees(degrees: F64) -> Angle {

@@ -1,6 +1,7 @@
-import ellipsoid { Ellipsoid, Point }
+import ellipsoid { Ellipsoid, Point, Trip }
 import random
-import ./helpers { awkward_route, earth, globes, measured, millimeter, solved }
+import ./helpers { awkward_route, earth, flattest, globes, measured, millimeter, solved }
+import ./plain { apart }
 
 test "a leg is divided into as few equal steps as will do" {
   filled =
@@ -82,4 +83,66 @@ test "the original points are kept, and the new ones are evenly spaced on the sh
       }
     }
   }
+}
+
+test "a leg with many points has them where its trips would end" (seed: u32) {
+  var rng = random.new(seed)
+  for globe in globes[..5].list() + [flattest] {
+    route = awkward_route(edit rng)
+    model = Ellipsoid(globe.a, globe.b)
+    longest = (model.measure(route[..route.size - 1], route[1..])
+        .map(way => solved(way).distance)
+        .max())
+      else continue
+    filled = model.add_points(route, max(longest, 1e-3) / F64(17 + rng.below(30)))
+    expect filled.original_indexes.map(at => filled.points[at]) == route
+
+    for i in 1..route.size {
+      (first, steps) = (
+        filled.original_indexes[i - 1],
+        filled.original_indexes[i] - filled.original_indexes[i - 1],
+      )
+      way = measured(globe, route[i - 1], route[i])
+      for n in [1, rng.below(steps), steps - 1] {
+        trip = Trip(route[i - 1], way.start_bearing, way.distance * F64(n) / F64(steps))
+        expected = solved(model.destinations([trip])[0]).point
+        expect apart(globe.position(filled.points[first + n]), globe.position(expected))
+          <= millimeter / 10.0
+      }
+    }
+  }
+}
+
+test "a long leg's points stay on a walk in small steps, to the very end" {
+  route = [Point(-41.32, 174.81), Point(49.28, -123.12)]
+  way = measured(earth, route[0], route[1])
+  points = Ellipsoid.wgs84().add_points(route, way.distance / 4999.5).points
+  n = each(1, 256, 257, 2500, 4999)
+  walked = earth.walk(route[0], way.start_bearing, way.distance * F64(n) / 5000.0)
+  expect points.size == 5001
+    and apart(earth.position(points[n]), walked.position) <= millimeter / 10.0
+}
+
+test "points along a meridian keep its longitude, up to a pole and beyond" {
+  points =
+    Ellipsoid.wgs84().add_points([Point(60.0, 12.25), Point(60.0, -167.75)], 168_000.0).points
+  expect points.size == 41 and (points[20].latitude - 90.0).abs() <= 1e-11
+  expect points[..20].all(point => point.longitude == 12.25)
+  expect points[21..].all(point => point.longitude == -167.75)
+}
+
+test "legs of few points and of many can take turns" {
+  longitudes = [0.0, 3.0, 43.0, 45.0, 46.0, 66.0, 70.0]
+  filled = Ellipsoid.wgs84().add_points(longitudes.map(east => Point(0.0, east)), 111_320.0)
+  expect filled.original_indexes == [0, 3, 43, 45, 46, 66, 70]
+  for i, point in filled.points {
+    expect point.latitude == 0.0 and (point.longitude - F64(i)).abs() <= 1e-9
+  }
+}
+
+test "a route of short legs stays in order over several batches" {
+  route = List.filled_by(301, i => Point(0.0, F64(i) / 10.0))
+  points = Ellipsoid.wgs84().add_points(route, 1113.2).points
+  expect points.size == 3001
+  for i, point in points { expect (point.longitude - F64(i) / 100.0).abs() <= 1e-9 }
 }
