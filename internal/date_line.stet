@@ -2,7 +2,11 @@
 import ./bracket
 import ./direct_search
 import ./integrals
+import ./inverse_quick
 import ./inverse_search
+import ./lanes { width }
+import ./quick_trig { half_turn_angle, half_turn_degrees }
+import ./series { Arc }
 import ./shape { Shape }
 import ./trig { Angle, wrap_degrees }
 import ./values { Point, Trip }
@@ -10,9 +14,69 @@ import ./values { Point, Trip }
 // This search runs on the answers of two others, so it has to allow for their tolerance.
 const tolerance = 10.0 * integrals.tolerance
 
+// Toward the opposite point, the series' error in a bearing counts for more and more.
+const max_radians = 2.5
+
+// A leg that's nearer than this to a meridian meets the line at too fine an angle for the
+// iteration.
+const min_sin_azimuth = 1e-3
+
+// Most crossings settle in two rounds, and a long leg's in three or four.
+const max_rounds = 6
+
+// In degrees. It's 0.001 mm on the Earth.
+const latitude_tolerance = 1e-11
+
 // The ends have to be on opposite sides, with the date line on the shorter way between them.
 // It returns none if a search doesn't converge.
 pub fn crossing_latitude(shape: Shape, start: Point, end: Point, max_steps: Size) -> F64? {
+  iterate(shape, start, end, max_steps) else search(shape, start, end, max_steps)
+}
+
+// Vincenty's iteration again, for the arc of the leg that spans the longitude to the line. Each
+// round counts as a step. It returns none for a leg that it can't be trusted with.
+fn iterate(shape: Shape, start: Point, end: Point, max_steps: Size) -> F64? {
+  var block = inverse_quick.Block {}
+  block.solve(shape, [start; width], [end; width])
+  way = block.ways.get(0)
+  max_arc = min(shape.series.max_quick_arc / 2.0, max_radians)
+  if block.ways.settled == 0 or not (way.distance < max_arc * shape.polar_radius) { return none }
+
+  // The leg is mirrored so that it runs east.
+  latitude = shape.quick_reduced_latitude(start.latitude)
+  bearing = half_turn_angle(min(way.start_bearing, 360.0 - way.start_bearing))
+  (east, north) = (latitude.cos * bearing.sin, latitude.cos * bearing.cos)
+  if east < min_sin_azimuth { return none }
+
+  gap = 180.0 - start.longitude.abs()
+  var shift = shape.flattening * latitude.cos * latitude.cos * gap
+  for _ in 0..min(max_steps, max_rounds) {
+    turn = half_turn_angle(gap + shift)
+    angle = Angle.of_vector(
+      latitude.cos * turn.sin,
+      bearing.sin * turn.cos + latitude.sin * bearing.cos * turn.sin,
+    )
+
+    height = north.mul_add(angle.sin, latitude.sin * angle.cos)
+    arc = Arc.between(half_turn_degrees(angle).to_radians(), angle, east, latitude.sin * height)
+    error = arc.longitude_shift(shape.series).to_degrees() - shift
+    end_north = latitude.sin.mul_add(-angle.sin, north * angle.cos)
+    cos_square = east.mul_add(east, end_north * end_north)
+
+    // The error is in longitude, and the leg moves north by this many times as much.
+    slope = cos_square.sqrt() * end_north / east
+    if (error * slope).abs() <= latitude_tolerance and error.abs() <= latitude_tolerance {
+      return shape.quick_latitude(Angle { sin: height, cos: cos_square.sqrt() })
+    }
+
+    shift += error / cos_square.mul_add(-shape.flattening, 1.0)
+  }
+
+  none
+}
+
+// The slow, sure way.
+pub fn search(shape: Shape, start: Point, end: Point, max_steps: Size) -> F64? {
   // The lanes' way can miss the end by a fraction of a millimeter, and so might never reach the
   // line.
   :converged(way) = inverse_search.solve(shape, start, end, max_steps) else return none

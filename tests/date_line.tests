@@ -1,6 +1,8 @@
 import ellipsoid { Ellipsoid, Point }
 import random
-import ./helpers { awkward_route, earth, globes, measured, millimeter }
+import ../internal/date_line
+import ../internal/shape { Shape }
+import ./helpers { awkward_point, awkward_route, earth, flattest, globes, measured, millimeter }
 import ./plain { apart }
 
 // Splits a route along the equator, and writes out its pieces' longitudes.
@@ -90,4 +92,31 @@ test "the pieces join up, keep the route's points, and add nothing to its length
     expect kept == route.size
     expect extra_length.abs() <= millimeter * F64(route.size)
   }
+}
+
+test "a cut is where the slow search puts it, on a short leg or a long one" (seed: u32) {
+  var rng = random.new(seed)
+  for globe in globes[..3].list() + [flattest] {
+    reach = [0.01, 0.5, 20.0, 89.0][rng.below(4)]
+    side = if rng.chance(0.5) { 1.0 } else { -1.0 }
+    latitude = awkward_point(edit rng).latitude
+    start = Point(latitude, side * (180.0 - reach * (0.001 + rng.float())))
+    end = Point(
+      (latitude + reach * (2.0 * rng.float() - 1.0)).clamp(-90.0, 90.0),
+      -side * (180.0 - reach * (0.001 + rng.float())),
+    )
+
+    cut = Ellipsoid(globe.a, globe.b).split_at_date_line([start, end])[0][1]
+    expected = date_line.search(Shape(globe.a, globe.b), start, end, 200) else panic("no crossing")
+    expect apart(globe.position(cut), globe.position(Point(expected, 180.0))) <= millimeter
+  }
+}
+
+// Otherwise a fault in the iteration would only show as slowness, since the search would step in.
+test "an ordinary crossing takes too few steps to have needed the search" {
+  route =
+    each([Point(51.0, 179.8), Point(51.2, -179.6)], [Point(49.28, -123.12), Point(-41.32, 174.81)])
+
+  expect date_line.search(Shape(earth.a, earth.b), route[0], route[1], 4) is none
+  expect Ellipsoid(earth.a, earth.b, max_search_steps: 4).split_at_date_line(route).size == 2
 }
