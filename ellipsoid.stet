@@ -6,6 +6,7 @@ pub module
 
 part routes
 
+import masks
 import ./internal/date_line
 import ./internal/direct_lanes
 import ./internal/direct_quick

@@ -147,19 +147,19 @@ fn Ellipsoid.interleave(
 // map. A piece ends at the crossing, and the next begins there, on the map's other edge. A point
 // that's on the line itself is given the longitude of its own piece's edge, 180 or -180.
 pub fn Ellipsoid.split_at_date_line(self, route: [Point]) -> List<List<Point>> fails Problem {
-  claim if succeeds {
+  tested claim if succeeds {
     every piece in result { never_jumps(piece) }
   }
 
   first = route.first() else return []
   first_inland = route.first_where(point => not is_on_date_line(point)) else first
-  var pieces = List<List<Point>>(), piece: List<Point> = [on_side_of(first, first_inland)]
-  for i in 1..route.size {
-    invariant piece.size > 0 and never_jumps(piece)
-    invariant every done in pieces { never_jumps(done) }
-
+  var pieces = List<List<Point>>(), i = run_end(route, 0)
+  var piece = new_piece(on_side_of(first, first_inland), i - 1)
+  piece.extend(route[1..i])
+  while i < route.size {
     last = piece[piece.size - 1]
     next = on_side_of(route[i], last)
+    end = run_end(route, i)
     if (next.longitude - last.longitude).abs() > 180.0 {
       var latitude = last.latitude
       if not is_on_date_line(last) {
@@ -168,14 +168,45 @@ pub fn Ellipsoid.split_at_date_line(self, route: [Point]) -> List<List<Point>> f
         piece.push(edge_beside(last, latitude))
       }
 
-      pieces.push(replace(edit piece, [edge_beside(next, latitude)]))
+      pieces.push(replace(edit piece, new_piece(edge_beside(next, latitude), end - i)))
     }
 
     piece.push(next)
+    piece.extend(route[i + 1..end])
+    i = end
   }
 
   pieces.push(piece)
   pieces
+}
+
+// A piece with room for some more of the route, and for a cut after that.
+fn new_piece(first: Point, more: Size) -> List<Point> {
+  var piece = List<Point>()
+  piece.reserve_exact(more + 2)
+  piece.push(first)
+  piece
+}
+
+// Where the run of points from `start` ends. After its first point, a run neither touches the date
+// line nor crosses it, so it can be copied as it is.
+simd fn run_end(route: [Point], start: Size) -> Size {
+  require start < route.size
+
+  if is_on_date_line(route[start]) { return start + 1 }
+  var end: Size = start + 1
+  while end + 16 <= route.size {
+    (before, after) = (route[end - 1..end + 15], route[end..end + 16])
+    if masks.bitmask_x16(k => meets_date_line(before[k], after[k])) != 0 { break }
+    end += 16
+  }
+
+  while end < route.size and not meets_date_line(route[end - 1], route[end]) { end += 1 }
+  end
+}
+
+inline fn meets_date_line(from: Point, to: Point) -> Bool {
+  is_on_date_line(to) | ((to.longitude - from.longitude).abs() > 180.0)
 }
 
 // No step spans more than half of the map.

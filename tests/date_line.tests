@@ -120,3 +120,36 @@ test "an ordinary crossing takes too few steps to have needed the search" {
   expect date_line.search(Shape(earth.a, earth.b), route[0], route[1], 4) is none
   expect Ellipsoid(earth.a, earth.b, max_search_steps: 4).split_at_date_line(route).size == 2
 }
+
+// The plain version of splitting a route along the equator, one point at a time.
+fn plain_split(longitudes: [F64]) -> Text {
+  var last = longitudes.first_where(longitude => longitude.abs() != 180.0) else longitudes[0]
+  var text = ""
+  for i, longitude in longitudes {
+    edge = if last < 0.0 { -180.0 } else { 180.0 }
+    next = if longitude.abs() == 180.0 and last != 0.0 { edge } else { longitude }
+    if i > 0 and (next - last).abs() > 180.0 {
+      text.add(if last == edge { " | {-edge}" } else { " {edge} | {-edge}" })
+    }
+
+    text.add(if i == 0 { "{next}" } else { " {next}" })
+    last = next
+  }
+
+  text
+}
+
+test "long runs between the line's points and crossings are copied whole" (seed: u32) {
+  var rng = random.new(seed)
+  rarity = [0.02, 0.1, 0.6][rng.below(3)]
+  var longitude = 170.0
+  longitudes = List.filled_by(1 + rng.below(150), _ => {
+    if rng.chance(rarity) {
+      longitude = [170.0, -170.0, 180.0, -180.0, 0.0][rng.below(5)]
+    }
+
+    if longitude.abs() == 170.0 { longitude + F64(rng.below(9)) } else { longitude }
+  })
+
+  expect split(longitudes) == plain_split(longitudes)
+}
