@@ -62,8 +62,8 @@ pub fn Ellipsoid.wgs84() -> Ellipsoid {
 // Finds the shortest way from each start to the end that has the same index.
 pub fn Ellipsoid.measure(self, starts: [Point], ends: [Point]) -> List<Solution<Geodesic>>
     fails Problem {
-  tested claim fails == (starts.size != ends.size)
-  tested claim if succeeds { result.size == starts.size }
+  claim fails == (starts.size != ends.size)
+  claim if succeeds { result.size == starts.size }
 
   if starts.size != ends.size { fail :different_sizes }
 
@@ -115,7 +115,7 @@ fn Ellipsoid.measure_patiently(
 
 // Finds where each trip ends, if it goes straight ahead all the way.
 pub fn Ellipsoid.destinations(self, trips: [Trip]) -> List<Solution<Arrival>> {
-  tested claim result.size == trips.size
+  claim result.size == trips.size
 
   var solutions = List<Solution<Arrival>>(), unsettled = List<Size>(), block = direct_quick.Block {}
   solutions.reserve_exact(trips.size)

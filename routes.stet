@@ -24,8 +24,8 @@ pub fn Ellipsoid.add_points(
   max_spacing: F64,
   max_points: Size = max_list_size,
 ) -> FilledRoute fails Problem {
-  tested claim if succeeds { keeps_route(result.points, result.original_indexes, route) }
-  tested claim if succeeds { result.points.size <= max_points }
+  claim if succeeds { keeps_route(result.points, result.original_indexes, route) }
+  claim if succeeds { result.points.size <= max_points }
 
   if not (max_spacing > 0.0) { fail :bad_spacing }
   if route.size > max_points { fail :too_many_points }
@@ -120,8 +120,8 @@ fn Ellipsoid.interleave(
   total: Size,
 ) -> FilledRoute {
   require route.size == legs.size + 1
-  tested claim keeps_route(result.points, result.original_indexes, route)
-  tested claim result.points.size == route.size + legs.sum(leg => leg.added)
+  claim keeps_route(result.points, result.original_indexes, route)
+  claim result.points.size == route.size + legs.sum(leg => leg.added)
 
   var points = List<Point>(), original_indexes = List<Size>(), used: Size = 0
   points.reserve_exact(total)
@@ -147,7 +147,7 @@ fn Ellipsoid.interleave(
 // map. A piece ends at the crossing, and the next begins there, on the map's other edge. A point
 // that's on the line itself is given the longitude of its own piece's edge, 180 or -180.
 pub fn Ellipsoid.split_at_date_line(self, route: [Point]) -> List<List<Point>> fails Problem {
-  tested claim if succeeds {
+  claim if succeeds {
     every piece in result { never_jumps(piece) }
   }
 
@@ -157,6 +157,9 @@ pub fn Ellipsoid.split_at_date_line(self, route: [Point]) -> List<List<Point>> f
   var piece = new_piece(on_side_of(first, first_inland), i - 1)
   piece.extend(route[1..i])
   while i < route.size {
+    invariant piece.size > 0 and never_jumps(piece)
+    invariant every done in pieces { never_jumps(done) }
+
     last = piece[piece.size - 1]
     next = on_side_of(route[i], last)
     end = run_end(route, i)
@@ -182,6 +185,8 @@ pub fn Ellipsoid.split_at_date_line(self, route: [Point]) -> List<List<Point>> f
 
 // A piece with room for some more of the route, and for a cut after that.
 fn new_piece(first: Point, more: Size) -> List<Point> {
+  claim result.size == 1 and identical(result[0], first)
+
   var piece = List<Point>()
   piece.reserve_exact(more + 2)
   piece.push(first)
@@ -192,6 +197,9 @@ fn new_piece(first: Point, more: Size) -> List<Point> {
 // line nor crosses it, so it can be copied as it is.
 simd fn run_end(route: [Point], start: Size) -> Size {
   require start < route.size
+  claim start < result <= route.size
+  claim result == start + 1 or not is_on_date_line(route[start])
+  claim every i in start + 1..result { not meets_date_line(route[i - 1], route[i]) }
 
   if is_on_date_line(route[start]) { return start + 1 }
   var end: Size = start + 1

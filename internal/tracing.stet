@@ -28,6 +28,9 @@ pub fn add_steps(
   count: Size,
   edit points: List<Point>,
 ) {
+  claim points.size == old points.size + count
+  claim every i in 0..old points.size { identical(points[i], (old points)[i]) }
+
   course = Course(shape, start, bearing, step)
   for done in 0..count by points_per_run {
     add_run(shape, course, done + 1, min(points_per_run, count - done), edit points)
@@ -108,6 +111,9 @@ inline fn sine_series(angle: Angle, terms: [F64; 4]) -> F64 {
 
 // Adds `count` points, beginning with the one that's `first` steps from the start.
 simd fn add_run(shape: Shape, course: Course, first: Size, count: Size, edit points: List<Point>) {
+  claim points.size == old points.size + count
+  claim every i in 0..old points.size { identical(points[i], (old points)[i]) }
+
   var mean_arc = wide_zeros, mean = WideAngles {}, block = [Point.in_range(0.0, 0.0); width]
   for k in 0..width {
     mean_arc[k] = (F64(first) + lane_numbers[k]).mul_add(course.mean_step, course.start_mean_arc)
