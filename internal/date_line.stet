@@ -5,7 +5,7 @@ import ./integrals
 import ./inverse_quick
 import ./inverse_search
 import ./lanes { width }
-import ./quick_trig { half_turn_angle, half_turn_degrees }
+import ./quick_trig { eastward_angle, half_turn_angle, half_turn_degrees }
 import ./series { Arc }
 import ./shape { Shape }
 import ./trig { Angle, wrap_degrees }
@@ -44,7 +44,7 @@ fn iterate(shape: Shape, start: Point, end: Point, max_steps: Size) -> F64? {
 
   // The leg is mirrored so that it runs east.
   latitude = shape.quick_reduced_latitude(start.latitude)
-  bearing = half_turn_angle(min(way.start_bearing, 360.0 - way.start_bearing))
+  bearing = eastward_angle(way.start_bearing)
   (east, north) = (latitude.cos * bearing.sin, latitude.cos * bearing.cos)
   if east < min_sin_azimuth { return none }
 

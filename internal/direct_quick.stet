@@ -8,7 +8,7 @@ import ./lanes {
   Mask, Remembered, WideAngles, WideArcs, WideLane, WideRow, mask_of, wide_zeros, width,
 }
 import ./quick_trig {
-  any_angle, any_degrees, compass_bearing, half_turn_angle, half_turn_degrees, inverse_root,
+  any_angle, any_degrees, compass_bearing, eastward_angle, half_turn_degrees, inverse_root,
   slight_angle, wrapped,
 }
 import ./series { Arc }
@@ -58,12 +58,7 @@ pub simd fn Block.solve(edit self, shape: Shape, trips: [Trip]) {
   start = @latitudes.angles
 
   var bearing = WideAngles {}
-  for k in 0..width {
-    bearing.set(
-      k,
-      half_turn_angle(if compass[k] > 180.0 { 360.0 - compass[k] } else { compass[k] }),
-    )
-  }
+  for k in 0..width { bearing.set(k, eastward_angle(compass[k])) }
 
   // A direction times the cosine of its latitude has the same eastward part all along the circle.
   var east = wide_zeros, north = wide_zeros, meters = wide_zeros, ripple = wide_zeros

@@ -1,7 +1,6 @@
 // Trigonometry for the quick lanes, in degrees. Each function covers only the range that its
 // callers need, and is good to about 1e-14 radians, so it takes about half of trig.stet's
 // operations.
-import arrays
 import ./trig { Angle, polynomial }
 
 // Minimax fits in x^2, highest power first, for x up to 90 degrees. The first is for sin(x) / x.
@@ -43,6 +42,11 @@ pub inline fn half_turn_angle(degrees: F64) -> Angle {
   }
 }
 
+// For a compass bearing, which is mirrored if it's on the west side.
+pub inline fn eastward_angle(bearing: F64) -> Angle {
+  half_turn_angle(if bearing > 180.0 { 360.0 - bearing } else { bearing })
+}
+
 // For an angle of a few turns, either way.
 pub inline fn any_angle(degrees: F64) -> Angle {
   signed = wrapped(degrees)
@@ -68,9 +72,15 @@ const marks = [
 
 type Mark = Int where 0 <= it < 16
 
-const mark_sines = arrays.map(marks, degrees => Angle.of_degrees(degrees).sin)
-const mark_cosines = arrays.map(marks, degrees => Angle.of_degrees(degrees).cos)
-const marks_from_90 = arrays.map(marks, degrees => 90.0 - degrees)
+const mark_sines = for_each_mark(degrees => Angle.of_degrees(degrees).sin)
+const mark_cosines = for_each_mark(degrees => Angle.of_degrees(degrees).cos)
+const marks_from_90 = for_each_mark(degrees => 90.0 - degrees)
+
+fn for_each_mark(f: fn(F64) -> F64) -> [F64; 16] {
+  var row = marks
+  for edit number in row { number = f(number) }
+  row
+}
 
 // cos (1 - 0.47 sin) falls from 1 to -1 nearly in step with the angle.
 inline fn nearest_mark(sin: F64, cos: F64) -> Mark {

@@ -1,5 +1,4 @@
 // A globe's size, and the ratios that the solvers work with.
-import arrays
 import ./quick_trig
 import ./series { Series }
 import ./trig { Angle, polynomial, sine_series_terms }
@@ -46,8 +45,8 @@ pub fn Shape.new(equatorial_radius: F64, polar_radius: F64) -> Shape {
 
 // That difference is the sum of n^k sin(2 k beta) / k, where n is the third flattening.
 fn latitude_terms(n: F64) -> [F64; 4] {
-  in_radians = sine_series_terms([n, n * n / 2.0, n * n * n / 3.0, n * n * n * n / 4.0])
-  arrays.map(in_radians, term => term.to_degrees())
+  first = n.to_degrees()
+  sine_series_terms([first, first * n / 2.0, first * n * n / 3.0, first * n * n * n / 4.0])
 }
 
 // A point's latitude on the auxiliary sphere, where each geodesic is a great circle.

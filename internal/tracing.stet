@@ -3,10 +3,9 @@
 // The points share a circle, so its series can be turned around once and for all, as in Karney's
 // "Algorithms for geodesics" (2013), and no point needs an iteration. Arcs are measured from where
 // the circle crosses the equator going north, and the circle is mirrored so that it runs east.
-import arrays
 import math { pi }
-import ./lanes { WideAngles, WideRow, store_points, wide_zeros, width }
-import ./quick_trig { any_angle, any_degrees, half_turn_angle, inverse_root, slight_angle, wrapped }
+import ./lanes { WideAngles, store_points, wide_zeros, width }
+import ./quick_trig { any_angle, any_degrees, eastward_angle, inverse_root, slight_angle, wrapped }
 import ./series { Arc }
 import ./shape { Shape }
 import ./trig { Angle, polynomial, sine_series_terms }
@@ -15,8 +14,6 @@ import ./values { Point }
 // Each block's angles are the last one's, turned. They're worked out afresh after this many points,
 // before their rounding can add up.
 const points_per_run = 8 * width
-
-const lane_numbers: WideRow = arrays.filled_by(k => F64(k))
 
 // Adds the `count` points that are one `step` of meters from the start, two steps, and so on. They
 // have to be within the quick lanes' longest arc.
@@ -58,7 +55,7 @@ data Course {
 
 fn Course.new(shape: Shape, start: Point, compass: F64, step: F64) -> Course {
   latitude = shape.quick_reduced_latitude(start.latitude)
-  bearing = half_turn_angle(if compass > 180.0 { 360.0 - compass } else { compass })
+  bearing = eastward_angle(compass)
   (east, north) = (latitude.cos * bearing.sin, latitude.cos * bearing.cos)
 
   // The equator itself has no crossing, so the start stands in for one.
@@ -116,7 +113,7 @@ simd fn add_run(shape: Shape, course: Course, first: Size, count: Size, edit poi
 
   var mean_arc = wide_zeros, mean = WideAngles {}, block = [Point.in_range(0.0, 0.0); width]
   for k in 0..width {
-    mean_arc[k] = (F64(first) + lane_numbers[k]).mul_add(course.mean_step, course.start_mean_arc)
+    mean_arc[k] = (F64(first) + F64(k)).mul_add(course.mean_step, course.start_mean_arc)
   }
 
   for k in 0..width { mean.set(k, any_angle(mean_arc[k] * (180.0 / pi))) }
