@@ -4,6 +4,7 @@
 - **How flat may a globe be?** SPEC.md gives no limit, but Vincenty's series are only good to a millimeter on a globe that's about as round as the Earth. Any flattening is accepted, and a way that the series can't be trusted with gets the slower search.
 - **What's the unit?** SPEC.md speaks of a millimeter, so radii and distances are in meters. Angles are in degrees.
 - **May splitting rewrite a point that's exactly on the date line?** It does: 180 becomes -180, or the reverse, to match the edge of the map that its piece is on. It's the same place, and otherwise a route that only touched the line would get a piece of one point. Adding points never does this.
+- **Does Vincenty's iteration have to loop until it settles?** SPEC.md only names the method. Most pairs and trips get a fixed one to three rounds of it, from a guess that's good enough for those, and only the rest loop. Added points on a long leg come from his series with no iteration, since SPEC.md names no method for them.
 
 ## Rules that must always hold
 1. A distance is within a millimeter of the plain version's, and it's the length of the shortest way, even between nearly opposite points.
@@ -23,5 +24,6 @@
 - The millimeter holds for radii up to 10 million km. On a larger globe, a float's rounding is too coarse for it.
 - The date line is the 180th meridian, without the political line's bends.
 - A leg whose ends are exactly 180 degrees of longitude apart runs over a pole, and isn't cut. Any other leg to or from a pole is cut at the pole, if its longitudes are more than 180 degrees apart.
+- Finding a cut counts against `max_search_steps`. Most take 2 to 4 steps, but a leg that's nearly a meridian or nearly half a lap needs a full search.
 - An empty route has no points added, and splits into no pieces.
 - `max_points` has no default limit, so a tiny spacing can fill memory.
