@@ -42,8 +42,12 @@ pub fn Series.new(a: F64, b: F64, f: F64, e2: F64) -> Series {
   (e4, e6, e8) = (e2 * e2, e2 * e2 * e2, e2 * e2 * e2 * e2)
   (c1, c0) = (f * f * (-3.0 / 16.0), f * (1.0 + f) / 4.0)
 
-  // The error grows with the arc and with the fourth power of the flattening, whose factor here was
-  // found by experiment.
+  // The first term that the shift's series leaves out has the flattening's fourth power. It's
+  // largest at the top of a circle, where with c for cos^2(alpha), each radian puts a point off by
+  //
+  //     a f^4 c (1 - c) (32 - 56 c + 27 c^2) / 64
+  //
+  // That peaks at a f^4 / 17.2, heading east at 32 degrees. test/limits.stet tries the limits.
   error_per_radian = a * (f.powi(4) / 16.0 + f * tolerance)
   max_arc = if f > max_flattening { 0.0 } else { error_budget / error_per_radian }
 

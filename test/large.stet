@@ -1,14 +1,11 @@
 // Runs a large batch through the package as a program does, and compares it with the plain version.
-import ellipsoid { Ellipsoid, Point, Trip }
-import random { Rng }
+import ellipsoid { Ellipsoid, Trip }
+import random
+import ../tests/helpers { any_point }
 import ../tests/plain { Globe, apart }
 
 // This isn't a multiple of the number of lanes.
 const pair_count = 200_003
-
-fn any_point(edit rng: Rng) -> Point {
-  Point((rng.float() * 2.0 - 1.0).asin().to_degrees(), rng.float() * 360.0 - 180.0)
-}
 
 fn main() -> u8 {
   var rng = random.new(7)

@@ -2,15 +2,10 @@
 // real vectors, and compares the answers with the plain versions.
 import ellipsoid { Ellipsoid, Point, Trip }
 import random { Rng }
+import ../tests/helpers { any_point, degrees_apart }
 import ../tests/plain { Globe, apart }
 
 const plain_earth = Globe { a: 6_378_137.0, b: 6_356_752.314245179 }
-
-fn any_point(edit rng: Rng) -> Point {
-  Point((rng.float() * 2.0 - 1.0).asin().to_degrees(), rng.float() * 360.0 - 180.0)
-}
-
-fn degrees_apart(a: F64, b: F64) -> F64 { ((a - b + 180.0).floor_mod(360.0) - 180.0).abs() }
 
 // The most meters by which a distance is off, or by which a bearing would miss the other end.
 fn worst_way(starts: [Point], ends: [Point]) -> F64 {

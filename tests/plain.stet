@@ -81,25 +81,69 @@ pub fn Globe.distance_by_bisection(self, start: Point, end: Point) -> F64 {
 // The longitude and the distance from one reduced latitude to another, on a bearing that's in
 // radians south of east. These are equations 7 and 8 of Karney's "Algorithms for geodesics".
 fn Globe.follow(self, from: F64, to: F64, south_of_east: F64) -> (F64, F64) {
-  f = (@a - @b) / @a
   sin_alpha = south_of_east.cos() * from.cos()
   north1 = -south_of_east.sin() * from.cos()
   north2 = (north1 * north1 + max((from + to).sin() * (from - to).sin(), 0.0)).sqrt()
   (sigma1, sigma2) = (from.sin().atan2(north1), to.sin().atan2(north2))
   omega = (sin_alpha * to.sin()).atan2(north2) - (sin_alpha * from.sin()).atan2(north1)
 
+  (length, shift) = @integrals(sin_alpha, sigma1, sigma2 - sigma1)
+  (omega - shift, length)
+}
+
+// The meters in an arc that starts `sigma` radians past the equator, and the radians by which its
+// longitude falls behind the auxiliary sphere's. Boole's rule gives them to about 15 digits.
+fn Globe.integrals(self, sin_alpha: F64, sigma: F64, arc: F64) -> (F64, F64) {
+  f = (@a - @b) / @a
   kk = (@a * @a - @b * @b) / (@b * @b) * (1.0 - sin_alpha * sin_alpha)
-  intervals = if f < 0.01 { 200 } else { 2000 }
-  step = (sigma2 - sigma1) / F64(intervals)
-  var length = 0.0, lag = 0.0
-  for i in 0..=intervals {  // This is Simpson's rule.
-    weight = if i == 0 or i == intervals { 1.0 } else if i % 2 == 1 { 4.0 } else { 2.0 }
-    root = (1.0 + kk * (sigma1 + step * F64(i)).sin().powi(2)).sqrt()
-    length += weight * step / 3.0 * root
-    lag += weight * step / 3.0 * (2.0 - f) / (1.0 + (1.0 - f) * root)
+  panels = (arc.abs() * 24.0 * (@a / @b).pow(1.5)).ceil().to_int() else panic("too long an arc")
+  step = arc / F64(4 * max(panels, 1))
+
+  // These are summed as differences from a sphere's, which keeps their rounding small.
+  var extra_length = 0.0, extra_lag = 0.0
+  for panel in 0..max(panels, 1) {
+    for i, weight in [7.0, 32.0, 12.0, 32.0, 7.0] {
+      root = (1.0 + kk * (sigma + step * F64(4 * panel + i)).sin().powi(2)).sqrt()
+      extra_length += weight * (root - 1.0)
+      extra_lag += weight * ((2.0 - f) / (1.0 + (1.0 - f) * root) - 1.0)
+    }
   }
 
-  (omega - f * sin_alpha * lag, @b * length)
+  scale = step * 2.0 / 45.0
+  (@b * (arc + scale * extra_length), f * sin_alpha * (arc + scale * extra_lag))
+}
+
+// A pair whose answer is known, because it was made from that answer.
+pub data KnownWay { start: Point, end: Point, arc: F64, way: Geodesic }
+
+// Follows a bearing for some radians of the auxiliary sphere, with no series and no iteration.
+// Under pi radians, that's the one shortest way to its end. At pi, its mirror image is as short.
+pub fn Globe.known_way(self, start: Point, start_bearing: F64, arc: F64) -> KnownWay {
+  (u, alpha) = (@reduced_latitude(start), start_bearing.to_radians())
+  (east, north) = (u.cos() * alpha.sin(), u.cos() * alpha.cos())
+  height = u.sin() * arc.cos() + north * arc.sin()
+  end_north = north * arc.cos() - u.sin() * arc.sin()
+  omega = (arc.sin() * alpha.sin()).atan2(u.cos() * arc.cos() - u.sin() * arc.sin() * alpha.cos())
+  (distance, shift) = @integrals(east, u.sin().atan2(north), arc)
+  latitude = (@a * height).atan2(@b * east.hypot(end_north)).to_degrees()
+  KnownWay {
+    start,
+    end: Point(latitude, start.longitude + (omega - shift).to_degrees()),
+    arc,
+    way: Geodesic { distance, start_bearing, end_bearing: bearing(east, end_north) },
+  }
+}
+
+// The same for a distance in meters, on a globe that's nearly round.
+pub fn Globe.known_trip(self, start: Point, start_bearing: F64, distance: F64) -> KnownWay {
+  var arc = distance / @a
+  for _ in 0..20 {
+    known = @known_way(start, start_bearing, arc)
+    if (distance - known.way.distance).abs() <= 1e-15 * distance.abs() { return known }
+    arc += (distance - known.way.distance) / @a
+  }
+
+  panic("the globe is too flat for this")
 }
 
 pub type Vector = [F64; 3]
@@ -118,6 +162,11 @@ pub data Walker { position: Vector, heading: Vector }
 pub fn Globe.position(self, point: Point) -> Vector {
   (u, lon) = (@reduced_latitude(point), point.longitude.to_radians())
   [@a * u.cos() * lon.cos(), @a * u.cos() * lon.sin(), @b * u.sin()]
+}
+
+// The meters in a straight line between two points.
+pub fn Globe.chord(self, start: Point, end: Point) -> F64 {
+  apart(@position(start), @position(end))
 }
 
 pub fn Globe.walker(self, point: Point, bearing_degrees: F64) -> Walker {

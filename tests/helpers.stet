@@ -1,3 +1,4 @@
+// Globes, places and trips to try, for both the tests and the scripts in test/.
 import ellipsoid { Ellipsoid, Geodesic, Point, Solution, Trip }
 import random { Rng }
 import ./plain { Globe }
