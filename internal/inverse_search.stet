@@ -52,8 +52,9 @@ fn search(shape: Shape, from: F64, to: F64, gap: F64, max_steps: Size) -> Way? {
   end = Angle { sin: second.sin, cos: max(second.cos, nudge) }
   longitude = gap.to_radians()
 
-  // Beyond this longitude, it's shorter to leave the equator.
-  if start.sin == -nudge and longitude <= shape.axis_ratio * pi {
+  // Beyond this longitude, it's shorter to leave the equator. On a sphere it's half a lap, where
+  // every way ties, and the rule for ties picks the one over the pole.
+  if start.sin == -nudge and longitude < shape.axis_ratio * pi {
     due_east = Angle { sin: 1.0, cos: 0.0 }
     return Way { distance: shape.equatorial_radius * longitude, start: due_east, end: due_east }
   }

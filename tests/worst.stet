@@ -12,7 +12,9 @@ pub fn Worst.new(limits: [(Str, F64)]) -> Worst {
 }
 
 pub fn Worst.add(edit self, kind: Str, meters: F64, place: fn() -> Text) {
-  edit finding = @findings.get(kind) else panic("{kind} has no limit")
+  require @findings.has(kind)
+
+  edit finding = @findings.get(kind) else never
   finding.count += 1
   if meters > finding.meters or meters.is_nan() {
     (finding.meters, finding.place) = (meters, place())
