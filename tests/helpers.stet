@@ -38,6 +38,12 @@ pub fn any_point(edit rng: Rng) -> Point {
   Point((rng.float() * 2.0 - 1.0).asin().to_degrees(), rng.float() * 360.0 - 180.0)
 }
 
+// Up to `reach` degrees away in each direction.
+pub fn near(edit rng: Rng, start: Point, reach: F64) -> Point {
+  latitude = start.latitude + reach * (2.0 * rng.float() - 1.0)
+  Point(latitude.clamp(-90.0, 90.0), start.longitude + reach * (2.0 * rng.float() - 1.0))
+}
+
 // A size from 1 down to the last digits of a float, of either sign, or exactly 0.
 fn any_offset(edit rng: Rng) -> F64 {
   if rng.chance(0.2) { return 0.0 }

@@ -7,7 +7,7 @@ import ../internal/lanes { gathered, width }
 import ../internal/shape { Shape }
 import ./helpers {
   any_point, awkward_end, awkward_point, degrees_apart, earth, flattest, globes, measured,
-  millimeter, solved,
+  millimeter, near, solved,
 }
 import ./plain { Globe }
 
@@ -67,12 +67,6 @@ test "awkward pairs get the patient lanes' answers, on any globe" (seed: u32) {
     _ = compare(globe, starts, starts.map(start => awkward_end(edit rng, start)))
     _ = compare(globe, starts, starts.map(start => far_from(edit rng, start)))
   }
-}
-
-// Up to `reach` degrees away in each direction.
-fn near(edit rng: Rng, start: Point, reach: F64) -> Point {
-  latitude = start.latitude + reach * (2.0 * rng.float() - 1.0)
-  Point(latitude.clamp(-90.0, 90.0), start.longitude + reach * (2.0 * rng.float() - 1.0))
 }
 
 test "short steps get the patient lanes' answers, alone or among longer ones" (seed: u32) {
