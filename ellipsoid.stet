@@ -14,7 +14,7 @@ import ./internal/direct_search
 import ./internal/inverse_lanes
 import ./internal/inverse_quick
 import ./internal/inverse_search
-import ./internal/lanes { add_unsettled, all_lanes, gathered, lane_count, padded, width }
+import ./internal/lanes { gathered, lane_count, padded, width }
 import ./internal/shape { Shape }
 import ./internal/tracing
 import ./internal/values
@@ -64,34 +64,50 @@ pub fn Ellipsoid.measure(self, starts: [Point], ends: [Point]) -> List<Solution<
     fails Problem {
   claim fails == (starts.size != ends.size)
   claim if succeeds { result.size == starts.size }
+  claim if succeeds {
+    every i in 0..starts.size { @is_measured(starts[i], ends[i], result[i]) }
+  }
 
   if starts.size != ends.size { fail :different_sizes }
 
-  var solutions = List<Solution<Geodesic>>()
-  var unsettled = List<Size>()
-  var block = inverse_quick.Block {}
+  var solutions = List<Solution<Geodesic>>(), unsettled = List<Size>()
+  var block = inverse_quick.Block()
   solutions.reserve_exact(starts.size)
   for first in 0..starts.size by width {
-    count = min(width, starts.size - first)
-    if count == width {
-      block.solve(@shape, starts[first..first + width], ends[first..first + width])
-    } else {
-      block.solve(@shape, padded(starts[first..]), padded(ends[first..]))
+    invariant solutions.size == min(first, starts.size) and unsettled.all(i => i < solutions.size)
+    invariant block.is_for(@shape)
+    invariant solutions.size < starts.size or unsettled.is_empty()
+    invariant every i in 0..solutions.size {
+      @is_measured(starts[i], ends[i], solutions[i]) or unsettled.has(i)
     }
 
-    // This is faster than testing each lane. The unsettled ones are all written over below.
-    for k in 0..count { solutions.push(:converged(block.ways.get(k))) }
-    if block.ways.settled != all_lanes {
-      add_unsettled(edit unsettled, block.ways.settled, first, count)
-    }
-
-    if unsettled.size >= max_unsettled or first + count == starts.size {
+    end = min(first + width, starts.size)
+    block.measure(@shape, starts[first..end], ends[first..end], edit solutions, edit unsettled)
+    if unsettled.size >= max_unsettled or end == starts.size {
       @measure_patiently(starts, ends, unsettled, edit solutions)
       unsettled.clear()
     }
   }
 
   solutions
+}
+
+// The solution is this very pair's. It's the search's, or else a way that a lane settled on. So a
+// pair only has no distance if the search found none, and no distance is left over from a guess.
+spec fn Ellipsoid.is_measured(
+  self,
+  start: Point,
+  end: Point,
+  solution: Solution<Geodesic>,
+) -> Bool {
+  identical(@searched(start, end), solution)
+    or (solution is :converged(way)
+      and (inverse_quick.settles_on(@shape, start, end, way)
+        or inverse_lanes.settles_on(@shape, start, end, way)))
+}
+
+fn Ellipsoid.searched(self, start: Point, end: Point) -> Solution<Geodesic>? {
+  inverse_search.solve(@shape, start, end, @max_search_steps)
 }
 
 // Measures the pairs at some indexes, and puts their answers in the same places.
@@ -102,9 +118,36 @@ fn Ellipsoid.measure_patiently(
   indexes: [Size],
   edit solutions: [Solution<Geodesic>],
 ) {
-  for group in indexes.chunks(lane_count) {
+  require solutions.size <= starts.size, ends.size == starts.size
+  require indexes.all(i => i < solutions.size)
+  claim every i in 0..solutions.size {
+    if indexes.has(i) {
+      @is_measured(starts[i], ends[i], solutions[i])
+    } else {
+      identical(solutions[i], (old solutions)[i])
+    }
+  }
+
+  for first in 0..indexes.size by lane_count {
+    invariant every i in 0..solutions.size {
+      if indexes[..min(first, indexes.size)].has(i) {
+        @is_measured(starts[i], ends[i], solutions[i])
+      } else {
+        identical(solutions[i], (old solutions)[i])
+      }
+    }
+
+    group = indexes[first..min(first + lane_count, indexes.size)]
     block = inverse_lanes.solve(@shape, gathered(starts, group), gathered(ends, group))
     for k, i in group {
+      invariant every j in 0..solutions.size {
+        if indexes[..first + k].has(j) {
+          @is_measured(starts[j], ends[j], solutions[j])
+        } else {
+          identical(solutions[j], (old solutions)[j])
+        }
+      }
+
       solutions[i] = match block.settled_way(k) {
         some(way) => :converged(way)
         none => inverse_search.solve(@shape, starts[i], ends[i], @max_search_steps)
@@ -127,8 +170,7 @@ pub fn Ellipsoid.destinations(self, trips: [Trip]) -> List<Solution<Arrival>> {
       block.solve(@shape, padded(trips[first..]))
     }
 
-    for k in 0..count { solutions.push(:converged(block.get(k))) }
-    if block.settled != all_lanes { add_unsettled(edit unsettled, block.settled, first, count) }
+    lanes.add_solutions(block.settled, count, edit solutions, edit unsettled, k => block.get(k))
     if unsettled.size >= max_unsettled or first + count == trips.size {
       @follow_patiently(trips, unsettled, edit solutions)
       unsettled.clear()

@@ -36,11 +36,11 @@ pub fn crossing_latitude(shape: Shape, start: Point, end: Point, max_steps: Size
 // Vincenty's iteration again, for the arc of the leg that spans the longitude to the line. Each
 // round counts as a step. It returns none for a leg that it can't be trusted with.
 fn iterate(shape: Shape, start: Point, end: Point, max_steps: Size) -> F64? {
-  var block = inverse_quick.Block {}
+  var block = inverse_quick.Block()
   block.solve(shape, [start; width], [end; width])
-  way = block.ways.get(0)
+  way = try block.settled_way(0)
   max_arc = min(shape.series.max_quick_arc / 2.0, max_radians)
-  if block.ways.settled == 0 or not (way.distance < max_arc * shape.polar_radius) { return none }
+  if not (way.distance < max_arc * shape.polar_radius) { return none }
 
   // The leg is mirrored so that it runs east.
   latitude = shape.quick_reduced_latitude(start.latitude)

@@ -27,6 +27,22 @@ pub inline fn Block.settled_way(self, lane: Lane) -> Geodesic? {
   }
 }
 
+// A lane that's given this pair settles on this way, in some block.
+pub spec fn settles_on(shape: Shape, start: Point, end: Point, way: Geodesic) -> Bool {
+  opaque
+
+  any starts: [Point; lane_count], ends: [Point; lane_count], k: Lane {
+    identical(starts[k], start)
+      and identical(ends[k], end)
+      and solved(shape, starts, ends) is some(block)
+      and identical(block.settled_way(k), way)
+  }
+}
+
+fn solved(shape: Shape, starts: [Point; lane_count], ends: [Point; lane_count]) -> Block? {
+  solve(shape, starts, ends)
+}
+
 // A pair that's too far apart for the series is left unsettled.
 pub simd fn solve(shape: Shape, starts: [Point; lane_count], ends: [Point; lane_count]) -> Block {
   var start = AngleRow {}, end = AngleRow {}, gap = AngleRow {}

@@ -8,13 +8,14 @@
 import math { pi }
 import ./first_rounds
 import ./lanes {
-  Remembered, WideAngles, WideArcs, WideRow, WideWays, all_lanes, mask_of, wide_zeros, width,
+  Remembered, WideAngles, WideArcs, WideLane, WideRow, WideWays, all_lanes, mask_of, padded,
+  wide_zeros, width,
 }
 import ./quick_trig { compass_bearing, half_turn_angle, half_turn_degrees, inverse_root, wrapped }
 import ./series { Arc }
 import ./shape { Shape }
 import ./short_steps
-import ./values { Point }
+import ./values { Geodesic, Point, Solution }
 
 // The last round may change the shift by this fraction of the flattening times the arc. Newton's
 // step leaves about 1e-5 of that, which is the series' tolerance.
@@ -26,14 +27,89 @@ const max_radians = 3.0
 // Over a shorter arc, rounding keeps the bearings' vectors from having a length of 1.
 const min_sine = 1e-6
 
-pub data Block {
+// The fields are private, so that the numbers in a lane that hasn't settled can't get out.
+pub type Block {
   ways: WideWays = WideWays {},
   short_ways: WideWays = WideWays {},
   start_latitudes: Remembered = Remembered {},
 }
 
+pub inline fn Block.new() -> Block {
+  claim every shape: Shape { result.is_for(shape) }
+
+  Block {}
+}
+
+// What the block remembers is right for this globe.
+pub spec fn Block.is_for(self, shape: Shape) -> Bool {
+  @start_latitudes.is_of(degrees => shape.quick_reduced_latitude(degrees))
+}
+
+pub inline fn Block.settled_way(self, lane: WideLane) -> Geodesic? {
+  if (@ways.settled >> lane) & 1 == 1 { @ways.get(lane) } else { none }
+}
+
+// A lane that's given this pair settles on this way, in some block.
+pub spec fn settles_on(shape: Shape, start: Point, end: Point, way: Geodesic) -> Bool {
+  opaque
+
+  any before: Block, starts: List<Point>, ends: List<Point>, k: WideLane {
+    before.is_for(shape)
+      and starts.size == width
+      and ends.size == width
+      and identical(starts[k], start)
+      and identical(ends[k], end)
+      and solved(before, shape, starts, ends) is some(after)
+      and identical(after.settled_way(k), way)
+  }
+}
+
+fn solved(block: Block, shape: Shape, starts: [Point], ends: [Point]) -> Block? {
+  require starts.size == width, ends.size == width
+
+  var after = block
+  after.solve(shape, starts, ends)
+  after
+}
+
+// Adds a solution for each of up to a block of pairs, as `lanes.add_solutions` does.
+pub inline fn Block.measure(
+  edit self,
+  shape: Shape,
+  starts: [Point],
+  ends: [Point],
+  edit solutions: List<Solution<Geodesic>>,
+  edit unsettled: List<Size>,
+) {
+  require 1 <= starts.size <= width, ends.size == starts.size
+  proved require @is_for(shape)
+  spec first = old solutions.size
+
+  claim @is_for(shape)
+  claim solutions.size == first + starts.size
+  claim every i in 0..first { identical(solutions[i], (old solutions)[i]) }
+  claim every i in first..solutions.size {
+    match solutions[i] {
+      :converged(way) => settles_on(shape, starts[i - first], ends[i - first], way)
+      :not_converged => unsettled.has(i)
+    }
+  }
+
+  claim every i in old unsettled { unsettled.has(i) }
+  claim if (old unsettled).all(i => i < first) { unsettled.all(i => i < solutions.size) }
+
+  if starts.size == width {
+    @solve(shape, starts, ends)
+  } else {
+    @solve(shape, padded(starts), padded(ends))
+  }
+
+  lanes.add_solutions(@ways.settled, starts.size, edit solutions, edit unsettled, k => @ways.get(k))
+}
+
 pub simd fn Block.solve(edit self, shape: Shape, starts: [Point], ends: [Point]) {
   require starts.size == width, ends.size == width
+  claim if (old self).is_for(shape) { @is_for(shape) }
 
   var from = wide_zeros, to = wide_zeros, gap = wide_zeros
   for k in 0..width {

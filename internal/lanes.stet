@@ -2,7 +2,7 @@
 import masks
 import ./series { Arc }
 import ./trig { Angle }
-import ./values { Geodesic, Point }
+import ./values { Geodesic, Point, Solution }
 
 // The quick lanes get every problem first. A row is several vectors, so that the processor has
 // other work while one waits for its last step. Only a short loop over such a row is unrolled,
@@ -112,7 +112,17 @@ pub inline fn store_points(latitude: WideRow, longitude: WideRow, edit points: [
 // block, so its angles are only worked out once. No number equals the NaNs that this begins with.
 pub data Remembered { numbers: WideRow = [F64.nan(); width], angles: WideAngles = WideAngles {} }
 
-pub inline fn Remembered.update(edit self, numbers: WideRow, angle_of: fn(F64) -> Angle) {
+// Each number that has been seen has its own angle.
+pub spec fn Remembered.is_of(self, angle_of: pure fn(F64) -> Angle) -> Bool {
+  every k in 0..width {
+    @numbers[k].is_nan() or identical(@angles.get(k), angle_of(@numbers[k]))
+  }
+}
+
+pub inline fn Remembered.update(edit self, numbers: WideRow, angle_of: pure fn(F64) -> Angle) {
+  claim if (old self).is_of(angle_of) { @is_of(angle_of) }
+  claim every k in 0..width { @numbers[k] == numbers[k] or numbers[k].is_nan() }
+
   if mask_of(k => numbers[k] != @numbers[k]) == 0 { return }
   for k in 0..width {
     @numbers[k] = numbers[k]
@@ -123,24 +133,83 @@ pub inline fn Remembered.update(edit self, numbers: WideRow, angle_of: fn(F64) -
 // Fills the spare lanes with the first item.
 pub fn padded<T: Plain>(items: [T]) -> [T; width] {
   require 1 <= items.size <= width
+  claim every k in 0..items.size { identical(result[k], items[k]) }
 
   var block = [items[0]; width]
   block[..items.size].copy_from(items)
   block
 }
 
-// Adds the index of each of a block's first `count` lanes that hasn't settled.
-pub fn add_unsettled(edit indexes: List<Size>, settled: Mask, first: Size, count: Size) {
+// Adds a solution for each of a block's first `count` lanes. One that hasn't settled is
+// `not_converged` for now, and its index is added to `unsettled`.
+pub inline fn add_solutions<T: Plain>(
+  settled: Mask,
+  count: Size,
+  edit solutions: List<Solution<T>>,
+  edit unsettled: List<Size>,
+  answer: pure fn(WideLane) -> T,
+) {
+  require count <= width
+  spec start = old solutions.size
+
+  claim solutions.size == start + count
+  claim every i in 0..start { identical(solutions[i], (old solutions)[i]) }
+  claim every i in start..solutions.size {
+    if has_bit(settled, i - start) {
+      solutions[i] is :converged(found) and identical(found, answer(i - start))
+    } else {
+      solutions[i] is :not_converged and unsettled.has(i)
+    }
+  }
+
+  claim every i in old unsettled { unsettled.has(i) }
+  claim if (old unsettled).all(i => i < start) { unsettled.all(i => i < solutions.size) }
+
+  // Writing every lane and taking some back is faster than testing each.
+  first = solutions.size
+  for k in 0..count {
+    invariant solutions.size == first + k
+    invariant every i in 0..first { identical(solutions[i], (old solutions)[i]) }
+    invariant every i in first..solutions.size {
+      solutions[i] is :converged(found) and identical(found, answer(i - first))
+    }
+
+    solutions.push(:converged(answer(k)))
+  }
+
   var rest = u64(~settled)
+  spec var done = 0
   while rest != 0 and masks.first_set_bit(rest) < count {
-    indexes.push(first + masks.first_set_bit(rest))
+    invariant 0 <= done <= count and solutions.size == first + count
+    invariant every k in 0..64 {
+      has_bit(rest, k) == (done <= k < width and not has_bit(settled, k))
+    }
+
+    invariant every i in 0..first { identical(solutions[i], (old solutions)[i]) }
+    invariant every i in first..solutions.size {
+      if has_bit(settled, i - first) or i - first >= done {
+        solutions[i] is :converged(found) and identical(found, answer(i - first))
+      } else {
+        solutions[i] is :not_converged and unsettled.has(i)
+      }
+    }
+
+    invariant every i in old unsettled { unsettled.has(i) }
+    invariant if (old unsettled).all(i => i < first) { unsettled.all(i => i < solutions.size) }
+
+    lane = masks.first_set_bit(rest)
+    solutions[first + lane] = :not_converged
+    unsettled.push(first + lane)
     rest = masks.clear_first_set_bit(rest)
+    spec done = lane + 1
   }
 }
 
 // The items at some indexes. Spare lanes get the first of them, which adds no rounds to the block.
 pub fn gathered<T: Plain>(items: [T], indexes: [Size]) -> [T; lane_count] {
   require 1 <= indexes.size <= lane_count
+  require indexes.all(i => i < items.size)
+  claim every k in 0..indexes.size { identical(result[k], items[indexes[k]]) }
 
   var block = [items[indexes[0]]; lane_count]
   for k, i in indexes { block[k] = items[i] }

@@ -14,15 +14,15 @@ import ./plain { Globe }
 // Compares each pair that the quick lanes settle, and counts them.
 fn compare(globe: Globe, starts: [Point], ends: [Point]) -> Int {
   shape = Shape(globe.a, globe.b)
-  var block = inverse_quick.Block {}, settled = 0
+  var block = inverse_quick.Block(), settled = 0
   block.solve(shape, starts, ends)
   for half in [0, 16] {
     indexes = List<Size>.filled_by(16, k => half + k)
     patient = inverse_lanes.solve(shape, gathered(starts, indexes), gathered(ends, indexes))
     for k in 0..16 {
-      if (block.ways.settled >> (half + k)) & 1 == 0 { continue }
+      way = block.settled_way(half + k) else continue
       expected = patient.settled_way(k) else panic("only the quick lanes settled this pair")
-      expect_same(globe, block.ways.get(half + k), expected)
+      expect_same(globe, way, expected)
       settled += 1
     }
   }
@@ -126,6 +126,26 @@ test "a start that's remembered from the last block changes no answer" (seed: u3
   for _ in 0..10 {
     i = rng.below(starts.size)
     expect solved(solutions[i]) == measured(earth, starts[i], ends[i])
+  }
+}
+
+// The two zeros are equal, so one is remembered in place of the other.
+test "a start at 0 is measured the same after a block of starts at -0" {
+  zero = each(0.0, -0.0)
+  end = Point(each(0.0, -0.0, 40.0, -90.0), each(0.0, 30.0, -150.0, 180.0))
+  starts = List.filled(width, Point(-zero, 0.0)) + List.filled(width, Point(zero, 0.0))
+  last = Ellipsoid.wgs84().measure(starts, List.filled(starts.size, end))[width]
+  expect "{solved(last)}" == "{measured(earth, Point(zero, 0.0), end)}"
+}
+
+test "a pair that never converges is reported in its own place, wherever that is" {
+  size = each(1, 31, 32, 33, 64, 70)
+  hurried = Ellipsoid(earth.a, earth.b, max_search_steps: 0)
+  for place in 0..size {
+    ends = List.filled_by(size, i => Point(0.0, if i == place { 179.5 } else { 10.0 }))
+    for i, solution in hurried.measure(List.filled(size, Point(0.0, 0.0)), ends) {
+      expect (solution is :not_converged) == (i == place)
+    }
   }
 }
 
