@@ -14,7 +14,7 @@ import ./internal/direct_search
 import ./internal/inverse_lanes
 import ./internal/inverse_quick
 import ./internal/inverse_search
-import ./internal/lanes { gathered, lane_count, padded, width }
+import ./internal/lanes { gathered, lane_count, width }
 import ./internal/shape { Shape }
 import ./internal/tracing
 import ./internal/values
@@ -100,13 +100,13 @@ spec fn Ellipsoid.is_measured(
   end: Point,
   solution: Solution<Geodesic>,
 ) -> Bool {
-  identical(@searched(start, end), solution)
+  identical(@searched_way(start, end), solution)
     or (solution is :converged(way)
       and (inverse_quick.settles_on(@shape, start, end, way)
         or inverse_lanes.settles_on(@shape, start, end, way)))
 }
 
-fn Ellipsoid.searched(self, start: Point, end: Point) -> Solution<Geodesic>? {
+fn Ellipsoid.searched_way(self, start: Point, end: Point) -> Solution<Geodesic>? {
   inverse_search.solve(@shape, start, end, @max_search_steps)
 }
 
@@ -159,19 +159,21 @@ fn Ellipsoid.measure_patiently(
 // Finds where each trip ends, if it goes straight ahead all the way.
 pub fn Ellipsoid.destinations(self, trips: [Trip]) -> List<Solution<Arrival>> {
   claim result.size == trips.size
+  claim every i in 0..trips.size { @is_followed(trips[i], result[i]) }
 
-  var solutions = List<Solution<Arrival>>(), unsettled = List<Size>(), block = direct_quick.Block {}
+  var solutions = List<Solution<Arrival>>(), unsettled = List<Size>(), block = direct_quick.Block()
   solutions.reserve_exact(trips.size)
   for first in 0..trips.size by width {
-    count = min(width, trips.size - first)
-    if count == width {
-      block.solve(@shape, trips[first..first + width])
-    } else {
-      block.solve(@shape, padded(trips[first..]))
+    invariant solutions.size == min(first, trips.size) and unsettled.all(i => i < solutions.size)
+    invariant block.is_for(@shape)
+    invariant solutions.size < trips.size or unsettled.is_empty()
+    invariant every i in 0..solutions.size {
+      @is_followed(trips[i], solutions[i]) or unsettled.has(i)
     }
 
-    lanes.add_solutions(block.settled, count, edit solutions, edit unsettled, k => block.get(k))
-    if unsettled.size >= max_unsettled or first + count == trips.size {
+    end = min(first + width, trips.size)
+    block.follow(@shape, trips[first..end], edit solutions, edit unsettled)
+    if unsettled.size >= max_unsettled or end == trips.size {
       @follow_patiently(trips, unsettled, edit solutions)
       unsettled.clear()
     }
@@ -180,6 +182,20 @@ pub fn Ellipsoid.destinations(self, trips: [Trip]) -> List<Solution<Arrival>> {
   solutions
 }
 
+// The same as `is_measured`, for a trip.
+spec fn Ellipsoid.is_followed(self, trip: Trip, solution: Solution<Arrival>) -> Bool {
+  identical(@searched_trip(trip), solution)
+    or (solution is :converged(arrival)
+      and (direct_quick.settles_on(@shape, trip, arrival)
+        or direct_lanes.settles_on(@shape, trip, @max_patient_arc(), arrival)))
+}
+
+fn Ellipsoid.searched_trip(self, trip: Trip) -> Solution<Arrival>? {
+  direct_search.solve(@shape, trip, @max_search_steps)
+}
+
+fn Ellipsoid.max_patient_arc(self) -> F64 { min(@shape.series.max_arc, direct_search.max_arc) }
+
 // Follows the trips at some indexes, and puts their answers in the same places.
 fn Ellipsoid.follow_patiently(
   self,
@@ -187,10 +203,36 @@ fn Ellipsoid.follow_patiently(
   indexes: [Size],
   edit solutions: [Solution<Arrival>],
 ) {
-  max_arc = min(@shape.series.max_arc, direct_search.max_arc)
-  for group in indexes.chunks(lane_count) {
-    block = direct_lanes.solve(@shape, gathered(trips, group), max_arc)
+  require solutions.size <= trips.size
+  require indexes.all(i => i < solutions.size)
+  claim every i in 0..solutions.size {
+    if indexes.has(i) {
+      @is_followed(trips[i], solutions[i])
+    } else {
+      identical(solutions[i], (old solutions)[i])
+    }
+  }
+
+  for first in 0..indexes.size by lane_count {
+    invariant every i in 0..solutions.size {
+      if indexes[..min(first, indexes.size)].has(i) {
+        @is_followed(trips[i], solutions[i])
+      } else {
+        identical(solutions[i], (old solutions)[i])
+      }
+    }
+
+    group = indexes[first..min(first + lane_count, indexes.size)]
+    block = direct_lanes.solve(@shape, gathered(trips, group), @max_patient_arc())
     for k, i in group {
+      invariant every j in 0..solutions.size {
+        if indexes[..first + k].has(j) {
+          @is_followed(trips[j], solutions[j])
+        } else {
+          identical(solutions[j], (old solutions)[j])
+        }
+      }
+
       solutions[i] = match block.settled_arrival(k) {
         some(arrival) => :converged(arrival)
         none => direct_search.solve(@shape, trips[i], @max_search_steps)

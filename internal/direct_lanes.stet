@@ -24,6 +24,19 @@ pub inline fn Block.settled_arrival(self, lane: Lane) -> Arrival? {
   }.arrival()
 }
 
+// A lane that's given this trip settles on this arrival, in some block.
+pub spec fn settles_on(shape: Shape, trip: Trip, max_arc: F64, arrival: Arrival) -> Bool {
+  opaque
+
+  any trips: [Trip; lane_count], k: Lane {
+    identical(trips[k], trip) and identical(solved(shape, trips, max_arc, k), arrival)
+  }
+}
+
+fn solved(shape: Shape, trips: [Trip; lane_count], max_arc: F64, lane: Lane) -> Arrival? {
+  solve(shape, trips, max_arc).settled_arrival(lane)
+}
+
 // A trip of `max_arc` radians or more is left unsettled.
 pub simd fn solve(shape: Shape, trips: [Trip; lane_count], max_arc: F64) -> Block {
   var latitude = AngleRow {}, bearing = AngleRow {}, phase = AngleRow {}, mean_angle = AngleRow {}

@@ -5,7 +5,7 @@
 // takes Newton's step. Each trip is mirrored so that it sets out eastward.
 import math { pi }
 import ./lanes {
-  Mask, Remembered, WideAngles, WideArcs, WideLane, WideRow, mask_of, wide_zeros, width,
+  Mask, Remembered, WideAngles, WideArcs, WideLane, WideRow, mask_of, padded, wide_zeros, width,
 }
 import ./quick_trig {
   any_angle, any_degrees, compass_bearing, eastward_angle, half_turn_degrees, inverse_root,
@@ -14,7 +14,7 @@ import ./quick_trig {
 import ./series { Arc }
 import ./shape { Shape }
 import ./trig { Angle }
-import ./values { Arrival, Point, Trip }
+import ./values { Arrival, Point, Solution, Trip }
 
 // The second step is taken along a tangent, which is off by half its square.
 const max_last_step = 2e-6
@@ -25,8 +25,8 @@ const max_radians = 10.0
 // Within a thousandth of a radian of a pole, a longitude and a bearing need more digits.
 const min_cos_square = 1e-6
 
-// A lane's numbers mean nothing unless it has settled.
-pub data Block {
+// The fields are private, so that the numbers in a lane that hasn't settled can't get out.
+pub type Block {
   settled: Mask = 0,
   points: [Point; width] = [Point.in_range(0.0, 0.0); width],
   bearings: WideRow = wide_zeros,
@@ -34,12 +34,79 @@ pub data Block {
   distances: Remembered = Remembered {},
 }
 
-pub inline fn Block.get(self, lane: WideLane) -> Arrival {
+pub inline fn Block.new() -> Block {
+  claim every shape: Shape { result.is_for(shape) }
+
+  Block {}
+}
+
+// What the block remembers is right for this globe.
+pub spec fn Block.is_for(self, shape: Shape) -> Bool {
+  @latitudes.is_of(degrees => shape.quick_reduced_latitude(degrees))
+    and @distances.is_of(meters => first_guess(shape, meters))
+}
+
+inline fn Block.get(self, lane: WideLane) -> Arrival {
   Arrival { point: @points[lane], bearing: @bearings[lane] }
+}
+
+pub inline fn Block.settled_arrival(self, lane: WideLane) -> Arrival? {
+  if (@settled >> lane) & 1 == 1 { @get(lane) } else { none }
+}
+
+// A lane that's given this trip settles on this arrival, in some block.
+pub spec fn settles_on(shape: Shape, trip: Trip, arrival: Arrival) -> Bool {
+  opaque
+
+  any before: Block, trips: List<Trip>, k: WideLane {
+    before.is_for(shape)
+      and trips.size == width
+      and identical(trips[k], trip)
+      and solved(before, shape, trips) is some(after)
+      and identical(after.settled_arrival(k), arrival)
+  }
+}
+
+fn solved(block: Block, shape: Shape, trips: [Trip]) -> Block? {
+  require trips.size == width
+
+  var after = block
+  after.solve(shape, trips)
+  after
+}
+
+// Adds a solution for each of up to a block of trips, as `lanes.add_solutions` does.
+pub inline fn Block.follow(
+  edit self,
+  shape: Shape,
+  trips: [Trip],
+  edit solutions: List<Solution<Arrival>>,
+  edit unsettled: List<Size>,
+) {
+  require 1 <= trips.size <= width
+  proved require @is_for(shape)
+  spec first = old solutions.size
+
+  claim @is_for(shape)
+  claim solutions.size == first + trips.size
+  claim every i in 0..first { identical(solutions[i], (old solutions)[i]) }
+  claim every i in first..solutions.size {
+    match solutions[i] {
+      :converged(arrival) => settles_on(shape, trips[i - first], arrival)
+      :not_converged => unsettled.has(i)
+    }
+  }
+
+  claim every i in old unsettled { unsettled.has(i) }
+  claim if (old unsettled).all(i => i < first) { unsettled.all(i => i < solutions.size) }
+
+  if trips.size == width { @solve(shape, trips) } else { @solve(shape, padded(trips)) }
+  lanes.add_solutions(@settled, trips.size, edit solutions, edit unsettled, k => @get(k))
 }
 
 pub simd fn Block.solve(edit self, shape: Shape, trips: [Trip]) {
   require trips.size == width
+  claim if (old self).is_for(shape) { @is_for(shape) }
 
   var from = wide_zeros, longitude = wide_zeros, compass = wide_zeros, distance = wide_zeros
   for k in 0..width {
@@ -47,14 +114,13 @@ pub simd fn Block.solve(edit self, shape: Shape, trips: [Trip]) {
     (compass[k], distance[k]) = (trips[k].bearing, trips[k].distance)
   }
 
-  // This is about halfway between the least and the most that a meter can be.
-  radians_per_meter = shape.series.pace(0.5)
+  radians_per_meter = middling_pace(shape)
   max_distance = min(shape.series.max_quick_arc, max_radians) / radians_per_meter
   @settled = mask_of(k => distance[k].abs() < max_distance)
   if @settled == 0 { return }
 
   @latitudes.update(from, degrees => shape.quick_reduced_latitude(degrees))
-  @distances.update(distance, meters => any_angle(meters * (radians_per_meter * (180.0 / pi))))
+  @distances.update(distance, meters => first_guess(shape, meters))
   start = @latitudes.angles
 
   var bearing = WideAngles {}
@@ -140,6 +206,13 @@ pub simd fn Block.solve(edit self, shape: Shape, trips: [Trip]) {
   }
 
   lanes.store_points(latitude, longitude, edit @points)
+}
+
+// This is about halfway between the least and the most radians that a meter can be.
+inline fn middling_pace(shape: Shape) -> F64 { shape.series.pace(0.5) }
+
+inline fn first_guess(shape: Shape, meters: F64) -> Angle {
+  any_angle(meters * (middling_pace(shape) * (180.0 / pi)))
 }
 
 // The sine of the reduced latitude at the end of an arc, from that at its start and its slope

@@ -4,8 +4,8 @@
 import ellipsoid { Ellipsoid, Geodesic, Point, Solution, Trip }
 import random { Rng }
 import ../tests/helpers {
-  any_point, awkward_end, awkward_point, awkward_route, awkward_trip, flattest, globes, millimeter,
-  near, solved,
+  any_point, arrival_bits, awkward_end, awkward_point, awkward_route, awkward_trip, flattest,
+  globes, millimeter, near, solved, way_bits,
 }
 import ../tests/plain { Globe, apart }
 import ../tests/worst { Worst }
@@ -51,7 +51,8 @@ fn try_pairs(globe: Globe, starts: [Point], ends: [Point], edit worst: Worst) {
   for i, solution in model.measure(starts, ends) {
     (start, end, way) = (starts[i], ends[i], solved(solution))
     place = "{show(start)} to {show(end)} on {globe}"
-    if "{model.measure([start], [end])[0]}" != "{solution}" { panic("{place} differs when alone") }
+    alone = solved(model.measure([start], [end])[0])
+    if way_bits(alone) != way_bits(way) { panic("{place} differs when alone") }
     if not is_in_range(way) { panic("{place} is {way}") }
 
     error = (way.distance - globe.distance_by_bisection(start, end)).abs()
@@ -95,9 +96,10 @@ fn try_trips(globe: Globe, edit rng: Rng, edit worst: Worst) {
   solutions = model.destinations(trips)
   for i, trip in trips {
     place = "{trip.distance} m on {trip.bearing} from {show(trip.start)} on {globe}"
-    if model.destinations([trip])[0] != solutions[i] { panic("{place} differs when alone") }
     if (solutions[i] is :not_converged) != (i % 33 == 0) { panic("{place} is misreported") }
     :converged(arrival) = solutions[i] else continue
+    alone = solved(model.destinations([trip])[0])
+    if arrival_bits(alone) != arrival_bits(arrival) { panic("{place} differs when alone") }
 
     // A heading that's off by 1e-9 counts as a millimeter.
     found = globe.walker(arrival.point, arrival.bearing)

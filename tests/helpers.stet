@@ -1,5 +1,5 @@
 // Globes, places and trips to try, for both the tests and the scripts in test/.
-import ellipsoid { Ellipsoid, Geodesic, Point, Solution, Trip }
+import ellipsoid { Arrival, Ellipsoid, Geodesic, Point, Solution, Trip }
 import random { Rng }
 import ./plain { Globe }
 
@@ -28,6 +28,15 @@ pub fn solved<T: Copy>(solution: Solution<T>) -> T {
 
 pub fn measured(globe: Globe, start: Point, end: Point) -> Geodesic {
   solved(Ellipsoid(globe.a, globe.b).measure([start], [end])[0])
+}
+
+// Unlike `==`, these tell 0 from -0.
+pub fn way_bits(way: Geodesic) -> [u64; 3] {
+  [way.distance.bits(), way.start_bearing.bits(), way.end_bearing.bits()]
+}
+
+pub fn arrival_bits(arrival: Arrival) -> [u64; 3] {
+  [arrival.point.latitude.bits(), arrival.point.longitude.bits(), arrival.bearing.bits()]
 }
 
 // The degrees between two bearings or longitudes, the short way around.

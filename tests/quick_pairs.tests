@@ -7,7 +7,7 @@ import ../internal/lanes { gathered, width }
 import ../internal/shape { Shape }
 import ./helpers {
   any_point, awkward_end, awkward_point, degrees_apart, earth, flattest, globes, measured,
-  millimeter, near, solved,
+  millimeter, near, solved, way_bits,
 }
 import ./plain { Globe }
 
@@ -135,7 +135,7 @@ test "a start at 0 is measured the same after a block of starts at -0" {
   end = Point(each(0.0, -0.0, 40.0, -90.0), each(0.0, 30.0, -150.0, 180.0))
   starts = List.filled(width, Point(-zero, 0.0)) + List.filled(width, Point(zero, 0.0))
   last = Ellipsoid.wgs84().measure(starts, List.filled(starts.size, end))[width]
-  expect "{solved(last)}" == "{measured(earth, Point(zero, 0.0), end)}"
+  expect way_bits(solved(last)) == way_bits(measured(earth, Point(zero, 0.0), end))
 }
 
 test "a pair that never converges is reported in its own place, wherever that is" {

@@ -5,21 +5,22 @@ import ../internal/direct_lanes
 import ../internal/direct_quick
 import ../internal/lanes { gathered, width }
 import ../internal/shape { Shape }
-import ./helpers { any_point, awkward_point, awkward_trip, earth, flattest, globes, millimeter }
+import ./helpers {
+  any_point, arrival_bits, awkward_point, awkward_trip, earth, flattest, globes, millimeter, solved,
+}
 import ./plain { Globe, apart }
 
 // Compares each trip that the quick lanes settle, and counts them.
 fn compare(globe: Globe, trips: [Trip]) -> Int {
   shape = Shape(globe.a, globe.b)
-  var block = direct_quick.Block {}, settled = 0
+  var block = direct_quick.Block(), settled = 0
   block.solve(shape, trips)
   for half in [0, 16] {
     indexes = List<Size>.filled_by(16, k => half + k)
     patient = direct_lanes.solve(shape, gathered(trips, indexes), shape.series.max_arc)
     for k in 0..16 {
-      if (block.settled >> (half + k)) & 1 == 0 { continue }
+      end = block.settled_arrival(half + k) else continue
       other = patient.settled_arrival(k) else panic("only the quick lanes settled this trip")
-      end = block.get(half + k)
       (found, expected) =
         (globe.walker(end.point, end.bearing), globe.walker(other.point, other.bearing))
       expect apart(found.position, expected.position) <= millimeter / 20.0
@@ -65,6 +66,17 @@ test "a start or a distance that's remembered from the last block changes no ans
     i = rng.below(trips.size)
     expect solutions[i] == globe.destinations([trips[i]])[0]
   }
+}
+
+// The two zeros are equal, so one is remembered in place of the other.
+test "a trip with a 0 in it ends the same after a block that had -0 there" {
+  (zero, bearing) = (each(0.0, -0.0), each(0.0, 90.0, 200.0))
+  distance = each(zero, 1e6, -1e6)
+  before = Trip(Point(-zero, zero), bearing, -distance)
+  trip = Trip(Point(zero, zero), bearing, distance)
+  globe = Ellipsoid.wgs84()
+  last = globe.destinations(List.filled(width, before) + List.filled(width, trip))[width]
+  expect arrival_bits(solved(last)) == arrival_bits(solved(globe.destinations([trip])[0]))
 }
 
 test "many unsettled trips each get back to their own place" {
