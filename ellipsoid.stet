@@ -16,7 +16,7 @@ import ./internal/inverse_quick
 import ./internal/inverse_search
 import ./internal/lanes { gathered, lane_count, width }
 import ./internal/shape { Shape }
-import ./internal/tracing
+import ./internal/tracing { Leg }
 import ./internal/values
 
 pub type Point = values.Point

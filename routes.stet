@@ -33,20 +33,18 @@ pub fn Ellipsoid.add_points(
 
   // Count first, so that too many points are refused before they take any memory.
   var legs = List<Leg>(), total: Size = route.size
-  max_traced_distance = @shape.series.max_quick_arc * @shape.polar_radius
   for i, solution in @measure(route[..route.size - 1], route[1..]) {
     invariant total == route.size + legs.sum(leg => leg.added) and total <= max_points
 
     :converged(way) = solution else fail :leg_not_converged(i)
     steps = max((way.distance / max_spacing).ceil(), 1.0)
     added = (steps - 1.0).to_int(0, max_points - total) else fail :too_many_points
-    is_traced = added >= min_traced_points and way.distance < max_traced_distance
     legs.push(Leg {
       start: route[i],
+      end: route[i + 1],
       bearing: way.start_bearing,
       step: way.distance / F64(added + 1),
       added,
-      is_traced,
     })
 
     total += added
@@ -70,46 +68,41 @@ pub spec fn keeps_route(points: [Point], indexes: [Size], route: [Point]) -> Boo
     }
 }
 
-// `added` counts the points that go between the leg's ends, which are `step` meters apart. They
-// come from tracing.stet if the leg is traced, and otherwise each is a trip's destination.
-data Leg { start: Point, bearing: F64, step: F64, added: Size, is_traced: Bool }
+// A leg's points come from tracing.stet if it's traced, and otherwise each is a trip's destination.
+fn Ellipsoid.is_traced(self, leg: Leg) -> Bool {
+  max_distance = @shape.series.max_quick_arc * @shape.polar_radius
+  leg.added >= min_traced_points and leg.step * (F64(leg.added) + 1.0) < max_distance
+}
 
-// The added points of all the legs that aren't traced, in order. Legs share batches, so that short
-// ones fill the lanes.
+// The added points of all the legs that aren't traced, in order, up to the first that doesn't
+// converge. Legs share batches, so that short ones fill the lanes.
 fn Ellipsoid.points_along(self, legs: [Leg]) -> List<Point> fails Problem {
   var points = List<Point>(), trips = List<Trip>()
   for leg in legs {
-    if leg.is_traced { continue }
+    if @is_traced(leg) { continue }
     for n in 1..=leg.added {
       trips.push(Trip(leg.start, leg.bearing, leg.step * F64(n)))
-      if trips.size == trips_per_batch { @finish_trips(edit trips, edit points, legs) }
+      if trips.size == trips_per_batch and not @finish_trips(edit trips, edit points) {
+        return points
+      }
     }
   }
 
-  if not trips.is_empty() { @finish_trips(edit trips, edit points, legs) }
+  if not trips.is_empty() { _ = @finish_trips(edit trips, edit points) }
   points
 }
 
-// Empties `trips`, and adds their destinations to `points`.
-fn Ellipsoid.finish_trips(self, edit trips: List<Trip>, edit points: List<Point>, legs: [Leg])
-    fails Problem {
-  for solution in @destinations(trips) {
-    :converged(arrival) = solution else fail :leg_not_converged(leg_of_added(legs, points.size))
+// Empties `trips`, and adds their destinations to `points`. It stops and returns false at one that
+// doesn't converge.
+fn Ellipsoid.finish_trips(self, edit trips: List<Trip>, edit points: List<Point>) -> Bool {
+  solutions = @destinations(trips)
+  trips.clear()
+  for solution in solutions {
+    :converged(arrival) = solution else return false
     points.push(arrival.point)
   }
 
-  trips.clear()
-}
-
-// The leg that a destination belongs to, given how many came before it.
-fn leg_of_added(legs: [Leg], earlier: Size) -> Size {
-  var total = 0
-  for i, leg in legs {
-    if not leg.is_traced { total += leg.added }
-    if total > earlier { return i }
-  }
-
-  panic("every added point belongs to a leg")
+  true
 }
 
 fn Ellipsoid.interleave(
@@ -118,10 +111,12 @@ fn Ellipsoid.interleave(
   legs: [Leg],
   added: [Point],
   total: Size,
-) -> FilledRoute {
+) -> FilledRoute fails Problem {
   require route.size == legs.size + 1
-  claim keeps_route(result.points, result.original_indexes, route)
-  claim result.points.size == route.size + legs.sum(leg => leg.added)
+  claim if succeeds { keeps_route(result.points, result.original_indexes, route) }
+  claim if succeeds {
+    result.points.size == route.size + legs.sum(leg => leg.added)
+  }
 
   var points = List<Point>(), original_indexes = List<Size>(), used: Size = 0
   points.reserve_exact(total)
@@ -129,9 +124,10 @@ fn Ellipsoid.interleave(
   points.push(route[0])
   original_indexes.push(0)
   for i, leg in legs {
-    if leg.is_traced {
-      tracing.add_steps(@shape, leg.start, leg.bearing, leg.step, leg.added, edit points)
+    if @is_traced(leg) {
+      if not tracing.add_steps(@shape, leg, edit points) { fail :leg_not_converged(i) }
     } else {
+      if leg.added > added.size - used { fail :leg_not_converged(i) }
       points.extend(added[used..used + leg.added])
       used += leg.added
     }

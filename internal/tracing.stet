@@ -5,7 +5,9 @@
 // the circle crosses the equator going north, and the circle is mirrored so that it runs east.
 import math { pi }
 import ./lanes { WideAngles, store_points, wide_zeros, width }
-import ./quick_trig { any_angle, any_degrees, eastward_angle, inverse_root, slight_angle, wrapped }
+import ./quick_trig {
+  any_angle, any_degrees, eastward_angle, inverse_root, latitude_angle, slight_angle, wrapped,
+}
 import ./series { Arc }
 import ./shape { Shape }
 import ./trig { Angle, polynomial, sine_series_terms }
@@ -15,23 +17,34 @@ import ./values { Point }
 // before their rounding can add up.
 const points_per_run = 8 * width
 
-// Adds the `count` points that are one `step` of meters from the start, two steps, and so on. They
-// have to be within the quick lanes' longest arc.
-pub fn add_steps(
-  shape: Shape,
-  start: Point,
-  bearing: F64,
-  step: F64,
-  count: Size,
-  edit points: List<Point>,
-) {
-  claim points.size == old points.size + count
+// The meters by which a course may miss its leg's end. The series are allowed half of this.
+const max_miss = 0.001
+
+// A way from `start` to `end`, in steps that are `step` meters long. `added` counts the points that
+// go between its ends.
+pub data Leg { start: Point, end: Point, bearing: F64, step: F64, added: Size }
+
+// Adds a leg's points, which have to be within the quick lanes' longest arc. No iteration checks
+// them, so this takes one more step, and returns whether that arrived at the leg's end.
+pub fn add_steps(shape: Shape, leg: Leg, edit points: List<Point>) -> Bool {
+  claim points.size == old points.size + leg.added
   claim every i in 0..old points.size { identical(points[i], (old points)[i]) }
 
-  course = Course(shape, start, bearing, step)
-  for done in 0..count by points_per_run {
-    add_run(shape, course, done + 1, min(points_per_run, count - done), edit points)
+  course = Course(shape, leg.start, leg.bearing, leg.step)
+  steps = leg.added + 1
+  for done in 0..steps by points_per_run {
+    add_run(shape, course, done + 1, min(points_per_run, steps - done), edit points)
   }
+
+  points.pop() is some(last) and is_at(shape, last, leg.end)
+}
+
+// This is the haversine formula, which unlike a flat map also holds next to a pole.
+fn is_at(shape: Shape, point: Point, target: Point) -> Bool {
+  north = (point.latitude - target.latitude).to_radians()
+  east = 2.0 * latitude_angle(wrapped(point.longitude - target.longitude) / 2.0).sin
+  narrowing = latitude_angle(point.latitude).cos * latitude_angle(target.latitude).cos
+  (north * north + east * east * narrowing).sqrt() * shape.equatorial_radius <= max_miss
 }
 
 // A "mean arc" is a length over the circle's average meters in a radian. All arcs are in radians.

@@ -1,5 +1,7 @@
 import ellipsoid { Ellipsoid, Point, Trip }
 import random
+import ../internal/shape { Shape }
+import ../internal/tracing { Leg }
 import ./helpers { awkward_route, earth, flattest, globes, measured, millimeter, solved }
 import ./plain { apart }
 
@@ -121,6 +123,39 @@ test "a long leg's points stay on a walk in small steps, to the very end" {
   walked = earth.walk(route[0], way.start_bearing, way.distance * F64(n) / 5000.0)
   expect points.size == 5001
     and apart(earth.position(points[n]), walked.position) <= millimeter / 10.0
+}
+
+test "a traced leg is only accepted if one more step arrives at its end" {
+  (start, end) = each(
+    (Point(-41.32, 174.81), Point(49.28, -123.12)),
+    (Point(10.0, 170.0), Point(20.0, -180.0)),
+    (Point(60.0, 12.0), Point(90.0, -45.0)),
+  )
+
+  way = measured(earth, start, end)
+  added = each(16, 31, 32, 255, 256)
+  miss = each(0.0, 0.0005, 0.002, 1000.0)
+  leg = Leg {
+    start,
+    end: earth.known_trip(end, each(0.0, 90.0, 225.0), miss).end,
+    bearing: way.start_bearing,
+    step: way.distance / F64(added + 1),
+    added,
+  }
+
+  var points = List<Point>()
+  expect tracing.add_steps(Shape(earth.a, earth.b), leg, edit points) == (miss < millimeter)
+  expect points.size == added
+}
+
+test "a leg whose points don't converge is named, after a whole batch of others" {
+  // On this globe a meridian is measured with no steps, but only a short trip is followed with
+  // none.
+  hurried = Ellipsoid(1e8, 9.934e7, max_search_steps: 0)
+  near_pole = List.filled_by(each(2, 1500), i => Point(if i % 2 == 0 { 90.0 } else { 89.0 }, 0.0))
+  route = near_pole + [Point(10.0, 0.0)]
+  expect hurried.add_points(near_pole, 1e6).points.size == 2 * near_pole.size - 1
+  expect hurried.add_points(route + near_pole, 1e6) fails :leg_not_converged(near_pole.size - 1)
 }
 
 test "points along a meridian keep its longitude, up to a pole and beyond" {
