@@ -4,10 +4,13 @@
 
 pub module
 
+// Whatever a caller passes, it gets an answer, `not_converged` or a Problem.
+must not panic
+
 part routes
 
 import masks
-import ./internal/date_line
+import ./internal/date_line { edge_beside }
 import ./internal/direct_lanes
 import ./internal/direct_quick
 import ./internal/direct_search
@@ -62,6 +65,7 @@ pub fn Ellipsoid.wgs84() -> Ellipsoid {
 // Finds the shortest way from each start to the end that has the same index.
 pub fn Ellipsoid.measure(self, starts: [Point], ends: [Point]) -> List<Solution<Geodesic>>
     fails Problem {
+  claim terminates
   claim fails == (starts.size != ends.size)
   claim if succeeds { result.size == starts.size }
   claim if succeeds {
@@ -158,6 +162,7 @@ fn Ellipsoid.measure_patiently(
 
 // Finds where each trip ends, if it goes straight ahead all the way.
 pub fn Ellipsoid.destinations(self, trips: [Trip]) -> List<Solution<Arrival>> {
+  claim terminates
   claim result.size == trips.size
   claim every i in 0..trips.size { @is_followed(trips[i], result[i]) }
 

@@ -24,6 +24,7 @@ pub fn Ellipsoid.add_points(
   max_spacing: F64,
   max_points: Size = max_list_size,
 ) -> FilledRoute fails Problem {
+  claim terminates
   claim if succeeds { keeps_route(result.points, result.original_indexes, route) }
   claim if succeeds { result.points.size <= max_points }
 
@@ -143,6 +144,7 @@ fn Ellipsoid.interleave(
 // map. A piece ends at the crossing, and the next begins there, on the map's other edge. A point
 // that's on the line itself is given the longitude of its own piece's edge, 180 or -180.
 pub fn Ellipsoid.split_at_date_line(self, route: [Point]) -> List<List<Point>> fails Problem {
+  claim terminates
   claim if succeeds {
     every piece in result { never_jumps(piece) }
   }
@@ -160,14 +162,14 @@ pub fn Ellipsoid.split_at_date_line(self, route: [Point]) -> List<List<Point>> f
     next = on_side_of(route[i], last)
     end = run_end(route, i)
     if (next.longitude - last.longitude).abs() > 180.0 {
-      var latitude = last.latitude
+      var cut = last
       if not is_on_date_line(last) {
-        latitude = date_line.crossing_latitude(@shape, last, next, @max_search_steps)
+        cut = date_line.crossing(@shape, last, next, @max_search_steps)
           else fail :leg_not_converged(i - 1)
-        piece.push(edge_beside(last, latitude))
+        piece.push(edge_beside(last, cut))
       }
 
-      pieces.push(replace(edit piece, new_piece(edge_beside(next, latitude), end - i)))
+      pieces.push(replace(edit piece, new_piece(edge_beside(next, cut), end - i)))
     }
 
     piece.push(next)
@@ -223,13 +225,8 @@ fn is_on_date_line(point: Point) -> Bool { point.longitude.abs() == 180.0 }
 // The same place, moved to the map's edge beside its neighbor if it's on the date line.
 fn on_side_of(point: Point, neighbor: Point) -> Point {
   if is_on_date_line(point) and neighbor.longitude != 0.0 {
-    edge_beside(neighbor, point.latitude)
+    edge_beside(neighbor, point)
   } else {
     point
   }
-}
-
-// A point on whichever edge of the map is nearer to the neighbor.
-fn edge_beside(neighbor: Point, latitude: F64) -> Point {
-  Point(latitude, if neighbor.longitude < 0.0 { -180.0 } else { 180.0 }) catch e { panic("{e}") }
 }

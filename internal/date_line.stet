@@ -9,7 +9,7 @@ import ./quick_trig { eastward_angle, half_turn_angle, half_turn_degrees }
 import ./series { Arc }
 import ./shape { Shape }
 import ./trig { Angle, wrap_degrees }
-import ./values { Point, Trip }
+import ./values { Geodesic, Point, Trip }
 
 // This search runs on the answers of two others, so it has to allow for their tolerance.
 const tolerance = 10.0 * integrals.tolerance
@@ -29,8 +29,14 @@ const latitude_tolerance = 1e-11
 
 // The ends have to be on opposite sides, with the date line on the shorter way between them.
 // It returns none if a search doesn't converge.
-pub fn crossing_latitude(shape: Shape, start: Point, end: Point, max_steps: Size) -> F64? {
-  iterate(shape, start, end, max_steps) else search(shape, start, end, max_steps)
+pub fn crossing(shape: Shape, start: Point, end: Point, max_steps: Size) -> Point? {
+  latitude = try (iterate(shape, start, end, max_steps) else search(shape, start, end, max_steps))
+  Point.if_on_globe(latitude, 180.0)
+}
+
+// A point that's on the date line, on whichever edge of the map is nearer to the neighbor.
+pub fn edge_beside(neighbor: Point, point: Point) -> Point {
+  Point.in_range(point.latitude, if neighbor.longitude < 0.0 { -180.0 } else { 180.0 })
 }
 
 // Vincenty's iteration again, for the arc of the leg that spans the longitude to the line. Each
@@ -80,17 +86,22 @@ pub fn search(shape: Shape, start: Point, end: Point, max_steps: Size) -> F64? {
   // The lanes' way can miss the end by a fraction of a millimeter, and so might never reach the
   // line.
   :converged(way) = inverse_search.solve(shape, start, end, max_steps) else return none
-  trip = Trip.in_range(start, way.start_bearing, way.distance)
   fraction = try bracket.find_zero(0.0, 1.0, tolerance, max_steps, fraction => {
-    point = point_along(shape, trip, fraction, max_steps) else return F64.nan()
+    point = point_along(shape, start, way, fraction, max_steps) else return F64.nan()
     past_the_line(shape, start, point)
   })
 
-  point_along(shape, trip, fraction, max_steps)?.latitude
+  point_along(shape, start, way, fraction, max_steps)?.latitude
 }
 
-fn point_along(shape: Shape, trip: Trip, fraction: F64, max_steps: Size) -> Point? {
-  part_way = Trip.in_range(trip.start, trip.bearing, trip.distance * fraction)
+fn point_along(
+  shape: Shape,
+  start: Point,
+  way: Geodesic,
+  fraction: F64,
+  max_steps: Size,
+) -> Point? {
+  part_way = Trip(start, way.start_bearing, way.distance * fraction) catch _ { return none }
   :converged(arrival) = direct_search.solve(shape, part_way, max_steps) else return none
   arrival.point
 }

@@ -45,6 +45,6 @@ pub inline fn Departure.land(
   }
 }
 
-pub inline fn Landing.arrival(self) -> Arrival {
-  Arrival { point: Point.in_range(@latitude, @longitude), bearing: @bearing }
+pub inline fn Landing.arrival(self) -> Arrival? {
+  Arrival { point: try Point.if_on_globe(@latitude, @longitude), bearing: @bearing }
 }

@@ -198,14 +198,7 @@ pub simd fn Block.solve(edit self, shape: Shape, trips: [Trip]) {
   }
 
   @settled &= mask_of(k => (step[k].abs() <= max_last_step) & (cos_square[k] > min_cos_square))
-
-  // A lane that hasn't settled can hold any number, but it still has to make a Point.
-  for k in 0..width {
-    latitude[k] = if (@settled >> k) & 1 != 0 { latitude[k] } else { 0.0 }
-    longitude[k] = if (@settled >> k) & 1 != 0 { longitude[k] } else { 0.0 }
-  }
-
-  lanes.store_points(latitude, longitude, edit @points)
+  @settled &= lanes.store_points(latitude, longitude, edit @points)
 }
 
 // This is about halfway between the least and the most radians that a meter can be.

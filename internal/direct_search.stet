@@ -28,5 +28,6 @@ pub fn solve(shape: Shape, trip: Trip, max_steps: Size) -> Solution<Arrival> {
 
   angle = Angle.of_degrees(180.0 * half_laps).plus(Angle.of_radians(arc))
   shift = half_laps * half_lap.longitude_shift + circle.totals(shape, arc).longitude_shift
-  :converged(departure.land(shape, trip.start.longitude, angle, shift).arrival())
+  landing = departure.land(shape, trip.start.longitude, angle, shift)
+  :converged(landing.arrival() else return :not_converged)
 }

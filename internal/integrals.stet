@@ -53,11 +53,18 @@ pub fn Circle.through(latitude: Angle, bearing: Angle) -> Circle {
 // The length is in equatorial radii, and the shift is as in series.stet.
 pub data Totals { length: F64, longitude_shift: F64 }
 
-// Integrates forward from the start, over an arc of up to pi radians.
+// On the flattest globe, panels halve 28 times on the way to the equator, and take 46 more to widen
+// again. Half a lap has one such crossing, or parts of two.
+const max_panels = 200
+
+// Integrates forward from the start, over an arc of up to pi radians. A longer one may run out of
+// panels, and then the totals are NaNs, which end a search.
 pub fn Circle.totals(self, shape: Shape, arc: F64) -> Totals {
   swell = shape.eccentricity_squared * @azimuth.cos * @azimuth.cos
   var length = 0.0, lag = 0.0, done = 0.0
-  while done < arc {
+  for _ in 0..max_panels {
+    if not (done < arc) { break }
+
     // On a very flat globe h turns sharply at the equator, so the panels get narrow there.
     at = @start + done
     to_equator = (at - (at / pi).round() * pi).abs()
@@ -67,6 +74,10 @@ pub fn Circle.totals(self, shape: Shape, arc: F64) -> Totals {
     length += panel_length
     lag += panel_lag
     done = next
+  }
+
+  if done < arc {
+    return Totals { length: F64.nan(), longitude_shift: F64.nan() }
   }
 
   Totals { length, longitude_shift: shape.eccentricity_squared * @azimuth.sin * lag }

@@ -18,3 +18,18 @@ test "an arc of no length adds nothing" {
   circle = Circle { azimuth: Angle.of_degrees(30.0), start: 1.0 }
   expect circle.totals(Shape(2.0, 1.0), 0.0) == Totals { length: 0.0, longitude_shift: 0.0 }
 }
+
+test "half a lap never runs out of panels, even on a disc" {
+  shape = Shape(1.0, each(1.0, 0.5, 1e-3, 1e-8, 1e-200))
+  offset = each(0.0, 1e-7, -1e-7)
+  for step in -64..=64 {
+    circle = Circle { azimuth: Angle.of_degrees(30.0), start: pi * F64(step) / 64.0 + offset }
+    expect circle.totals(shape, pi).length
+      .is_near(Circle { ..circle, start: 0.0 }.totals(shape, pi).length, 1e-14)
+  }
+}
+
+test "an arc that runs out of panels has no totals" {
+  circle = Circle { azimuth: Angle.of_degrees(30.0), start: 0.0 }
+  expect circle.totals(Shape(2.0, 1.0), each(1e6, F64.infinity())).length.is_nan()
+}

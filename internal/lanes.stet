@@ -98,14 +98,23 @@ pub inline fn WideWays.overlay(edit self, other: WideWays, lanes: Mask) {
   }
 }
 
-// Each half is short enough to have its ranges checked in vectors.
-pub inline fn store_points(latitude: WideRow, longitude: WideRow, edit points: [Point]) {
+// Returns the lanes whose numbers are on the globe. The other lanes' points mean nothing.
+pub inline fn store_points(latitude: WideRow, longitude: WideRow, edit points: [Point]) -> Mask {
   require points.size == width
 
-  for k in 0..16 { points[k] = Point.in_range(latitude[k], longitude[k]) }
+  for k in 0..16 { points[k] = point_or_zeros(latitude[k], longitude[k]) }
   for k in 0..16 {
-    points[k + 16] = Point.in_range(latitude[k + 16], longitude[k + 16])
+    points[k + 16] = point_or_zeros(latitude[k + 16], longitude[k + 16])
   }
+
+  mask_of(k => (latitude[k].abs() <= 90.0) & (longitude[k].abs() <= 180.0))
+}
+
+inline fn point_or_zeros(latitude: F64, longitude: F64) -> Point {
+  Point.in_range(
+    if latitude.abs() <= 90.0 { latitude } else { 0.0 },
+    if longitude.abs() <= 180.0 { longitude } else { 0.0 },
+  )
 }
 
 // The angles of the last row of numbers that was seen. A row of a table has the same start in every

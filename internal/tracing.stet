@@ -4,7 +4,7 @@
 // "Algorithms for geodesics" (2013), and no point needs an iteration. Arcs are measured from where
 // the circle crosses the equator going north, and the circle is mirrored so that it runs east.
 import math { pi }
-import ./lanes { WideAngles, store_points, wide_zeros, width }
+import ./lanes { Mask, WideAngles, all_lanes, store_points, wide_zeros, width }
 import ./quick_trig {
   any_angle, any_degrees, eastward_angle, inverse_root, latitude_angle, slight_angle, wrapped,
 }
@@ -32,11 +32,12 @@ pub fn add_steps(shape: Shape, leg: Leg, edit points: List<Point>) -> Bool {
 
   course = Course(shape, leg.start, leg.bearing, leg.step)
   steps = leg.added + 1
+  var on_globe = all_lanes
   for done in 0..steps by points_per_run {
-    add_run(shape, course, done + 1, min(points_per_run, steps - done), edit points)
+    on_globe &= add_run(shape, course, done + 1, min(points_per_run, steps - done), edit points)
   }
 
-  points.pop() is some(last) and is_at(shape, last, leg.end)
+  points.pop() is some(last) and on_globe == all_lanes and is_at(shape, last, leg.end)
 }
 
 // This is the haversine formula, which unlike a flat map also holds next to a pole.
@@ -119,8 +120,15 @@ inline fn sine_series(angle: Angle, terms: [F64; 4]) -> F64 {
   angle.sin * angle.cos * polynomial(angle.sin * angle.sin, terms)
 }
 
-// Adds `count` points, beginning with the one that's `first` steps from the start.
-simd fn add_run(shape: Shape, course: Course, first: Size, count: Size, edit points: List<Point>) {
+// Adds `count` points, beginning with the one that's `first` steps from the start. Returns the
+// lanes whose points were all on the globe.
+simd fn add_run(
+  shape: Shape,
+  course: Course,
+  first: Size,
+  count: Size,
+  edit points: List<Point>,
+) -> Mask {
   claim points.size == old points.size + count
   claim every i in 0..old points.size { identical(points[i], (old points)[i]) }
 
@@ -132,6 +140,7 @@ simd fn add_run(shape: Shape, course: Course, first: Size, count: Size, edit poi
   for k in 0..width { mean.set(k, any_angle(mean_arc[k] * (180.0 / pi))) }
   stride = course.mean_step * F64(width)
   turn = Angle.of_radians(stride)
+  var on_globe = all_lanes
   for done in 0..count by width {
     var excess = wide_zeros, angle = WideAngles {}, shift = wide_zeros
     for k in 0..width {
@@ -171,7 +180,9 @@ simd fn add_run(shape: Shape, course: Course, first: Size, count: Size, edit poi
       mean.set(k, mean.get(k).plus(turn))
     }
 
-    store_points(latitude, longitude, edit block)
+    on_globe &= store_points(latitude, longitude, edit block)
     points.extend(block[..min(width, count - done)])
   }
+
+  on_globe
 }

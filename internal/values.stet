@@ -45,16 +45,36 @@ pub fn Point.new(latitude: F64, longitude: F64) -> Point fails Problem {
   Point { latitude, longitude: wrap(longitude) }
 }
 
-// For numbers that a solver has worked out, where one that's out of range would be a bug.
+// For numbers that a solver has worked out. Any that aren't on the globe are no answer.
+internal inline fn Point.if_on_globe(latitude: F64, longitude: F64) -> Point? {
+  if not (-90.0 <= latitude <= 90.0 and -180.0 <= longitude <= 180.0) { return none }
+  Point { latitude, longitude }
+}
+
 internal inline fn Point.in_range(latitude: F64, longitude: F64) -> Point {
+  require -90.0 <= latitude <= 90.0, -180.0 <= longitude <= 180.0
+
   Point { latitude, longitude }
 }
 
 // Brings a finite angle into the range -180 to 180, with no rounding.
 fn wrap(degrees: F64) -> F64 {
+  claim if degrees.is_finite() { -180.0 <= result <= 180.0 }
+
   if degrees.abs() <= 180.0 { return degrees }
-  east = degrees.floor_mod(360.0)
+  east = within_a_turn(degrees)
   if east > 180.0 { east - 360.0 } else { east }
+}
+
+// This is `floor_mod(360.0)`, written out so that its range can be proved.
+fn within_a_turn(degrees: F64) -> F64 {
+  claim 0.0 <= result < 360.0
+
+  rest = degrees % 360.0
+  turned = if rest < 0.0 { rest + 360.0 } else { rest }
+
+  // A tiny negative angle rounds up to 360, and a whole number of turns can leave -0.
+  if 0.0 < turned < 360.0 { turned } else { 0.0 }
 }
 
 // The shortest way between two points. A bearing is the direction of travel, in degrees clockwise
@@ -76,11 +96,7 @@ pub fn Trip.new(start: Point, bearing: F64, distance: F64) -> Trip fails Problem
 
   if not bearing.is_finite() { fail :bad_bearing }
   if not distance.is_finite() { fail :bad_distance }
-  Trip { start, bearing: bearing.floor_mod(360.0), distance }
-}
-
-internal fn Trip.in_range(start: Point, bearing: F64, distance: F64) -> Trip {
-  Trip { start, bearing, distance }
+  Trip { start, bearing: within_a_turn(bearing), distance }
 }
 
 // Where a trip ends, and the bearing that it has there.

@@ -1,5 +1,5 @@
 // Pairs that Vincenty's iteration finds hard, and globes that are too flat for it.
-import ellipsoid { Ellipsoid, Point }
+import ellipsoid { Ellipsoid, Point, max_radius }
 import random
 import ./helpers {
   any_point, awkward_end, awkward_point, degrees_apart, earth, globes, measured, millimeter, solved,
@@ -77,6 +77,19 @@ test "a pair's answer is the same in any batch, to the last bit" (seed: u32, siz
   ends = starts.map(start => awkward_end(edit rng, start))
   for i, solution in Ellipsoid(earth.a, earth.b).measure(starts, ends) {
     expect solved(solution) == measured(earth, starts[i], ends[i])
+  }
+}
+
+test "the smallest and the largest globes give distances and bearings that are in range" (
+  seed: u32,
+) {
+  var rng = random.new(seed)
+  for a in [5e-324, 1e-308, 1e-160, 5e9, 1e160, max_radius] {
+    b = max(a * [1.0, 0.9966, 0.5, 1e-8, 1e-200][rng.below(5)], 5e-324)
+    start = awkward_point(edit rng)
+    way = measured(Globe { a, b }, start, awkward_end(edit rng, start))
+    expect 0.0 <= way.distance <= 3.1416 * a
+    expect 0.0 <= way.start_bearing < 360.0 and 0.0 <= way.end_bearing < 360.0
   }
 }
 

@@ -50,6 +50,12 @@ test "a bearing is brought into range exactly" {
   expect Trip(Point(0.0, 0.0), bearing, 1.0).bearing.bits() == bearing.floor_mod(360.0).bits()
 }
 
+test "any finite angle is brought into range as the library's remainder has it" (degrees: F64) {
+  if not degrees.is_finite() { return }
+  expect Trip(Point(0.0, 0.0), degrees, 1.0).bearing.bits() == degrees.floor_mod(360.0).bits()
+  expect Point(0.0, degrees).longitude.floor_mod(360.0) == degrees.floor_mod(360.0)
+}
+
 test "a problem can be shown to a person" {
   expect "{Problem.bad_latitude}" == "a latitude must be from -90 to 90 degrees"
   expect "{Problem.leg_not_converged(3)}" == "the leg that starts at index 3 didn't converge"
