@@ -7,7 +7,7 @@ pub module
 // Whatever a caller passes, it gets an answer, `not_converged` or a Problem.
 must not panic
 
-part routes
+part routes, proofs/split
 
 import masks
 import ./internal/date_line { edge_beside }

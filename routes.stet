@@ -146,39 +146,103 @@ fn Ellipsoid.interleave(
 pub fn Ellipsoid.split_at_date_line(self, route: [Point]) -> List<List<Point>> fails Problem {
   claim terminates
   claim if succeeds {
-    every piece in result { never_jumps(piece) }
+    every piece in result { piece.size > 0 and never_jumps(piece) }
+  }
+
+  claim if succeeds { is_route_with_cuts(joined(result), route) }
+
+  // Each cut adds at most its two points.
+  claim if succeeds and route.size > 0 { joined(result).size <= route.size + 2 * (result.size - 1) }
+  claim if succeeds {
+    every i in 1..result.size { is_cut(result[i - 1], result[i]) }
+  }
+
+  // A route that stays away from the line is never refused or changed.
+  claim if route.size > 0 and stays_inland(route) {
+    succeeds and result.size == 1 and identical(result[0][..], route)
   }
 
   first = route.first() else return []
   first_inland = route.first_where(point => not is_on_date_line(point)) else first
   var pieces = List<List<Point>>(), i = run_end(route, 0)
   var piece = new_piece(on_side_of(first, first_inland), i - 1)
+  proof keeps_next([], [], piece[0], route[0])
+  proof keeps_run(piece, route, 1, i)
   piece.extend(route[1..i])
   while i < route.size {
+    invariant 0 < i <= route.size
+    invariant not stays_inland(route)
+      or (i == route.size and pieces.size == 0 and identical(piece[..], route))
     invariant piece.size > 0 and never_jumps(piece)
-    invariant every done in pieces { never_jumps(done) }
+    invariant every done in pieces { done.size > 0 and never_jumps(done) }
+    invariant is_route_with_cuts(joined(pieces) + piece, route[..i])
+    invariant joined(pieces).size + piece.size <= i + 2 * pieces.size
+    invariant every n in 1..pieces.size { is_cut(pieces[n - 1], pieces[n]) }
+    invariant pieces.size == 0 or is_cut(pieces[pieces.size - 1], piece)
 
     last = piece[piece.size - 1]
     next = on_side_of(route[i], last)
     end = run_end(route, i)
     if (next.longitude - last.longitude).abs() > 180.0 {
+      proof jump_changes_sides(last, next)
       var cut = last
       if not is_on_date_line(last) {
         cut = date_line.crossing(@shape, last, next, @max_search_steps)
           else fail :leg_not_converged(i - 1)
         piece.push(edge_beside(last, cut))
+        prove is_route_with_cuts(joined(pieces) + piece, route[..i])
       }
 
       pieces.push(replace(edit piece, new_piece(edge_beside(next, cut), end - i)))
+      prove is_route_with_cuts(joined(pieces) + piece, route[..i])
     }
 
     piece.push(next)
+    prove is_route_with_cuts(joined(pieces) + piece, route[..i + 1])
+    proof keeps_run(joined(pieces) + piece, route, i + 1, end)
     piece.extend(route[i + 1..end])
     i = end
   }
 
   pieces.push(piece)
   pieces
+}
+
+pub spec fn stays_inland(route: [Point]) -> Bool {
+  never_jumps(route) and every point in route { point.longitude.abs() < 180.0 }
+}
+
+// All of the pieces' points, in order.
+pub spec fn joined(pieces: [List<Point>]) -> [Point] {
+  last = pieces.last() else return []
+  joined(pieces[..pieces.size - 1]) + last
+}
+
+// The points are all of the route's, in order, with nothing among them but some on the date line.
+pub spec fn is_route_with_cuts(points: [Point], route: [Point]) -> Bool {
+  last = points.last() else return route.size == 0
+  earlier = points[..points.size - 1]
+  (route.last() is some(original)
+      and is_kept(last, original)
+      and is_route_with_cuts(earlier, route[..route.size - 1]))
+    or (last.longitude.abs() == 180.0 and route.size > 0 and is_route_with_cuts(earlier, route))
+}
+
+// The point is the original to the last bit, except that 180 and -180 may be swapped.
+pub spec fn is_kept(point: Point, original: Point) -> Bool {
+  identical(point, original)
+    or (identical(point.latitude, original.latitude)
+      and point.longitude.abs() == 180.0
+      and original.longitude.abs() == 180.0)
+}
+
+// One piece ends on an edge of the map, and the next begins straight across from there.
+pub spec fn is_cut(before: [Point], after: [Point]) -> Bool {
+  before.last() is some(leaving)
+    and after.first() is some(entering)
+    and identical(leaving.latitude, entering.latitude)
+    and leaving.longitude.abs() == 180.0
+    and entering.longitude == -leaving.longitude
 }
 
 // A piece with room for some more of the route, and for a cut after that.
@@ -197,6 +261,9 @@ simd fn run_end(route: [Point], start: Size) -> Size {
   require start < route.size
   claim start < result <= route.size
   claim result == start + 1 or not is_on_date_line(route[start])
+  claim result == route.size
+    or is_on_date_line(route[start])
+    or meets_date_line(route[result - 1], route[result])
   claim every i in start + 1..result { not meets_date_line(route[i - 1], route[i]) }
 
   if is_on_date_line(route[start]) { return start + 1 }
