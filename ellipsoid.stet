@@ -79,7 +79,6 @@ pub fn Ellipsoid.measure(self, starts: [Point], ends: [Point]) -> List<Solution<
   solutions.reserve_exact(starts.size)
   for first in 0..starts.size by width {
     invariant solutions.size == min(first, starts.size) and unsettled.all(i => i < solutions.size)
-    invariant block.is_for(@shape)
     invariant solutions.size < starts.size or unsettled.is_empty()
     invariant every i in 0..solutions.size {
       @is_measured(starts[i], ends[i], solutions[i]) or unsettled.has(i)
@@ -170,7 +169,6 @@ pub fn Ellipsoid.destinations(self, trips: [Trip]) -> List<Solution<Arrival>> {
   solutions.reserve_exact(trips.size)
   for first in 0..trips.size by width {
     invariant solutions.size == min(first, trips.size) and unsettled.all(i => i < solutions.size)
-    invariant block.is_for(@shape)
     invariant solutions.size < trips.size or unsettled.is_empty()
     invariant every i in 0..solutions.size {
       @is_followed(trips[i], solutions[i]) or unsettled.has(i)
@@ -219,14 +217,6 @@ fn Ellipsoid.follow_patiently(
   }
 
   for first in 0..indexes.size by lane_count {
-    invariant every i in 0..solutions.size {
-      if indexes[..min(first, indexes.size)].has(i) {
-        @is_followed(trips[i], solutions[i])
-      } else {
-        identical(solutions[i], (old solutions)[i])
-      }
-    }
-
     group = indexes[first..min(first + lane_count, indexes.size)]
     block = direct_lanes.solve(@shape, gathered(trips, group), @max_patient_arc())
     for k, i in group {

@@ -176,25 +176,15 @@ pub inline fn add_solutions<T: Plain>(
 
   // Writing every lane and taking some back is faster than testing each.
   first = solutions.size
-  for k in 0..count {
-    invariant solutions.size == first + k
-    invariant every i in 0..first { identical(solutions[i], (old solutions)[i]) }
-    invariant every i in first..solutions.size {
-      solutions[i] is :converged(found) and identical(found, answer(i - first))
-    }
-
-    solutions.push(:converged(answer(k)))
-  }
+  for k in 0..count { solutions.push(:converged(answer(k))) }
 
   var rest = u64(~settled)
   spec var done = 0
   while rest != 0 and masks.first_set_bit(rest) < count {
-    invariant 0 <= done <= count and solutions.size == first + count
     invariant every k in 0..64 {
       has_bit(rest, k) == (done <= k < width and not has_bit(settled, k))
     }
 
-    invariant every i in 0..first { identical(solutions[i], (old solutions)[i]) }
     invariant every i in first..solutions.size {
       if has_bit(settled, i - first) or i - first >= done {
         solutions[i] is :converged(found) and identical(found, answer(i - first))
@@ -202,9 +192,6 @@ pub inline fn add_solutions<T: Plain>(
         solutions[i] is :not_converged and unsettled.has(i)
       }
     }
-
-    invariant every i in old unsettled { unsettled.has(i) }
-    invariant if (old unsettled).all(i => i < first) { unsettled.all(i => i < solutions.size) }
 
     lane = masks.first_set_bit(rest)
     solutions[first + lane] = :not_converged

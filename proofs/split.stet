@@ -17,8 +17,5 @@ proof fn keeps_run(points: [Point], route: [Point], start: Int, end: Int) {
   claim is_route_with_cuts(points + route[start..end], route[..end])
   decreases end - start
 
-  if start < end {
-    keeps_run(points, route, start, end - 1)
-    keeps_next(points + route[start..end - 1], route[..end - 1], route[end - 1], route[end - 1])
-  }
+  if start < end { keeps_run(points, route, start, end - 1) }
 }
