@@ -12,13 +12,14 @@
 3. Each pair gets its own answer, in its own place in the list, whatever other pairs are in the batch.
 4. If I set out on the bearing that I was given, and go the distance that I was given, I arrive at the other point.
 5. Adding points to a route keeps every original point, unchanged and in order.
-6. No part of a split route jumps across the map.
+6. A split route keeps its points in order, its pieces join up, and no part of it jumps across the map.
 7. A coordinate or a radius that makes no sense is refused, and never turns into a number.
+8. No call panics or loops forever.
 
 ## Other rules
 - From a place to itself, the distance and both bearings are 0.
 - At a pole, a bearing is read as if the point were just short of the pole, on the longitude that it was given with.
-- Where two ways are equally short, as between opposite points, the one on the start's side of the equator is chosen. From the equator itself, it's the northern one.
+- Where two ways are equally short, as between opposite points or from (30, 0) to (-30, 179.8), the one that sets out toward the start's own pole is chosen. From the equator, it's the northern one. On a sphere, where every way between opposite points ties, it's the one over that pole.
 - A trip may have any finite bearing, and a negative distance goes backward.
 - A trip of more than 5,000 laps is `not_converged`, since rounding would spoil its answer. Laps are counted in swings north and south, which come faster near the equator of a very flat globe.
 - The millimeter holds for radii up to 10 million km. On a larger globe, a float's rounding is too coarse for it.
