@@ -109,6 +109,7 @@ spec fn Ellipsoid.is_measured(
         or inverse_lanes.settles_on(@shape, start, end, way)))
 }
 
+// Only claims call this. It's optional because to a proof, a call that doesn't return gives none.
 fn Ellipsoid.searched_way(self, start: Point, end: Point) -> Solution<Geodesic>? {
   inverse_search.solve(@shape, start, end, @max_search_steps)
 }

@@ -33,6 +33,7 @@ pub spec fn settles_on(shape: Shape, trip: Trip, max_arc: F64, arrival: Arrival)
   }
 }
 
+// This is `solve`, in a form that a claim can call.
 fn solved(shape: Shape, trips: [Trip; lane_count], max_arc: F64, lane: Lane) -> Arrival? {
   solve(shape, trips, max_arc).settled_arrival(lane)
 }

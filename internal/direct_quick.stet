@@ -67,6 +67,7 @@ pub spec fn settles_on(shape: Shape, trip: Trip, arrival: Arrival) -> Bool {
   }
 }
 
+// This is `solve`, in a form that a claim can call.
 fn solved(block: Block, shape: Shape, trips: [Trip]) -> Block? {
   require trips.size == width
 

@@ -39,6 +39,7 @@ pub spec fn settles_on(shape: Shape, start: Point, end: Point, way: Geodesic) ->
   }
 }
 
+// This is `solve`, in a form that a claim can call.
 fn solved(shape: Shape, starts: [Point; lane_count], ends: [Point; lane_count]) -> Block? {
   solve(shape, starts, ends)
 }

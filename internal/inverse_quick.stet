@@ -64,6 +64,7 @@ pub spec fn settles_on(shape: Shape, start: Point, end: Point, way: Geodesic) ->
   }
 }
 
+// This is `solve`, in a form that a claim can call.
 fn solved(block: Block, shape: Shape, starts: [Point], ends: [Point]) -> Block? {
   require starts.size == width, ends.size == width
 
