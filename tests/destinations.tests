@@ -24,6 +24,12 @@ test "at a pole, north is the way that the point's own meridian runs on" {
   expect degrees_apart(end.bearing, 180.0) <= 1e-12
 }
 
+test "a trip that ends right on a pole still heads the way that it came" {
+  (pole, distance) = each((-90.0, 10_001_965.729311792), (90.0, -10_001_965.729311792))
+  end = arrival(earth, Trip(Point(0.0, 30.0), 180.0, distance))
+  expect (end.point, end.bearing) == (Point(pole, 30.0), 180.0)
+}
+
 test "a thousand laps of the equator" {
   laps = each(1000.25, -999.75)
   end = arrival(earth, Trip(Point(0.0, 0.0), 90.0, earth.a * (laps * 360.0).to_radians()))
