@@ -1,8 +1,8 @@
 import ellipsoid { Arrival, Ellipsoid, Point, Trip }
 import random
 import ./helpers {
-  awkward_end, awkward_point, awkward_trip, degrees_apart, earth, globes, measured, millimeter,
-  solved,
+  any_point, awkward_end, awkward_point, awkward_trip, degrees_apart, earth, globes, measured,
+  millimeter, solved,
 }
 import ./plain { Globe, apart }
 
@@ -51,6 +51,28 @@ test "a trip ends where a walk in small steps does, and heads the same way" (see
     walked = globe.walk(trip.start, trip.bearing, trip.distance)
     expect apart(found.position, walked.position) <= millimeter
     expect apart(found.heading, walked.heading) <= 1e-9
+  }
+}
+
+// A random distance never ends exactly on a pole, the equator or the date line. So these trips are
+// aimed at one, forward and backward, and then tried with the distances that are a few bits off.
+test "a trip that's aimed at a landmark arrives heading the way that a walk does" (seed: u32) {
+  var rng = random.new(seed)
+  for globe in globes {
+    (start, other) = (awkward_point(edit rng), any_point(edit rng))
+    latitude = [90.0, -90.0, 0.0, other.latitude][rng.below(4)]
+    longitude = [start.longitude, 180.0, other.longitude][rng.below(3)]
+    way = measured(globe, start, Point(latitude, longitude))
+    (turn, sign) = [(0.0, 1.0), (180.0, -1.0)][rng.below(2)]
+    (bearing, distance) = (way.start_bearing + turn, sign * way.distance)
+
+    walked = globe.walk(start, bearing, distance)
+    for bits in -4..=4 {
+      end = arrival(globe, Trip(start, bearing, distance * (1.0 + F64(bits) * F64.epsilon())))
+      found = globe.walker(end.point, end.bearing)
+      expect apart(found.position, walked.position) <= millimeter
+      expect apart(found.heading, walked.heading) <= 1e-9
+    }
   }
 }
 
