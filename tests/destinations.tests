@@ -30,6 +30,17 @@ test "a trip that ends right on a pole still heads the way that it came" {
   expect (end.point, end.bearing) == (Point(pole, 30.0), 180.0)
 }
 
+test "a trip that ends a hair from a pole heads the way that a walk does" {
+  (globe, trip) = each(
+    (earth, Trip(Point(-73.0, 0.0), 7e-7, 18_105_687.0)),
+    (globes[6], Trip(Point(-89.99999999999305, 0.0), 179.99999918181666, 6.064240745213386e-7)),
+  )
+
+  end = arrival(globe, trip)
+  walked = globe.walk(trip.start, trip.bearing, trip.distance)
+  expect apart(globe.walker(end.point, end.bearing).heading, walked.heading) <= 1e-11
+}
+
 test "a thousand laps of the equator" {
   laps = each(1000.25, -999.75)
   end = arrival(earth, Trip(Point(0.0, 0.0), 90.0, earth.a * (laps * 360.0).to_radians()))
