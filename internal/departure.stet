@@ -30,14 +30,20 @@ pub inline fn Departure.land(
   arc: Angle,
   shift: F64,
 ) -> Landing {
-  // These are the direction of travel at the end, times the cosine of the latitude there.
+  // The end as it's seen from above a pole: out along the start's meridian, and across it. An end
+  // that's right on the pole would have no longitude or bearing, so it stays just short.
+  exact = @latitude.cos * arc.cos - @latitude.sin * arc.sin * @bearing.cos
+  along = if exact == 0.0 { nudge * @latitude.cos } else { exact }
+  across = arc.sin * @bearing.sin
+
+  // These are the direction of travel at the end, times the cosine of the latitude there. Next to a
+  // pole `along` is mostly rounding, so the bearing has to come from it too, to suit the longitude.
   east = @sin_azimuth()
-  north = @latitude.cos * arc.cos * @bearing.cos - @latitude.sin * arc.sin
+  north = along * @bearing.cos - @latitude.sin * across * @bearing.sin
 
   sin_latitude = @latitude.sin * arc.cos + @latitude.cos * arc.sin * @bearing.cos
   cos_latitude = east.mul_add(east, north * north).sqrt()
-  on_sphere =
-    atan2(arc.sin * @bearing.sin, @latitude.cos * arc.cos - @latitude.sin * arc.sin * @bearing.cos)
+  on_sphere = atan2(across, along)
   Landing {
     latitude: atan2(sin_latitude, shape.axis_ratio * cos_latitude) * (180.0 / pi),
     longitude: wrap_degrees((on_sphere - shift).mul_add(180.0 / pi, start_longitude)),
