@@ -42,6 +42,11 @@ test "too many points are refused before they're made" {
   expect globe.add_points(route, each(1e-12, 5e-324)) fails :too_many_points
 }
 
+test "a tiny spacing is refused, even with no max_points" {
+  route = [Point(-41.32, 174.81), Point(49.28, -123.12)]
+  expect Ellipsoid.wgs84().add_points(route, each(1e-6, 0.001, 0.01)) fails :too_many_points
+}
+
 test "a leg that doesn't converge is named, and gets no made-up points" {
   route = [Point(10.0, 10.0), Point(0.0, 0.0), Point(0.0, 179.5)]
   hurried = Ellipsoid(earth.a, earth.b, max_search_steps: 0)
