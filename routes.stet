@@ -28,6 +28,11 @@ pub fn Ellipsoid.add_points(
   claim if succeeds { keeps_route(result.points, result.original_indexes, route) }
   claim if succeeds { result.points.size <= max_points }
 
+  // A route that's too long is refused before any of its points are made.
+  claim if fails :too_many_points {
+    Ellipsoid.points_along never called and Ellipsoid.interleave never called
+  }
+
   if not (max_spacing > 0.0) { fail :bad_spacing }
   if route.size > max_points { fail :too_many_points }
   if route.is_empty() { return FilledRoute { points: [], original_indexes: [] } }

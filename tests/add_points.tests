@@ -3,7 +3,7 @@ import random
 import ../internal/shape { Shape }
 import ../internal/tracing { Leg }
 import ./helpers { awkward_route, earth, flattest, globes, measured, millimeter, solved }
-import ./plain { apart }
+import ./plain { Globe, apart }
 
 test "a leg is divided into as few equal steps as will do" {
   filled =
@@ -45,6 +45,45 @@ test "too many points are refused before they're made" {
 test "a tiny spacing is refused, even with no max_points" {
   route = [Point(-41.32, 174.81), Point(49.28, -123.12)]
   expect Ellipsoid.wgs84().add_points(route, each(1e-6, 0.001, 0.01)) fails :too_many_points
+}
+
+// How many points a route would come back with. It's a float, since it may be too many for an Int.
+fn points_needed(globe: Globe, route: [Point], spacing: F64) -> F64 {
+  var count = 1.0
+  for i in 1..route.size {
+    count += max((measured(globe, route[i - 1], route[i]).distance / spacing).ceil(), 1.0)
+  }
+
+  count
+}
+
+test "with no max_points, any route of more than 50,000,000 points is refused" (seed: u32) {
+  var rng = random.new(seed)
+  for globe in globes {
+    route = awkward_route(edit rng)
+    length =
+      List.filled_by(route.size - 1, i => measured(globe, route[i], route[i + 1]).distance).sum()
+    if length == 0.0 { continue }
+
+    // From just over the limit, where each leg alone may fit, to more than any list could hold.
+    spacing = length / (50_000_001.0 * 1e12.pow(rng.float().powi(3)))
+    expect Ellipsoid(globe.a, globe.b).add_points(route, spacing) fails :too_many_points
+  }
+}
+
+test "a route that just fits max_points is unchanged by it, and one more point is refused" (
+  seed: u32,
+) {
+  var rng = random.new(seed)
+  for globe in globes {
+    route = awkward_route(edit rng)
+    spacing = globe.a * (0.1 + rng.float())
+    model = Ellipsoid(globe.a, globe.b)
+    needed = points_needed(globe, route, spacing).to_int(1, 1000) else panic("the route is short")
+    filled = model.add_points(route, spacing, max_points: needed)
+    expect filled.points.size == needed and filled == model.add_points(route, spacing)
+    expect model.add_points(route, spacing, max_points: needed - 1) fails :too_many_points
+  }
 }
 
 test "a leg that doesn't converge is named, and gets no made-up points" {
