@@ -16,6 +16,7 @@
 6. A split route keeps its points in order, its pieces join up, and no part of it jumps across the map.
 7. A coordinate or a radius that makes no sense is refused, and never turns into a number.
 8. No call panics or loops forever.
+9. Unless I raise the limit myself, adding points never gives me more than 50,000,000 of them. Whatever the spacing, I get a route or a refusal that I can catch.
 
 ## Other rules
 - From a place to itself, the distance and both bearings are 0.
@@ -29,4 +30,3 @@
 - A leg whose ends are exactly 180 degrees of longitude apart runs over a pole, and isn't cut. Any other leg to or from a pole is cut at the pole, if its longitudes are more than 180 degrees apart.
 - Finding a cut counts against `max_search_steps`. Most take 2 to 4 steps, but a leg that's nearly a meridian or nearly half a lap needs a full search.
 - An empty route has no points added, and splits into no pieces.
-- `max_points` has no default limit, so a tiny spacing can fill memory.

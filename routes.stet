@@ -2,8 +2,8 @@
 
 part of ellipsoid
 
-// No list can be longer than this.
-const max_list_size = 1 << 48
+// That's enough to go once round the Earth with a point every meter, and takes 800 MB.
+pub const default_max_points = 50_000_000
 
 // Added points are worked out this many at a time, so that their trips stay in the cache.
 const trips_per_batch = 1024
@@ -16,13 +16,13 @@ const min_traced_points = 16
 pub data FilledRoute { points: List<Point>, original_indexes: List<Size> }
 
 // Divides each leg into as few equal steps as it takes for none to be longer than `max_spacing`.
-// If the spacing comes from someone you don't trust, set `max_points`, since a tiny one fills
-// memory.
+// It fails with `too_many_points` if the whole route, with the given points, would have more than
+// `max_points`. If you raise that, make sure that there's memory for them.
 pub fn Ellipsoid.add_points(
   self,
   route: [Point],
   max_spacing: F64,
-  max_points: Size = max_list_size,
+  max_points: Size = default_max_points,
 ) -> FilledRoute fails Problem {
   claim terminates
   claim if succeeds { keeps_route(result.points, result.original_indexes, route) }

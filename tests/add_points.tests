@@ -47,6 +47,8 @@ test "a tiny spacing is refused, even with no max_points" {
   expect Ellipsoid.wgs84().add_points(route, each(1e-6, 0.001, 0.01)) fails :too_many_points
 }
 
+expect ellipsoid.default_max_points == 50_000_000
+
 // How many points a route would come back with. It's a float, since it may be too many for an Int.
 fn points_needed(globe: Globe, route: [Point], spacing: F64) -> F64 {
   var count = 1.0
