@@ -19,6 +19,7 @@ Both of these faults pass `stet prove`, so README.md now says that those parts a
 - The split refuses every route that has a point on the date line.
 
 ### For the owner to decide
+The owner has since settled all four, and NOTES.md has the rules.
 1. **Should `max_points` have a default limit?** Without one, a spacing of 1e-6 on a leg of 10,000 km stops the caller's program with "ran out of memory". A default would make that a `Problem`, but would also refuse some large routes that fit.
 2. **Should a leg straight over a pole be cut?** From (60, 90) to (60, -90) is one piece, as NOTES.md says. Unless points are added first, a flat map draws it along the 60th parallel, which is far from the real way. The alternative is to add points at the pole.
 3. **Should a place that can't be given to a millimeter be refused?** These all come from a float's rounding, and are returned with no warning. NOTES.md now lists them.
