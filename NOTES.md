@@ -1,7 +1,8 @@
 # Notes
 
 ## Open questions
-None.
+1. **A region that holds both poles and the whole date line.** Its natural piece is the whole map with the ring as a hole. But the map's frame encloses nothing, so that piece would measure 0, against rule 10. So the ring is joined to the piece's outline by a slit of no width, and the corner at the slit appears twice. A map fills it properly, but a strict validator may object.
+2. **A hole that runs along the date line, or touches a pole, without crossing the line.** The ticket says that only a hole that crosses becomes a notch, so this one stays a hole, and shares a stretch of the map's edge with its piece. A strict validator would prefer a notch.
 
 ## Rules that must always hold
 1. A distance is within a millimeter of the plain version's, and it's the length of the shortest way, even between nearly opposite points.
@@ -13,6 +14,9 @@ None.
 7. A coordinate or a radius that makes no sense is refused, and never turns into a number.
 8. No call panics or loops forever.
 9. Unless I raise the limit myself, adding points never gives me more than 50,000,000 of them. Whatever the spacing, I get a route or a refusal that I can catch.
+10. Splitting a region neither loses nor gains ground: the pieces' areas add up to the region's, to within a strip of a millimeter along their perimeters.
+11. Every ring of every piece is closed, and never jumps across the map.
+12. A region with a leg that never converges gets no area or perimeter.
 
 ## Other rules
 - Lengths are in meters, and angles are in degrees.
@@ -27,6 +31,15 @@ None.
 - A place isn't refused where only a float's rounding exceeds the millimeter. That happens with a radius near or over 10 million km, after a trip of several billion km, or on a globe that's nearly a disc (where the equatorial radius squared, over the polar one, is more than about 1e12 m).
 - The date line is the 180th meridian, without the political line's bends.
 - Splitting may rewrite 180 as -180, or the reverse, to match the edge of the map that the point's piece is on. Adding points never does.
-- A leg that runs straight over a pole, with its ends exactly 180 degrees of longitude apart, isn't cut. Any other leg to or from a pole is cut at the pole, if its longitudes are more than 180 degrees apart.
+- A route's leg that runs straight over a pole, with its ends exactly 180 degrees of longitude apart, isn't cut. Any other leg to or from a pole is cut at the pole, if its longitudes are more than 180 degrees apart.
 - Finding a cut counts against `max_search_steps`. Most take 2 to 4 steps, but a leg that's nearly a meridian or nearly half a lap needs a full search.
 - An empty route has no points added, and splits into no pieces.
+- A ring's two sides are too nearly equal to tell if a strip of 0.25 mm along the ring would even them out. On a globe with a radius under 250 km, the strip is a billionth of the radius.
+- A ring that's no wider than rounding, on average 1e-14 of the radius (0.00006 mm on the Earth), encloses nothing when it's split.
+- In a ring, a leg with two equally short ways takes the northern one, whichever way the ring runs, or else turning a piece's ring would change its area. Between exactly opposite points it follows the rule for a pair.
+- A leg from pole to pole follows the meridian that's halfway between its corners' longitudes, as for a pair. So corners at a pole are only repeats if their longitudes are the same too.
+- A region's leg converges if `measure` finds its way. Making a long leg's way precise, and finding the piece that holds a hole, don't count against `max_search_steps`.
+- A split needs every leg of every ring that has three corners or more, to tell which side is the smaller. Its failure counts the outer ring as 0 and the holes from 1, and names a leg by the index of its first corner.
+- A piece leaves out repeated corners, and any on the date line or at a pole that only lie along the map's edge. Parts that only meet at a point on that edge are separate pieces.
+- Whether a piece's ring runs counterclockwise goes by the map's straight lines. Which piece holds a hole goes by the shortest ways.
+- An area or a perimeter that's too large for a float is infinity. For an area, that takes a radius over 1e153 m.
