@@ -65,12 +65,8 @@ pub fn Circle.totals(self, shape: Shape, arc: F64) -> Totals {
   for _ in 0..max_panels {
     if not (done < arc) { break }
 
-    // On a very flat globe h turns sharply at the equator, so the panels get narrow there.
-    at = @start + done
-    to_equator = (at - (at / pi).round() * pi).abs()
-    next = min(done + max(shape.equator_panel, to_equator / 2.0), arc)
-
-    (panel_length, panel_lag) = panel(shape.axis_ratio, swell, at, next - done)
+    next = min(done + @panel_width(shape, done), arc)
+    (panel_length, panel_lag) = panel(shape.axis_ratio, swell, @start + done, next - done)
     length += panel_length
     lag += panel_lag
     done = next
@@ -81,6 +77,32 @@ pub fn Circle.totals(self, shape: Shape, arc: F64) -> Totals {
   }
 
   Totals { length, longitude_shift: shape.eccentricity_squared * @azimuth.sin * lag }
+}
+
+// Integrates a function of the reduced latitude's sine in the same way. It has to be as smooth as
+// h.
+pub fn Circle.integral(self, shape: Shape, arc: F64, f: pure fn(F64) -> F64) -> F64 {
+  var total = 0.0, done = 0.0
+  for _ in 0..max_panels {
+    if not (done < arc) { return total }
+
+    next = min(done + @panel_width(shape, done), arc)
+    for k in 0..node_count {
+      sigma = (next - done).mul_add(nodes[k], @start + done)
+      total += (next - done) * weights[k] * f(@azimuth.cos * Angle.of_radians(sigma).sin)
+    }
+
+    done = next
+  }
+
+  F64.nan()
+}
+
+// On a very flat globe h turns sharply at the equator, so the panels get narrow there.
+inline fn Circle.panel_width(self, shape: Shape, done: F64) -> F64 {
+  at = @start + done
+  to_equator = (at - (at / pi).round() * pi).abs()
+  max(shape.equator_panel, to_equator / 2.0)
 }
 
 // Integrates h and 1 / (1 + h), with one node in each lane.
