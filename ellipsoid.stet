@@ -7,7 +7,7 @@ pub module
 // Whatever a caller passes, it gets an answer, `not_converged` or a Problem.
 must not panic
 
-part routes, proofs/split
+part routes, regions, proofs/split
 
 import masks
 import ./internal/date_line { edge_beside }
@@ -18,14 +18,18 @@ import ./internal/inverse_lanes
 import ./internal/inverse_quick
 import ./internal/inverse_search
 import ./internal/lanes { gathered, lane_count, width }
+import ./internal/rings { Ring }
 import ./internal/shape { Shape }
 import ./internal/tracing { Leg }
+import ./internal/triangles { Surface }
 import ./internal/values
 
 pub type Point = values.Point
 pub type Geodesic = values.Geodesic
 pub type Trip = values.Trip
 pub type Arrival = values.Arrival
+pub type Region = values.Region
+pub type Extent = values.Extent
 pub type Solution<T> = values.Solution<T>
 pub type Problem = values.Problem
 

@@ -11,6 +11,9 @@ pub type Problem =
   | different_sizes
   | too_many_points
   | leg_not_converged(Size)
+  // The ring, where the outer one is 0 and the holes count from 1, and the index of the leg's
+  // start.
+  | ring_not_converged(Size, Size)
 
 pub Problem is Shown {
   fn text(self) -> Text {
@@ -24,6 +27,10 @@ pub Problem is Shown {
       :different_sizes => "there must be as many ends as starts"
       :too_many_points => "the route would have more points than max_points allows"
       :leg_not_converged(i) => "the leg that starts at index {i} didn't converge"
+      :ring_not_converged(ring, i) => {
+        name = if ring == 0 { "the outer ring" } else { "hole number {ring}" }
+        "in {name}, the leg that starts at index {i} didn't converge"
+      }
     }
   }
 }
@@ -101,6 +108,17 @@ pub fn Trip.new(start: Point, bearing: F64, distance: F64) -> Trip fails Problem
 
 // Where a trip ends, and the bearing that it has there.
 pub data Arrival { point: Point, bearing: F64 }
+
+// A ring is a list of corners, each joined to the next, and the last to the first, by the shortest
+// way.
+pub data Region { outer: List<Point>, holes: List<List<Point>> }
+
+pub fn Region.new(take outer: List<Point>, take holes: List<List<Point>> = []) -> Region {
+  Region { outer, holes }
+}
+
+// A region's area in square meters, and the length of all its rings.
+pub data Extent { area: F64, perimeter: F64 }
 
 // An answer, or word that none was found. There's never a guess.
 pub type Solution<T> = converged(T) | not_converged

@@ -59,4 +59,8 @@ test "any finite angle is brought into range as the library's remainder has it" 
 test "a problem can be shown to a person" {
   expect "{Problem.bad_latitude}" == "a latitude must be from -90 to 90 degrees"
   expect "{Problem.leg_not_converged(3)}" == "the leg that starts at index 3 didn't converge"
+  expect "{Problem.ring_not_converged(0, 3)}"
+    == "in the outer ring, the leg that starts at index 3 didn't converge"
+  expect "{Problem.ring_not_converged(2, 0)}"
+    == "in hole number 2, the leg that starts at index 0 didn't converge"
 }

@@ -1,0 +1,61 @@
+// Regions to try, for both the tests and the scripts in test/.
+import ellipsoid { Ellipsoid, Extent, Point, Region }
+import ./helpers { millimeter, solved }
+import ./plain { Globe }
+
+pub const saturn = Globe { a: 60_268_000.0, b: 54_364_000.0 }
+
+pub fn ring(corners: [(F64, F64)]) -> List<Point> {
+  corners.map(corner => Point(corner.0, corner.1))
+}
+
+pub fn parcel() -> List<Point> {
+  ring([(51.5, -0.1), (51.5, -0.0997), (51.5002, -0.0997), (51.5002, -0.1)])
+}
+
+pub fn equator() -> List<Point> { ring([(0.0, 0.0), (0.0, 120.0), (0.0, -120.0)]) }
+
+pub fn fiji() -> List<Point> {
+  ring([(-20.0, 177.0), (-20.0, -178.0), (-16.0, -178.0), (-16.0, 177.0)])
+}
+
+pub fn fiji_holes() -> List<List<Point>> {
+  [
+    ring([(-19.0, 179.0), (-19.0, -179.0), (-18.0, -179.0), (-18.0, 179.0)]),
+    ring([(-17.5, 177.5), (-17.5, 178.5), (-16.5, 178.0)]),
+  ]
+}
+
+// It crosses the date line four times.
+pub fn horseshoe() -> List<Point> {
+  ring([
+    (0.0, 170.0),
+    (0.0, -170.0),
+    (10.0, -170.0),
+    (10.0, 175.0),
+    (20.0, 175.0),
+    (20.0, -170.0),
+    (30.0, -170.0),
+    (30.0, 170.0),
+  ])
+}
+
+// Corners that are evenly spaced around a parallel, heading east.
+pub fn cap(latitude: F64, count: Size) -> List<Point> {
+  List.filled_by(count, i => Point(latitude, (F64(i) + 0.5) * 360.0 / F64(count) - 180.0))
+}
+
+pub fn sector() -> List<Point> { ring([(-90.0, 0.0), (-60.0, 160.0), (-60.0, -150.0)]) }
+
+// Its second leg doesn't converge if `max_search_steps` is 0.
+pub fn hard_ring() -> List<Point> { ring([(40.0, 90.0), (0.0, 0.0), (0.1, 179.8)]) }
+
+pub fn extent_of(globe: Globe, region: Region) -> Extent {
+  solved(Ellipsoid(globe.a, globe.b).measure_regions([region])[0])
+}
+
+// To within a strip of a millimeter along the perimeter.
+pub fn has_area(globe: Globe, region: Region, area: F64) -> Bool {
+  extent = extent_of(globe, region)
+  (extent.area - area).abs() <= millimeter * extent.perimeter
+}
