@@ -11,7 +11,7 @@ import ./values { Geodesic, Point }
 // On a longer leg, a miss at the end swings the middle by more than itself. So past this many
 // equatorial radii, a way from the lanes isn't precise enough for an area, and is searched for
 // again.
-const max_lane_length = 2.0
+pub const max_lane_length = 2.0
 
 // The hardest pairs take about half this many steps.
 pub const patient_steps = 200

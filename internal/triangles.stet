@@ -27,11 +27,20 @@ const max_arc = 3.2
 // An arc's length grows steadily, so the search for it takes a few steps, and never this many.
 const max_arc_steps = 200
 
-// `steradian` is in square equatorial radii.
-pub data Surface { shape: Shape, eccentricity: F64, steradian: F64 }
+// `steradian` is in square equatorial radii, and `max_short_length` is in equatorial radii.
+pub data Surface { shape: Shape, eccentricity: F64, steradian: F64, max_short_length: F64 }
 
 pub fn Surface.new(shape: Shape) -> Surface {
-  unit = Surface { shape, eccentricity: shape.eccentricity_squared.sqrt(), steradian: 1.0 }
+  // A short leg's area is off by a strip of about a f length^2 / 12. That's kept near 0.005 mm, and
+  // finer on a globe that's smaller than the Earth.
+  allowed_square = min(1e-11, 0.000_06 / shape.equatorial_radius) / shape.flattening
+  unit = Surface {
+    shape,
+    eccentricity: shape.eccentricity_squared.sqrt(),
+    steradian: 1.0,
+    max_short_length: min(allowed_square.sqrt(), 1.0),
+  }
+
   Surface { ..unit, steradian: unit.cap_ratio(0.0, 1.0) }
 }
 
@@ -48,6 +57,8 @@ pub fn Surface.triangle(
   bearing: Angle,
   length: F64,
 ) -> F64? {
+  if length < @max_short_length { return @short_triangle(start, end, gap) }
+
   circle = Circle.through(start, bearing)
   longest = min(length / @shape.axis_ratio, max_arc)
   arc = try bracket.find_zero(length, longest, integrals.tolerance, max_arc_steps, radians => {
@@ -65,6 +76,15 @@ pub fn Surface.triangle(
   reached = atan2(whole.sin * bearing.sin, along) - shift
   area = on_sphere - shift + bulge + @cap(end) * nearest_to_zero(gap - reached, 2.0 * pi)
   if area.is_finite() { area } else { none }
+}
+
+// On the sphere that keeps the globe's areas, a short leg is all but a great circle. On the Earth
+// that's up to 340 m.
+fn Surface.short_triangle(self, start: Angle, end: Angle, gap: F64) -> F64 {
+  (first, second) = (@cap(start), @cap(end))
+  tangents = (first * second / ((2.0 - first) * (2.0 - second))).sqrt()
+  turn = Angle.of_radians(gap)
+  2.0 * atan2(tangents * turn.sin, 1.0 + tangents * turn.cos)
 }
 
 // The number that's nearest to 0, of those that differ from x by whole periods.

@@ -28,14 +28,17 @@ test "a triangle's error is a tiny share of its leg's length, from a sphere to a
     ),
   )
 
-  surface = Surface(Shape(1.0, axis_ratio))
+  surface = Surface { ..Surface(Shape(1.0, axis_ratio)), max_short_length: 0.0 }
   (start, end) = (Angle.of_degrees(from), Angle.of_degrees(to))
   area = surface.triangle(start, end, gap, Angle.of_degrees(bearing), length) else panic("no area")
   expect (area - expected).abs() <= 1e-14 * length
+  if length <= 1e-6 {
+    expect (surface.short_triangle(start, end, gap) - expected).abs() <= 1e-14 * length
+  }
 }
 
 test "a way that misses its end only loses the sliver beside it" {
-  surface = Surface(Shape(1.0, 0.9966))
+  surface = Surface { ..Surface(Shape(1.0, 0.9966)), max_short_length: 0.0 }
   (start, end) = (Angle.of_degrees(51.0), Angle.of_degrees(51.0))
   (gap, length) = (1e-6, 6.3e-7)
   straight = surface.triangle(start, end, gap, Angle.of_degrees(90.0), length) else panic("no area")

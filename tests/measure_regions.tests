@@ -1,5 +1,6 @@
 import ellipsoid { Ellipsoid, Extent, Point, Region, max_radius }
-import ./helpers { earth, millimeter, solved }
+import random
+import ./helpers { awkward_point, earth, globes, millimeter, solved }
 import ./plain { Globe }
 import ./regions {
   cap, equator, extent_of, fiji, fiji_holes, hard_ring, has_area, horseshoe, parcel, ring, saturn,
@@ -25,6 +26,19 @@ test "the ticket's regions have its areas and perimeters, whichever way they run
 }
 
 expect has_area(earth, Region(horseshoe()), 5_324_033_722_991.0)
+
+test "a garden has a flat one's area, even at a pole or on the date line" (seed: u32) {
+  var rng = random.new(seed)
+  for globe in globes {
+    middle = awkward_point(edit rng)
+    arc = 10.0.pow(-4.0 - 7.0 * rng.float())
+    corners = List.filled_by(3 + rng.below(4), i => {
+      globe.known_way(middle, 60.0 * (F64(i) + rng.float()), arc * (0.1 + rng.float())).end
+    })
+
+    expect has_area(globe, Region(corners), globe.flat_area(corners))
+  }
+}
 
 test "repeating a corner changes nothing" {
   corners = each(parcel(), sector(), equator())

@@ -1,7 +1,7 @@
 // The plain versions that the package is compared with. They take one pair at a time, use the
 // standard library's trigonometry, and call nothing of the package's solvers.
 import ellipsoid { Geodesic, Point }
-import math { pi }
+import math { exact_sum, pi }
 
 pub data Globe { a: F64, b: F64 }
 
@@ -144,6 +144,49 @@ pub fn Globe.known_trip(self, start: Point, start_bearing: F64, distance: F64) -
   }
 
   panic("the globe is too flat for this")
+}
+
+// The square meters from the equator to a latitude, for each radian of longitude.
+fn Globe.zone(self, latitude: F64) -> F64 {
+  (e, sine) = ((@a * @a - @b * @b).sqrt() / @a, latitude.to_radians().sin())
+  stretched = if e == 0.0 { sine } else { (e * sine).atanh() / e }
+  @b * @b / 2.0 * (sine / (1.0 - e * e * sine * sine) + stretched)
+}
+
+// The square meters between a way and the equator, as a sum of trapezoids on the sphere that keeps
+// the globe's areas. They're positive for a way that heads east in the north.
+fn Globe.trapezoids(self, known: KnownWay, count: Size) -> F64 {
+  points = List.filled_by(count + 1, i => {
+    @known_way(known.start, known.way.start_bearing, known.arc * F64(i) / F64(count)).end
+  })
+
+  tangents = points.map(point => ((@zone(point.latitude) / @zone(90.0)).asin() / 2.0).tan())
+  @zone(90.0) * exact_sum(List.filled_by(count, i => {
+    half_gap = longitude_between(points[i], points[i + 1]) / 2.0
+    mean = (tangents[i] + tangents[i + 1]) / (1.0 + tangents[i] * tangents[i + 1])
+    2.0 * (half_gap.tan() * mean).atan()
+  }))
+}
+
+// The square meters in the triangle that a way makes with the north pole. Halving the trapezoids
+// quarters their error, which tells how much is left.
+pub fn Globe.polar_triangle(self, known: KnownWay) -> F64 {
+  count = 2 + ((known.arc * 220.0 * @a / @b).to_int() else panic("too long an arc"))
+  under = (4.0 * @trapezoids(known, 2 * count) - @trapezoids(known, count)) / 3.0
+  (@zone(90.0) * longitude_between(known.start, known.end) - under).abs()
+}
+
+// The square meters in a ring that's small enough to be flat.
+pub fn Globe.flat_area(self, corners: [Point]) -> F64 {
+  spokes = corners.map(corner => plus(@position(corner), @position(corners[0]), -1.0))
+  var normal = [0.0; 3]
+  for i in 1..spokes.size {
+    (v, w) = (spokes[i - 1], spokes[i])
+    across = [v[1] * w[2] - v[2] * w[1], v[2] * w[0] - v[0] * w[2], v[0] * w[1] - v[1] * w[0]]
+    normal = plus(normal, across, 0.5)
+  }
+
+  dot(normal, normal).sqrt()
 }
 
 pub type Vector = [F64; 3]
