@@ -40,6 +40,17 @@ test "a garden has a flat one's area, even at a pole or on the date line" (seed:
   }
 }
 
+// Its middle corner is 11 cm above the chord between the others, and only 1.2 m to the side.
+test "a thin triangle on the Sun has the area that's seen from above" {
+  corners = ring([
+    (-89.99823474787776, 102.65456633010328),
+    (-89.99941408330841, 132.38499676815667),
+    (-89.99944185282764, -135.836734474903),
+  ])
+
+  expect has_area(globes[3], Region(corners), globes[3].flat_area(corners))
+}
+
 test "repeating a corner changes nothing" {
   corners = each(parcel(), sector(), equator())
   repeated = each(corners + [corners[0]], corners.flat_map(corner => [corner, corner]))

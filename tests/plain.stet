@@ -176,7 +176,7 @@ pub fn Globe.polar_triangle(self, known: KnownWay) -> F64 {
   (@zone(90.0) * longitude_between(known.start, known.end) - under).abs()
 }
 
-// The square meters in a ring that's small enough to be flat.
+// The square meters in a ring that's small enough to be flat, as it's seen from above.
 pub fn Globe.flat_area(self, corners: [Point]) -> F64 {
   spokes = corners.map(corner => plus(@position(corner), @position(corners[0]), -1.0))
   var normal = [0.0; 3]
@@ -186,7 +186,8 @@ pub fn Globe.flat_area(self, corners: [Point]) -> F64 {
     normal = plus(normal, across, 0.5)
   }
 
-  dot(normal, normal).sqrt()
+  up = @gradient(@position(corners[0]))
+  dot(normal, up).abs() / dot(up, up).sqrt()
 }
 
 pub type Vector = [F64; 3]
