@@ -10,7 +10,7 @@ must not panic
 part routes, regions, proofs/split
 
 import masks
-import ./internal/date_line { edge_beside }
+import ./internal/date_line { edge_beside, is_on_date_line, on_side_of }
 import ./internal/direct_lanes
 import ./internal/direct_quick
 import ./internal/direct_search

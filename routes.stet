@@ -291,14 +291,3 @@ inline fn meets_date_line(from: Point, to: Point) -> Bool {
 pub spec fn never_jumps(piece: [Point]) -> Bool {
   every i in 1..piece.size { (piece[i].longitude - piece[i - 1].longitude).abs() <= 180.0 }
 }
-
-fn is_on_date_line(point: Point) -> Bool { point.longitude.abs() == 180.0 }
-
-// The same place, moved to the map's edge beside its neighbor if it's on the date line.
-fn on_side_of(point: Point, neighbor: Point) -> Point {
-  if is_on_date_line(point) and neighbor.longitude != 0.0 {
-    edge_beside(neighbor, point)
-  } else {
-    point
-  }
-}

@@ -39,6 +39,17 @@ pub fn edge_beside(neighbor: Point, point: Point) -> Point {
   Point.in_range(point.latitude, if neighbor.longitude < 0.0 { -180.0 } else { 180.0 })
 }
 
+pub fn is_on_date_line(point: Point) -> Bool { point.longitude.abs() == 180.0 }
+
+// The same place, moved to the map's edge beside its neighbor if it's on the date line.
+pub fn on_side_of(point: Point, neighbor: Point) -> Point {
+  if is_on_date_line(point) and neighbor.longitude != 0.0 {
+    edge_beside(neighbor, point)
+  } else {
+    point
+  }
+}
+
 // Vincenty's iteration again, for the arc of the leg that spans the longitude to the line. Each
 // round counts as a step. It returns none for a leg that it can't be trusted with.
 fn iterate(shape: Shape, start: Point, end: Point, max_steps: Size) -> F64? {

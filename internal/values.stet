@@ -65,7 +65,7 @@ internal inline fn Point.in_range(latitude: F64, longitude: F64) -> Point {
 }
 
 // Brings a finite angle into the range -180 to 180, with no rounding.
-fn wrap(degrees: F64) -> F64 {
+internal fn wrap(degrees: F64) -> F64 {
   claim if degrees.is_finite() { -180.0 <= result <= 180.0 }
 
   if degrees.abs() <= 180.0 { return degrees }
