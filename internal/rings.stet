@@ -16,6 +16,9 @@ pub const max_lane_length = 2.0
 // The hardest pairs take about half this many steps.
 pub const patient_steps = 200
 
+// A ring that's no wider than this on average, in equatorial radii, could be all rounding.
+const min_width = 1e-14
+
 // The ends of the leg that starts at a corner.
 pub fn leg(corners: [Point], index: Size) -> (Point, Point) {
   require index < corners.size
@@ -80,7 +83,14 @@ fn Sum.add(edit self, x: F64) {
 }
 
 // The legs of a ring so far. `pole` is 1 if their triangles are with the north pole, or else -1.
-pub type Ring { pole: F64, lengths: Sum = Sum {}, triangles: Sum = Sum {} }
+pub type Ring {
+  pole: F64,
+  lengths: Sum = Sum {},
+  triangles: Sum = Sum {},
+  // The steradians between the legs and the equator, which are positive for a leg that heads east
+  // in the north. A leg that touches a pole only follows meridians, and so has none.
+  pub readonly under: F64 = 0.0,
+}
 
 // The nearer pole keeps a small ring's triangles small.
 pub fn Ring.new(corners: [Point]) -> Ring {
@@ -98,7 +108,9 @@ pub fn Ring.add(edit self, surface: Surface, from: Point, to: Point, way: Geodes
     (start, end) = as_measured((from, to))
     side = if end.latitude < 0.0 { -1.0 } else { 1.0 }
     area = mirrored_triangle(surface, side, start, end, way) else return false
-    (side, if is_measured_backward(from, to) { -area } else { area })
+    forward = if is_measured_backward(from, to) { -area } else { area }
+    @under += nearest_to_zero(side * (radians - forward), 4.0 * pi)
+    (side, forward)
   }
 
   // A leg's two triangles make up the whole lune between its ends' meridians.
@@ -130,3 +142,12 @@ pub fn Ring.length(self) -> F64 { @lengths.total }
 
 // The steradians on the ring's smaller side. They're negative if that's on its right.
 pub fn Ring.signed_area(self) -> F64 { nearest_to_zero(@pole * @triangles.total, 4.0 * pi) }
+
+pub fn Ring.is_empty(self) -> Bool { @signed_area().abs() <= min_width * @length() }
+
+// The left is also enclosed if a thin strip would even out the two sides.
+pub fn Ring.encloses_left(self, surface: Surface) -> Bool {
+  width = (0.000_25 / surface.shape.equatorial_radius).clamp(min_width, 1e-9)
+  area = @signed_area()
+  area > 0.0 or (2.0 * pi + area) * surface.steradian <= width * @length()
+}
