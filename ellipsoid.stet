@@ -10,16 +10,19 @@ must not panic
 part routes, regions, proofs/split
 
 import masks
+import ./internal/borders { Border }
 import ./internal/date_line { edge_beside, is_on_date_line, on_side_of }
 import ./internal/direct_lanes
 import ./internal/direct_quick
 import ./internal/direct_search
+import ./internal/holes { Hole }
 import ./internal/inverse_lanes
 import ./internal/inverse_quick
 import ./internal/inverse_search
 import ./internal/lanes { gathered, lane_count, width }
 import ./internal/rings { Ring }
 import ./internal/shape { Shape }
+import ./internal/strands
 import ./internal/tracing { Leg }
 import ./internal/triangles { Surface }
 import ./internal/values

@@ -49,3 +49,43 @@ fn Ellipsoid.measure_ring(self, surface: Surface, corners: [Point], number: Size
 
   ring
 }
+
+// Cuts a region into the pieces that it has on a flat map, in no special order. They're fit for
+// GeoJSON: each ring ends by repeating its first point, outer rings run counterclockwise, and holes
+// clockwise. A piece is closed along the map's edge, top or bottom wherever it reaches them.
+pub fn Ellipsoid.split_region(self, region: Region) -> List<Region> fails Problem {
+  claim terminates
+
+  surface = Surface(@shape)
+  var border = @border(surface, region.outer, 0) else return []
+  var inland_holes = List<Hole>()
+  for i, corners in region.holes {
+    hole = @border(surface, corners, i + 1) else continue
+    var hole_outlines = hole.close()
+    if borders.reach_both_edges(hole_outlines) {
+      border.take_away(hole)
+    } else {
+      for edit outline in hole_outlines { outline.turn() }
+      for outline in take hole_outlines { inland_holes.push(Hole { number: i + 1, outline }) }
+    }
+  }
+
+  outlines = border.close()
+  holders = holes.holders(@shape, outlines, inland_holes)
+  var pieces = List<Region>()
+  for outline in take outlines { pieces.push(Region(outline.into_ring(true))) }
+  for i, hole in take inland_holes {
+    if holders[i] is some(n) { pieces[n].holes.push(hole.outline.into_ring(false)) }
+  }
+
+  pieces
+}
+
+// It's none if the ring encloses nothing.
+fn Ellipsoid.border(self, surface: Surface, corners: [Point], number: Size) -> Border?
+    fails Problem {
+  if not rings.has_three_corners(corners) { return none }
+  ring = @measure_ring(surface, corners, number)
+  if ring.is_empty() { return none }
+  Border(surface, ring, strands.draw(@shape, corners, number, @max_search_steps))
+}

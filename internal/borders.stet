@@ -39,6 +39,20 @@ pub fn Border.new(surface: Surface, ring: Ring, take strands: List<Line>) -> Bor
   Border { strands, cover: globes.round() }
 }
 
+// Takes a hole's ground away, which leaves a notch wherever the hole meets the frame.
+pub fn Border.take_away(edit self, take hole: Border) {
+  @cover -= hole.cover
+  for edit strand in hole.strands { strand.turn() }
+  @strands.append(take hole.strands)
+}
+
+// Ground that crosses the date line has rings that reach both of the map's edges.
+pub fn reach_both_edges(outlines: [Line]) -> Bool {
+  [180.0, -180.0].all(edge => {
+    outlines.any(outline => outline.points.any(point => point.longitude == edge))
+  })
+}
+
 fn side_of(point: Point) -> Int {
   if is_on_date_line(point) {
     if point.longitude > 0.0 { 1 } else { 3 }

@@ -105,7 +105,7 @@ pub fn search(shape: Shape, start: Point, end: Point, max_steps: Size) -> F64? {
   point_along(shape, start, way, fraction, max_steps)?.latitude
 }
 
-fn point_along(
+pub fn point_along(
   shape: Shape,
   start: Point,
   way: Geodesic,

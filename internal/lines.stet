@@ -28,3 +28,18 @@ pub fn Line.join(edit self, next: Line) {
 }
 
 pub fn Line.turn(edit self) { @points.reverse() }
+
+// The points of a line that's come back to its start, running the given way on the map. A ring with
+// long legs can run one way on the globe, and the other when they're drawn straight.
+pub fn Line.into_ring(take self, is_counterclockwise: Bool) -> List<Point> {
+  first = @first()
+  var area = 0.0
+  for i in 1..@points.size {
+    (from, to) = (@points[i - 1], @points[i])
+    height = (from.latitude - first.latitude) + (to.latitude - first.latitude)
+    area += (from.longitude - to.longitude) * height
+  }
+
+  if area != 0.0 and (area > 0.0) != is_counterclockwise { @turn() }
+  take @points
+}

@@ -1,0 +1,104 @@
+// What has to be true of any region's pieces, checked in plain ways.
+import ellipsoid { Ellipsoid, Point, Region }
+import ./helpers { millimeter }
+import ./plain { Globe }
+import ./regions { extent_of }
+
+pub fn is_inland(point: Point) -> Bool {
+  point.latitude.abs() < 90.0 and point.longitude.abs() < 180.0
+}
+
+pub fn rings_of(region: Region) -> List<List<Point>> { [region.outer] + region.holes }
+
+// Splits a region, and panics if the pieces break a rule.
+pub fn checked_split(globe: Globe, region: Region) -> List<Region> {
+  pieces = Ellipsoid(globe.a, globe.b).split_region(region)
+  if fault(globe, region, pieces) is some(reason) {
+    panic("{reason}, on {globe}: {text_of(region)} became {pieces.map(piece => text_of(piece))}")
+  }
+
+  pieces
+}
+
+fn text_of(region: Region) -> Text {
+  "{rings_of(region).map(ring => ring.map(point => (point.latitude, point.longitude)))}"
+}
+
+fn fault(globe: Globe, region: Region, pieces: [Region]) -> Str? {
+  whole = extent_of(globe, region)
+  extents = pieces.map(piece => extent_of(globe, piece))
+  strips = millimeter * max(whole.perimeter, extents.sum(extent => extent.perimeter))
+  if not ((extents.sum(extent => extent.area) - whole.area).abs() <= strips) {
+    return "the areas don't add up"
+  }
+
+  for piece in pieces {
+    if map_area(piece.outer) < 0.0 { return "an outer ring is clockwise" }
+    if piece.holes.any(hole => map_area(hole) > 0.0) { return "a hole is counterclockwise" }
+  }
+
+  drawn = pieces.flat_map(piece => rings_of(piece))
+  for ring in drawn {
+    if ring.size < 4 or ring.first() != ring.last() { return "a ring isn't closed" }
+    for i in 1..ring.size {
+      if (ring[i].longitude - ring[i - 1].longitude).abs() > 180.0 { return "a ring jumps" }
+      if ring[i] == ring[i - 1] { return "a point is repeated" }
+    }
+  }
+
+  // Each step between inland points has to be one of the legs, and each inland corner has to be
+  // used.
+  corners = Set.of(inland_bits(rings_of(region)))
+  if not pieces.is_empty() and Set.of(inland_bits(drawn)) != corners {
+    return "the corners aren't the same"
+  }
+
+  legs = Set.of(rings_of(region).flat_map(ring => inland_steps(ring)))
+  if not drawn.all(ring => legs.has_all(Set.of(inland_steps(ring)))) {
+    return "the corners are out of order"
+  }
+
+  none
+}
+
+type Bits = (u64, u64)
+
+fn bits(point: Point) -> Bits { (point.latitude.bits(), point.longitude.bits()) }
+
+fn inland_bits(rings: [List<Point>]) -> List<Bits> {
+  rings.flat_map(ring => ring.filter(point => is_inland(point)).map(point => bits(point)))
+}
+
+// Whichever way they run.
+fn inland_steps(ring: [Point]) -> List<(Bits, Bits)> {
+  steps = List.filled_by(ring.size, i => (ring[i], ring[(i + 1) % ring.size]))
+  steps
+    .filter(((from, to)) => from != to and is_inland(from) and is_inland(to))
+    .map(((from, to)) => if bits(from) < bits(to) {
+      (bits(from), bits(to))
+    } else {
+      (bits(to), bits(from))
+    })
+}
+
+// The square degrees in a closed ring, which are positive if it's counterclockwise on the map.
+pub fn map_area(ring: [Point]) -> F64 {
+  offsets =
+    ring.map(point => (point.longitude - ring[0].longitude, point.latitude - ring[0].latitude))
+  var area = 0.0
+  for i in 1..ring.size {
+    area += (offsets[i - 1].0 * offsets[i].1 - offsets[i].0 * offsets[i - 1].1) / 2.0
+  }
+
+  area
+}
+
+// Whether a closed ring has these points, to 8 places, whichever of them it begins at.
+pub fn runs_through(ring: [Point], expected: [(F64, F64)]) -> Bool {
+  ring.size == expected.size + 1 and List.filled_by(expected.size, i => i).any(shift => {
+    List.filled_by(expected.size, i => i).all(i => {
+      point = ring[(i + shift) % expected.size]
+      (point.latitude - expected[i].0).abs() <= 1e-8 and point.longitude == expected[i].1
+    })
+  })
+}
