@@ -58,7 +58,10 @@ pub fn Ellipsoid.split_region(self, region: Region) -> List<Region> fails Proble
 
   surface = Surface(@shape)
   var border = @border(surface, region.outer, 0) else return []
+
+  // A ring around both poles and the whole date line is itself a hole on the map.
   var inland_holes = List<Hole>()
+  if border.take_inside_out() is some(outline) { inland_holes.push(Hole { number: 0, outline }) }
   for i, corners in region.holes {
     hole = @border(surface, corners, i + 1) else continue
     var hole_outlines = hole.close()
@@ -70,12 +73,21 @@ pub fn Ellipsoid.split_region(self, region: Region) -> List<Region> fails Proble
     }
   }
 
-  outlines = border.close()
+  var outlines = border.close()
   holders = holes.holders(@shape, outlines, inland_holes)
+
+  // But a piece with that hole would have an outer ring around more than half of the globe, and
+  // would be measured by its other side.
+  for i, hole in inland_holes {
+    if hole.number == 0 and holders[i] is some(n) { outlines[n].slit_to(hole.outline) }
+  }
+
   var pieces = List<Region>()
   for outline in take outlines { pieces.push(Region(outline.into_ring(true))) }
   for i, hole in take inland_holes {
-    if holders[i] is some(n) { pieces[n].holes.push(hole.outline.into_ring(false)) }
+    if hole.number > 0 and holders[i] is some(n) {
+      pieces[n].holes.push(hole.outline.into_ring(false))
+    }
   }
 
   pieces

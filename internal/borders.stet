@@ -39,6 +39,15 @@ pub fn Border.new(surface: Surface, ring: Ring, take strands: List<Line>) -> Bor
   Border { strands, cover: globes.round() }
 }
 
+// Removes a ring that never meets the frame, if the ground is outside it on the map.
+pub fn Border.take_inside_out(edit self) -> Line? {
+  if @cover > 0.0 and @strands.all(strand => not is_on_frame(strand.first())) {
+    @strands.pop()
+  } else {
+    none
+  }
+}
+
 // Takes a hole's ground away, which leaves a notch wherever the hole meets the frame.
 pub fn Border.take_away(edit self, take hole: Border) {
   @cover -= hole.cover

@@ -29,6 +29,43 @@ pub fn Line.join(edit self, next: Line) {
 
 pub fn Line.turn(edit self) { @points.reverse() }
 
+// Makes a ring that's inside this one part of it, by a slit of no width. That follows a meridian to
+// the map's top or bottom if it can, and otherwise goes to a nearby point.
+pub fn Line.slit_to(edit self, inner: Line) {
+  slits = [90.0, -90.0].filter_map(pole => @slit_toward(pole, inner))
+  slit = slits.max_by(each => each.mouth.latitude.abs()) else return
+  var whole = Line(@first())
+  for point in @points[..slit.step] { whole.run_to(point) }
+  whole.run_to(slit.mouth)
+  for point in inner.points[slit.corner..] + inner.points[..slit.corner + 1] { whole.run_to(point) }
+  whole.run_to(slit.mouth)
+  for point in @points[slit.step..] { whole.run_to(point) }
+  self = whole
+}
+
+// It leads from one of the inner ring's points to the outer ring's step that ends at `step`.
+data Slit { corner: Size, step: Size, mouth: Point }
+
+fn Line.slit_toward(self, pole: F64, inner: Line) -> Slit? {
+  corner = try inner.points.find_max_by(point => point.latitude * pole)
+  tip = inner.points[corner]
+
+  // A counterclockwise ring heads west where it passes to the north, and east to the south.
+  passing = List.filled_by(@points.size - 1, i => i + 1).filter(i => {
+    @points[i].longitude * pole <= tip.longitude * pole < @points[i - 1].longitude * pole
+  })
+
+  step = try passing.min_by(i => (@points[i].latitude - tip.latitude).abs())
+  (from, to) = (@points[step - 1], @points[step])
+  mouth = if from.latitude == pole and to.latitude == pole {
+    Point.in_range(from.latitude, tip.longitude)
+  } else {
+    try [from, to].min_by(point => (point.longitude - tip.longitude).abs())
+  }
+
+  Slit { corner, step, mouth }
+}
+
 // The points of a line that's come back to its start, running the given way on the map. A ring with
 // long legs can run one way on the globe, and the other when they're drawn straight.
 pub fn Line.into_ring(take self, is_counterclockwise: Bool) -> List<Point> {

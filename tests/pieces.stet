@@ -53,10 +53,11 @@ fn fault(globe: Globe, region: Region, pieces: [Region]) -> Str? {
     return "the corners aren't the same"
   }
 
+  // The exception is a slit, which goes there and back. It's only inland if holes hide the poles.
   legs = Set.of(rings_of(region).flat_map(ring => inland_steps(ring)))
-  if not drawn.all(ring => legs.has_all(Set.of(inland_steps(ring)))) {
-    return "the corners are out of order"
-  }
+  others = drawn.flat_map(ring => inland_steps(ring)).filter(step => not legs.has(step))
+  is_slit = others.size == 2 and others[0] == others[1] and not region.holes.is_empty()
+  if not (others.is_empty() or is_slit) { return "the corners are out of order" }
 
   none
 }

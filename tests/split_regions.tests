@@ -168,6 +168,36 @@ test "a hole around a pole leaves a band" {
   expect pieces[0].outer.all(point => point.latitude < 90.0)
 }
 
+// A band along the date line and past both poles, which ends at this latitude on the other side.
+fn around_date_line(width: F64, end: F64) -> List<Point> {
+  half = ring([(end, width), (60.0, 180.0 - width), (-60.0, 180.0 - width), (-end, width)])
+  half + half.reversed().map(point => Point(point.latitude, -point.longitude))
+}
+
+test "a region with both poles and the whole date line is one piece, with a slit to a pole" {
+  corners = around_date_line(20.0, 70.0)
+  lake = ring([(0.0, 170.0), (0.0, 175.0), (5.0, 170.0)])
+  pieces = split(each(corners, corners.reversed()), [lake])
+  expect pieces.size == 1 and pieces[0].holes.size == 1
+  expect pieces[0].outer.count(point => point.latitude.abs() < 90.0) == corners.size + 1
+  expect split(pieces[0].outer, pieces[0].holes).size == 1
+}
+
+test "if that region has a hole around one pole, the slit goes to the other" {
+  latitude = each(85.0, -85.0)
+  pieces = split(around_date_line(20.0, 70.0), [cap(latitude, 4), fiji()])
+  expect pieces.size == 1 and pieces[0].holes.is_empty()
+  expect pieces[0].outer.count(
+    point => point.latitude.abs() == 90.0 and point.longitude.abs() == 20.0
+  ) == 2
+}
+
+test "if its holes hide both poles, it still keeps its ground" {
+  holes = each([cap(85.0, 4), cap(-85.0, 4)].list(), [around_date_line(10.0, 80.0)].list())
+  pieces = split(around_date_line(20.0, 70.0), holes)
+  expect pieces.size == 1 and pieces[0].holes.is_empty()
+}
+
 test "a ring that touches a pole runs along it between two meridians" {
   pieces = split(sector())
   expect have_areas(pieces, [2_554_900_792_790.0, 1_739_950_336_482.0])
