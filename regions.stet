@@ -64,7 +64,7 @@ pub fn Ellipsoid.split_region(self, region: Region) -> List<Region> fails Proble
   if border.take_inside_out() is some(outline) { inland_holes.push(Hole { number: 0, outline }) }
   for i, corners in region.holes {
     hole = @border(surface, corners, i + 1) else continue
-    var hole_outlines = hole.close()
+    var hole_outlines = (copy hole).close()
     if borders.reach_both_edges(hole_outlines) {
       border.take_away(hole)
     } else {

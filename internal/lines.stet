@@ -1,4 +1,5 @@
 // A line on a flat map, from which the rings of a region's pieces are made.
+import math { ExactSum }
 import ./values { Point }
 
 pub type Line { pub readonly points: List<Point> } where points.size > 0
@@ -69,14 +70,14 @@ fn Line.slit_toward(self, pole: F64, inner: Line) -> Slit? {
 // The points of a line that's come back to its start, running the given way on the map. A ring with
 // long legs can run one way on the globe, and the other when they're drawn straight.
 pub fn Line.into_ring(take self, is_counterclockwise: Bool) -> List<Point> {
-  first = @first()
-  var area = 0.0
+  // The sum is exact, so that even a sliver gets the right sign.
+  var sum = ExactSum.new()
   for i in 1..@points.size {
-    (from, to) = (@points[i - 1], @points[i])
-    height = (from.latitude - first.latitude) + (to.latitude - first.latitude)
-    area += (from.longitude - to.longitude) * height
+    sum.add_product(@points[i - 1].longitude, @points[i].latitude)
+    sum.add_product(-@points[i].longitude, @points[i - 1].latitude)
   }
 
+  area = sum.value()
   if area != 0.0 and (area > 0.0) != is_counterclockwise { @turn() }
   take @points
 }

@@ -10,6 +10,9 @@ import ./rings { is_half_a_turn, is_pole_to_pole }
 import ./shape { Shape }
 import ./values { Point, Problem }
 
+// In degrees. It's 0.01 mm on the Earth.
+const max_cut_rounding = 1e-10
+
 pub fn is_on_frame(point: Point) -> Bool { is_on_date_line(point) or point.latitude.abs() == 90.0 }
 
 pub fn is_along_frame(from: Point, to: Point) -> Bool {
@@ -50,13 +53,23 @@ pub fn draw(shape: Shape, corners: [Point], number: Size, max_steps: Size) -> Li
 
 // A leg is cut as a route's is. But if two ways could tie, it has to be the one that was measured.
 fn crossing(shape: Shape, from: Point, to: Point, max_steps: Size) -> Point? {
-  (start, end) = if to.latitude == -from.latitude {
-    rings.as_measured((from, to))
-  } else {
-    (from, to)
+  could_tie = to.latitude == -from.latitude
+  (start, end) = if could_tie { rings.as_measured((from, to)) } else { (from, to) }
+  var latitude = (try date_line.crossing(shape, start, end, max_steps)).latitude
+
+  // Between nearly opposite points, the way is northern unless their latitudes add up to less
+  // than 0. If the cut is right beside one end, its rounding mustn't tip the rest of the leg the
+  // other way.
+  is_southern = from.latitude + to.latitude < 0.0
+  for corner in [from, to] {
+    tilt = latitude + corner.latitude
+    if tilt.abs() < max_cut_rounding and (tilt < 0.0) != is_southern {
+      latitude = 0.0 - corner.latitude
+      if is_southern { latitude = latitude.nextafter(-90.0) }
+    }
   }
 
-  date_line.crossing(shape, start, end, max_steps)
+  Point.if_on_globe(latitude, 180.0)
 }
 
 // A leg that touches a pole goes there along one meridian, and leaves along another.

@@ -1,5 +1,6 @@
 // What has to be true of any region's pieces, checked in plain ways.
 import ellipsoid { Ellipsoid, Point, Region }
+import math { exact_dot }
 import ./helpers { millimeter }
 import ./plain { Globe }
 import ./regions { extent_of }
@@ -84,14 +85,9 @@ fn inland_steps(ring: [Point]) -> List<(Bits, Bits)> {
 
 // The square degrees in a closed ring, which are positive if it's counterclockwise on the map.
 pub fn map_area(ring: [Point]) -> F64 {
-  offsets =
-    ring.map(point => (point.longitude - ring[0].longitude, point.latitude - ring[0].latitude))
-  var area = 0.0
-  for i in 1..ring.size {
-    area += (offsets[i - 1].0 * offsets[i].1 - offsets[i].0 * offsets[i - 1].1) / 2.0
-  }
-
-  area
+  (xs, ys) = (ring.map(point => point.longitude), ring.map(point => point.latitude))
+  last = ring.size - 1
+  exact_dot(xs[..last] + xs[1..], ys[1..] + ys[..last].map(y => -y)) / 2.0
 }
 
 // Whether a closed ring has these points, to 8 places, whichever of them it begins at.

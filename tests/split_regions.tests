@@ -1,5 +1,5 @@
 import ellipsoid { Ellipsoid, Point, Region }
-import ./helpers { earth }
+import ./helpers { earth, globes }
 import ./pieces { checked_split, map_area, runs_through }
 import ./regions {
   cap, equator, extent_of, fiji, fiji_holes, hard_ring, has_area, horseshoe, parcel, ring, sector,
@@ -230,6 +230,33 @@ test "a leg with two equally short ways loses no ground when its ring is turned"
   (west, east) = each((0.0, 179.8), (100.0, -80.2), (100.0, -80.0))
   corners = ring([(30.0, west), (-30.0, east), (10.0, west + 100.0)])
   expect not split(each(corners, corners.reversed())).is_empty()
+}
+
+test "nor does it when it's cut a hair from its end" {
+  (globe, corners) = each(
+    (earth, ring([(30.0, 0.2), (-30.0, -179.99999999999997), (10.0, 100.0)])),
+    (earth, ring([(0.0, 0.2), (-1e-15, -179.99999999999997), (10.0, 100.0)])),
+    (globes[6], ring([(-3.65e-15, -179.99999999999997), (18.67, -180.0), (0.0, 137.046)])),
+    (
+      globes[6],
+      ring([
+        (5.564728720438049e-9, 107.9),
+        (-5.564728720438049e-9, -179.9999999999982),
+        (9.7, 180.0),
+      ]),
+    ),
+  )
+
+  expect checked_split(globe, Region(each(corners, corners.reversed()))).size == 2
+}
+
+test "even a sliver runs counterclockwise" {
+  corners = ring([
+    (-89.99545293978883, -179.77626044521958),
+    (-8.832982651555381e-16, -180.0),
+    (0.0, 179.99999999999756),
+  ])
+  expect checked_split(globes[3], Region(corners)).all(piece => map_area(piece.outer) > 0.0)
 }
 
 test "a leg that doesn't converge is named, with its ring" {
