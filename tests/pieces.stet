@@ -14,7 +14,7 @@ pub fn rings_of(region: Region) -> List<List<Point>> { [region.outer] + region.h
 // Splits a region, and panics if the pieces break a rule.
 pub fn checked_split(globe: Globe, region: Region) -> List<Region> {
   pieces = Ellipsoid(globe.a, globe.b).split_region(region)
-  if fault(globe, region, pieces) is some(reason) {
+  if (area_fault(globe, region, pieces) else map_fault(region, pieces)) is some(reason) {
     panic("{reason}, on {globe}: {text_of(region)} became {pieces.map(piece => text_of(piece))}")
   }
 
@@ -25,7 +25,7 @@ fn text_of(region: Region) -> Text {
   "{rings_of(region).map(ring => ring.map(point => (point.latitude, point.longitude)))}"
 }
 
-fn fault(globe: Globe, region: Region, pieces: [Region]) -> Str? {
+pub fn area_fault(globe: Globe, region: Region, pieces: [Region]) -> Str? {
   whole = extent_of(globe, region)
   extents = pieces.map(piece => extent_of(globe, piece))
   strips = millimeter * max(whole.perimeter, extents.sum(extent => extent.perimeter))
@@ -33,6 +33,10 @@ fn fault(globe: Globe, region: Region, pieces: [Region]) -> Str? {
     return "the areas don't add up"
   }
 
+  none
+}
+
+pub fn map_fault(region: Region, pieces: [Region]) -> Str? {
   for piece in pieces {
     if map_area(piece.outer) < 0.0 { return "an outer ring is clockwise" }
     if piece.holes.any(hole => map_area(hole) > 0.0) { return "a hole is counterclockwise" }
@@ -98,4 +102,23 @@ pub fn runs_through(ring: [Point], expected: [(F64, F64)]) -> Bool {
       (point.latitude - expected[i].0).abs() <= 1e-8 and point.longitude == expected[i].1
     })
   })
+}
+
+// Whether a map that draws straight lines would fill this point.
+pub fn fills(piece: Region, point: Point) -> Bool {
+  surrounds(piece.outer, point) and not piece.holes.any(hole => surrounds(hole, point))
+}
+
+fn surrounds(ring: [Point], point: Point) -> Bool {
+  var is_inside = false
+  for i in 1..ring.size {
+    (from, to) = (ring[i - 1], ring[i])
+    if (from.latitude < point.latitude) == (to.latitude < point.latitude) { continue }
+    share = (point.latitude - from.latitude) / (to.latitude - from.latitude)
+    if from.longitude + share * (to.longitude - from.longitude) < point.longitude {
+      is_inside = not is_inside
+    }
+  }
+
+  is_inside
 }

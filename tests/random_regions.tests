@@ -1,0 +1,103 @@
+import ellipsoid { Ellipsoid, Point, Region }
+import random { Rng }
+import ./helpers { awkward_point, awkward_route, earth, globes }
+import ./pieces { area_fault, checked_split, fills, map_fault, rings_of }
+import ./plain { Globe }
+import ./regions { extent_of, has_area, saturn }
+import ./tiles { Tile, Tiling, any_tiling, columns, degrees, rows }
+
+test "tiled regions have their tiles' area, and their pieces fill just those tiles" (seed: u32) {
+  var rng = random.new(seed)
+  globe = if rng.chance(0.8) { earth } else { saturn }
+  shift = [0.0, 0.0, degrees / 2.0, 3e-14, -1e-12, 1e-8][rng.below(6)]
+  tiling = any_tiling(edit rng)
+  region = tiling.region(edit rng, shift)
+  pieces = checked_split(globe, region)
+  again = pieces.flat_map(piece => checked_split(globe, piece))
+
+  var area = 0.0
+  for row in 0..rows {
+    one_tile = extent_of(globe, Tiling { outer: [(row, 0)], holes: [] }.region(edit rng, 0.0)).area
+    for column in 0..columns {
+      count = if tiling.is_ground((row, column)) { 1 } else { 0 }
+      area += F64(count) * one_tile
+      for across in [0.25, 0.75] {
+        longitude = (F64(column) + across) * degrees - 180.0 + shift
+        point = Point((F64(row) + 0.5) * degrees - 90.0, longitude)
+        expect pieces.count(piece => fills(piece, point)) == count
+        expect again.count(piece => fills(piece, point)) == count
+      }
+    }
+  }
+
+  expect has_area(globe, region, area)
+  if shift == 0.0 and tiling.holes.is_empty() { expect pieces.size == parts_on_map(tiling.outer) }
+}
+
+// The groups of tiles that join without crossing the date line.
+fn parts_on_map(tiles: [Tile]) -> Size {
+  var left = Set.of(tiles), count: Size = 0
+  while left.keys().first() is some(first) {
+    count += 1
+    var waiting: List<Tile> = [first]
+    while waiting.pop() is some((row, column)) {
+      if not left.has((row, column)) { continue }
+      _ = left.swap_remove((row, column))
+      waiting.extend([(row + 1, column), (row - 1, column), (row, column + 1), (row, column - 1)])
+    }
+  }
+
+  count
+}
+
+// Corners all around a point, from 0.6 to 1 times this many radians from it.
+fn star(edit rng: Rng, globe: Globe, middle: Point, arc: F64) -> List<Point> {
+  count = 8 + rng.below(5)
+  is_even = rng.chance(0.3)
+  corners = List.filled_by(count, i => {
+    bearing = 360.0 * (F64(i) + if is_even { 0.0 } else { 0.5 * rng.float() }) / F64(count)
+    globe.known_way(middle, bearing, arc * (0.6 + 0.4 * rng.float())).end
+  })
+
+  if rng.chance(0.5) { corners } else { corners.reversed() }
+}
+
+test "a star of any size keeps its ground, with a hole, around an awkward point" (seed: u32) {
+  var rng = random.new(seed)
+  globe = globes[rng.below(globes.size)]
+  middle = awkward_point(edit rng)
+  arc = 1.2 * globe.b / globe.a * 10.0.pow(-9.0 * rng.float().powi(3))
+  hole_middle = globe.known_way(middle, 360.0 * rng.float(), 0.2 * arc * globe.b / globe.a).end
+  hole = star(edit rng, globe, hole_middle, 0.2 * arc * globe.b / globe.a * rng.float().sqrt())
+  expect not checked_split(globe, Region(star(edit rng, globe, middle, arc), [hole])).is_empty()
+}
+
+fn are_nearly_opposite(globe: Globe, from: Point, to: Point) -> Bool {
+  globe.chord(from, Point(-to.latitude, to.longitude + 180.0)) < globe.a * 1.0.to_radians()
+}
+
+test "any three awkward corners keep their ground" (seed: u32) {
+  var rng = random.new(seed)
+  for globe in globes {
+    corners =
+      (awkward_route(edit rng) + [awkward_point(edit rng), awkward_point(edit rng)])[..3].list()
+    pieces = Ellipsoid(globe.a, globe.b).split_region(Region(corners))
+    expect map_fault(Region(corners), pieces) is none
+
+    // Between nearly opposite points, the last digit of a cut can move the way by meters.
+    if not [0, 1, 2].any(i => are_nearly_opposite(globe, corners[i], corners[(i + 1) % 3])) {
+      expect area_fault(globe, Region(corners), pieces) is none
+    }
+  }
+}
+
+test "rings that cross still get an area that isn't negative, and closed pieces" (seed: u32) {
+  var rng = random.new(seed)
+  globe = globes[rng.below(globes.size)]
+  region =
+    Region(awkward_route(edit rng), List.filled_by(rng.below(3), _ => awkward_route(edit rng)))
+  expect extent_of(globe, region).area >= 0.0
+  for piece in Ellipsoid(globe.a, globe.b).split_region(region) {
+    for ring in rings_of(piece) { expect ring.size >= 4 and ring.first() == ring.last() }
+  }
+}
