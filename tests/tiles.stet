@@ -48,9 +48,15 @@ fn grown(edit rng: Rng, allowed: [Tile], tries: Size) -> List<Tile> {
     (row, column) = tiles[rng.below(tiles.size)]
     (up, right) = [(0, 1), (0, -1), (1, 0), (-1, 0)][rng.below(4)]
     tile = (row + up, (column + right).floor_mod(columns))
-    if tiles.has(tile) or not allowed.has(tile) or outline(tiles + [tile]) is none { continue }
+    if tiles.has(tile) or not allowed.has(tile) { continue }
 
     tiles.push(tile)
+    if outline(tiles) is none {
+      _ = tiles.pop()
+      continue
+    }
+
+    // The sines of the rows' middles add up to 7.66.
     share += ((F64(tile.0) + 0.5) * degrees).to_radians().sin() / F64(columns) / 7.66
     if share > 0.45 { break }
   }
