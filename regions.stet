@@ -7,6 +7,9 @@ part of ellipsoid
 pub fn Ellipsoid.measure_regions(self, regions: [Region]) -> List<Solution<Extent>> {
   claim terminates
   claim result.size == regions.size
+  claim every i in 0..regions.size {
+    if result[i] is :converged(_) { @has_ways(regions[i]) }
+  }
 
   surface = Surface(@shape)
   regions.map(region => match @extent(surface, region) {
@@ -15,7 +18,27 @@ pub fn Ellipsoid.measure_regions(self, regions: [Region]) -> List<Solution<Exten
   })
 }
 
+// A way was found for each leg of each ring.
+spec fn Ellipsoid.has_ways(self, region: Region) -> Bool {
+  @has_ring_ways(region.outer) and every hole in region.holes { @has_ring_ways(hole) }
+}
+
+spec fn Ellipsoid.has_ring_ways(self, corners: [Point]) -> Bool {
+  every i in 0..corners.size {
+    @has_way(corners[i], corners[if i == corners.size - 1 { 0 } else { i + 1 }])
+  }
+}
+
+// The way is one that `measure` could give for this pair, in one direction or the other.
+spec fn Ellipsoid.has_way(self, from: Point, to: Point) -> Bool {
+  any way: Geodesic {
+    @is_measured(from, to, :converged(way)) or @is_measured(to, from, :converged(way))
+  }
+}
+
 fn Ellipsoid.extent(self, surface: Surface, region: Region) -> Extent? {
+  claim if result is not none { @has_ways(region) }
+
   outer = @measure_ring(surface, region.outer, 0) catch _ { return none }
   var steradians = enclosed(outer, region.outer), length = outer.length()
   for i, corners in region.holes {
@@ -38,6 +61,8 @@ fn enclosed(ring: Ring, corners: [Point]) -> F64 {
 // `number` is only for naming the ring in a failure.
 fn Ellipsoid.measure_ring(self, surface: Surface, corners: [Point], number: Size) -> Ring
     fails Problem {
+  claim if succeeds { @has_ring_ways(corners) }
+
   starts = List.filled_by(corners.size, i => rings.as_measured(rings.leg(corners, i)).0)
   ends = List.filled_by(corners.size, i => rings.as_measured(rings.leg(corners, i)).1)
   var ring = Ring(corners)
@@ -55,6 +80,9 @@ fn Ellipsoid.measure_ring(self, surface: Surface, corners: [Point], number: Size
 // clockwise. A piece is closed along the map's edge, top or bottom wherever it reaches them.
 pub fn Ellipsoid.split_region(self, region: Region) -> List<Region> fails Problem {
   claim terminates
+  claim if succeeds {
+    every piece in result { is_drawable(piece) }
+  }
 
   surface = Surface(@shape)
   var border = @border(surface, region.outer, 0) else return []
@@ -91,6 +119,17 @@ pub fn Ellipsoid.split_region(self, region: Region) -> List<Region> fails Proble
   }
 
   pieces
+}
+
+// Each of the piece's rings ends at its first point, and never jumps across the map.
+pub spec fn is_drawable(piece: Region) -> Bool {
+  is_closed_ring(piece.outer) and every hole in piece.holes { is_closed_ring(hole) }
+}
+
+pub spec fn is_closed_ring(ring: [Point]) -> Bool {
+  ring.size > 0
+    and ring[0] == ring[ring.size - 1]
+    and every i in 1..ring.size { lines.is_step(ring[i - 1], ring[i]) }
 }
 
 // It's none if the ring encloses nothing.

@@ -108,6 +108,8 @@ pub fn Border.close(take self) -> List<Line> {
 
     var ring = Line(open[first].first()), at = first
     while not is_used[at] {
+      decreases is_used.count(used => not used)
+
       is_used[at] = true
       ring.join(open[at])
       follow_frame(edit ring, open[links[at].next].first(), links[at].passes_start)
@@ -125,6 +127,8 @@ pub fn Border.close(take self) -> List<Line> {
 data Link { next: Size, passes_start: Bool }
 
 fn link(strands: [Line], is_covered: Bool) -> List<Link> {
+  claim result.size == strands.size and result.all(link => link.next < strands.size)
+
   ends = List.filled_by(strands.size, i => i).sorted_by(i => {
     place(strands[i].last(), strands[i].points[max(strands[i].points.size - 2, 0)])
   })
@@ -153,6 +157,8 @@ fn follow_frame(edit ring: Line, to: Point, passes_start: Bool) {
 // A corner that's barely across the date line can have both of its legs cut at the same point. To
 // be kept, it needs a ring with a third.
 fn widen(edit ring: Line) {
+  require ring.points.size == 3
+
   cut = ring.first()
   if not is_on_date_line(cut) { return }
 

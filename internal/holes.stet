@@ -17,41 +17,60 @@ const probe_fraction = 0.381966
 // `number` is its ring's.
 pub data Hole { number: Size, outline: Line }
 
-data Probe { hole: Size, number: Size, point: Point, holder: Size? = none }
+data Probe { hole: Size, point: Point }
 
 // For each hole, the index of the outline that holds it, if one does. No search here is known to
 // fail. If one did, it would be blamed on the hole's first leg.
 pub fn holders(shape: Shape, outlines: [Line], holes: [Hole]) -> List<Size?> fails Problem {
+  claim if succeeds {
+    result.size == holes.size and are_below(result, outlines.size)
+  }
+
   if outlines.size == 1 { return List.filled(holes.size, some(0)) }
 
   var probes = List<Probe>()
   for i, hole in holes {
+    invariant probes.all(probe => probe.hole < holes.size)
+
     point = point_on(shape, hole.outline.points) else fail :ring_not_converged(hole.number, 0)
-    probes.push(Probe { hole: i, number: hole.number, point })
+    probes.push(Probe { hole: i, point })
   }
 
   probes.sort_by(probe => probe.point.longitude)
+  prove probes.all(probe => probe.hole < holes.size)
+  var found: List<Size?> = List.filled(holes.size, none)
   for n, outline in outlines {
+    invariant found.size == holes.size and are_below(found, outlines.size)
+
     for i in 1..outline.points.size {
+      invariant found.size == holes.size and are_below(found, outlines.size)
+
       (from, to) = (outline.points[i - 1], outline.points[i])
       (west, east) = (min(from.longitude, to.longitude), max(from.longitude, to.longitude))
-      for k in probes.partition_point(probe => probe.point.longitude < west)..probes.size {
-        edit probe = probes[k]
-        if probe.point.longitude >= east { break }
+      for probe in probes[probes.partition_point(each => each.point.longitude < west)..] {
+        invariant found.size == holes.size and are_below(found, outlines.size)
 
+        if probe.point.longitude >= east { break }
         is_north = passes_north_of(shape, from, to, probe.point)
-          else fail :ring_not_converged(probe.number, 0)
-        if is_north and probe.holder is none {
-          probe.holder = n
-        } else if is_north and probe.holder == n {
-          probe.holder = none
+          else fail :ring_not_converged(holes[probe.hole].number, 0)
+
+        // Each step to the north takes the hole in or out, unless an earlier outline holds it.
+        if is_north and found[probe.hole] is none {
+          found[probe.hole] = n
+        } else if is_north and found[probe.hole] == n {
+          found[probe.hole] = none
         }
       }
     }
   }
 
-  probes.sort_by(probe => probe.hole)
-  probes.map(probe => probe.holder)
+  found
+}
+
+pub spec fn are_below(indexes: [Size?], limit: Int) -> Bool {
+  every i in 0..indexes.size {
+    if indexes[i] is some(n) { n < limit }
+  }
 }
 
 // A point on a ring's widest step that isn't along the frame.

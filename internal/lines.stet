@@ -3,6 +3,13 @@ import math { ExactSum }
 import ./values { Point }
 
 pub type Line { pub readonly points: List<Point> } where points.size > 0
+  claim every i in 1..@points.size { is_step(@points[i - 1], @points[i]) }
+
+// The step spans at most half of the map. The two differences have the same size, but the prover
+// doesn't know that of floats, and a line has to stay one when it's turned.
+pub spec fn is_step(from: Point, to: Point) -> Bool {
+  (to.longitude - from.longitude).abs() <= 180.0 or (from.longitude - to.longitude).abs() <= 180.0
+}
 
 pub fn Line.new(start: Point) -> Line { Line { points: [start] } }
 
@@ -11,11 +18,16 @@ pub fn Line.last(self) -> Point { @points[@points.size - 1] }
 
 // A repeat of the last point is left out.
 pub fn Line.add(edit self, point: Point) {
+  proved require is_step(@last(), point)
+  claim @last() == point and identical(@first(), (old self).first())
+
   if point != @last() { @points.push(point) }
 }
 
 // For a step along the map's top or bottom, which may be too long to take at once.
 pub fn Line.run_to(edit self, point: Point) {
+  claim @last() == point and identical(@first(), (old self).first())
+
   if (point.longitude - @last().longitude).abs() > 180.0 {
     @add(Point.in_range(point.latitude, 0.0))
   }
@@ -25,10 +37,18 @@ pub fn Line.run_to(edit self, point: Point) {
 
 pub fn Line.join(edit self, next: Line) {
   @run_to(next.first())
-  for point in next.points[1..] { @add(point) }
+  for i in 1..next.points.size {
+    invariant @last() == next.points[i - 1]
+
+    @add(next.points[i])
+  }
 }
 
-pub fn Line.turn(edit self) { @points.reverse() }
+pub fn Line.turn(edit self) {
+  claim identical(@first(), (old self).last()) and identical(@last(), (old self).first())
+
+  @points.reverse()
+}
 
 // Makes a ring that's inside this one part of it, by a slit of no width. That follows a meridian to
 // the map's top or bottom if it can, and otherwise goes to a nearby point.
@@ -67,9 +87,14 @@ fn Line.slit_toward(self, pole: F64, inner: Line) -> Slit? {
   Slit { corner, step, mouth }
 }
 
-// The points of a line that's come back to its start, running the given way on the map. A ring with
+// The points of the line, closed if it isn't yet, and running the given way on the map. A ring with
 // long legs can run one way on the globe, and the other when they're drawn straight.
 pub fn Line.into_ring(take self, is_counterclockwise: Bool) -> List<Point> {
+  claim result.size > 0 and result[0] == result[result.size - 1]
+  claim every i in 1..result.size { is_step(result[i - 1], result[i]) }
+
+  @run_to(@first())
+
   // The sum is exact, so that even a sliver gets the right sign.
   var sum = ExactSum.new()
   for i in 1..@points.size {

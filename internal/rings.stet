@@ -40,6 +40,8 @@ pub fn as_measured(ends: (Point, Point)) -> (Point, Point) {
 // The latitude of the pole that a leg starts at, ends at or passes over. It's the start's if the
 // leg joins opposite points.
 pub fn pole_on(from: Point, to: Point) -> F64? {
+  claim if result is some(pole) { pole.abs() == 90.0 }
+
   farther = if to.latitude.abs() > from.latitude.abs() { to.latitude } else { from.latitude }
   if farther.abs() != 90.0 and not is_half_a_turn(from, to) { return none }
   if farther < 0.0 { -90.0 } else { 90.0 }

@@ -74,6 +74,8 @@ fn crossing(shape: Shape, from: Point, to: Point, max_steps: Size) -> Point? {
 
 // A leg that touches a pole goes there along one meridian, and leaves along another.
 fn add_meridians(edit strands: List<Line>, from: Point, pole: F64, to: Point) {
+  require pole.abs() == 90.0
+
   if is_pole_to_pole(from, to) and not is_half_a_turn(from, to) {
     middle = values.wrap(from.longitude + rings.gap(from, to) / 2.0)
     add_step(edit strands, Point.in_range(pole, middle), Point.in_range(-pole, middle))
@@ -84,6 +86,8 @@ fn add_meridians(edit strands: List<Line>, from: Point, pole: F64, to: Point) {
 }
 
 fn add_step(edit strands: List<Line>, from: Point, to: Point) {
+  proved require lines.is_step(from, to)
+
   if from == to or is_along_frame(from, to) { return }
   if is_on_frame(from) or strands.last()?.last() != from { strands.push(Line(from)) }
   strands[strands.size - 1].add(to)
