@@ -39,7 +39,9 @@
 - In a ring, a leg with two equally short ways takes the northern one, whichever way the ring runs, or else turning a piece's ring would change its area. Between exactly opposite points it follows the rule for a pair.
 - A leg from pole to pole follows the meridian that's halfway between its corners' longitudes, as for a pair. So corners at a pole are only repeats if their longitudes are the same too.
 - A region's leg converges if `measure` finds its way. Making a long leg's way precise, and finding the piece that holds a hole, don't count against `max_search_steps`.
-- A split needs every leg of every ring that has three corners or more, to tell which side is the smaller. Its failure counts the outer ring as 0 and the holes from 1, and names a leg by the index of its first corner.
+- A split needs every leg of every ring that has three corners or more, to tell which side is the smaller. It needs no hole's if the outer ring encloses nothing. Its failure counts the outer ring as 0 and the holes from 1, and names a leg by the index of its first corner.
 - A piece leaves out repeated corners, and any on the date line or at a pole that only lie along the map's edge. Parts that only meet at a point on that edge are separate pieces.
+- A corner that's only a hair across the date line is still kept, and so gets a tiny piece.
+- A region isn't refused where only rounding exceeds the strip, as at a leg between nearly opposite points. Its pieces' areas may then not add up.
 - Whether a piece's ring runs counterclockwise goes by the map's straight lines. Which piece holds a hole goes by the shortest ways.
 - An area or a perimeter that's too large for a float is infinity. For an area, that takes a radius over 1e153 m.
