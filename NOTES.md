@@ -1,8 +1,9 @@
 # Notes
 
 ## Open questions
-1. **A region that holds both poles and the whole date line.** Its natural piece is the whole map with the ring as a hole. But the map's frame encloses nothing, so that piece would measure 0, against rule 10. So the ring is joined to the piece's outline by a slit of no width, and the corner at the slit appears twice. A map fills it properly, but a strict validator may object.
-2. **A hole that runs along the date line, or touches a pole, without crossing the line.** The ticket says that only a hole that crosses becomes a notch, so this one stays a hole, and shares a stretch of the map's edge with its piece. A strict validator would prefer a notch.
+1. **Should a split with a spacing have a limit on its points?** The ticket gives none, but a tiny spacing would use up the caller's memory, against rule 9. So it has a route's `max_points`, with the same default.
+2. **Where a route and a ring take different ways, which gets the points?** The ticket asks for a route's points, but those would move the cuts and break rule 10. So they go on the ring's way. That's the northern one where two tie, and a more precise one on a leg of more than 2 equatorial radii.
+3. **Should a split be refused where rounding breaks rule 13?** Elsewhere, nothing is refused for rounding. But rule 13 holds whenever there are pieces, so the split fails with `step_too_long`. That takes a globe on which a float is coarser than a millimeter.
 
 ## Rules that must always hold
 1. A distance is within a millimeter of the plain version's, and it's the length of the shortest way, even between nearly opposite points.
@@ -13,10 +14,11 @@
 6. A split route keeps its points in order, its pieces join up, and no part of it jumps across the map.
 7. A coordinate or a radius that makes no sense is refused, and never turns into a number.
 8. No call panics or loops forever.
-9. Unless I raise the limit myself, adding points never gives me more than 50,000,000 of them. Whatever the spacing, I get a route or a refusal that I can catch.
+9. Unless I raise the limit myself, adding points never gives me more than 50,000,000 of them. Whatever the spacing, I get a route, pieces or a refusal that I can catch.
 10. Splitting a region neither loses nor gains ground: the pieces' areas add up to the region's, to within a strip of a millimeter along their perimeters.
 11. Every ring of every piece is closed, and never jumps across the map.
 12. A region with a leg that never converges gets no area or perimeter.
+13. Whenever I give a spacing and get pieces, no step is more than a millimeter longer than it, except along the map's edge, top or bottom.
 
 ## Other rules
 - Lengths are in meters, and angles are in degrees.
@@ -39,9 +41,16 @@
 - In a ring, a leg with two equally short ways takes the northern one, whichever way the ring runs, or else turning a piece's ring would change its area. Between exactly opposite points it follows the rule for a pair.
 - A leg from pole to pole follows the meridian that's halfway between its corners' longitudes, as for a pair. So corners at a pole are only repeats if their longitudes are the same too.
 - A region's leg converges if `measure` finds its way. Making a long leg's way precise, and finding the piece that holds a hole, don't count against `max_search_steps`.
-- A split needs every leg of every ring that has three corners or more, to tell which side is the smaller. It needs no hole's if the outer ring encloses nothing. Its failure counts the outer ring as 0 and the holes from 1, and names a leg by the index of its first corner.
+- A split needs every leg of every ring that has three corners or more, to tell which side is the smaller. It needs no hole's if the outer ring encloses nothing. Its failure counts the outer ring as 0 and the holes from 1, and names a leg by the index of its first corner, with or without a spacing.
 - A piece leaves out repeated corners, and any on the date line or at a pole that only lie along the map's edge. Parts that only meet at a point on that edge are separate pieces.
+- A region that holds both poles and the whole date line is joined to its piece's outline by a slit of no width, so the point at the slit appears twice. As a hole in the whole map, it would measure 0.
+- A hole that runs along the date line, or touches a pole, without crossing the line stays a hole.
 - A corner that's only a hair across the date line is still kept, and so gets a tiny piece.
 - A region isn't refused where only rounding exceeds the strip, as at a leg between nearly opposite points. Its pieces' areas may then not add up.
-- Whether a piece's ring runs counterclockwise goes by the map's straight lines. Which piece holds a hole goes by the shortest ways.
+- With a spacing, each leg of each ring is divided from corner to corner as a route's is, and then cut where it would be without one. What runs along the map's edge, top or bottom gets no points.
+- A spacing that isn't above 0 is refused, even if the region encloses nothing. An infinite one is the same as none, and `max_points` doesn't apply to it.
+- An added point that's within 0.1 mm of a cut or a pole may be left out. One that rounding puts on or across the map's edge is moved just inside it.
+- A slit is divided too, with the same points there and back, and may begin at an added point. Placing its points doesn't count against `max_search_steps`.
+- A split's `max_points` counts all the points of all the pieces, with their closing repeats. It's also refused if its legs alone would add more than that, where a leg over a pole counts in full even if part of it runs along the map's edge.
+- Whether a piece's ring runs counterclockwise goes by the map's straight lines between all its points, added ones too. Which piece holds a hole goes by the shortest ways.
 - An area or a perimeter that's too large for a float is infinity. For an area, that takes a radius over 1e153 m.
