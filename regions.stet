@@ -138,5 +138,5 @@ fn Ellipsoid.border(self, surface: Surface, corners: [Point], number: Size) -> B
   if not rings.has_three_corners(corners) { return none }
   ring = @measure_ring(surface, corners, number)
   if ring.is_empty() { return none }
-  Border(surface, ring, strands.draw(@shape, corners, number, @max_search_steps))
+  Border(surface, ring, strands.draw(@shape, corners, [], number, @max_search_steps))
 }

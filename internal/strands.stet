@@ -5,13 +5,21 @@
 // each strand goes from the frame to the frame, and meets it nowhere else. A ring that never meets
 // it is one strand, which ends where it began.
 import ./date_line { edge_beside, is_on_date_line, on_side_of }
+import ./inverse_search
 import ./lines { Line }
-import ./rings { is_half_a_turn, is_pole_to_pole }
+import ./rings { gap, is_half_a_turn, is_pole_to_pole, patient_steps }
 import ./shape { Shape }
 import ./values { Point, Problem }
 
 // In degrees. It's 0.01 mm on the Earth.
 const max_cut_rounding = 1e-10
+
+// In meters. An added point that's nearer than this to a cut or a pole would all but repeat it.
+const min_clearance = 0.000_1
+
+// The last floats before the frame.
+const max_inland_latitude = 89.99999999999999
+const max_inland_longitude = 179.99999999999997
 
 pub fn is_on_frame(point: Point) -> Bool { is_on_date_line(point) or point.latitude.abs() == 90.0 }
 
@@ -20,25 +28,40 @@ pub fn is_along_frame(from: Point, to: Point) -> Bool {
     or (from.latitude.abs() == 90.0 and to.latitude == from.latitude)
 }
 
+// `added` has the points that divide each leg into equal steps, or is empty if there's no spacing.
 // `number` is only for naming the ring in a failure.
-pub fn draw(shape: Shape, corners: [Point], number: Size, max_steps: Size) -> List<Line>
-    fails Problem {
+pub fn draw(
+  shape: Shape,
+  corners: [Point],
+  added: [List<Point>],
+  number: Size,
+  max_steps: Size,
+) -> List<Line> fails Problem {
   var strands = List<Line>()
   for i in 0..corners.size {
     (from, to) = rings.leg(corners, i)
+    between = if i < added.size { added[i][..] } else { [] }
     if rings.pole_on(from, to) is some(pole) {
-      add_meridians(edit strands, from, pole, to)
+      (start, end) = on_meridians(from, to)
+      (reaching, leaving) =
+        (Point.in_range(pole, start.longitude), Point.in_range(pole, end.longitude))
+      (before, after) =
+        parted(shape, start, between, end, reaching) else fail :ring_not_converged(number, i)
+      add_step(edit strands, start, before, reaching)
+      add_step(edit strands, leaving, after, end)
       continue
     }
 
     (start, end) = (on_side_of(from, to), on_side_of(to, from))
     if is_along_frame(start, end) { continue }
     if (end.longitude - start.longitude).abs() <= 180.0 {
-      add_step(edit strands, start, end)
+      add_step(edit strands, start, between, end)
     } else {
       cut = crossing(shape, start, end, max_steps) else fail :ring_not_converged(number, i)
-      add_step(edit strands, start, edge_beside(start, cut))
-      add_step(edit strands, edge_beside(end, cut), end)
+      (before, after) =
+        parted(shape, start, between, end, cut) else fail :ring_not_converged(number, i)
+      add_step(edit strands, start, before, edge_beside(start, cut))
+      add_step(edit strands, edge_beside(end, cut), after, end)
     }
   }
 
@@ -72,23 +95,44 @@ fn crossing(shape: Shape, from: Point, to: Point, max_steps: Size) -> Point? {
   Point.if_on_globe(latitude, 180.0)
 }
 
-// A leg that touches a pole goes there along one meridian, and leaves along another.
-fn add_meridians(edit strands: List<Line>, from: Point, pole: F64, to: Point) {
-  require pole.abs() == 90.0
-
-  if is_pole_to_pole(from, to) and not is_half_a_turn(from, to) {
-    middle = values.wrap(from.longitude + rings.gap(from, to) / 2.0)
-    add_step(edit strands, Point.in_range(pole, middle), Point.in_range(-pole, middle))
-  } else {
-    add_step(edit strands, from, Point.in_range(pole, from.longitude))
-    add_step(edit strands, Point.in_range(pole, to.longitude), to)
-  }
+// A leg that touches a pole goes there along one meridian, and leaves along another. These are its
+// ends, on those meridians.
+fn on_meridians(from: Point, to: Point) -> (Point, Point) {
+  if not is_pole_to_pole(from, to) or is_half_a_turn(from, to) { return (from, to) }
+  middle = values.wrap(from.longitude + gap(from, to) / 2.0)
+  (Point.in_range(from.latitude, middle), Point.in_range(to.latitude, middle))
 }
 
-fn add_step(edit strands: List<Line>, from: Point, to: Point) {
+// A leg's added points before a cut or a pole, and those after it. This goes by their distances,
+// since along a leg that hugs the date line, their longitudes are mostly rounding.
+fn parted(shape: Shape, from: Point, added: [Point], to: Point, cut: Point) -> ([Point], [Point])? {
+  if added.is_empty() { return (added, added) }
+  :converged(before) = inverse_search.solve(shape, from, cut, patient_steps) else return none
+  :converged(after) = inverse_search.solve(shape, cut, to, patient_steps) else return none
+  step = (before.distance + after.distance) / F64(added.size + 1)
+  count_before = ((before.distance - min_clearance) / step).floor().to_int_clamped(0, added.size)
+  count_after = ((after.distance - min_clearance) / step).floor().to_int_clamped(0, added.size)
+  (added.first_items(count_before), added.last_items(count_after))
+}
+
+fn add_step(edit strands: List<Line>, from: Point, added: [Point], to: Point) {
   proved require lines.is_step(from, to)
 
   if from == to or is_along_frame(from, to) { return }
   if is_on_frame(from) or strands.last()?.last() != from { strands.push(Line(from)) }
-  strands[strands.size - 1].add(to)
+  edit strand = strands[strands.size - 1]
+  for point in added { strand.run_to(inland_between(from, point, to)) }
+  strand.run_to(to)
+}
+
+// A way stays between its ends' longitudes, and only meets the frame there. Rounding can put an
+// added point outside them or on the frame, where it would break its strand, so it's moved back.
+fn inland_between(from: Point, point: Point, to: Point) -> Point {
+  (west, east) = (min(from.longitude, to.longitude), max(from.longitude, to.longitude))
+  nearer = if gap(point, from).abs() < gap(point, to).abs() { from } else { to }
+  longitude = if west <= point.longitude <= east { point.longitude } else { nearer.longitude }
+  Point.in_range(
+    point.latitude.clamp(-max_inland_latitude, max_inland_latitude),
+    longitude.clamp(-max_inland_longitude, max_inland_longitude),
+  )
 }
