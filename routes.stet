@@ -43,20 +43,21 @@ pub fn Ellipsoid.add_points(
     invariant total == route.size + legs.sum(leg => leg.added) and total <= max_points
 
     :converged(way) = solution else fail :leg_not_converged(i)
-    steps = max((way.distance / max_spacing).ceil(), 1.0)
-    added = (steps - 1.0).to_int(0, max_points - total) else fail :too_many_points
-    legs.push(Leg {
-      start: route[i],
-      end: route[i + 1],
-      bearing: way.start_bearing,
-      step: way.distance / F64(added + 1),
-      added,
-    })
-
+    added = points_to_add(way, max_spacing, max_points - total) else fail :too_many_points
+    legs.push(Leg(route[i], route[i + 1], way, added))
     total += added
   }
 
   @interleave(route, legs, @points_along(legs), total)
+}
+
+// The fewest points that leave no step longer than the spacing, or none if there's no room for
+// them.
+fn points_to_add(way: Geodesic, max_spacing: F64, room: Size) -> Size? {
+  claim if result is some(added) { added <= room }
+
+  steps = max((way.distance / max_spacing).ceil(), 1.0)
+  (steps - 1.0).to_int(0, room)
 }
 
 // Every point of the route is in `points`, to the last bit and in the same order, and nothing comes
@@ -130,19 +131,31 @@ fn Ellipsoid.interleave(
   points.push(route[0])
   original_indexes.push(0)
   for i, leg in legs {
-    if @is_traced(leg) {
-      if not tracing.add_steps(@shape, leg, edit points) { fail :leg_not_converged(i) }
-    } else {
-      if leg.added > added.size - used { fail :leg_not_converged(i) }
-      points.extend(added[used..used + leg.added])
-      used += leg.added
-    }
-
+    if not @add_leg(leg, added, edit used, edit points) { fail :leg_not_converged(i) }
     original_indexes.push(points.size)
     points.push(route[i + 1])
   }
 
   FilledRoute { points, original_indexes }
+}
+
+// Adds the points between a leg's ends, and returns false if they don't converge. `untraced` is
+// from `points_along`, and `used` counts those that earlier legs took.
+fn Ellipsoid.add_leg(
+  self,
+  leg: Leg,
+  untraced: [Point],
+  edit used: Size,
+  edit points: List<Point>,
+) -> Bool {
+  claim if result { points.size == old points.size + leg.added }
+  claim every i in 0..old points.size { identical(points[i], (old points)[i]) }
+
+  if @is_traced(leg) { return tracing.add_steps(@shape, leg, edit points) }
+  if leg.added > untraced.size - used { return false }
+  points.extend(untraced[used..used + leg.added])
+  used += leg.added
+  true
 }
 
 // Cuts a route wherever it crosses the 180th meridian, so that each piece can be drawn on a flat

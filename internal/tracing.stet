@@ -11,7 +11,7 @@ import ./quick_trig {
 import ./series { Arc }
 import ./shape { Shape }
 import ./trig { Angle, polynomial, sine_series_terms }
-import ./values { Point }
+import ./values { Geodesic, Point }
 
 // Each block's angles are the last one's, turned. They're worked out afresh after this many points,
 // before their rounding can add up.
@@ -23,6 +23,10 @@ const max_miss = 0.001
 // A way from `start` to `end`, in steps that are `step` meters long. `added` counts the points that
 // go between its ends.
 pub data Leg { start: Point, end: Point, bearing: F64, step: F64, added: Size }
+
+pub fn Leg.new(start: Point, end: Point, way: Geodesic, added: Size) -> Leg {
+  Leg { start, end, bearing: way.start_bearing, step: way.distance / F64(added + 1), added }
+}
 
 // Adds a leg's points, which have to be within the quick lanes' longest arc. No iteration checks
 // them, so this takes one more step, and returns whether that arrived at the leg's end.
