@@ -78,20 +78,49 @@ fn Ellipsoid.measure_ring(self, surface: Surface, corners: [Point], number: Size
 // Cuts a region into the pieces that it has on a flat map, in no special order. They're fit for
 // GeoJSON: each ring ends by repeating its first point, outer rings run counterclockwise, and holes
 // clockwise. A piece is closed along the map's edge, top or bottom wherever it reaches them.
-pub fn Ellipsoid.split_region(self, region: Region) -> List<Region> fails Problem {
+//
+// With a finite `max_spacing`, each leg is first divided as in `add_points`, so that the map's
+// straight lines follow it. What runs along the map's edge, top or bottom isn't. The split then
+// fails with `too_many_points` if the pieces would have more than `max_points` between them.
+pub fn Ellipsoid.split_region(
+  self,
+  region: Region,
+  max_spacing: F64 = F64.infinity(),
+  max_points: Size = default_max_points,
+) -> List<Region> fails Problem {
+  claim terminates
+  claim if succeeds {
+    every piece in result { is_drawable(piece) }
+  }
+
+  claim if not (max_spacing > 0.0) { fails :bad_spacing }
+  claim if succeeds and max_spacing.is_finite() { result.sum(point_count) <= max_points }
+
+  if not (max_spacing > 0.0) { fail :bad_spacing }
+  pieces = @pieces(region, Spacing { max_step: max_spacing, room: max_points })
+  if max_spacing.is_finite() and pieces.sum(point_count) > max_points { fail :too_many_points }
+  pieces
+}
+
+fn point_count(piece: Region) -> Int { piece.outer.size + piece.holes.sum(hole => hole.size) }
+
+// `room` is how many more points may be added.
+data Spacing { max_step: F64, room: Size }
+
+fn Ellipsoid.pieces(self, region: Region, take spacing: Spacing) -> List<Region> fails Problem {
   claim terminates
   claim if succeeds {
     every piece in result { is_drawable(piece) }
   }
 
   surface = Surface(@shape)
-  var border = @border(surface, region.outer, 0) else return []
+  var border = @border(surface, region.outer, 0, edit spacing) else return []
 
   // A ring around both poles and the whole date line is itself a hole on the map.
   var inland_holes = List<Hole>()
   if border.take_inside_out() is some(outline) { inland_holes.push(Hole { number: 0, outline }) }
   for i, corners in region.holes {
-    hole = @border(surface, corners, i + 1) else continue
+    hole = @border(surface, corners, i + 1, edit spacing) else continue
     var hole_outlines = (copy hole).close()
     if borders.reach_both_edges(hole_outlines) {
       border.take_away(hole)
@@ -133,10 +162,50 @@ pub spec fn is_closed_ring(ring: [Point]) -> Bool {
 }
 
 // It's none if the ring encloses nothing.
-fn Ellipsoid.border(self, surface: Surface, corners: [Point], number: Size) -> Border?
-    fails Problem {
+fn Ellipsoid.border(
+  self,
+  surface: Surface,
+  corners: [Point],
+  number: Size,
+  edit spacing: Spacing,
+) -> Border? fails Problem {
   if not rings.has_three_corners(corners) { return none }
   ring = @measure_ring(surface, corners, number)
   if ring.is_empty() { return none }
-  Border(surface, ring, strands.draw(@shape, corners, [], number, @max_search_steps))
+  added = @divide_ring(corners, number, edit spacing)
+  Border(surface, ring, strands.draw(@shape, corners, added, number, @max_search_steps))
+}
+
+// The points to add to each leg. They're counted first, so that too many take no memory.
+fn Ellipsoid.divide_ring(
+  self,
+  corners: [Point],
+  number: Size,
+  edit spacing: Spacing,
+) -> List<List<Point>> fails Problem {
+  if not spacing.max_step.is_finite() { return [] }
+
+  ends = List.filled_by(corners.size, i => rings.leg(corners, i).1)
+  var legs = List<Leg>()
+  for i, solution in @measure(corners, ends) {
+    (from, to) = (corners[i], ends[i])
+    :converged(way) = solution else fail :ring_not_converged(number, i)
+    max_step = if strands.is_leg_along_frame(from, to) { F64.infinity() } else { spacing.max_step }
+    count = points_to_add(way, max_step, spacing.room) else fail :too_many_points
+    spacing.room -= count
+    leg = strands.leg_to_divide(@shape, from, to, way, count)
+      else fail :ring_not_converged(number, i)
+    legs.push(leg)
+  }
+
+  untraced = @points_along(legs)
+  var added = List<List<Point>>(), used: Size = 0
+  for i, leg in legs {
+    var points = List<Point>()
+    if not @add_leg(leg, untraced, edit used, edit points) { fail :ring_not_converged(number, i) }
+    if strands.is_followed_backward(corners[i], ends[i]) { points.reverse() }
+    added.push(points)
+  }
+
+  added
 }

@@ -9,7 +9,8 @@ import ./inverse_search
 import ./lines { Line }
 import ./rings { gap, is_half_a_turn, is_pole_to_pole, patient_steps }
 import ./shape { Shape }
-import ./values { Point, Problem }
+import ./tracing { Leg }
+import ./values { Geodesic, Point, Problem }
 
 // In degrees. It's 0.01 mm on the Earth.
 const max_cut_rounding = 1e-10
@@ -26,6 +27,31 @@ pub fn is_on_frame(point: Point) -> Bool { is_on_date_line(point) or point.latit
 pub fn is_along_frame(from: Point, to: Point) -> Bool {
   (is_on_date_line(from) and is_on_date_line(to))
     or (from.latitude.abs() == 90.0 and to.latitude == from.latitude)
+}
+
+// Whether all of a leg is left out.
+pub fn is_leg_along_frame(from: Point, to: Point) -> Bool {
+  pole = rings.pole_on(from, to) else return is_along_frame(from, to)
+  (start, end) = on_meridians(from, to)
+  [start, end].all(point => point.latitude == pole or is_on_date_line(point))
+}
+
+// If two ways could tie, a leg is followed in the direction that it was measured in.
+pub fn is_followed_backward(from: Point, to: Point) -> Bool {
+  to.latitude == -from.latitude
+    and rings.pole_on(from, to) is none
+    and rings.is_measured_backward(from, to)
+}
+
+// A leg to add points to, given the way that it has as a route. They have to be on the way that's
+// cut and measured, or else the pieces would gain or lose ground.
+pub fn leg_to_divide(shape: Shape, from: Point, to: Point, way: Geodesic, added: Size) -> Leg? {
+  is_backward = is_followed_backward(from, to)
+  is_long = way.distance > rings.max_lane_length * shape.equatorial_radius
+  if added == 0 or not (is_backward or is_long) { return Leg(from, to, way, added) }
+  (start, end) = if is_backward { (to, from) } else { (from, to) }
+  :converged(precise) = inverse_search.solve(shape, start, end, patient_steps) else return none
+  Leg(start, end, precise, added)
 }
 
 // `added` has the points that divide each leg into equal steps, or is empty if there's no spacing.
@@ -76,8 +102,7 @@ pub fn draw(
 
 // A leg is cut as a route's is. But if two ways could tie, it has to be the one that was measured.
 fn crossing(shape: Shape, from: Point, to: Point, max_steps: Size) -> Point? {
-  could_tie = to.latitude == -from.latitude
-  (start, end) = if could_tie { rings.as_measured((from, to)) } else { (from, to) }
+  (start, end) = if is_followed_backward(from, to) { (to, from) } else { (from, to) }
   var latitude = (try date_line.crossing(shape, start, end, max_steps)).latitude
 
   // Between nearly opposite points, the way is northern unless their latitudes add up to less

@@ -21,7 +21,7 @@ pub fn checked_split(globe: Globe, region: Region) -> List<Region> {
   pieces
 }
 
-fn text_of(region: Region) -> Text {
+pub fn text_of(region: Region) -> Text {
   "{rings_of(region).map(ring => ring.map(point => (point.latitude, point.longitude)))}"
 }
 
@@ -36,20 +36,27 @@ pub fn area_fault(globe: Globe, region: Region, pieces: [Region]) -> Str? {
   none
 }
 
-pub fn map_fault(region: Region, pieces: [Region]) -> Str? {
+// What has to hold of the pieces' rings, with or without added points.
+pub fn ring_fault(pieces: [Region]) -> Str? {
   for piece in pieces {
     if map_area(piece.outer) < 0.0 { return "an outer ring is clockwise" }
     if piece.holes.any(hole => map_area(hole) > 0.0) { return "a hole is counterclockwise" }
   }
 
-  drawn = pieces.flat_map(piece => rings_of(piece))
-  for ring in drawn {
+  for ring in pieces.flat_map(piece => rings_of(piece)) {
     if ring.size < 4 or ring.first() != ring.last() { return "a ring isn't closed" }
     for i in 1..ring.size {
       if (ring[i].longitude - ring[i - 1].longitude).abs() > 180.0 { return "a ring jumps" }
       if ring[i] == ring[i - 1] { return "a point is repeated" }
     }
   }
+
+  none
+}
+
+pub fn map_fault(region: Region, pieces: [Region]) -> Str? {
+  if ring_fault(pieces) is some(reason) { return reason }
+  drawn = pieces.flat_map(piece => rings_of(piece))
 
   // Each step between inland points has to be one of the legs, and each inland corner has to be
   // used.

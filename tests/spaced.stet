@@ -1,0 +1,66 @@
+// What has to be true of the pieces that a region has with a spacing, checked in plain ways.
+import ellipsoid { Ellipsoid, Point, Region }
+import ./helpers { millimeter }
+import ./pieces { area_fault, ring_fault, rings_of, text_of }
+import ./plain { Globe }
+
+// Splits a region with a spacing, and panics if the pieces break a rule.
+pub fn checked_spaced_split(globe: Globe, region: Region, spacing: F64) -> List<Region> {
+  pieces = Ellipsoid(globe.a, globe.b).split_region(region, spacing)
+  fault = area_fault(globe, region, pieces) else spacing_fault(globe, region, spacing, pieces)
+  if fault is some(reason) {
+    panic("{reason}, on {globe} with {spacing}: {text_of(region)}")
+  }
+
+  pieces
+}
+
+pub fn points_of(pieces: [Region]) -> List<Point> {
+  pieces.flat_map(piece => rings_of(piece).flat_map(ring => ring))
+}
+
+pub fn spacing_fault(globe: Globe, region: Region, spacing: F64, pieces: [Region]) -> Str? {
+  if ring_fault(pieces) is some(reason) { return reason }
+
+  // A slit may move to an added point, and so meet a pole elsewhere.
+  points = Set.of(points_of(pieces).map(point => bits(point)))
+  unspaced = points_of(Ellipsoid(globe.a, globe.b).split_region(region))
+  if unspaced.any(point => point.latitude.abs() < 90.0 and not points.has(bits(point))) {
+    return "a corner or a cut has moved"
+  }
+
+  for ring in pieces.flat_map(piece => rings_of(piece)) {
+    for i in 1..ring.size {
+      if is_on_edge(ring[i - 1], ring[i]) { continue }
+      if not (globe.distance_by_bisection(ring[i - 1], ring[i]) <= spacing + millimeter) {
+        return "a step is too long"
+      }
+    }
+  }
+
+  old_points = Set.of(unspaced.map(point => bits(point)))
+  if points_of(pieces)
+      .any(point => point.longitude.abs() == 180.0 and not old_points.has(bits(point))) {
+    return "a point was added on the map's edge"
+  }
+
+  none
+}
+
+fn bits(point: Point) -> (u64, u64) { (point.latitude.bits(), point.longitude.bits()) }
+
+fn is_on_edge(from: Point, to: Point) -> Bool {
+  (from.longitude == to.longitude and to.longitude.abs() == 180.0)
+    or (from.latitude == to.latitude and to.latitude.abs() == 90.0)
+}
+
+// Whether a closed ring has these points, to a millimeter and on the same side of the map,
+// whichever of them it begins at.
+pub fn follows(globe: Globe, ring: [Point], expected: [Point]) -> Bool {
+  places = List.filled_by(expected.size, i => i)
+  ring.size == expected.size + 1 and places.any(shift => places.all(i => {
+    point = ring[(i + shift) % expected.size]
+    globe.chord(point, expected[i]) <= millimeter
+      and (point.longitude - expected[i].longitude).abs() <= 1e-6
+  }))
+}

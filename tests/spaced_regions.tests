@@ -1,0 +1,165 @@
+import ellipsoid { Ellipsoid, Point, Region }
+import ./helpers { earth, measured }
+import ./regions { cap, extent_of, fiji, fiji_holes, hard_ring, parcel, ring, sector }
+import ./spaced { checked_spaced_split, follows, points_of }
+
+// The largest piece comes first.
+fn split(outer: [Point], spacing: F64, holes: [List<Point>] = []) -> List<Region> {
+  pieces = checked_spaced_split(earth, Region(outer, holes), spacing)
+  pieces.sorted_by(piece => -extent_of(earth, piece).area)
+}
+
+fn runs_through(points: [Point], expected: [(F64, F64)]) -> Bool {
+  follows(earth, points, ring(expected))
+}
+
+test "the box around Fiji has its legs divided, and then cut" {
+  pieces = split(each(fiji(), fiji().reversed()), 300_000.0)
+  expect pieces.size == 2
+  expect runs_through(pieces[0].outer, [
+    (-20.0, 177.0),
+    (-20.01764572, 179.5),
+    (-20.01693986, 180.0),
+    (-16.01396973, 180.0),
+    (-16.01455185, 179.5),
+    (-16.0, 177.0),
+    (-18.00020608, 177.0),
+  ])
+  expect runs_through(pieces[1].outer, [
+    (-20.01693986, -180.0),
+    (-20.0, -178.0),
+    (-18.00020608, -178.0),
+    (-16.0, -178.0),
+    (-16.01396973, -180.0),
+  ])
+}
+
+test "a spacing that's no shorter than any leg adds nothing" {
+  longest = measured(earth, fiji()[2], fiji()[3]).distance
+  globe = Ellipsoid.wgs84()
+  pieces = globe.split_region(Region(fiji()), each(longest, 600_000.0, F64.infinity()))
+  expect pieces == globe.split_region(Region(fiji())) and points_of(pieces).size == 10
+  expect points_of(globe.split_region(Region(fiji()), longest.nextafter(0.0))).size == 11
+}
+
+test "holes and notches get points too" {
+  pieces = split(fiji(), 100_000.0, fiji_holes())
+  expect pieces.map(piece => (piece.outer.size - 1, piece.holes.size)) == [(21, 1), (19, 0)]
+  expect runs_through(pieces[0].holes[0], [
+    (-17.5, 177.5),
+    (-17.00016569, 177.75066294),
+    (-16.5, 178.0),
+    (-17.00016569, 178.24933706),
+    (-17.5, 178.5),
+    (-17.50062953, 178.0),
+  ])
+}
+
+test "a ring runs counterclockwise by the points that it now has" {
+  corners = ring([(60.0, 0.0), (60.0, 90.0), (62.0, 45.0)])
+  pieces = split(corners, 2_500_000.0)
+  expect pieces.size == 1
+  expect runs_through(pieces[0].outer, [
+    (60.0, 0.0),
+    (62.0, 45.0),
+    (60.0, 90.0),
+    (67.80156866, 45.0),
+  ])
+  expect follows(earth, Ellipsoid.wgs84().split_region(Region(corners))[0].outer, corners)
+}
+
+test "a ring around a pole gets no points where it's closed" {
+  pieces = split(cap(-70.0, 4), 1_100_000.0)
+  (cut, added) = (-75.57008148, -74.84989356)
+  east = [
+    (cut, 180.0),
+    (added, 161.87140878),
+    (-70.0, 135.0),
+    (added, 108.12859122),
+    (added, 71.87140878),
+    (-70.0, 45.0),
+    (added, 18.12859122),
+  ].list()
+
+  west = east.reversed().map(((latitude, longitude)) => (latitude, -longitude))
+  expect pieces.size == 1
+  expect runs_through(
+    pieces[0].outer,
+    east + west + [(-90.0, -180.0), (-90.0, 0.0), (-90.0, 180.0)],
+  )
+}
+
+test "a leg to or from a pole has its points on the other end's meridian" {
+  pieces = split(each(sector(), sector().reversed()), 2_000_000.0)
+  expect pieces.size == 2
+  expect runs_through(pieces[0].outer, [
+    (-90.0, -180.0),
+    (-90.0, -150.0),
+    (-75.00969094, -150.0),
+    (-60.0, -150.0),
+    (-62.38251980, -175.0),
+    (-62.29256626, -180.0),
+  ])
+  expect runs_through(pieces[1].outer, [
+    (-90.0, 160.0),
+    (-90.0, 180.0),
+    (-62.29256626, 180.0),
+    (-60.0, 160.0),
+    (-75.00969094, 160.0),
+  ])
+}
+
+test "a leg along the date line gets no points" {
+  pieces =
+    split(ring([(0.0, 170.0), (0.0, 180.0), (10.0, each(180.0, -180.0)), (10.0, 170.0)]), 600_000.0)
+  expect pieces.size == 1
+  expect runs_through(pieces[0].outer, [
+    (0.0, 170.0),
+    (0.0, 175.0),
+    (0.0, 180.0),
+    (10.0, 180.0),
+    (10.03766837, 175.0),
+    (10.0, 170.0),
+    (5.00037949, 170.0),
+  ])
+}
+
+test "a spacing that makes no sense is refused, even if the region encloses nothing" {
+  region = Region(each(fiji(), ring([(0.0, 0.0), (0.0, 1.0)]), ring([])))
+  expect Ellipsoid.wgs84().split_region(region, each(0.0, -1.0, F64.nan())) fails :bad_spacing
+}
+
+test "a leg that doesn't converge is named by the corners that were given" {
+  hurried = Ellipsoid(earth.a, earth.b, max_search_steps: 0)
+  expect hurried.split_region(Region(hard_ring()), 100_000.0) fails :ring_not_converged(0, 1)
+  expect hurried.split_region(Region(parcel(), [[], hard_ring()]), 10.0) fails :ring_not_converged(
+    2,
+    1,
+  )
+
+  // On a flat globe, the equator and meridians are measured with no steps, but the points on a
+  // meridian can't be placed.
+  flat = Ellipsoid(1000.0, 500.0, max_search_steps: 0)
+  octant = Region(ring([(0.0, 0.0), (0.0, 0.0), (0.0, 5.0), (90.0, 5.0), (90.0, 0.0)]))
+  expect flat.split_region(octant).size == 1
+  expect flat.split_region(octant, 100.0) fails :ring_not_converged(0, 2)
+}
+
+test "a tiny spacing is refused before it takes the memory" {
+  expect Ellipsoid.wgs84()
+    .split_region(Region(fiji()), each(0.03, 1e-6, 5e-324)) fails :too_many_points
+}
+
+test "max_points counts every point of every piece, and only applies with a spacing" {
+  (globe, region) = (Ellipsoid.wgs84(), Region(fiji(), fiji_holes()))
+  expect points_of(globe.split_region(region, 100_000.0, max_points: 49)).size == 49
+  expect globe.split_region(region, 100_000.0, max_points: each(0, 20, 48)) fails :too_many_points
+  expect globe.split_region(region, max_points: 0) == globe.split_region(region)
+}
+
+test "a leg along the map's edge doesn't count against max_points" {
+  top = each(Point(89.0, 180.0), Point(90.0, 10.0))
+  sliver = Region([Point(0.0, 180.0), top, Point(45.0, 179.0)])
+  pieces = Ellipsoid.wgs84().split_region(sliver, 100_000.0)
+  expect Ellipsoid.wgs84().split_region(sliver, 100_000.0, points_of(pieces).size) == pieces
+}
