@@ -136,7 +136,9 @@ fn Ellipsoid.pieces(self, region: Region, take spacing: Spacing) -> List<Region>
   // But a piece with that hole would have an outer ring around more than half of the globe, and
   // would be measured by its other side.
   for i, hole in inland_holes {
-    if hole.number == 0 and holders[i] is some(n) { outlines[n].slit_to(hole.outline) }
+    if hole.number == 0 and holders[i] is some(n) {
+      outlines[n].slit_to(hole.outline, (from, to) => @divide_slit(from, to, spacing))
+    }
   }
 
   var pieces = List<Region>()
@@ -208,4 +210,23 @@ fn Ellipsoid.divide_ring(
   }
 
   added
+}
+
+// A slit isn't along the map's edge, so its steps have to keep to the spacing too. No search here
+// is known to fail. If one did, it would be blamed on the outer ring's first leg.
+fn Ellipsoid.divide_slit(self, from: Point, to: Point, spacing: Spacing) -> List<Point>
+    fails Problem {
+  if not spacing.max_step.is_finite() { return [] }
+
+  slit = @patient()
+      .add_points([from, to], spacing.max_step, spacing.room) catch :leg_not_converged(_) {
+    fail :ring_not_converged(0, 0)
+  }
+
+  slit.points[1..slit.points.size - 1].map(point => strands.inland_between(from, point, to))
+}
+
+// The same globe, for work that doesn't count against `max_search_steps`.
+fn Ellipsoid.patient(self) -> Ellipsoid {
+  Ellipsoid { ..self, max_search_steps: rings.patient_steps }
 }

@@ -51,14 +51,19 @@ pub fn Line.turn(edit self) {
 }
 
 // Makes a ring that's inside this one part of it, by a slit of no width. That follows a meridian to
-// the map's top or bottom if it can, and otherwise goes to a nearby point.
-pub fn Line.slit_to(edit self, inner: Line) {
+// the map's top or bottom if it can, and otherwise goes to a nearby point. `divide` gives the
+// points to add on the way from one end to the other.
+pub fn Line.slit_to<E>(edit self, inner: Line, divide: fn(Point, Point) -> List<Point> fails E)
+    fails E {
   slits = [90.0, -90.0].filter_map(pole => @slit_toward(pole, inner))
   slit = slits.max_by(each => each.mouth.latitude.abs()) else return
+  added = divide(slit.mouth, inner.points[slit.corner])
   var whole = Line(@first())
   for point in @points[..slit.step] { whole.run_to(point) }
   whole.run_to(slit.mouth)
+  for point in added { whole.run_to(point) }
   for point in inner.points[slit.corner..] + inner.points[..slit.corner + 1] { whole.run_to(point) }
+  for point in reverse added { whole.run_to(point) }
   whole.run_to(slit.mouth)
   for point in @points[slit.step..] { whole.run_to(point) }
   self = whole

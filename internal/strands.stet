@@ -152,7 +152,7 @@ fn add_step(edit strands: List<Line>, from: Point, added: [Point], to: Point) {
 
 // A way stays between its ends' longitudes, and only meets the frame there. Rounding can put an
 // added point outside them or on the frame, where it would break its strand, so it's moved back.
-fn inland_between(from: Point, point: Point, to: Point) -> Point {
+pub fn inland_between(from: Point, point: Point, to: Point) -> Point {
   (west, east) = (min(from.longitude, to.longitude), max(from.longitude, to.longitude))
   nearer = if gap(point, from).abs() < gap(point, to).abs() { from } else { to }
   longitude = if west <= point.longitude <= east { point.longitude } else { nearer.longitude }

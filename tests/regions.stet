@@ -47,6 +47,12 @@ pub fn cap(latitude: F64, count: Size) -> List<Point> {
 
 pub fn sector() -> List<Point> { ring([(-90.0, 0.0), (-60.0, 160.0), (-60.0, -150.0)]) }
 
+// A band along the date line and past both poles, which ends at this latitude on the other side.
+pub fn around_date_line(width: F64, end: F64) -> List<Point> {
+  half = ring([(end, width), (60.0, 180.0 - width), (-60.0, 180.0 - width), (-end, width)])
+  half + half.reversed().map(point => Point(point.latitude, -point.longitude))
+}
+
 // Its second leg doesn't converge if `max_search_steps` is 0.
 pub fn hard_ring() -> List<Point> { ring([(40.0, 90.0), (0.0, 0.0), (0.1, 179.8)]) }
 

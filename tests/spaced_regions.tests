@@ -1,6 +1,8 @@
 import ellipsoid { Ellipsoid, Point, Region }
 import ./helpers { earth, measured }
-import ./regions { cap, extent_of, fiji, fiji_holes, hard_ring, parcel, ring, sector }
+import ./regions {
+  around_date_line, cap, extent_of, fiji, fiji_holes, hard_ring, parcel, ring, sector,
+}
 import ./spaced { checked_spaced_split, follows, points_of }
 
 // The largest piece comes first.
@@ -122,6 +124,19 @@ test "a leg along the date line gets no points" {
     (10.0, 170.0),
     (5.00037949, 170.0),
   ])
+}
+
+test "a slit keeps to the spacing, and still has no width" {
+  corners = around_date_line(20.0, 70.0)
+  holes = each(List<List<Point>>(), [cap(85.0, 4)].list(), [cap(85.0, 4), cap(-85.0, 4)].list())
+  pieces = split(each(corners, corners.reversed()), 300_000.0, holes)
+  expect pieces.size == 1 and pieces[0].holes.is_empty()
+
+  // The ring meets each of the slit's points twice, and in the opposite order on its way back.
+  // The shortest slit here has its two ends and one added point.
+  points = pieces[0].outer[1..]
+  slit = points.filter(point => points.count(other => other == point) == 2)
+  expect slit.size >= 6 and slit == slit.reversed()
 }
 
 test "a spacing that makes no sense is refused, even if the region encloses nothing" {

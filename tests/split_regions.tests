@@ -2,7 +2,8 @@ import ellipsoid { Ellipsoid, Point, Region }
 import ./helpers { earth, globes }
 import ./pieces { checked_split, map_area, runs_through }
 import ./regions {
-  cap, equator, extent_of, fiji, fiji_holes, hard_ring, has_area, horseshoe, parcel, ring, sector,
+  around_date_line, cap, equator, extent_of, fiji, fiji_holes, hard_ring, has_area, horseshoe,
+  parcel, ring, sector,
 }
 
 // The largest piece comes first.
@@ -166,12 +167,6 @@ test "a hole around a pole leaves a band" {
   pieces = split(cap(60.0, 8), [cap(80.0, 5)])
   expect pieces.size == 1 and pieces[0].holes.is_empty()
   expect pieces[0].outer.all(point => point.latitude < 90.0)
-}
-
-// A band along the date line and past both poles, which ends at this latitude on the other side.
-fn around_date_line(width: F64, end: F64) -> List<Point> {
-  half = ring([(end, width), (60.0, 180.0 - width), (-60.0, 180.0 - width), (-end, width)])
-  half + half.reversed().map(point => Point(point.latitude, -point.longitude))
 }
 
 test "a region with both poles and the whole date line is one piece, with a slit to a pole" {
