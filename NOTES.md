@@ -3,7 +3,7 @@
 ## Open questions
 1. **Should a split with a spacing have a limit on its points?** The ticket gives none, but a tiny spacing would use up the caller's memory, against rule 9. So it has a route's `max_points`, with the same default.
 2. **Where a route and a ring take different ways, which gets the points?** The ticket asks for a route's points, but those would move the cuts and break rule 10. So they go on the ring's way. That's the northern one where two tie, and a more precise one on a leg of more than 2 equatorial radii.
-3. **Should a split be refused where rounding breaks rule 13?** Elsewhere, nothing is refused for rounding. But rule 13 holds whenever there are pieces, so the split fails with `step_too_long`. That takes a globe on which a float is coarser than a millimeter.
+3. **Should a split be refused where it would break rule 13?** That can happen if rings cross or a hole isn't inside, or on a globe where a float's rounding exceeds the millimeter. Elsewhere, nothing is refused for rounding. But rule 13 holds whenever there are pieces, so the split fails with `step_too_long`.
 
 ## Rules that must always hold
 1. A distance is within a millimeter of the plain version's, and it's the length of the shortest way, even between nearly opposite points.
@@ -30,7 +30,7 @@
 - Where two ways are equally short, as between opposite points or from (30, 0) to (-30, 179.8), the one that sets out toward the start's own pole is chosen. From the equator, it's the northern one. On a sphere, where every way between opposite points ties, it's the one over that pole.
 - A trip may have any finite bearing, and a negative distance goes backward.
 - A trip of more than 5,000 laps is `not_converged`, since rounding would spoil its answer. Laps are counted in swings north and south, which come faster near the equator of a very flat globe.
-- A place isn't refused where only a float's rounding exceeds the millimeter. That happens with a radius near or over 10 million km, after a trip of several billion km, or on a globe that's nearly a disc (where the equatorial radius squared, over the polar one, is more than about 1e12 m).
+- Except for rule 13, a place isn't refused where only a float's rounding exceeds the millimeter. That happens with a radius near or over 10 million km, after a trip of several billion km, or on a globe that's nearly a disc (where the equatorial radius squared, over the polar one, is more than about 1e12 m).
 - The date line is the 180th meridian, without the political line's bends.
 - Splitting may rewrite 180 as -180, or the reverse, to match the edge of the map that the point's piece is on. Adding points never does.
 - A route's leg that runs straight over a pole, with its ends exactly 180 degrees of longitude apart, isn't cut. Any other leg to or from a pole is cut at the pole, if its longitudes are more than 180 degrees apart.

@@ -2,6 +2,12 @@
 
 part of ellipsoid
 
+// The meters by which a piece's step may be longer than the spacing.
+const max_overshoot = 0.001
+
+// A ring's steps are measured this many at a time, so that their ways take little memory.
+const steps_per_batch = 1024
+
 // Finds each region's area in square meters and its perimeter. A ring encloses the smaller of its
 // two sides, whichever way it runs. Rings aren't checked for crossing, nor holes for lying inside.
 pub fn Ellipsoid.measure_regions(self, regions: [Region]) -> List<Solution<Extent>> {
@@ -81,7 +87,8 @@ fn Ellipsoid.measure_ring(self, surface: Surface, corners: [Point], number: Size
 //
 // With a finite `max_spacing`, each leg is first divided as in `add_points`, so that the map's
 // straight lines follow it. What runs along the map's edge, top or bottom isn't. The split then
-// fails with `too_many_points` if the pieces would have more than `max_points` between them.
+// fails with `too_many_points` if the pieces would have more than `max_points` between them, and
+// with `step_too_long` rather than give a step that's more than a millimeter over the spacing.
 pub fn Ellipsoid.split_region(
   self,
   region: Region,
@@ -97,9 +104,34 @@ pub fn Ellipsoid.split_region(
   claim if succeeds and max_spacing.is_finite() { result.sum(point_count) <= max_points }
 
   if not (max_spacing > 0.0) { fail :bad_spacing }
-  pieces = @pieces(region, Spacing { max_step: max_spacing, room: max_points })
-  if max_spacing.is_finite() and pieces.sum(point_count) > max_points { fail :too_many_points }
+  var spacing = Spacing { max_step: max_spacing, room: max_points }
+  pieces = @pieces(region, edit spacing)
+  if not max_spacing.is_finite() { return pieces }
+  if pieces.sum(point_count) > max_points { fail :too_many_points }
+
+  // Rings that cross can be closed straight across the map, and on a huge or very flat globe,
+  // rounding can exceed the millimeter.
+  patient = @patient()
+  for piece in pieces {
+    is_spaced = patient.keeps_spacing(piece.outer, max_spacing)
+      and piece.holes.all(hole => patient.keeps_spacing(hole, max_spacing))
+    if not is_spaced { fail :step_too_long }
+  }
+
   pieces
+}
+
+fn Ellipsoid.keeps_spacing(self, ring: [Point], max_spacing: F64) -> Bool fails Problem {
+  for first in 1..ring.size by steps_per_batch {
+    end = min(first + steps_per_batch, ring.size)
+    (starts, ends) = (ring[first - 1..end - 1], ring[first..end])
+    for i, solution in @measure(starts, ends) {
+      is_short = solution is :converged(way) and way.distance <= max_spacing + max_overshoot
+      if not (is_short or strands.is_along_frame(starts[i], ends[i])) { return false }
+    }
+  }
+
+  true
 }
 
 fn point_count(piece: Region) -> Int { piece.outer.size + piece.holes.sum(hole => hole.size) }
@@ -107,7 +139,7 @@ fn point_count(piece: Region) -> Int { piece.outer.size + piece.holes.sum(hole =
 // `room` is how many more points may be added.
 data Spacing { max_step: F64, room: Size }
 
-fn Ellipsoid.pieces(self, region: Region, take spacing: Spacing) -> List<Region> fails Problem {
+fn Ellipsoid.pieces(self, region: Region, edit spacing: Spacing) -> List<Region> fails Problem {
   claim terminates
   claim if succeeds {
     every piece in result { is_drawable(piece) }

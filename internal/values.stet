@@ -10,6 +10,7 @@ pub type Problem =
   | bad_spacing
   | different_sizes
   | too_many_points
+  | step_too_long
   | leg_not_converged(Size)
   // The ring, where the outer one is 0 and the holes count from 1, and the index of the leg's
   // start.
@@ -26,6 +27,7 @@ pub Problem is Shown {
       :bad_spacing => "the spacing must be above 0"
       :different_sizes => "there must be as many ends as starts"
       :too_many_points => "the route would have more points than max_points allows"
+      :step_too_long => "a piece would have a step that's longer than the spacing"
       :leg_not_converged(i) => "the leg that starts at index {i} didn't converge"
       :ring_not_converged(ring, i) => {
         name = if ring == 0 { "the outer ring" } else { "hole number {ring}" }

@@ -3,7 +3,9 @@ import random { Rng }
 import ./helpers { awkward_point, awkward_route, earth, globes }
 import ./pieces { area_fault, checked_split, fills, map_fault, rings_of }
 import ./plain { Globe }
-import ./regions { extent_of, has_area, saturn }
+import ./regions {
+  awkward_triangle, extent_of, has_area, has_opposite_corners, saturn, star_with_hole,
+}
 import ./tiles { Tile, Tiling, any_tiling, columns, degrees, rows }
 
 test "tiled regions have their tiles' area, and their pieces fill just those tiles" (seed: u32) {
@@ -50,42 +52,21 @@ fn parts_on_map(tiles: [Tile]) -> Size {
   count
 }
 
-// Corners all around a point, from 0.6 to 1 times this many radians from it.
-fn star(edit rng: Rng, globe: Globe, middle: Point, arc: F64) -> List<Point> {
-  count = 8 + rng.below(5)
-  is_even = rng.chance(0.3)
-  corners = List.filled_by(count, i => {
-    bearing = 360.0 * (F64(i) + if is_even { 0.0 } else { 0.5 * rng.float() }) / F64(count)
-    globe.known_way(middle, bearing, arc * (0.6 + 0.4 * rng.float())).end
-  })
-
-  if rng.chance(0.5) { corners } else { corners.reversed() }
-}
-
 test "a star of any size keeps its ground, with a hole, around an awkward point" (seed: u32) {
   var rng = random.new(seed)
   globe = globes[rng.below(globes.size)]
-  middle = awkward_point(edit rng)
-  arc = 1.2 * globe.b / globe.a * 10.0.pow(-9.0 * rng.float().powi(3))
-  hole_middle = globe.known_way(middle, 360.0 * rng.float(), 0.2 * arc * globe.b / globe.a).end
-  hole = star(edit rng, globe, hole_middle, 0.2 * arc * globe.b / globe.a * rng.float().sqrt())
-  expect not checked_split(globe, Region(star(edit rng, globe, middle, arc), [hole])).is_empty()
-}
-
-fn are_nearly_opposite(globe: Globe, from: Point, to: Point) -> Bool {
-  globe.chord(from, Point(-to.latitude, to.longitude + 180.0)) < globe.a * 1.0.to_radians()
+  expect not checked_split(globe, star_with_hole(edit rng, globe)).is_empty()
 }
 
 test "any three awkward corners keep their ground" (seed: u32) {
   var rng = random.new(seed)
   for globe in globes {
-    corners =
-      (awkward_route(edit rng) + [awkward_point(edit rng), awkward_point(edit rng)])[..3].list()
+    corners = awkward_triangle(edit rng)
     pieces = Ellipsoid(globe.a, globe.b).split_region(Region(corners))
     expect map_fault(Region(corners), pieces) is none
 
     // Between nearly opposite points, the last digit of a cut can move the way by meters.
-    if not [0, 1, 2].any(i => are_nearly_opposite(globe, corners[i], corners[(i + 1) % 3])) {
+    if not has_opposite_corners(globe, corners) {
       expect area_fault(globe, Region(corners), pieces) is none
     }
   }

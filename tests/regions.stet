@@ -1,6 +1,7 @@
 // Regions to try, for both the tests and the scripts in test/.
 import ellipsoid { Ellipsoid, Extent, Point, Region }
-import ./helpers { millimeter, solved }
+import random { Rng }
+import ./helpers { awkward_point, awkward_route, millimeter, solved }
 import ./plain { Globe }
 
 pub const saturn = Globe { a: 60_268_000.0, b: 54_364_000.0 }
@@ -55,6 +56,39 @@ pub fn around_date_line(width: F64, end: F64) -> List<Point> {
 
 // Its second leg doesn't converge if `max_search_steps` is 0.
 pub fn hard_ring() -> List<Point> { ring([(40.0, 90.0), (0.0, 0.0), (0.1, 179.8)]) }
+
+// Corners all around a point, from 0.6 to 1 times this many radians from it.
+fn star(edit rng: Rng, globe: Globe, middle: Point, arc: F64) -> List<Point> {
+  count = 8 + rng.below(5)
+  is_even = rng.chance(0.3)
+  corners = List.filled_by(count, i => {
+    bearing = 360.0 * (F64(i) + if is_even { 0.0 } else { 0.5 * rng.float() }) / F64(count)
+    globe.known_way(middle, bearing, arc * (0.6 + 0.4 * rng.float())).end
+  })
+
+  if rng.chance(0.5) { corners } else { corners.reversed() }
+}
+
+// It's of any size, around an awkward point.
+pub fn star_with_hole(edit rng: Rng, globe: Globe) -> Region {
+  middle = awkward_point(edit rng)
+  arc = 1.2 * globe.b / globe.a * 10.0.pow(-9.0 * rng.float().powi(3))
+  hole_middle = globe.known_way(middle, 360.0 * rng.float(), 0.2 * arc * globe.b / globe.a).end
+  hole = star(edit rng, globe, hole_middle, 0.2 * arc * globe.b / globe.a * rng.float().sqrt())
+  Region(star(edit rng, globe, middle, arc), [hole])
+}
+
+pub fn awkward_triangle(edit rng: Rng) -> List<Point> {
+  (awkward_route(edit rng) + [awkward_point(edit rng), awkward_point(edit rng)])[..3].list()
+}
+
+// Whether any leg's ends are within a degree of opposite.
+pub fn has_opposite_corners(globe: Globe, corners: [Point]) -> Bool {
+  ends = corners[1..] + corners[..1]
+  List.filled_by(corners.size, i => (corners[i], ends[i])).any(((from, to)) => {
+    globe.chord(from, Point(-to.latitude, to.longitude + 180.0)) < globe.a * 1.0.to_radians()
+  })
+}
 
 pub fn extent_of(globe: Globe, region: Region) -> Extent {
   solved(Ellipsoid(globe.a, globe.b).measure_regions([region])[0])

@@ -1,7 +1,7 @@
 // What has to be true of the pieces that a region has with a spacing, checked in plain ways.
 import ellipsoid { Ellipsoid, Point, Region }
 import ./helpers { millimeter }
-import ./pieces { area_fault, ring_fault, rings_of, text_of }
+import ./pieces { area_fault, is_inland, ring_fault, rings_of, text_of }
 import ./plain { Globe }
 
 // Splits a region with a spacing, and panics if the pieces break a rule.
@@ -22,13 +22,28 @@ pub fn points_of(pieces: [Region]) -> List<Point> {
 pub fn spacing_fault(globe: Globe, region: Region, spacing: F64, pieces: [Region]) -> Str? {
   if ring_fault(pieces) is some(reason) { return reason }
 
-  // A slit may move to an added point, and so meet a pole elsewhere.
-  points = Set.of(points_of(pieces).map(point => bits(point)))
   unspaced = points_of(Ellipsoid(globe.a, globe.b).split_region(region))
-  if unspaced.any(point => point.latitude.abs() < 90.0 and not points.has(bits(point))) {
-    return "a corner or a cut has moved"
+  points = points_of(pieces)
+  kept = Set.of(points.map(point => bits(point)))
+  if unspaced.any(point => is_inland(point) and not kept.has(bits(point))) {
+    return "a corner is lost"
   }
 
+  if not (has_cuts(points, unspaced) and has_cuts(unspaced, points)) {
+    return "the points on the map's edge aren't the same"
+  }
+
+  step_fault(globe, spacing, pieces)
+}
+
+// Without a spacing, a sliver can need a second point that's a hair from its cut.
+fn has_cuts(points: [Point], others: [Point]) -> Bool {
+  others.filter(cut => cut.longitude.abs() == 180.0).all(cut => points.any(point => {
+    point.longitude == cut.longitude and (point.latitude - cut.latitude).abs() <= 1e-12
+  }))
+}
+
+pub fn step_fault(globe: Globe, spacing: F64, pieces: [Region]) -> Str? {
   for ring in pieces.flat_map(piece => rings_of(piece)) {
     for i in 1..ring.size {
       if is_on_edge(ring[i - 1], ring[i]) { continue }
@@ -36,12 +51,6 @@ pub fn spacing_fault(globe: Globe, region: Region, spacing: F64, pieces: [Region
         return "a step is too long"
       }
     }
-  }
-
-  old_points = Set.of(unspaced.map(point => bits(point)))
-  if points_of(pieces)
-      .any(point => point.longitude.abs() == 180.0 and not old_points.has(bits(point))) {
-    return "a point was added on the map's edge"
   }
 
   none

@@ -1,5 +1,5 @@
 import ellipsoid { Ellipsoid, Point, Region }
-import ./helpers { earth, measured }
+import ./helpers { earth, measured, solved }
 import ./regions {
   around_date_line, cap, extent_of, fiji, fiji_holes, hard_ring, parcel, ring, sector,
 }
@@ -126,6 +126,34 @@ test "a leg along the date line gets no points" {
   ])
 }
 
+test "a leg over a pole has its points on both meridians, but not on the date line" {
+  corners = ring([(60.0, 90.0), (70.0, -90.0), (50.0, 0.0)])
+  points = points_of(split(each(corners, corners.reversed()), 1_000_000.0))
+  over = Ellipsoid.wgs84().add_points(corners[..2], 1_000_000.0).points
+  expect over.size == 7
+    and over.all(added => points.any(point => earth.chord(point, added) <= 1e-4))
+
+  edge = points_of(split(ring([(60.0, 0.0), (60.0, 180.0), (50.0, 90.0)]), 1_200_000.0))
+  expect edge.count(point => point.longitude == 0.0 and 60.0 < point.latitude < 90.0) == 2
+}
+
+test "a leg with two equally short ways has its points on the one that's measured" {
+  (west, east) = each((0.0, 179.8), (100.0, -80.2), (100.0, -80.0))
+  corners = ring([(30.0, west), (-30.0, east), (10.0, west + 100.0)])
+  expect not split(each(corners, corners.reversed()), each(500_000.0, 3e6)).is_empty()
+}
+
+test "a leg that hugs the date line, or just misses a pole, keeps to the spacing" {
+  hair = each(3e-14, 1e-12, 1e-9)
+  corners = each(
+    ring([(-40.0, 180.0 - hair), (40.0, hair - 180.0), (0.0, 150.0)]),
+    ring([(60.0, hair), (60.0, 180.0), (30.0, 90.0)]),
+    ring([(60.0, 90.0), (60.0, -90.0 - hair), (30.0, 10.0)]),
+  )
+
+  expect not split(each(corners, corners.reversed()), 700_000.0).is_empty()
+}
+
 test "a slit keeps to the spacing, and still has no width" {
   corners = around_date_line(20.0, 70.0)
   holes = each(List<List<Point>>(), [cap(85.0, 4)].list(), [cap(85.0, 4), cap(-85.0, 4)].list())
@@ -158,6 +186,20 @@ test "a leg that doesn't converge is named by the corners that were given" {
   octant = Region(ring([(0.0, 0.0), (0.0, 0.0), (0.0, 5.0), (90.0, 5.0), (90.0, 0.0)]))
   expect flat.split_region(octant).size == 1
   expect flat.split_region(octant, 100.0) fails :ring_not_converged(0, 2)
+}
+
+test "a ring that crosses itself is refused, if a step would cut across the map" {
+  crossed = Region(ring([(80.0, -1.0), (-90.0, -71.0), (90.0, -72.0), (0.0, 180.0)]))
+  expect not Ellipsoid.wgs84().split_region(crossed).is_empty()
+  expect Ellipsoid.wgs84().split_region(crossed, 1e6) fails :step_too_long
+}
+
+test "a step that rounding makes too long is refused" {
+  huge = Ellipsoid(1e18, 1e18)
+  corners = ring([(10.0, 20.0), (30.0, 70.0), (40.0, 30.0)])
+  length = solved(huge.measure([corners[0]], [corners[1]])[0]).distance
+  expect huge.split_region(Region(corners), length / 63.5).size == 1
+  expect huge.split_region(Region(corners), length / 64.0) fails :step_too_long
 }
 
 test "a tiny spacing is refused before it takes the memory" {

@@ -1,0 +1,75 @@
+import ellipsoid { Ellipsoid, Point, Region }
+import random { Rng }
+import ./helpers {
+  any_point, awkward_point, awkward_route, earth, flattest, globes, millimeter, near,
+}
+import ./pieces { area_fault, fills, is_inland, ring_fault, text_of }
+import ./plain { Globe }
+import ./regions { awkward_triangle, extent_of, has_opposite_corners, saturn, star_with_hole }
+import ./spaced { checked_spaced_split, points_of, spacing_fault, step_fault }
+import ./tiles { any_tiling, columns, degrees, rows }
+
+// It divides the region's rings into about 2 to 60 steps in all.
+fn any_spacing(edit rng: Rng, globe: Globe, region: Region) -> F64 {
+  max(extent_of(globe, region).perimeter, 1e-9) / (2.0 * 30.0.pow(rng.float()))
+}
+
+test "with a spacing, tiled regions' pieces still fill just their tiles" (seed: u32) {
+  var rng = random.new(seed)
+  globe = if rng.chance(0.8) { earth } else { saturn }
+  shift = [0.0, 0.0, degrees / 2.0, 3e-14, -1e-12, 1e-8][rng.below(6)]
+  tiling = any_tiling(edit rng)
+  region = tiling.region(edit rng, shift)
+  pieces = checked_spaced_split(globe, region, globe.a * (0.06 + 0.2 * rng.float()))
+  expect pieces.size == Ellipsoid(globe.a, globe.b).split_region(region).size
+  for row in 0..rows {
+    for column in 0..columns {
+      longitude = (F64(column) + 0.25) * degrees - 180.0 + shift
+      point = Point((F64(row) + 0.5) * degrees - 90.0, longitude)
+      count = if tiling.is_ground((row, column)) { 1 } else { 0 }
+      expect pieces.count(piece => fills(piece, point)) == count
+    }
+  }
+}
+
+test "with a spacing, a star of any size keeps its ground and its hole" (seed: u32) {
+  var rng = random.new(seed)
+  globe = globes[rng.below(globes.size)]
+  region = star_with_hole(edit rng, globe)
+  expect not checked_spaced_split(globe, region, any_spacing(edit rng, globe, region)).is_empty()
+}
+
+test "with a spacing, any three awkward corners keep their ground" (seed: u32) {
+  var rng = random.new(seed)
+  globe = (globes.list() + [flattest])[rng.below(globes.size + 1)]
+  region = Region(awkward_triangle(edit rng))
+  spacing = any_spacing(edit rng, globe, region)
+  pieces = Ellipsoid(globe.a, globe.b).split_region(region, spacing)
+  expect spacing_fault(globe, region, spacing, pieces) is none
+  if not has_opposite_corners(globe, region.outer) {
+    expect area_fault(globe, region, pieces) is none
+  }
+}
+
+test "a ring's inland points are the ones that it gets as a route" (seed: u32) {
+  var rng = random.new(seed)
+  globe = globes[rng.below(globes.size)]
+  model = Ellipsoid(globe.a, globe.b)
+  middle = any_point(edit rng)
+  corners =
+    List.filled_by(3, _ => near(edit rng, Point(middle.latitude / 2.0, middle.longitude), 40.0))
+  spacing = any_spacing(edit rng, globe, Region(corners))
+  route = model.add_points(corners + [corners[0]], spacing).points
+  inland = points_of(model.split_region(Region(corners), spacing)).filter(point => is_inland(point))
+  expect inland.all(point => route.has(point)) and route.all(point => inland.has(point))
+}
+
+test "rings that cross get pieces that keep to the spacing, or a refusal" (seed: u32) {
+  var rng = random.new(seed)
+  globe = globes[rng.below(globes.size)]
+  region =
+    Region(awkward_route(edit rng), List.filled_by(rng.below(3), _ => awkward_route(edit rng)))
+  spacing = any_spacing(edit rng, globe, region)
+  pieces = Ellipsoid(globe.a, globe.b).split_region(region, spacing) catch :step_too_long { return }
+  expect step_fault(globe, spacing, pieces) is none
+}
