@@ -2,7 +2,8 @@
 import ellipsoid { Ellipsoid, Point, Region }
 import unix
 import ../tests/helpers { earth, solved }
-import ../tests/regions { cap, has_area, parcel, ring }
+import ../tests/pieces { area_fault }
+import ../tests/regions { cap, fiji, has_area, parcel, ring }
 
 const million = 1_000_000
 
@@ -71,8 +72,30 @@ fn check_lakes() {
   if counts != [60_000, 40_000] { panic("the pieces have {counts} holes") }
 }
 
+fn check_spacing() {
+  pieces = timed(
+    "split the box around Fiji with a spacing of 1.5 m",
+    () => Ellipsoid.wgs84().split_region(Region(fiji()), 1.5),
+  )
+
+  count = pieces.sum(piece => piece.outer.size - 1)
+  if pieces.size != 2 or count != 1_295_886 { panic("{pieces.size} pieces have {count} points") }
+  if area_fault(earth, Region(fiji()), pieces) is some(reason) { panic("{reason}") }
+}
+
+// The spacings are on both sides of the default `max_points`.
+fn check_point_limit() {
+  globe = Ellipsoid.wgs84()
+  count = globe.split_region(Region(fiji()), 0.0389).sum(piece => piece.outer.size)
+  if not (49_900_000 < count <= 50_000_000) { panic("the pieces have {count} points") }
+  _ = globe.split_region(Region(fiji()), 0.0388) catch :too_many_points { return }
+  panic("too many points weren't refused")
+}
+
 fn main() {
   check_ring()
   check_parcels()
   check_lakes()
+  check_spacing()
+  check_point_limit()
 }

@@ -1,5 +1,5 @@
 import ellipsoid { Ellipsoid, Point, Region }
-import ./helpers { earth, measured, solved }
+import ./helpers { earth, measured, millimeter, solved }
 import ./regions {
   around_date_line, cap, extent_of, fiji, fiji_holes, hard_ring, parcel, ring, sector,
 }
@@ -141,6 +141,14 @@ test "a leg with two equally short ways has its points on the one that's measure
   (west, east) = each((0.0, 179.8), (100.0, -80.2), (100.0, -80.0))
   corners = ring([(30.0, west), (-30.0, east), (10.0, west + 100.0)])
   expect not split(each(corners, corners.reversed()), each(500_000.0, 3e6)).is_empty()
+}
+
+test "a very long leg has its points on the precise way, where a route's can be millimeters off" {
+  known = earth.known_way(Point(each(0.0, 10.0, -20.0), -100.0), each(45.0, 60.0, 120.0), 3.0)
+  corners = [known.start, known.end, Point(known.start.latitude + 1.0, -100.0)]
+  points = points_of(split(corners, known.way.distance / 1.9))
+  middle = earth.known_trip(known.start, known.way.start_bearing, known.way.distance / 2.0).end
+  expect points.any(point => earth.chord(point, middle) <= millimeter / 5.0)
 }
 
 test "a leg that hugs the date line, or just misses a pole, keeps to the spacing" {
