@@ -102,26 +102,50 @@ pub fn Ellipsoid.split_region(
 
   claim if not (max_spacing > 0.0) { fails :bad_spacing }
   claim if succeeds and max_spacing.is_finite() { result.sum(point_count) <= max_points }
+  claim if succeeds and max_spacing.is_finite() {
+    every piece in result { @patient().is_spaced(piece, max_spacing) }
+  }
 
   if not (max_spacing > 0.0) { fail :bad_spacing }
   var spacing = Spacing { max_step: max_spacing, room: max_points }
   pieces = @pieces(region, edit spacing)
   if not max_spacing.is_finite() { return pieces }
-  if pieces.sum(point_count) > max_points { fail :too_many_points }
+  if not have_at_most(pieces, max_points) { fail :too_many_points }
 
   // Rings that cross can be closed straight across the map, and on a huge or very flat globe,
   // rounding can exceed the millimeter.
   patient = @patient()
   for piece in pieces {
-    is_spaced = patient.keeps_spacing(piece.outer, max_spacing)
+    keeps_to_it = patient.keeps_spacing(piece.outer, max_spacing)
       and piece.holes.all(hole => patient.keeps_spacing(hole, max_spacing))
-    if not is_spaced { fail :step_too_long }
+    if not keeps_to_it { fail :step_too_long }
   }
 
   pieces
 }
 
+spec fn Ellipsoid.is_spaced(self, piece: Region, max_spacing: F64) -> Bool {
+  @is_ring_spaced(piece.outer, max_spacing)
+    and every hole in piece.holes { @is_ring_spaced(hole, max_spacing) }
+}
+
+spec fn Ellipsoid.is_ring_spaced(self, ring: [Point], max_spacing: F64) -> Bool {
+  every i in 1..ring.size { @is_step_spaced(ring[i - 1], ring[i], max_spacing) }
+}
+
+// The step is along the map's edge, top or bottom, or else `measure` could give it a distance
+// that's at most a millimeter over the spacing.
+spec fn Ellipsoid.is_step_spaced(self, from: Point, to: Point, max_spacing: F64) -> Bool {
+  (from.longitude.abs() == 180.0 and to.longitude.abs() == 180.0)
+    or (from.latitude.abs() == 90.0 and to.latitude == from.latitude)
+    or any way: Geodesic {
+      @is_measured(from, to, :converged(way)) and way.distance <= max_spacing + 0.001
+    }
+}
+
 fn Ellipsoid.keeps_spacing(self, ring: [Point], max_spacing: F64) -> Bool fails Problem {
+  claim if succeeds and result { @is_ring_spaced(ring, max_spacing) }
+
   for first in 1..ring.size by steps_per_batch {
     end = min(first + steps_per_batch, ring.size)
     (starts, ends) = (ring[first - 1..end - 1], ring[first..end])
@@ -134,7 +158,28 @@ fn Ellipsoid.keeps_spacing(self, ring: [Point], max_spacing: F64) -> Bool fails 
   true
 }
 
-fn point_count(piece: Region) -> Int { piece.outer.size + piece.holes.sum(hole => hole.size) }
+pub spec fn point_count(piece: Region) -> Int {
+  piece.outer.size + piece.holes.sum(hole => hole.size)
+}
+
+fn have_at_most(pieces: [Region], max_points: Size) -> Bool {
+  claim result == (pieces.sum(point_count) <= max_points)
+
+  var count = 0
+  for i, piece in pieces {
+    invariant count == pieces[..i].sum(point_count) and 0 <= count <= max_points
+
+    count += piece.outer.size
+    for hole in piece.holes {
+      if count > max_points { return false }
+      count += hole.size
+    }
+
+    if count > max_points { return false }
+  }
+
+  true
+}
 
 // `room` is how many more points may be added.
 data Spacing { max_step: F64, room: Size }
