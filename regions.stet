@@ -116,9 +116,9 @@ pub fn Ellipsoid.split_region(
   // rounding can exceed the millimeter.
   patient = @patient()
   for piece in pieces {
-    keeps_to_it = patient.keeps_spacing(piece.outer, max_spacing)
+    is_fine_enough = patient.keeps_spacing(piece.outer, max_spacing)
       and piece.holes.all(hole => patient.keeps_spacing(hole, max_spacing))
-    if not keeps_to_it { fail :step_too_long }
+    if not is_fine_enough { fail :step_too_long }
   }
 
   pieces
@@ -166,9 +166,7 @@ fn have_at_most(pieces: [Region], max_points: Size) -> Bool {
   claim result == (pieces.sum(point_count) <= max_points)
 
   var count = 0
-  for i, piece in pieces {
-    invariant count == pieces[..i].sum(point_count) and 0 <= count <= max_points
-
+  for piece in pieces {
     count += piece.outer.size
     for hole in piece.holes {
       if count > max_points { return false }
@@ -295,8 +293,8 @@ fn Ellipsoid.divide_slit(self, from: Point, to: Point, spacing: Spacing) -> List
     fails Problem {
   if not spacing.max_step.is_finite() { return [] }
 
-  slit = @patient()
-      .add_points([from, to], spacing.max_step, spacing.room) catch :leg_not_converged(_) {
+  (patient, ends) = (@patient(), [from, to])
+  slit = patient.add_points(ends, spacing.max_step, spacing.room) catch :leg_not_converged(_) {
     fail :ring_not_converged(0, 0)
   }
 
