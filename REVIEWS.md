@@ -27,3 +27,31 @@ The owner has since settled all four, and NOTES.md has the rules.
    - On a globe as wide as the Earth with a polar radius of 6.4 m, added points are unevenly spaced by 3 mm. With one of 6.4 mm, it's 2.5 m, and it grows from there.
    - With a radius of 9 million km, a cut next to a pole was 1.09 mm off its leg.
 4. **Should radii under 1e-308 m be refused?** They're accepted, but at 1e-320 m the split often fails with `leg_not_converged`. That's a refusal and not a wrong cut, and no real globe is that small.
+
+## 2027-01-07: independent review of regions and their spacing
+
+### What was tried
+All of it went through a built caller. Points are (latitude, longitude), on WGS 84 unless it says otherwise.
+- 60,000 splits of random regions on a sphere, with and without a spacing. Their corners were on a grid, often on the date line or a pole, and most holes touched the outer ring at one point. The pieces added up, filled the right ground and had no slivers.
+- 20,000 splits of bands that hold both poles or lie beside them, with up to seven holes, on three globes. All were right. Splitting their pieces again found bug 2.
+- 200,000 triangles with a leg between nearly opposite points. None was refused, and their pieces added up.
+- 6,000 ways and destinations against a walk over the surface (within 0.33 mm), and 150 areas against a sum over dense points (within a strip of 0.04 mm).
+- Antarctica as it's published, in 18 roundings and with longitudes from 0 to 360, holes that share a side with the outer ring, hemispheres, lunes, and both sides of `max_points`.
+- The time for 1.3 million added points: 0.08 s on the Earth, and 6 s on Saturn.
+
+### Bugs, not yet fixed
+1. **`split_region` can drop a hole that shares a side with the outer ring, with no warning.** That's a lake or a parcel on a region's border.
+   - Input: the ring (0, 170), (0, -170), (-10, -170), (-10, 170), with the hole (0, 172), (0, 175), (-3, 174). The hole is inside, and no rings cross.
+   - Right answer: the piece at longitude 170 leaves out the hole's ground, and the pieces add up to the 2,418,832 km² that `measure_regions` gives (rule 10).
+   - What it did: two pieces with no hole or notch, which add up to 2,474,240 km². A map fills the hole's 55,408 km². Spacings of 300,000, 100,000 and 10,000 do the same. The hole is kept if the region is mirrored to the north, or moved 30 degrees west.
+   - A spacing can change the outcome. The ring (-20, 177), (-20, 178), (-20, 179), (-20, -178), (-16, -178), (-16, 177) keeps the hole (-20, 178), (-20, 179), (-19, 178.5) with a spacing of 100,000, and loses it with 10,000 or none.
+2. **A piece with a slit can gain most of the map when it's split again.** This is rare: in each case that was looked at, the slit ran along the side of a hole that reaches a pole.
+   - Input: split the ring (70, -20), (60, -160), (-60, -160), (-70, -20), (-70, 20), (-60, 160), (60, 160), (70, 20), with the hole (90, 0), (85, -20), (85, -150), (85, 150). That rightly gives one piece of 69,920,613 km². Now split that piece.
+   - Right answer: the same ground and area (rule 10). The piece's ring doubles back on itself at longitude -20, but doesn't cross.
+   - What it did: two pieces that add up to 70,430,293 km². Both fill (0, 0), which is far outside the region. With the first ring reversed, both splits are right.
+
+### For the owner to decide
+1. **Should a ring that crosses itself only by rounding still split properly?** README.md allows any answer if rings cross, but a longitude that's a hair over 180 is easy to get from a conversion, and hard to see. Take Antarctica as (-84.71338, -180), (-70, -90), (-70, 0), (-70, 90), (-84.71338, 180.00000000000014), (-90, 180.00000000000014), (-90, -180), whose two sides overlap by less than 2 nanometers.
+   - Without a spacing, its piece is closed straight across the map at latitude -84.71, so a map leaves the 1.1 million km² south of that empty. There's no warning, and the piece's measured area is still right, so checking the sum doesn't show it.
+   - With a spacing of 100,000, it fails with `step_too_long`. With exactly 180, it's right either way.
+2. **Does a region with many long legs and many holes have to be quick?** A comb of 400 teeth, each 10 degrees long, with 39,743 small holes, took 145 s to split across the date line. It took 0.4 s away from the line, and 5 s across it with a spacing of 10,000. The time grows as the teeth times the holes. Survey strips could look like that, but a coastline wouldn't.
