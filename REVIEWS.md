@@ -55,3 +55,32 @@ All of it went through a built caller. Points are (latitude, longitude), on WGS 
    - Without a spacing, its piece is closed straight across the map at latitude -84.71, so a map leaves the 1.1 million km² south of that empty. There's no warning, and the piece's measured area is still right, so checking the sum doesn't show it.
    - With a spacing of 100,000, it fails with `step_too_long`. With exactly 180, it's right either way.
 2. **Does a region with many long legs and many holes have to be quick?** A comb of 400 teeth, each 10 degrees long, with 39,743 small holes, took 145 s to split across the date line. It took 0.4 s away from the line, and 5 s across it with a spacing of 10,000. The time grows as the teeth times the holes. Survey strips could look like that, but a coastline wouldn't.
+
+## 2027-01-07: independent review of rings that touch, memory and other builds
+
+### What was tried
+All of it went through a new project that adds the package. Points are (latitude, longitude), on WGS 84 unless it says otherwise.
+- 22,000 outlines traced from rasters, around a pole or on the date line, with cells from 6 m to a whole radius across. Many rings touched themselves at a corner. With and without a spacing, the pieces added up, and those that were checked cell by cell filled the right ground. The pieces of 6,000 of them were split again, and kept their areas.
+- 30,000 splits of regions whose holes share sides with each other or with the outer ring. Every lost hole was bug 2 below, or the last review's bug 1.
+- On globes with radii from 1 m to a million km: 38,000 splits with holes just inside a long leg, and 76,000 with a spacing that only just divides a leg. No hole was lost, and none was refused. 40,000 legs at or a hair from the poles and the date line were filled in and split, and kept their length to within 2 mm, or on a huge globe 0.5 mm a step.
+- 80,000 calls with `max_search_steps` from 0 to 30. Each gave the default's points or a refusal.
+- Range rings through a pole, and polar rings whose longitudes were added up step by step, so that they close a hair off.
+- 6,000 mixed calls in five builds: plain, development, without AVX-512, JavaScript and Wasm. The answers were the same to the last bit. `stet prove deps` passes in the new project.
+- 500,000 crossings of the date line in one ring (1 to 3 s, or 7 s on Saturn), 100,000 notches (0.5 s), and the peak memory of splits near `max_points`.
+
+### Bugs, not yet fixed
+The last review's two are still open as well.
+1. **A ring that touches itself on the date line can have the ground that it leaves out returned as a piece, with no warning.** Some formats and tools write a lake that touches the shore in this way, as a loop in the outer ring. It's rare: in the cases seen, the loop lay between a neighboring leg's shortest way and the map's straight line for that leg.
+   - Input: split the ring (50, 120), (50, 180), (60, 180), (60.5, 170), (61.5, 170), (60, 180), (60, 120). It doesn't cross itself, since its northern leg passes longitude 170 at latitude 61.99.
+   - Right answer: pieces that leave out the loop, and add up to the 3,820,833 km² that `measure_regions` gives (rule 10).
+   - What it did: two pieces that add up to 3,882,814 km². One is the whole outline, and the other is the loop, so its 30,991 km² are added where they should be taken away. A map fills (61, 171), which is outside the region.
+   - It's right if the ring is moved 30 degrees west, if the loop is given as a hole, or with a spacing of 2,000,000, 1,000,000 or 100,000. It's wrong with the ring reversed, too.
+   - The legs needn't be long. The ring (59, 178), (59, 180), (60, 180), (60.002, 179.5), (60.004, 179.5), (60, 180), (60, 178) gains 6 km².
+2. **`split_region` can drop a hole that shares a side with another hole, if that one crosses the date line.** That's two neighboring parcels or lakes. It's like the last review's bug 1, but neither hole touches the outer ring, so a fix has to be tried on both.
+   - Input: the ring (0, 170), (0, -170), (10, -170), (10, 170), with the holes (5, 175), (5, 179), (5, -178), (8, 179) and (5, 175), (5, 179), (2, 177). Both are inside, and no rings cross.
+   - Right answer: the pieces leave out both holes, and add up to the 2,271,719 km² that `measure_regions` gives (rule 10).
+   - What it did: two pieces that add up to 2,345,396 km², with no warning. The second hole is gone, so a map fills its 73,677 km². A spacing of 10,000 does the same. The hole is kept with a spacing of 100,000, or if the region is moved 30 degrees west.
+3. **A split can take 1.6 GB before it refuses with `too_many_points`.** README.md says of `add_points` and `split_region`, as a thing that's tested, that "either call takes little memory before it refuses".
+   - Input: the box around Fiji, (-20, 177), (-20, -178), (-16, -178), (-16, 177), with the hole (-19, 179), (-19, -179), (-18, -179), (-18, 179), a spacing of 0.04 and the default `max_points`.
+   - Right answer: `too_many_points`, in little memory. Its legs alone would add over 60 million points. Without the hole, a spacing of 0.0388 is refused in under 1 MB.
+   - What it did: it gave that failure, but only after the program's memory had peaked at 1.6 GB. That's about as much as the largest split that's allowed, so it only hurts a caller who counts on a refusal being cheap.
