@@ -1,7 +1,7 @@
 // What has to be true of any region's pieces, checked in plain ways.
 import ellipsoid { Ellipsoid, Point, Region }
 import math { exact_dot }
-import ./helpers { millimeter }
+import ./helpers { measured, millimeter }
 import ./plain { Globe }
 import ./regions { extent_of }
 
@@ -128,4 +128,23 @@ fn surrounds(ring: [Point], point: Point) -> Bool {
   }
 
   is_inside
+}
+
+// Whether a piece has this point, if its steps are taken as shortest ways.
+pub fn covers(globe: Globe, piece: Region, point: Point) -> Bool {
+  var is_inside = false
+  for ring in rings_of(piece) {
+    for i in 1..ring.size {
+      if passes_north(globe, ring[i - 1], ring[i], point) { is_inside = not is_inside }
+    }
+  }
+
+  is_inside
+}
+
+fn passes_north(globe: Globe, from: Point, to: Point, point: Point) -> Bool {
+  (west, east) = if from.longitude < to.longitude { (from, to) } else { (to, from) }
+  if not (west.longitude <= point.longitude < east.longitude) { return false }
+  if west.latitude.abs() == 90.0 { return west.latitude > 0.0 }
+  measured(globe, east, west).start_bearing > measured(globe, east, point).start_bearing
 }

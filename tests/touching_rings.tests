@@ -1,0 +1,63 @@
+import ellipsoid { Ellipsoid, Point, Region }
+import ./helpers { earth }
+import ./pieces { checked_split, covers }
+import ./regions { extent_of, ring }
+import ./spaced { checked_spaced_split }
+
+const no_spacing = F64.infinity()
+
+// The ring in either direction, and begun at any corner.
+fn rewritten(corners: [(F64, F64)]) -> List<Point> {
+  start = each(0..corners.size)
+  points = ring(corners[start..] + corners[..start])
+  each(points, points.reversed())
+}
+
+fn split(region: Region, spacing: F64) -> List<Region> {
+  if spacing == no_spacing { return checked_split(earth, region) }
+  checked_spaced_split(earth, region, spacing)
+}
+
+fn square_kilometers(pieces: [Region]) -> F64 {
+  pieces.sum(piece => extent_of(earth, piece).area) / 1e6
+}
+
+fn times_covered(pieces: [Region], latitude: F64, longitude: F64) -> Size {
+  pieces.count(piece => covers(earth, piece, Point(latitude, longitude)))
+}
+
+test "a hole that lies along part of the outer ring's side is left out" {
+  outer = rewritten([(0.0, 170.0), (0.0, -170.0), (-10.0, -170.0), (-10.0, 170.0)])
+  hole = rewritten([(0.0, 172.0), (0.0, 175.0), (-3.0, 174.0)])
+  pieces = split(Region(outer, [hole]), each(no_spacing, 300_000.0, 100_000.0, 10_000.0))
+  expect square_kilometers(pieces).round() == 2_418_832.0
+  expect times_covered(pieces, -1.0, 174.0) == 0 and times_covered(pieces, -4.0, 174.0) == 1
+}
+
+test "a hole that shares a whole side with the outer ring is left out" {
+  outer = rewritten([
+    (-20.0, 177.0),
+    (-20.0, 179.0),
+    (-20.0, -178.0),
+    (-16.0, -178.0),
+    (-16.0, 179.0),
+    (-16.0, 177.0),
+  ])
+
+  (side, tip, middle, area) =
+    each((-20.0, -19.0, -19.7, 222_798.0), (-16.0, -17.0, -16.3, 222_597.0))
+  hole = rewritten([(side, 177.0), (side, 179.0), (tip, 178.0)])
+  pieces = split(Region(outer, [hole]), each(no_spacing, 300_000.0, 100_000.0, 10_000.0))
+  expect square_kilometers(pieces).round() == area
+  expect times_covered(pieces, middle, 178.0) == 0
+}
+
+test "a hole that shares a side with one that crosses the date line is left out" {
+  outer = rewritten([(0.0, 170.0), (0.0, -170.0), (10.0, -170.0), (10.0, 170.0)])
+  crossing = rewritten([(5.0, 175.0), (5.0, 179.0), (5.0, -178.0), (8.0, 179.0)])
+  inland = rewritten([(5.0, 175.0), (5.0, 179.0), (2.0, 177.0)])
+  region = Region(outer, each([crossing, inland].list(), [inland, crossing].list()))
+  pieces = Ellipsoid.wgs84().split_region(region, each(no_spacing, 300_000.0, 100_000.0, 10_000.0))
+  expect square_kilometers(pieces).round() == 2_271_719.0
+  expect times_covered(pieces, 4.0, 177.0) == 0 and times_covered(pieces, 6.0, 179.0) == 0
+}
