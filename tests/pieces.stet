@@ -1,7 +1,7 @@
 // What has to be true of any region's pieces, checked in plain ways.
 import ellipsoid { Ellipsoid, Point, Region }
 import math { exact_dot }
-import ./helpers { measured, millimeter }
+import ./helpers { degrees_apart, measured, millimeter }
 import ./plain { Globe }
 import ./regions { extent_of }
 
@@ -146,5 +146,6 @@ fn passes_north(globe: Globe, from: Point, to: Point, point: Point) -> Bool {
   (west, east) = if from.longitude < to.longitude { (from, to) } else { (to, from) }
   if not (west.longitude <= point.longitude < east.longitude) { return false }
   if west.latitude.abs() == 90.0 { return west.latitude > 0.0 }
-  measured(globe, east, west).start_bearing > measured(globe, east, point).start_bearing
+  degrees_apart(measured(globe, west, east).start_bearing, 0.0)
+    < degrees_apart(measured(globe, west, point).start_bearing, 0.0)
 }
