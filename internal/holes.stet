@@ -2,13 +2,17 @@
 //
 // A point is inside an outline if an odd number of its steps pass to the north. A step is the
 // shortest way and not the map's straight line, since a hole can lie between the two.
+//
+// A hole is tried at a point on its side. If an outline shares that side, only rounding would
+// decide, so the hole is tried again at a point that's well inside it, which takes longer to find.
 import ./date_line
+import ./interior
 import ./inverse_search
 import ./lines { Line }
 import ./rings { patient_steps }
 import ./shape { Shape }
 import ./strands { is_along_frame }
-import ./values { Point, Problem }
+import ./values { Geodesic, Point, Problem }
 
 // Rings may touch, most likely at a corner or halfway along a leg. So a hole is tried this far
 // along.
@@ -28,43 +32,71 @@ pub fn holders(shape: Shape, outlines: [Line], holes: [Hole]) -> List<Size?> fai
 
   if outlines.size == 1 { return List.filled(holes.size, some(0)) }
 
-  var probes = List<Probe>()
+  var on_sides = List<Probe>(), is_sure = List.filled(holes.size, false)
   for i, hole in holes {
-    invariant probes.all(probe => probe.hole < holes.size)
-
-    point = point_on(shape, hole.outline.points) else fail :ring_not_converged(hole.number, 0)
-    probes.push(Probe { hole: i, point })
+    point = point_on(shape, hole.outline.points) else continue
+    on_sides.push(Probe { hole: i, point })
+    is_sure[i] = true
   }
+
+  var found: List<Size?> = List.filled(holes.size, none), inside = List<Probe>()
+  locate(shape, outlines, holes, on_sides, edit found, edit is_sure)
+  for i, hole in holes {
+    if is_sure[i] { continue }
+    point = interior.point_in(shape, hole.outline) else fail :ring_not_converged(hole.number, 0)
+    inside.push(Probe { hole: i, point })
+    found[i] = none
+  }
+
+  if not inside.is_empty() {
+    locate(shape, outlines, holes, inside, edit found, edit is_sure)
+  }
+
+  found
+}
+
+// Fills in the holders of the probes' holes, and clears `is_sure` where a probe is by an outline.
+fn locate(
+  shape: Shape,
+  outlines: [Line],
+  holes: [Hole],
+  take probes: List<Probe>,
+  edit found: [Size?],
+  edit is_sure: [Bool],
+) fails Problem {
+  proved require found.size == holes.size,
+    is_sure.size == holes.size,
+    are_below(found, outlines.size)
+  proved require probes.all(probe => probe.hole < holes.size)
+  claim if succeeds { are_below(found, outlines.size) }
 
   probes.sort_by(probe => probe.point.longitude)
   prove probes.all(probe => probe.hole < holes.size)
-  var found: List<Size?> = List.filled(holes.size, none)
   for n, outline in outlines {
-    invariant found.size == holes.size and are_below(found, outlines.size)
+    invariant are_below(found, outlines.size)
 
     for i in 1..outline.points.size {
-      invariant found.size == holes.size and are_below(found, outlines.size)
+      invariant are_below(found, outlines.size)
 
       (from, to) = (outline.points[i - 1], outline.points[i])
       (west, east) = (min(from.longitude, to.longitude), max(from.longitude, to.longitude))
       for probe in probes[probes.partition_point(each => each.point.longitude < west)..] {
-        invariant found.size == holes.size and are_below(found, outlines.size)
+        invariant are_below(found, outlines.size)
 
         if probe.point.longitude >= east { break }
-        is_north = passes_north_of(shape, from, to, probe.point)
+        north = clearance(shape, from, to, probe.point)
           else fail :ring_not_converged(holes[probe.hole].number, 0)
+        if north.abs() < interior.safe_depth(shape) { is_sure[probe.hole] = false }
 
         // Each step to the north takes the hole in or out, unless an earlier outline holds it.
-        if is_north and found[probe.hole] is none {
+        if north > 0.0 and found[probe.hole] is none {
           found[probe.hole] = n
-        } else if is_north and found[probe.hole] == n {
+        } else if north > 0.0 and found[probe.hole] == n {
           found[probe.hole] = none
         }
       }
     }
   }
-
-  found
 }
 
 pub spec fn are_below(indexes: [Size?], limit: Int) -> Bool {
@@ -73,33 +105,37 @@ pub spec fn are_below(indexes: [Size?], limit: Int) -> Bool {
   }
 }
 
-// A point on a ring's widest step that isn't along the frame.
+// A point on a ring's widest step that isn't along the frame. It's none if that's all but a
+// meridian, since an outline could then share it without passing north or south of the point.
 fn point_on(shape: Shape, ring: [Point]) -> Point? {
   steps = List.filled_by(ring.size, i => rings.as_measured(rings.leg(ring, i)))
   (start, end) = try steps.max_by(((from, to)) => {
     (from != to and not is_along_frame(from, to), (to.longitude - from.longitude).abs())
   })
 
+  if (end.longitude - start.longitude).abs() < interior.safe_depth(shape) { return none }
   :converged(way) = inverse_search.solve(shape, start, end, patient_steps) else return none
   date_line.point_along(shape, start, way, probe_fraction, patient_steps)
 }
 
+// Roughly the degrees by which a step misses a point. They're positive if it passes to the north.
 // The step has to span the point's longitude.
-fn passes_north_of(shape: Shape, from: Point, to: Point, point: Point) -> Bool? {
-  if is_along_frame(from, to) { return from.latitude > 0.0 }
+fn clearance(shape: Shape, from: Point, to: Point, point: Point) -> F64? {
+  if is_along_frame(from, to) { return from.latitude }
 
   // No way strays this far from its ends' latitudes.
   reach = (to.longitude - from.longitude).abs() / (shape.axis_ratio * shape.axis_ratio)
-  if point.latitude < min(from.latitude, to.latitude) - reach { return true }
-  if point.latitude > max(from.latitude, to.latitude) + reach { return false }
+  (south, north) = (min(from.latitude, to.latitude), max(from.latitude, to.latitude))
+  if point.latitude < south - reach { return south - point.latitude }
+  if point.latitude > north + reach { return north - point.latitude }
 
   // Shortest ways from the same start never cross, so the one that sets out more northerly stays
   // so.
   (start, end) = rings.as_measured((from, to))
-  (try degrees_from_north(shape, start, end)) < (try degrees_from_north(shape, start, point))
+  :converged(step) = inverse_search.solve(shape, start, end, patient_steps) else return none
+  :converged(aside) = inverse_search.solve(shape, start, point, patient_steps) else return none
+  (degrees_from_north(aside) - degrees_from_north(step))
+    * (aside.distance / shape.equatorial_radius)
 }
 
-fn degrees_from_north(shape: Shape, start: Point, end: Point) -> F64? {
-  :converged(way) = inverse_search.solve(shape, start, end, patient_steps) else return none
-  min(way.start_bearing, 360.0 - way.start_bearing)
-}
+fn degrees_from_north(way: Geodesic) -> F64 { min(way.start_bearing, 360.0 - way.start_bearing) }

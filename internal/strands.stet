@@ -22,6 +22,12 @@ const min_clearance = 0.000_1
 const max_inland_latitude = 89.99999999999999
 const max_inland_longitude = 179.99999999999997
 
+// The degrees by which a cut or an added point may miss its leg. That's a millimeter, except that
+// it shrinks with a small globe, and grows with a huge one.
+pub fn blur(shape: Shape) -> F64 {
+  (0.001 / shape.equatorial_radius).clamp(1e-13, 1e-8).to_degrees()
+}
+
 pub fn is_on_frame(point: Point) -> Bool { is_on_date_line(point) or point.latitude.abs() == 90.0 }
 
 pub fn is_along_frame(from: Point, to: Point) -> Bool {

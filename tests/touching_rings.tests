@@ -53,6 +53,7 @@ test "a hole that shares a whole side with the outer ring is left out" {
 }
 
 test "a hole that shares a side with one that crosses the date line is left out" {
+  set_time_limit(120s)
   outer = rewritten([(0.0, 170.0), (0.0, -170.0), (10.0, -170.0), (10.0, 170.0)])
   crossing = rewritten([(5.0, 175.0), (5.0, 179.0), (5.0, -178.0), (8.0, 179.0)])
   inland = rewritten([(5.0, 175.0), (5.0, 179.0), (2.0, 177.0)])
@@ -60,4 +61,11 @@ test "a hole that shares a side with one that crosses the date line is left out"
   pieces = Ellipsoid.wgs84().split_region(region, each(no_spacing, 300_000.0, 100_000.0, 10_000.0))
   expect square_kilometers(pieces).round() == 2_271_719.0
   expect times_covered(pieces, 4.0, 177.0) == 0 and times_covered(pieces, 6.0, 179.0) == 0
+}
+
+test "a hole from pole to pole, whose sides are all meridians, can share one" {
+  (east, west) = each((-170.0, -171.0), (170.0, 171.0))
+  outer = ring([(90.0, 0.0), (0.0, 170.0), (-90.0, 0.0), (0.0, -170.0)])
+  hole = rewritten([(90.0, 0.0), (0.0, east), (-90.0, 0.0), (0.0, west)])
+  expect split(Region(outer, [hole]), no_spacing).sum(piece => piece.holes.size) == 1
 }

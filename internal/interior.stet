@@ -1,0 +1,80 @@
+// Finds a point that's well inside a closed ring on the map, whose steps are shortest ways.
+import ./date_line
+import ./lines { Line }
+import ./rings { patient_steps }
+import ./shape { Shape }
+import ./strands { is_along_frame }
+import ./values { Point }
+
+// A point that's this many degrees from a step is plainly on one side of it.
+pub fn safe_depth(shape: Shape) -> F64 { 100.0 * strands.blur(shape) }
+
+// A few meridians nearly always give a safe depth. If the ring is pinched on all of those, more and
+// more are tried, up to one between each point's longitude and the next.
+pub fn point_in(shape: Shape, ring: Line) -> Point? {
+  var longitudes = ring.points.map(point => point.longitude).sorted()
+  longitudes.dedup()
+  var spot = Spot { point: ring.first(), depth: 0.0 }, stride = longitudes.size
+  while spot.depth < safe_depth(shape) and stride > 1 {
+    decreases stride
+
+    stride = stride.ceil_div(8)
+    var meridians = List<F64>()
+    for i in 1..longitudes.size by stride {
+      meridians.push((longitudes[i - 1] + longitudes[i]) / 2.0)
+    }
+
+    spot = try deepest(shape, ring, meridians)
+  }
+
+  spot.point
+}
+
+// `depth` is roughly the degrees from the point to the steps that are north and south of it.
+data Spot { point: Point, depth: F64 }
+
+// Where a step passes a meridian. `level` is 1 if it runs east or west, and near 0 if it's steep.
+data Passing { longitude: F64, latitude: F64, level: F64 }
+
+// The point that's farthest inside the ring, on any of some meridians, which go from west to east.
+fn deepest(shape: Shape, ring: Line, meridians: [F64]) -> Spot? {
+  var passings = List<Passing>()
+  for i in 1..ring.points.size {
+    (from, to) = (ring.points[i - 1], ring.points[i])
+    (west, east) = (min(from.longitude, to.longitude), max(from.longitude, to.longitude))
+    for longitude in meridians[meridians.partition_point(each => each < west)..] {
+      if longitude >= east { break }
+      latitude = try latitude_at(shape, from, to, longitude)
+      level = (east - west) / (east - west).hypot(to.latitude - from.latitude)
+      passings.push(Passing { longitude, latitude, level })
+    }
+  }
+
+  // Going north along a meridian, the steps lead in and out by turns.
+  passings.sort_by(passing => (passing.longitude, passing.latitude))
+  var best = Spot { point: ring.first(), depth: 0.0 }
+  for i in 1..passings.size by 2 {
+    (south, north) = (passings[i - 1], passings[i])
+    half = (north.latitude - south.latitude) / 2.0
+    depth = half * min(south.level, north.level)
+    if depth > best.depth {
+      best = Spot { point: try Point.if_on_globe(south.latitude + half, south.longitude), depth }
+    }
+  }
+
+  best
+}
+
+// The step has to span the longitude. It's turned with the globe until that's the date line.
+fn latitude_at(shape: Shape, from: Point, to: Point, longitude: F64) -> F64? {
+  if is_along_frame(from, to) { return from.latitude }
+
+  (start, end) = rings.as_measured((from, to))
+  (turned_start, turned_end) = (try turned(start, longitude), try turned(end, longitude))
+  date_line.crossing(shape, turned_start, turned_end, patient_steps)?.latitude
+}
+
+fn turned(point: Point, longitude: F64) -> Point? {
+  east = point.longitude - longitude
+  Point.if_on_globe(point.latitude, if east > 0.0 { east - 180.0 } else { east + 180.0 })
+}
