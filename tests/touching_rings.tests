@@ -1,6 +1,6 @@
 import ellipsoid { Ellipsoid, Point, Region }
 import ./helpers { earth }
-import ./pieces { checked_split, covers }
+import ./pieces { area_fault, checked_split, covers }
 import ./regions { extent_of, ring }
 import ./spaced { checked_spaced_split }
 
@@ -68,4 +68,14 @@ test "a hole from pole to pole, whose sides are all meridians, can share one" {
   outer = ring([(90.0, 0.0), (0.0, 170.0), (-90.0, 0.0), (0.0, -170.0)])
   hole = rewritten([(90.0, 0.0), (0.0, east), (-90.0, 0.0), (0.0, west)])
   expect split(Region(outer, [hole]), no_spacing).sum(piece => piece.holes.size) == 1
+}
+
+test "a shared side may run over a pole, even if rounding has its rings pass on different sides" {
+  (north, hairs) = (each(1.0, -1.0), [each(0.0, 1e-13, -1e-13), each(0.0, 1e-13, -1e-13)])
+  outer = ring([(60.0 * north, -10.0), (60.0 * north, 170.0 + hairs[0]), (50.0 * north, -100.0)])
+  hole = ring([(70.0 * north, -10.0), (70.0 * north, 170.0 + hairs[1]), (65.0 * north, -100.0)])
+  pieces = Ellipsoid.wgs84().split_region(Region(outer, [hole]), each(no_spacing, 500_000.0))
+  expect area_fault(earth, Region(outer, [hole]), pieces) is none
+  expect times_covered(pieces, 60.0 * north, -100.0) == 1
+  expect times_covered(pieces, 80.0 * north, -100.0) == 0 and times_covered(pieces, 0.0, 1.0) == 0
 }
