@@ -25,12 +25,15 @@ pub fn web_around(edit rng: Rng, globe: Globe, hub: Point) -> Web {
   Web { globe, points, is_whole: false }
 }
 
-// Its spokes are meridians.
+// Its spokes are meridians. Their knots may be off by a last digit, as worked-out points are, so
+// that legs which go straight over a pole can pass on either side of it.
 pub fn whole_web(edit rng: Rng, globe: Globe) -> Web {
-  levels = 3 + rng.below(3)
+  (levels, hair) = (3 + rng.below(3), [0.0, 1e-13][rng.below(2)])
   points = any_directions(edit rng).map(degrees => {
     between = List.filled_by(levels, i => 180.0 * (F64(i) + 0.1 + 0.8 * rng.float()) / F64(levels))
-    ([0.0] + between + [180.0]).map(colatitude => Point(90.0 - colatitude, 7.0 - degrees))
+    ([0.0] + between + [180.0]).map(colatitude => {
+      Point(90.0 - colatitude, 7.0 - degrees + hair * (rng.float() - 0.5))
+    })
   })
 
   Web { globe, points, is_whole: true }
