@@ -105,17 +105,18 @@ pub spec fn are_below(indexes: [Size?], limit: Int) -> Bool {
   }
 }
 
-// A point on a ring's widest step that isn't along the frame. It's none if that's all but a
-// meridian, since an outline could then share it without passing north or south of the point.
+// A point on a ring's widest step that isn't along the frame. It's none if the step is all but
+// a meridian there, since an outline could then share it without passing north or south.
 fn point_on(shape: Shape, ring: [Point]) -> Point? {
   steps = List.filled_by(ring.size, i => rings.as_measured(rings.leg(ring, i)))
   (start, end) = try steps.max_by(((from, to)) => {
     (from != to and not is_along_frame(from, to), (to.longitude - from.longitude).abs())
   })
 
-  if (end.longitude - start.longitude).abs() < interior.safe_depth(shape) { return none }
   :converged(way) = inverse_search.solve(shape, start, end, patient_steps) else return none
-  date_line.point_along(shape, start, way, probe_fraction, patient_steps)
+  point = try date_line.point_along(shape, start, way, probe_fraction, patient_steps)
+  width = min(rings.gap(start, point).abs(), rings.gap(point, end).abs())
+  if width < interior.safe_depth(shape) { none } else { point }
 }
 
 // Roughly the degrees by which a step misses a point. They're positive if it passes to the north.

@@ -10,24 +10,34 @@ import ./values { Point }
 pub fn safe_depth(shape: Shape) -> F64 { 100.0 * strands.blur(shape) }
 
 // A few meridians nearly always give a safe depth. If the ring is pinched on all of those, more and
-// more are tried, up to one between each point's longitude and the next.
+// more are tried.
 pub fn point_in(shape: Shape, ring: Line) -> Point? {
-  var longitudes = ring.points.map(point => point.longitude).sorted()
-  longitudes.dedup()
-  var spot = Spot { point: ring.first(), depth: 0.0 }, stride = longitudes.size
+  meridians = meridians_between(shape, ring.points)
+  var spot = Spot { point: ring.first(), depth: 0.0 }, stride = meridians.size + 1
   while spot.depth < safe_depth(shape) and stride > 1 {
     decreases stride
 
     stride = stride.ceil_div(8)
-    var meridians = List<F64>()
-    for i in 1..longitudes.size by stride {
-      meridians.push((longitudes[i - 1] + longitudes[i]) / 2.0)
-    }
-
-    spot = try deepest(shape, ring, meridians)
+    var few = List<F64>()
+    for i in 0..meridians.size by stride { few.push(meridians[i]) }
+    spot = try deepest(shape, ring, few)
   }
 
   spot.point
+}
+
+// There's one halfway from each point's longitude to the next, unless only rounding parts those.
+fn meridians_between(shape: Shape, points: [Point]) -> List<F64> {
+  longitudes = points.map(point => point.longitude).sorted()
+  [west, .., east] = longitudes else return []
+  min_gap = min(strands.blur(shape), (east - west) / F64(longitudes.size))
+  var meridians = List<F64>()
+  for i in 1..longitudes.size {
+    gap = longitudes[i] - longitudes[i - 1]
+    if gap > min_gap { meridians.push(longitudes[i] - gap / 2.0) }
+  }
+
+  meridians
 }
 
 // `depth` is roughly the degrees from the point to the steps that are north and south of it.

@@ -27,3 +27,8 @@ test "a side that's a hair off a meridian doesn't get the point" {
   point = point_among([(0.0, 0.0), (9.0, 1e-13), (4.0, 1.0)])
   expect point.longitude.is_near(0.5, 1e-9)
 }
+
+test "nor does one that's a last digit off" {
+  point = point_among([(-90.0, 100.0), (9.0, 100.0.nextafter(101.0)), (0.0, 101.0), (-90.0, 101.0)])
+  expect point.longitude.is_near(100.5, 1e-9)
+}
