@@ -20,7 +20,7 @@ import ./internal/inverse_lanes
 import ./internal/inverse_quick
 import ./internal/inverse_search
 import ./internal/lanes { gathered, lane_count, width }
-import ./internal/lines
+import ./internal/lines { Line }
 import ./internal/rings { Ring }
 import ./internal/shape { Shape }
 import ./internal/strands

@@ -205,11 +205,19 @@ fn Ellipsoid.pieces(self, region: Region, edit spacing: Spacing) -> List<Region>
     }
   }
 
-  var outlines = border.close()
+  var outlines = List<Line>()
+  for outline in take border.close() {
+    if borders.is_inside_out(outline) {
+      inland_holes.push(Hole { number: 0, outline })
+    } else {
+      outlines.push(outline)
+    }
+  }
+
   holders = holes.holders(@shape, outlines, inland_holes)
 
-  // But a piece with that hole would have an outer ring around more than half of the globe, and
-  // would be measured by its other side.
+  // A piece with an inside-out ring for a hole could have an outer ring around more than half of
+  // the globe, and would be measured by its other side.
   for i, hole in inland_holes {
     if hole.number == 0 and holders[i] is some(n) {
       outlines[n].slit_to(hole.outline, (from, to) => @divide_slit(from, to, spacing))

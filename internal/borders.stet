@@ -4,11 +4,12 @@
 // counterclockwise to where the next begins. Ends and beginnings take turns around the frame, but
 // rounding can swap two that are a hair apart, and the next beginning is then a whole lap away. So
 // they're sorted separately and paired off by rank, and the area says where the pairing starts.
+// By a pole, a hair can be the map's whole width, which the ring then follows backward.
 import math { pi }
 import ./date_line { is_on_date_line }
 import ./lines { Line }
 import ./rings { Ring }
-import ./strands { is_on_frame }
+import ./strands { is_along_frame, is_on_frame }
 import ./triangles { Surface }
 import ./values { Point }
 
@@ -18,8 +19,15 @@ const corners = [(-90.0, 180.0), (90.0, 180.0), (90.0, -180.0), (-90.0, -180.0)]
 // In degrees. It's 0.00001 mm on the Earth.
 const hair = 1e-13
 
+// Past this latitude, rounding can decide which side of the pole a leg is on. It's 100 m from the
+// pole on the Earth, since a leg that's nearly along the date line is cut far from where it passes.
+const polar_latitude = 89.999
+
+// The degrees by which two legs along the same meridian may differ where they reach a pole.
+const max_meridian_rounding = 1e-6
+
 // The strands that have some ground on their left. `cover` is 1 if that ground reaches the map's
-// bottom left corner, and otherwise 0.
+// bottom left corner, and otherwise 0, give or take any rings that overlap there by rounding.
 pub data Border { strands: List<Line>, cover: F64 }
 
 // The border of the side that a ring encloses, given the ring as it was measured and drawn.
@@ -62,6 +70,26 @@ pub fn reach_both_edges(outlines: [Line]) -> Bool {
   })
 }
 
+// Whether an outline only meets the frame to follow it backward, once at a pole or once at each. It
+// crossed another ring there by rounding, and is around ground that's left out.
+pub fn is_inside_out(outline: Line) -> Bool {
+  var north = 0.0, south = 0.0, other_steps: Size = 0
+  for i in 1..outline.points.size {
+    (from, to) = (outline.points[i - 1], outline.points[i])
+    if not is_on_frame(from) { continue }
+    if not (is_along_frame(from, to) and are_by_one_pole(from, to)) {
+      other_steps += 1
+    } else if from.latitude > 0.0 {
+      north += to.longitude - from.longitude
+    } else {
+      south += from.longitude - to.longitude
+    }
+  }
+
+  backward_count = [north, south].count(degrees => degrees > max_meridian_rounding)
+  backward_count > 0 and backward_count == other_steps
+}
+
 fn side_of(point: Point) -> Int {
   if is_on_date_line(point) {
     if point.longitude > 0.0 { 1 } else { 3 }
@@ -97,11 +125,11 @@ pub fn Border.close(take self) -> List<Line> {
 
   if open.is_empty() and @cover > 0.0 {
     var frame = Line(Point.in_range(-90.0, -180.0))
-    follow_frame(edit frame, Point.in_range(-90.0, -180.0), true)
+    follow_frame(edit frame, Point.in_range(-90.0, -180.0), 1)
     closed.push(frame)
   }
 
-  links = link(open, @cover > 0.0)
+  links = link(open, @cover)
   var is_used = List.filled(open.size, false)
   for first in 0..open.size {
     if is_used[first] { continue }
@@ -112,7 +140,7 @@ pub fn Border.close(take self) -> List<Line> {
 
       is_used[at] = true
       ring.join(open[at])
-      follow_frame(edit ring, open[links[at].next].first(), links[at].passes_start)
+      follow_frame(edit ring, open[links[at].next].first(), links[at].laps)
       at = links[at].next
     }
 
@@ -123,10 +151,12 @@ pub fn Border.close(take self) -> List<Line> {
   closed
 }
 
-// The strand that follows another, and whether the way there passes the bottom left corner.
-data Link { next: Size, passes_start: Bool }
+// The strand that follows another, and how often the way there passes the bottom left corner.
+data Link { next: Size, laps: Laps }
 
-fn link(strands: [Line], is_covered: Bool) -> List<Link> {
+type Laps = Int where -1 <= it <= 2
+
+fn link(strands: [Line], cover: F64) -> List<Link> {
   claim result.size == strands.size and result.all(link => link.next < strands.size)
 
   ends = List.filled_by(strands.size, i => i).sorted_by(i => {
@@ -137,21 +167,34 @@ fn link(strands: [Line], is_covered: Bool) -> List<Link> {
     place(strands[i].first(), strands[i].points[min(strands[i].points.size - 1, 1)])
   })
 
-  var links = List.filled(strands.size, Link { next: 0, passes_start: false })
+  var links = List.filled(strands.size, Link { next: 0, laps: 0 })
   for rank, i in ends {
-    next = if is_covered { rank + 1 } else { rank }
-    links[i] = Link { next: starts[next % starts.size], passes_start: next == starts.size }
+    next = rank + cover.to_int_clamped(-strands.size, strands.size + 1)
+    links[i] = Link { next: starts[next.floor_mod(starts.size)], laps: next.floor_div(starts.size) }
   }
 
   links
 }
 
-fn follow_frame(edit ring: Line, to: Point, passes_start: Bool) {
-  for side in side_of(ring.last())..side_of(to) + (if passes_start { 4 } else { 0 }) {
-    ring.run_to(Point.in_range(corners[side % 4].0, corners[side % 4].1))
+fn follow_frame(edit ring: Line, to: Point, laps: Laps) {
+  from = ring.last()
+  (first, last) = (side_of(from), side_of(to) + 4 * laps)
+  for side in first..last { ring.run_to(corner_after(side)) }
+  if are_by_one_pole(from, to) {
+    for side in reverse last..first { ring.run_to(corner_after(side)) }
   }
 
   ring.run_to(to)
+}
+
+fn corner_after(side: Int) -> Point {
+  (latitude, longitude) = corners[side.floor_mod(4)]
+  Point.in_range(latitude, longitude)
+}
+
+fn are_by_one_pole(from: Point, to: Point) -> Bool {
+  min(from.latitude, to.latitude) > polar_latitude
+    or max(from.latitude, to.latitude) < -polar_latitude
 }
 
 // A corner that's barely across the date line can have both of its legs cut at the same point. To

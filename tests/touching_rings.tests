@@ -72,10 +72,30 @@ test "a hole from pole to pole, whose sides are all meridians, can share one" {
 
 test "a shared side may run over a pole, even if rounding has its rings pass on different sides" {
   (north, hairs) = (each(1.0, -1.0), [each(0.0, 1e-13, -1e-13), each(0.0, 1e-13, -1e-13)])
-  outer = ring([(60.0 * north, -10.0), (60.0 * north, 170.0 + hairs[0]), (50.0 * north, -100.0)])
-  hole = ring([(70.0 * north, -10.0), (70.0 * north, 170.0 + hairs[1]), (65.0 * north, -100.0)])
+  side = each(-100.0, 80.0)
+  outer = ring([(60.0 * north, -10.0), (60.0 * north, 170.0 + hairs[0]), (50.0 * north, side)])
+  hole = ring([(70.0 * north, -10.0), (70.0 * north, 170.0 + hairs[1]), (65.0 * north, side)])
   pieces = Ellipsoid.wgs84().split_region(Region(outer, [hole]), each(no_spacing, 500_000.0))
   expect area_fault(earth, Region(outer, [hole]), pieces) is none
-  expect times_covered(pieces, 60.0 * north, -100.0) == 1
-  expect times_covered(pieces, 80.0 * north, -100.0) == 0 and times_covered(pieces, 0.0, 1.0) == 0
+  expect times_covered(pieces, 60.0 * north, side) == 1
+  expect times_covered(pieces, 80.0 * north, side) == 0 and times_covered(pieces, 0.0, 1.0) == 0
+}
+
+test "it may run over both poles, if the hole has all of the date line" {
+  (north, south) = (each(0.0, 1e-13, -1e-13), each(0.0, 1e-13, -1e-13))
+  (east, west) = ([(13.0, 7.0), (18.0, 97.0), (79.0, 97.0), (72.0, 7.0)], -173.0)
+  outer = ring(east.list() + [(66.0, west), (-32.0, west), (-23.0, -83.0), (-90.0, 0.0)].list())
+  hole = ring(east.list() + [(36.0, west + north), (-77.0, west + south)].list())
+  pieces = Ellipsoid.wgs84().split_region(Region(outer, [hole]))
+  expect area_fault(earth, Region(outer, [hole]), pieces) is none
+  expect times_covered(pieces, -60.0, -100.0) == 1 and times_covered(pieces, 0.0, -50.0) == 0
+}
+
+test "a hole whose widest side grazes a pole can share it with sides that reach the pole" {
+  west = (70.0, -83.0)
+  east = (each(65.0, 75.0), 97.0 + each(1e-13, -1e-13))
+  outer = ring([(50.0, 7.0), (50.0, 97.0), (50.0, -173.0), (50.0, -83.0)])
+  across = ring([west, (90.0, 0.0), east, (50.0, 97.0), (50.0, -173.0), (50.0, -83.0)])
+  region = Region(outer, [across, ring([west, (60.0, 7.0), east])])
+  expect area_fault(earth, region, Ellipsoid.wgs84().split_region(region)) is none
 }
