@@ -1,6 +1,6 @@
 import ellipsoid { Ellipsoid, Point, Region }
 import ./helpers { earth }
-import ./pieces { area_fault, checked_split, covers }
+import ./pieces { area_fault, checked_split, covers, fills, runs_through }
 import ./regions { extent_of, ring }
 import ./spaced { checked_spaced_split }
 
@@ -98,4 +98,37 @@ test "a hole whose widest side grazes a pole can share it with sides that reach 
   across = ring([west, (90.0, 0.0), east, (50.0, 97.0), (50.0, -173.0), (50.0, -83.0)])
   region = Region(outer, [across, ring([west, (60.0, 7.0), east])])
   expect area_fault(earth, region, Ellipsoid.wgs84().split_region(region)) is none
+}
+
+fn antarctica(west: F64, east: F64) -> List<(F64, F64)> {
+  coast = [(-84.71338, west), (-70.0, -90.0), (-70.0, 0.0), (-70.0, 90.0), (-84.71338, east)]
+  coast.list() + [(-90.0, east), (-90.0, west)].list()
+}
+
+test "Antarctica keeps its middle if its edges are a hair off the date line" {
+  corners = rewritten(antarctica(each(-180.0, -179.99999999999994), 180.00000000000014))
+  exact = corners.map(corner => Point(corner.latitude, corner.longitude.round()))
+  (globe, spacing) = (Ellipsoid.wgs84(), each(no_spacing, 100_000.0))
+  pieces = globe.split_region(Region(corners), spacing)
+  expect pieces == globe.split_region(Region(exact), spacing)
+  expect pieces.size == 1 and square_kilometers(pieces).round() == 6_420_560.0
+  expect pieces[0].outer.has(Point(-90.0, 0.0)) and fills(pieces[0], Point(-88.0, 10.0))
+}
+
+test "a corner within 1e-12 degrees of the date line is on it, and one that's farther is kept" {
+  (x, count) = each(
+    (180.00000000000006, 1),
+    (179.99999999999994, 1),
+    (180.000000000001, 1),
+    (179.999999999999, 1),
+    (180.00000000000102, 2),
+    (180.000000001, 2),
+  )
+
+  corners = rewritten([(0.0, 170.0), (0.0, x), (10.0, x), (10.0, 170.0)])
+  pieces = Ellipsoid.wgs84().split_region(Region(corners))
+  expect pieces.size == count
+  if count == 1 {
+    expect runs_through(pieces[0].outer, [(0.0, 170.0), (0.0, 180.0), (10.0, 180.0), (10.0, 170.0)])
+  }
 }
