@@ -36,6 +36,19 @@ test "tiled regions have their tiles' area, and their pieces fill just those til
   if shift == 0.0 and tiling.holes.is_empty() { expect pieces.size == parts_on_map(tiling.outer) }
 }
 
+test "moving each corner on the date line by up to 1e-12 degrees changes no piece" (seed: u32) {
+  var rng = random.new(seed)
+  region = any_tiling(edit rng).region(edit rng, 0.0)
+  moved = rings_of(region).map(ring => ring.map(corner => {
+    hair = if corner.longitude.abs() == 180.0 { 2e-12 * (rng.float() - 0.5) } else { 0.0 }
+    Point(corner.latitude, corner.longitude + hair)
+  }))
+
+  (globe, spacing) = (Ellipsoid.wgs84(), [F64.infinity(), 700_000.0][rng.below(2)])
+  pieces = globe.split_region(Region(moved[0], moved[1..]), spacing)
+  expect pieces == globe.split_region(region, spacing)
+}
+
 // The groups of tiles that join without crossing the date line.
 fn parts_on_map(tiles: [Tile]) -> Size {
   var left = Set.of(tiles), count: Size = 0
