@@ -83,7 +83,8 @@ fn Ellipsoid.measure_ring(self, surface: Surface, corners: [Point], number: Size
 
 // Cuts a region into the pieces that it has on a flat map, in no special order. They're fit for
 // GeoJSON: each ring ends by repeating its first point, outer rings run counterclockwise, and holes
-// clockwise. A piece is closed along the map's edge, top or bottom wherever it reaches them.
+// clockwise. A piece is closed along the map's edge, top or bottom wherever it reaches them. A
+// corner that's within 1e-12 degrees of the date line is taken to be on it.
 //
 // With a finite `max_spacing`, each leg is first divided as in `add_points`, so that the map's
 // straight lines follow it. What runs along the map's edge, top or bottom isn't. The split then
@@ -250,10 +251,11 @@ pub spec fn is_closed_ring(ring: [Point]) -> Bool {
 fn Ellipsoid.border(
   self,
   surface: Surface,
-  corners: [Point],
+  given: [Point],
   number: Size,
   edit spacing: Spacing,
 ) -> Border? fails Problem {
+  corners = given.map(date_line.snapped)
   if not rings.has_three_corners(corners) { return none }
   ring = @measure_ring(surface, corners, number)
   if ring.is_empty() { return none }

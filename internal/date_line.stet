@@ -27,6 +27,9 @@ const max_rounds = 6
 // In degrees. It's 0.001 mm on the Earth.
 const latitude_tolerance = 1e-11
 
+// In degrees. Converted data often has a longitude such as 180.00000000000014.
+const max_corner_rounding = 1e-12
+
 // The ends have to be on opposite sides, with the date line on the shorter way between them.
 // It returns none if a search doesn't converge.
 pub fn crossing(shape: Shape, start: Point, end: Point, max_steps: Size) -> Point? {
@@ -40,6 +43,12 @@ pub fn edge_beside(neighbor: Point, point: Point) -> Point {
 }
 
 pub fn is_on_date_line(point: Point) -> Bool { point.longitude.abs() == 180.0 }
+
+// A region's corner, moved onto the date line if it's only off by rounding.
+pub fn snapped(corner: Point) -> Point {
+  is_near = 180.0 - corner.longitude.abs() <= max_corner_rounding
+  if is_near { edge_beside(corner, corner) } else { corner }
+}
 
 // The same place, moved to the map's edge beside its neighbor if it's on the date line.
 pub fn on_side_of(point: Point, neighbor: Point) -> Point {

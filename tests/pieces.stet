@@ -57,21 +57,27 @@ pub fn ring_fault(pieces: [Region]) -> Str? {
 pub fn map_fault(region: Region, pieces: [Region]) -> Str? {
   if ring_fault(pieces) is some(reason) { return reason }
   drawn = pieces.flat_map(piece => rings_of(piece))
+  given = rings_of(region).map(ring => ring.map(corner => as_split(corner)))
 
   // Each step between inland points has to be one of the legs, and each inland corner has to be
   // used.
-  corners = Set.of(inland_bits(rings_of(region)))
+  corners = Set.of(inland_bits(given))
   if not pieces.is_empty() and Set.of(inland_bits(drawn)) != corners {
     return "the corners aren't the same"
   }
 
   // The exception is a slit, which goes there and back. It's only inland if holes hide the poles.
-  legs = Set.of(rings_of(region).flat_map(ring => inland_steps(ring)))
+  legs = Set.of(given.flat_map(ring => inland_steps(ring)))
   others = drawn.flat_map(ring => inland_steps(ring)).filter(step => not legs.has(step))
   is_slit = others.size == 2 and others[0] == others[1] and not region.holes.is_empty()
   if not (others.is_empty() or is_slit) { return "the corners are out of order" }
 
   none
+}
+
+// A split takes a corner that's within 1e-12 degrees of the date line to be on it.
+fn as_split(corner: Point) -> Point {
+  if corner.longitude.abs() < 179.999999999999 { corner } else { Point(corner.latitude, 180.0) }
 }
 
 type Bits = (u64, u64)

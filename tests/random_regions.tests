@@ -11,7 +11,7 @@ import ./tiles { Tile, Tiling, any_tiling, columns, degrees, rows }
 test "tiled regions have their tiles' area, and their pieces fill just those tiles" (seed: u32) {
   var rng = random.new(seed)
   globe = if rng.chance(0.8) { earth } else { saturn }
-  shift = [0.0, 0.0, degrees / 2.0, 3e-14, -1e-12, 1e-8][rng.below(6)]
+  shift = [0.0, 0.0, degrees / 2.0, 3e-14, -1e-12, 2e-12, 1e-8][rng.below(7)]
   tiling = any_tiling(edit rng)
   region = tiling.region(edit rng, shift)
   pieces = checked_split(globe, region)
@@ -44,9 +44,19 @@ test "moving each corner on the date line by up to 1e-12 degrees changes no piec
     Point(corner.latitude, corner.longitude + hair)
   }))
 
+  // A corner that moved across is at -180 rather than 180, which can change an added point's last
+  // digits.
+  exact = moved.map(ring => ring.map(corner => {
+    if corner.longitude.abs() < 179.0 {
+      corner
+    } else {
+      Point(corner.latitude, corner.longitude.round())
+    }
+  }))
+
   (globe, spacing) = (Ellipsoid.wgs84(), [F64.infinity(), 700_000.0][rng.below(2)])
   pieces = globe.split_region(Region(moved[0], moved[1..]), spacing)
-  expect pieces == globe.split_region(region, spacing)
+  expect pieces == globe.split_region(Region(exact[0], exact[1..]), spacing)
 }
 
 // The groups of tiles that join without crossing the date line.

@@ -17,7 +17,7 @@ fn any_spacing(edit rng: Rng, globe: Globe, region: Region) -> F64 {
 test "with a spacing, tiled regions' pieces still fill just their tiles" (seed: u32) {
   var rng = random.new(seed)
   globe = if rng.chance(0.8) { earth } else { saturn }
-  shift = [0.0, 0.0, degrees / 2.0, 3e-14, -1e-12, 1e-8][rng.below(6)]
+  shift = [0.0, 0.0, degrees / 2.0, 3e-14, -1e-12, 2e-12, 1e-8][rng.below(7)]
   tiling = any_tiling(edit rng)
   region = tiling.region(edit rng, shift)
   pieces = checked_spaced_split(globe, region, globe.a * (0.06 + 0.2 * rng.float()))

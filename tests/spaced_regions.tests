@@ -152,7 +152,7 @@ test "a very long leg has its points on the precise way, where a route's can be 
 }
 
 test "a leg that hugs the date line, or just misses a pole, keeps to the spacing" {
-  hair = each(3e-14, 1e-12, 1e-9)
+  hair = each(3e-14, 1e-12, 2e-12, 1e-9)
   corners = each(
     ring([(-40.0, 180.0 - hair), (40.0, hair - 180.0), (0.0, 150.0)]),
     ring([(60.0, hair), (60.0, 180.0), (30.0, 90.0)]),

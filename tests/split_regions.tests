@@ -137,8 +137,8 @@ test "a region that only touches the date line stays one piece" {
   expect pieces[0].outer.all(point => point.longitude * inland > 0.0)
 }
 
-test "a corner that's a hair across the date line is kept" {
-  tip = Point(each(0.0, 5.0), each(-179.99999999999997, -179.9999999999, -179.9999999))
+test "a corner that's more than 1e-12 degrees across the date line is kept" {
+  tip = Point(each(0.0, 5.0), each(-179.99999999999898, -179.9999999999, -179.9999999))
   expect split([Point(-1.0, 170.0), tip, Point(6.0, 170.0)]).size == 2
 }
 
@@ -227,22 +227,21 @@ test "a leg with two equally short ways loses no ground when its ring is turned"
   expect not split(each(corners, corners.reversed())).is_empty()
 }
 
-test "nor does it when it's cut a hair from its end" {
+test "nor does it when it's cut a hair from its end, or its end is moved onto the date line" {
+  (across, count) = each((-179.99999999999898, 2), (-179.99999999999997, 1))
   (globe, corners) = each(
-    (earth, ring([(30.0, 0.2), (-30.0, -179.99999999999997), (10.0, 100.0)])),
-    (earth, ring([(0.0, 0.2), (-1e-15, -179.99999999999997), (10.0, 100.0)])),
-    (globes[6], ring([(-3.65e-15, -179.99999999999997), (18.67, -180.0), (0.0, 137.046)])),
-    (
-      globes[6],
-      ring([
-        (5.564728720438049e-9, 107.9),
-        (-5.564728720438049e-9, -179.9999999999982),
-        (9.7, 180.0),
-      ]),
-    ),
+    (earth, ring([(30.0, 0.2), (-30.0, across), (10.0, 100.0)])),
+    (earth, ring([(0.0, 0.2), (-1e-15, across), (10.0, 100.0)])),
+    (globes[6], ring([(-3.65e-15, across), (18.67, -180.0), (0.0, 137.046)])),
   )
 
-  expect checked_split(globe, Region(each(corners, corners.reversed()))).size == 2
+  expect checked_split(globe, Region(each(corners, corners.reversed()))).size == count
+}
+
+test "nor does it on a flat globe, beside the equator" {
+  latitude = 5.564728720438049e-9
+  corners = ring([(latitude, 107.9), (-latitude, -179.9999999999982), (9.7, 180.0)])
+  expect checked_split(globes[6], Region(each(corners, corners.reversed()))).size == 2
 }
 
 test "even a sliver runs counterclockwise" {
