@@ -132,3 +132,31 @@ test "a corner within 1e-12 degrees of the date line is on it, and one that's fa
     expect runs_through(pieces[0].outer, [(0.0, 170.0), (0.0, 180.0), (10.0, 180.0), (10.0, 170.0)])
   }
 }
+
+test "a loop that a ring leaves out, where it touches the date line, doesn't become a piece" {
+  lake = [(60.0, 180.0), (60.5, 170.0), (61.5, 170.0), (60.0, 180.0)].list()
+  corners = rewritten([(50.0, 120.0), (50.0, 180.0)].list() + lake + [(60.0, 120.0)].list())
+  pieces = split(Region(corners), each(no_spacing, 1_000_000.0))
+  expect pieces.size == 1 and square_kilometers(pieces).round() == 3_820_833.0
+  expect times_covered(pieces, 61.0, 171.0) == 0 and times_covered(pieces, 60.0, 171.0) == 1
+}
+
+test "nor does it if the legs are short" {
+  corners = rewritten([
+    (59.0, 178.0),
+    (59.0, 180.0),
+    (60.0, 180.0),
+    (60.002, 179.5),
+    (60.004, 179.5),
+    (60.0, 180.0),
+    (60.0, 178.0),
+  ])
+
+  expect square_kilometers(split(Region(corners), no_spacing)).to_fixed(1) == "12614.9"
+}
+
+test "parts that meet on the date line are separate, even if their straight lines overlap" {
+  south = [(60.0, 180.0), (61.5, 170.0), (60.5, 170.0)].list()
+  north = [(60.0, 180.0), (70.0, 170.0), (60.0, 120.0)].list()
+  expect split(Region(rewritten(south + north)), no_spacing).size == 2
+}
