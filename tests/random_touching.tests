@@ -1,7 +1,7 @@
 import ellipsoid { Ellipsoid, Point, Region }
 import random { Rng }
 import ./helpers { earth }
-import ./pieces { area_fault, covers, ring_fault }
+import ./pieces { area_fault, checked_split, covers, ring_fault }
 import ./plain { Globe }
 import ./regions { extent_of, saturn }
 import ./webs { Web, web_around, whole_web }
@@ -41,4 +41,27 @@ test "so do rings that touch anywhere from pole to pole" (seed: u32) {
   var rng = random.new(seed)
   globe = any_globe(edit rng)
   check_patchwork(edit rng, whole_web(edit rng, globe))
+}
+
+// The loops are thin, and their legs differ widely in length, so the map's straight lines often
+// leave the hub in another order than the shortest ways do.
+test "a ring's loops at one point of the date line are left out, or are separate parts" (
+  seed: u32,
+) {
+  var rng = random.new(seed)
+  globe = any_globe(edit rng)
+  hub = Point(160.0 * rng.float() - 80.0, 180.0)
+  first = 20.0 + 100.0 * rng.float() + [0.0, 180.0][rng.below(2)]
+  reach = 10.0.pow(-3.0 * rng.float())
+  tips = List.filled_by(8, i => {
+    arc = if i is 0 | 7 { 0.8 } else { 0.02 + 0.4 * rng.float() }
+    globe.known_way(hub, first + 3.0 * F64(i) * reach, arc * reach).end
+  })
+
+  loops = List.filled_by(1 + rng.below(3), i => [tips[2 * i + 1], tips[2 * i + 2], hub].list())
+  are_left_out = rng.chance(0.5)
+  shore = if are_left_out { [tips[7], tips[0], hub].list() } else { [] }
+  corners = shore + loops.flat_map(part => part)
+  pieces = checked_split(globe, Region(if rng.chance(0.5) { corners } else { corners.reversed() }))
+  expect pieces.size == if are_left_out { 1 } else { loops.size }
 }

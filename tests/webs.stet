@@ -110,7 +110,8 @@ pub fn Web.any_patchwork(self, edit rng: Rng) -> Patchwork {
   Patchwork { region: Region(@written(edit rng, outer.ring), holes), ground }
 }
 
-// Takes in neighbors at random, so long as the ring doesn't touch itself.
+// Takes in neighbors at random, so long as the ring doesn't run along itself. It may touch itself,
+// around a loop of cells that it leaves out.
 fn Web.grown(self, edit rng: Rng, allowed: [Knot], tries: Size) -> Patch {
   first = allowed[rng.below(allowed.size)]
   var patch = Patch { cells: [first], ring: @corners(first) }, area = @area(first)
@@ -122,7 +123,7 @@ fn Web.grown(self, edit rng: Rng, allowed: [Knot], tries: Size) -> Patch {
     corners = @corners(cell)
     detour = begun_at(corners, corners.find(ring[0]) else panic("it has that side"))
     wider = without_spikes(detour + ring[2..])
-    if Set.of(wider).size < wider.size { continue }
+    if sides(wider).any(((from, to)) => sides(wider).has((to, from))) { continue }
     patch = Patch { cells: patch.cells + [cell], ring: wider }
     area += @area(cell)
   }
@@ -146,11 +147,13 @@ fn without_spikes(take ring: List<Knot>) -> List<Knot> {
 }
 
 // Some knots that the ring passes straight through are left out, so that a neighbor shares only
-// part of that leg, or touches it in the middle.
+// part of that leg, or touches it in the middle. A pole that the ring meets twice is kept, since a
+// leg that missed it by a hair would make the ring cross itself.
 fn Web.written(self, edit rng: Rng, knots: [Knot]) -> List<Point> {
   var ring: List<Knot> = begun_at(knots, rng.below(knots.size))
   for i in reverse 0..ring.size {
     (before, after) = (ring[(i + ring.size - 1) % ring.size], ring[(i + 1) % ring.size])
+    if @is_whole and @is_hub(ring[i]) and knots.count(knot => knot == ring[i]) > 1 { continue }
     if @is_straight(before, ring[i], after) and rng.chance(0.5) { _ = ring.remove(i) }
   }
 
