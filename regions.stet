@@ -197,7 +197,7 @@ fn Ellipsoid.pieces(self, region: Region, edit spacing: Spacing) -> List<Region>
   if border.take_inside_out() is some(outline) { inland_holes.push(Hole { number: 0, outline }) }
   for i, corners in region.holes {
     hole = @border(surface, corners, i + 1, edit spacing) else continue
-    var hole_outlines = (copy hole).close()
+    var hole_outlines = (copy hole).close(@shape)
     if borders.reach_both_edges(hole_outlines) {
       border.take_away(hole)
     } else {
@@ -207,7 +207,7 @@ fn Ellipsoid.pieces(self, region: Region, edit spacing: Spacing) -> List<Region>
   }
 
   var outlines = List<Line>()
-  for outline in take border.close() {
+  for outline in take border.close(@shape) {
     if borders.is_inside_out(outline) {
       inland_holes.push(Hole { number: 0, outline })
     } else {

@@ -1,19 +1,15 @@
 // Closes a region's strands into rings along the map's frame.
-//
-// The ground is on a strand's left. So from where one strand ends, the ring follows the frame
-// counterclockwise to where the next begins. Ends and beginnings take turns around the frame, but
-// rounding can swap two that are a hair apart, and the next beginning is then a whole lap away. So
-// they're sorted separately and paired off by rank, and the area says where the pairing starts.
-// By a pole, a hair can be the map's whole width, which the ring then follows backward.
 import math { pi }
 import ./date_line { is_on_date_line }
 import ./lines { Line }
+import ./links { Laps, link, side_of }
 import ./rings { Ring }
+import ./shape { Shape }
 import ./strands { is_along_frame, is_on_frame }
 import ./triangles { Surface }
 import ./values { Point }
 
-// The frame's sides are the bottom, the right, the top and the left. This is where each one ends.
+// Where each of the frame's sides ends.
 const corners = [(-90.0, 180.0), (90.0, 180.0), (90.0, -180.0), (-90.0, -180.0)]
 
 // In degrees. It's 0.00001 mm on the Earth.
@@ -90,34 +86,13 @@ pub fn is_inside_out(outline: Line) -> Bool {
   backward_count > 0 and backward_count == other_steps
 }
 
-fn side_of(point: Point) -> Int {
-  if is_on_date_line(point) {
-    if point.longitude > 0.0 { 1 } else { 3 }
-  } else {
-    if point.latitude < 0.0 { 0 } else { 2 }
-  }
-}
-
 // The degrees of the map's bottom and top that the frame still has after this point.
 fn poles_ahead(point: Point) -> F64 {
   [540.0 - point.longitude, 360.0, 180.0 + point.longitude, 0.0][side_of(point)]
 }
 
-// How far around the frame a strand meets it. Strands that meet it at the same point go by which
-// way they lean, toward their next point inland.
-fn place(point: Point, inland: Point) -> (Int, F64, F64) {
-  side = side_of(point)
-  lean = (inland.latitude - point.latitude) / (point.longitude - inland.longitude)
-  match side {
-    0 => (side, point.longitude, 0.0)
-    1 => (side, point.latitude, lean)
-    2 => (side, -point.longitude, 0.0)
-    else => (side, -point.latitude, lean)
-  }
-}
-
 // The rings around the ground, with the ground on their left. Each ends where it began.
-pub fn Border.close(take self) -> List<Line> {
+pub fn Border.close(take self, shape: Shape) -> List<Line> {
   var closed = List<Line>(), open = List<Line>()
   for strand in take @strands {
     if is_on_frame(strand.first()) { open.push(strand) } else { closed.push(strand) }
@@ -129,7 +104,7 @@ pub fn Border.close(take self) -> List<Line> {
     closed.push(frame)
   }
 
-  links = link(open, @cover)
+  links = link(shape, open, @cover)
   var is_used = List.filled(open.size, false)
   for first in 0..open.size {
     if is_used[first] { continue }
@@ -151,31 +126,8 @@ pub fn Border.close(take self) -> List<Line> {
   closed
 }
 
-// The strand that follows another, and how often the way there passes the bottom left corner.
-data Link { next: Size, laps: Laps }
-
-type Laps = Int where -1 <= it <= 2
-
-fn link(strands: [Line], cover: F64) -> List<Link> {
-  claim result.size == strands.size and result.all(link => link.next < strands.size)
-
-  ends = List.filled_by(strands.size, i => i).sorted_by(i => {
-    place(strands[i].last(), strands[i].points[max(strands[i].points.size - 2, 0)])
-  })
-
-  starts = List.filled_by(strands.size, i => i).sorted_by(i => {
-    place(strands[i].first(), strands[i].points[min(strands[i].points.size - 1, 1)])
-  })
-
-  var links = List.filled(strands.size, Link { next: 0, laps: 0 })
-  for rank, i in ends {
-    next = rank + cover.to_int_clamped(-strands.size, strands.size + 1)
-    links[i] = Link { next: starts[next.floor_mod(starts.size)], laps: next.floor_div(starts.size) }
-  }
-
-  links
-}
-
+// By a pole, a hair can be the map's whole width. So if rounding has put the next strand behind,
+// the frame is followed backward.
 fn follow_frame(edit ring: Line, to: Point, laps: Laps) {
   from = ring.last()
   (first, last) = (side_of(from), side_of(to) + 4 * laps)

@@ -9,10 +9,10 @@ import ./date_line
 import ./interior
 import ./inverse_search
 import ./lines { Line }
-import ./rings { patient_steps }
+import ./rings { degrees_from_north, patient_steps }
 import ./shape { Shape }
 import ./strands { is_along_frame }
-import ./values { Geodesic, Point, Problem }
+import ./values { Point, Problem }
 
 // Rings may touch, most likely at a corner or halfway along a leg. So a hole is tried this far
 // along.
@@ -135,8 +135,6 @@ fn clearance(shape: Shape, from: Point, to: Point, point: Point) -> F64? {
   (start, end) = rings.as_measured((from, to))
   :converged(step) = inverse_search.solve(shape, start, end, patient_steps) else return none
   :converged(aside) = inverse_search.solve(shape, start, point, patient_steps) else return none
-  (degrees_from_north(aside) - degrees_from_north(step))
-    * (aside.distance / shape.equatorial_radius)
+  angle = degrees_from_north(aside.start_bearing) - degrees_from_north(step.start_bearing)
+  angle * (aside.distance / shape.equatorial_radius)
 }
-
-fn degrees_from_north(way: Geodesic) -> F64 { min(way.start_bearing, 360.0 - way.start_bearing) }

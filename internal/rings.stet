@@ -63,6 +63,8 @@ pub fn gap(from: Point, to: Point) -> F64 {
   (to.longitude - edge) - (from.longitude + edge)
 }
 
+pub fn degrees_from_north(bearing: F64) -> F64 { min(bearing, 360.0 - bearing) }
+
 // A repeat isn't counted, and nor is the same corner on the map's other edge.
 pub fn has_three_corners(corners: [Point]) -> Bool {
   var count: Size = 0
