@@ -1,7 +1,7 @@
 import ellipsoid { Ellipsoid, Point, Region }
 import ./helpers { earth }
 import ./pieces { area_fault, checked_split, covers, fills, runs_through }
-import ./regions { extent_of, ring }
+import ./regions { around_date_line, extent_of, ring }
 import ./spaced { checked_spaced_split }
 
 const no_spacing = F64.infinity()
@@ -159,4 +159,25 @@ test "parts that meet on the date line are separate, even if their straight line
   south = [(60.0, 180.0), (61.5, 170.0), (60.5, 170.0)].list()
   north = [(60.0, 180.0), (70.0, 170.0), (60.0, 120.0)].list()
   expect split(Region(rewritten(south + north)), no_spacing).size == 2
+}
+
+test "a piece whose slit runs along a hole's side splits the same way again" {
+  outer = rewritten(around_date_line(20.0, 70.0).map(point => (point.latitude, point.longitude)))
+  hole = rewritten([(90.0, 0.0), (85.0, -20.0), (85.0, -150.0), (85.0, 150.0)])
+  pieces = split(Region(outer, [hole]), no_spacing)
+  expect pieces.size == 1 and square_kilometers(pieces).round() == 69_920_613.0
+
+  again = Ellipsoid.wgs84().split_region(pieces[0], each(no_spacing, 1_000_000.0))
+  expect square_kilometers(again).round() == 69_920_613.0
+  expect times_covered(again, 0.0, 175.0) == 1 and times_covered(again, 0.0, 0.0) == 0
+}
+
+test "a hole may touch a leg where it's cut, whichever way the cut is rounded" {
+  leg = ring([(10.0, 170.0), (20.0, -170.0)])
+  cut = Ellipsoid.wgs84().split_at_date_line(leg)[0][1].latitude + each(0.0, 1e-12, -1e-12)
+  lake = [(cut, 180.0), (5.0, 174.0), (5.0, 177.0)].list()
+  shore = [(10.0, 170.0), (20.0, -170.0), (0.0, -170.0), (0.0, 170.0)].list()
+  crossing = [(cut, 180.0), (5.0, 178.0), (5.0, -178.0)].list()
+  region = Region(rewritten(shore), [ring(crossing + lake)])
+  expect area_fault(earth, region, Ellipsoid.wgs84().split_region(region)) is none
 }
