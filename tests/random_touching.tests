@@ -16,16 +16,20 @@ fn any_spacing(edit rng: Rng, globe: Globe, region: Region) -> F64 {
   extent_of(globe, region).perimeter / (5.0 * 30.0.pow(rng.float()))
 }
 
-// The pieces have to cover the cells of its ground once, cover no others, and add up.
+// The pieces have to cover the cells of its ground once, cover no others, and add up. So do the
+// pieces of those pieces.
 fn check_patchwork(edit rng: Rng, web: Web) {
   (globe, patchwork) = (web.globe, web.any_patchwork(edit rng))
-  spacing = any_spacing(edit rng, globe, patchwork.region)
-  pieces = Ellipsoid(globe.a, globe.b).split_region(patchwork.region, spacing)
-  expect (area_fault(globe, patchwork.region, pieces) else ring_fault(pieces)) is none
-  for cell in web.cells() {
-    middle = web.middle(cell)
-    count = if patchwork.ground.has(cell) { 1 } else { 0 }
-    expect pieces.count(piece => covers(globe, piece, middle)) == count
+  var pieces: List<Region> = [patchwork.region]
+  for _ in 0..2 {
+    spacing = any_spacing(edit rng, globe, patchwork.region)
+    pieces = pieces.flat_map(piece => Ellipsoid(globe.a, globe.b).split_region(piece, spacing))
+    expect (area_fault(globe, patchwork.region, pieces) else ring_fault(pieces)) is none
+    for cell in web.cells() {
+      middle = web.middle(cell)
+      count = if patchwork.ground.has(cell) { 1 } else { 0 }
+      expect pieces.count(piece => covers(globe, piece, middle)) == count
+    }
   }
 }
 
@@ -41,6 +45,13 @@ test "so do rings that touch anywhere from pole to pole" (seed: u32) {
   var rng = random.new(seed)
   globe = any_globe(edit rng)
   check_patchwork(edit rng, whole_web(edit rng, globe))
+}
+
+test "so do rings that touch on the date line" (seed: u32) {
+  var rng = random.new(seed)
+  globe = any_globe(edit rng)
+  hub = Point([0.0, 60.0, -75.0, 178.0 * rng.float() - 89.0][rng.below(4)], 180.0)
+  check_patchwork(edit rng, web_around(edit rng, globe, hub))
 }
 
 // The loops are thin, and their legs differ widely in length, so the map's straight lines often

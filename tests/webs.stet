@@ -96,34 +96,43 @@ data Patch { cells: List<Knot>, ring: List<Knot> }
 
 pub data Patchwork { region: Region, ground: List<Knot> }
 
-// It has under half of the globe.
+// It has under half of the globe. On a whole web, it often has both poles and the whole date line.
 pub fn Web.any_patchwork(self, edit rng: Rng) -> Patchwork {
-  outer = @grown(edit rng, @cells(), rng.below(150))
-  var ground = copy outer.cells, holes = List<List<Point>>()
-  for _ in 0..1 + rng.below(5) {
+  is_framed = @is_whole and rng.chance(0.5)
+  allowed = @cells().filter(cell => not is_framed or @is_by_frame(cell) or rng.chance(0.2))
+  outer = @grown(edit rng, allowed, [], rng.below(if is_framed { 600 } else { 150 }))
+  var ground = copy outer.cells, fences = sides(outer.ring), holes = List<List<Point>>()
+  for _ in 0..rng.below(6) {
     if ground.size < 2 { break }
-    hole = @grown(edit rng, ground, rng.below(10))
+    hole = @grown(edit rng, ground, fences, rng.below([10, 10, 200][rng.below(3)]))
     ground.retain(cell => not hole.cells.has(cell))
+    fences += sides(hole.ring)
     holes.push(@written(edit rng, hole.ring))
   }
 
   Patchwork { region: Region(@written(edit rng, outer.ring), holes), ground }
 }
 
-// Takes in neighbors at random, so long as the ring doesn't run along itself. It may touch itself,
-// around a loop of cells that it leaves out.
-fn Web.grown(self, edit rng: Rng, allowed: [Knot], tries: Size) -> Patch {
-  first = allowed[rng.below(allowed.size)]
+fn Web.is_by_frame(self, cell: Knot) -> Bool {
+  (east, west) = (@point((1, cell.1)), @point((1, (cell.1 + 1) % @points.size)))
+  cell.0 == 0 or cell.0 + 1 == @levels() or east.longitude < west.longitude
+}
+
+// Takes in neighbors at random, but never across a fence. Where the patch comes round to meet
+// itself, its ring touches itself at a knot, or runs along itself as a slit does.
+fn Web.grown(self, edit rng: Rng, allowed: [Knot], fences: [(Knot, Knot)], tries: Size) -> Patch {
+  (first, may_slit) = (allowed[rng.below(allowed.size)], rng.chance(0.5))
   var patch = Patch { cells: [first], ring: @corners(first) }, area = @area(first)
   for _ in 0..tries {
     ring = begun_at(patch.ring, rng.below(patch.ring.size))
     cell = allowed.first_where(cell => sides(@corners(cell)).has((ring[1], ring[0]))) else continue
-    if patch.cells.has(cell) or area + @area(cell) > 6.0 * @globe.a * @globe.b { continue }
+    if patch.cells.has(cell) or fences.has((ring[0], ring[1])) { continue }
+    if area + @area(cell) > 6.0 * @globe.a * @globe.b { continue }
 
     corners = @corners(cell)
     detour = begun_at(corners, corners.find(ring[0]) else panic("it has that side"))
     wider = without_spikes(detour + ring[2..])
-    if sides(wider).any(((from, to)) => sides(wider).has((to, from))) { continue }
+    if not may_slit and sides(wider).any(((from, to)) => sides(wider).has((to, from))) { continue }
     patch = Patch { cells: patch.cells + [cell], ring: wider }
     area += @area(cell)
   }
