@@ -4,11 +4,18 @@
 // counterclockwise to where the next begins. Ends and beginnings take turns around the frame, but
 // rounding can swap two that are a hair apart, and the next beginning is then a whole lap away. So
 // they're paired off by rank, and the area says where the pairing starts.
+//
+// Where several strands meet the frame at one point, a wrong order could close a ring around ground
+// that's left out, and make it a piece. If they set out along the same way, or only rounding parts
+// them, their order can't be told. So their rings are joined into one, which has the right ground
+// whatever the order.
 import ./date_line { is_on_date_line }
+import ./groups { Groups }
 import ./inverse_search
 import ./lines { Line }
 import ./rings { degrees_from_north, patient_steps }
 import ./shape { Shape }
+import ./strands { blur }
 import ./values { Point }
 
 // The strand that follows another, and how often the way there passes the bottom left corner.
@@ -17,7 +24,17 @@ pub data Link { next: Size, laps: Laps }
 pub type Laps = Int where -1 <= it <= 2
 
 // One end of a strand, and its next point inland.
-data Mark { strand: Size, is_end: Bool, point: Point, inland: Point }
+data Mark {
+  strand: Size,
+  point: Point,
+  inland: Point,
+  // The shortest way inland, which is only worked out where strands meet. Its heading grows around
+  // the frame, and its length is in equatorial radii.
+  heading: F64 = 0.0,
+  length: F64 = 0.0,
+  // Whether it could just as well come before the mark that it follows.
+  is_tied: Bool = false,
+}
 
 // The frame's sides are the bottom, the right, the top and the left.
 pub fn side_of(point: Point) -> Int {
@@ -28,58 +45,128 @@ pub fn side_of(point: Point) -> Int {
   }
 }
 
-// How far around the frame a point is.
-fn place(point: Point) -> (Int, F64) {
-  side = side_of(point)
-  (side, [point.longitude, point.latitude, -point.longitude, -point.latitude][side])
+// How far around the frame a mark is.
+fn Mark.place(self) -> (Int, F64) {
+  side = side_of(@point)
+  (side, [@point.longitude, @point.latitude, -@point.longitude, -@point.latitude][side])
 }
 
 // Each strand has to begin and end on the frame. `cover` is its border's.
 pub fn link(shape: Shape, strands: [Line], cover: F64) -> List<Link> {
   claim result.size == strands.size and result.all(link => link.next < strands.size)
 
-  var ends = List<Size>(), starts = List<Size>()
-  for meeting in marks_of(strands).chunks_by(mark => place(mark.point)) {
-    marks = if meeting.size < 3 { meeting } else { meeting.sorted_by(mark => heading(shape, mark)) }
-    for mark in marks {
-      if mark.is_end { ends.push(mark.strand) } else { starts.push(mark.strand) }
+  (heads, tails) = (marks_of(strands, false), marks_of(strands, true))
+  var starts = settled(shape, heads, tails), ends = settled(shape, tails, heads)
+  var joined = Groups(strands.size)
+  for i, each in pair_off(ends, starts, cover) { _ = joined.join(i, each.next) }
+  join_ties(edit ends, edit joined)
+  join_ties(edit starts, edit joined)
+  pair_off(ends, starts, cover)
+}
+
+spec fn are_below(marks: [Mark], count: Int) -> Bool { marks.all(mark => mark.strand < count) }
+
+// The strands' beginnings or their ends, in order around the frame.
+fn marks_of(strands: [Line], at_end: Bool) -> List<Mark> {
+  claim result.size == strands.size and are_below(result, result.size)
+
+  marks = List.filled_by(strands.size, i => {
+    points = strands[i].points
+    last = points.size - 1
+    (at, next) = if at_end { (last, max(last - 1, 0)) } else { (0, min(last, 1)) }
+    Mark { strand: i, point: points[at], inland: points[next] }
+  })
+
+  marks.sorted_by(mark => mark.place())
+}
+
+// Orders the marks that are at about the same point. `others` are those of the opposite kind.
+fn settled(shape: Shape, marks: [Mark], others: [Mark]) -> List<Mark> {
+  proved require are_below(marks, marks.size)
+  claim result.size == marks.size and are_below(result, result.size)
+
+  var done = List<Mark>()
+  for i, mark in marks {
+    invariant done.size <= i and (i < marks.size or done.size == i) and are_below(done, marks.size)
+
+    (side, along) = mark.place()
+    if i + 1 < marks.size and marks[i + 1].place() <= (side, along + blur(shape)) { continue }
+    if done.size == i {
+      done.push(mark)
+    } else {
+      done.append(meeting(shape, marks[done.size..i + 1], others))
     }
   }
 
-  var links = List.filled(strands.size, Link { next: 0, laps: 0 })
-  for rank, i in ends {
-    next = rank + cover.to_int_clamped(-starts.size, starts.size + 1)
-    links[i] = Link { next: starts[next.floor_mod(starts.size)], laps: next.floor_div(starts.size) }
-  }
-
-  links
+  done
 }
 
-// In order around the frame.
-fn marks_of(strands: [Line]) -> List<Mark> {
-  var marks = List<Mark>()
-  for i, strand in strands {
-    last = strand.points.size - 1
-    (second, next_to_last) = (strand.points[min(last, 1)], strand.points[max(last - 1, 0)])
-    marks.push(Mark { strand: i, is_end: false, point: strand.first(), inland: second })
-    marks.push(Mark { strand: i, is_end: true, point: strand.last(), inland: next_to_last })
+fn meeting(shape: Shape, marks: [Mark], others: [Mark]) -> List<Mark> {
+  proved require marks.size > 0
+  claim result.size == marks.size
+  claim every count: Int {
+    if are_below(marks, count) { are_below(result, count) }
   }
 
-  marks.sorted_by(mark => place(mark.point))
+  ((side, from), (_, to)) = (marks[0].place(), marks[marks.size - 1].place())
+  beyond = others[others.partition_point(mark => mark.place() < (side, from - blur(shape)))..]
+  near = beyond[..beyond.partition_point(mark => mark.place() <= (side, to + blur(shape)))]
+  all = by_heading(shape, marks + near)
+  is_sure = List
+    .filled_by(all.size - 1, i => {
+      (all[i + 1].heading - all[i].heading) * min(all[i].length, all[i + 1].length)
+    })
+    .all(gap => gap > blur(shape))
+
+  var ordered = by_heading(shape, marks)
+  for i in 1..ordered.size { ordered[i].is_tied = not is_sure }
+  ordered
 }
 
-// Strands that meet the date line at the same point go by the bearings of their shortest ways,
-// which may be in another order than the map's straight lines. This grows around the frame.
-fn heading(shape: Shape, mark: Mark) -> F64 {
-  if not is_on_date_line(mark.point) { return 0.0 }
+// Shortest ways may set out from a point in another order than the map's straight lines do.
+fn by_heading(shape: Shape, marks: [Mark]) -> List<Mark> {
+  marks.map(mark => mark.aimed(shape)).sorted_by(mark => (mark.place(), mark.heading))
+}
 
-  (start, end) = rings.as_measured((mark.point, mark.inland))
-  :converged(way) = inverse_search.solve(shape, start, end, patient_steps) else return 0.0
-  from_north = if start == mark.point {
+// Strands that meet a pole at the same longitude have no heading to tell them apart.
+fn Mark.aimed(self, shape: Shape) -> Mark {
+  claim result.strand == @strand
+
+  if not is_on_date_line(@point) { return self }
+  (start, end) = rings.as_measured((@point, @inland))
+  :converged(way) = inverse_search.solve(shape, start, end, patient_steps) else return self
+  from_north = if start == @point {
     degrees_from_north(way.start_bearing)
   } else {
     180.0 - degrees_from_north(way.end_bearing)
   }
 
-  if mark.point.longitude > 0.0 { -from_north } else { from_north }
+  heading = if @point.longitude > 0.0 { -from_north } else { from_north }
+  Mark { ..self, heading, length: way.distance / shape.equatorial_radius }
+}
+
+fn pair_off(ends: [Mark], starts: [Mark], cover: F64) -> List<Link> {
+  proved require ends.size == starts.size, are_below(ends, ends.size), are_below(starts, ends.size)
+  claim result.size == ends.size and result.all(link => link.next < ends.size)
+
+  var links = List.filled(ends.size, Link { next: 0, laps: 0 })
+  for rank, end in ends {
+    next = rank + cover.to_int_clamped(-starts.size, starts.size + 1)
+    start = starts[next.floor_mod(starts.size)]
+    links[end.strand] = Link { next: start.strand, laps: next.floor_div(starts.size) }
+  }
+
+  links
+}
+
+// Two strands that are in different rings make one ring of them by trading places.
+fn join_ties(edit marks: [Mark], edit joined: Groups) {
+  proved require joined.parents.size == marks.size, are_below(marks, marks.size)
+  claim joined.parents.size == marks.size and are_below(marks, marks.size)
+
+  for i in 1..marks.size {
+    if marks[i].is_tied and joined.join(marks[i - 1].strand, marks[i].strand) {
+      marks.swap(i - 1, i)
+    }
+  }
 }
