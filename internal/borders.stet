@@ -15,10 +15,6 @@ const corners = [(-90.0, 180.0), (90.0, 180.0), (90.0, -180.0), (-90.0, -180.0)]
 // In degrees. It's 0.00001 mm on the Earth.
 const hair = 1e-13
 
-// Past this latitude, rounding can decide which side of the pole a leg is on. It's 100 m from the
-// pole on the Earth, since a leg that's nearly along the date line is cut far from where it passes.
-const polar_latitude = 89.999
-
 // The degrees by which two legs along the same meridian may differ where they reach a pole.
 const max_meridian_rounding = 1e-6
 
@@ -73,7 +69,7 @@ pub fn is_inside_out(outline: Line) -> Bool {
   for i in 1..outline.points.size {
     (from, to) = (outline.points[i - 1], outline.points[i])
     if not is_on_frame(from) { continue }
-    if not (is_along_frame(from, to) and are_by_one_pole(from, to)) {
+    if not (is_along_frame(from, to) and are_in_one_hemisphere(from, to)) {
       other_steps += 1
     } else if from.latitude > 0.0 {
       north += to.longitude - from.longitude
@@ -127,12 +123,12 @@ pub fn Border.close(take self, shape: Shape) -> List<Line> {
 }
 
 // By a pole, a hair can be the map's whole width. So if rounding has put the next strand behind,
-// the frame is followed backward.
+// the frame is followed backward around that pole.
 fn follow_frame(edit ring: Line, to: Point, laps: Laps) {
   from = ring.last()
   (first, last) = (side_of(from), side_of(to) + 4 * laps)
   for side in first..last { ring.run_to(corner_after(side)) }
-  if are_by_one_pole(from, to) {
+  if are_in_one_hemisphere(from, to) {
     for side in reverse last..first { ring.run_to(corner_after(side)) }
   }
 
@@ -144,10 +140,7 @@ fn corner_after(side: Int) -> Point {
   Point.in_range(latitude, longitude)
 }
 
-fn are_by_one_pole(from: Point, to: Point) -> Bool {
-  min(from.latitude, to.latitude) > polar_latitude
-    or max(from.latitude, to.latitude) < -polar_latitude
-}
+fn are_in_one_hemisphere(from: Point, to: Point) -> Bool { from.latitude * to.latitude > 0.0 }
 
 // A corner that's barely across the date line can have both of its legs cut at the same point. To
 // be kept, it needs a ring with a third.

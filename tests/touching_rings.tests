@@ -1,7 +1,7 @@
 import ellipsoid { Ellipsoid, Point, Region }
 import ./helpers { earth }
 import ./pieces { area_fault, checked_split, covers, fills, runs_through }
-import ./regions { around_date_line, extent_of, ring }
+import ./regions { around_date_line, cap, extent_of, ring }
 import ./spaced { checked_spaced_split }
 
 const no_spacing = F64.infinity()
@@ -180,4 +180,16 @@ test "a hole may touch a leg where it's cut, whichever way the cut is rounded" {
   crossing = [(cut, 180.0), (5.0, 178.0), (5.0, -178.0)].list()
   region = Region(rewritten(shore), [ring(crossing + lake)])
   expect area_fault(earth, region, Ellipsoid.wgs84().split_region(region)) is none
+}
+
+test "a side that's shared over a pole may run along the date line" {
+  (north, hair) = (each(1.0, -1.0), each(0.0, 6e-14, -6e-14))
+  west = [(80.0, 0.0), (80.0, 180.0), (78.0, 170.0), (76.0, -170.0), (80.0, -90.0)].list()
+  east = [(85.0, hair), (85.0, 180.0), (85.0, 90.0)].list()
+  holes = [west, east].map(hole => hole.map(corner => Point(corner.0 * north, corner.1)))
+  region = Region(cap(70.0 * north, 5), holes)
+  pieces = Ellipsoid.wgs84().split_region(region, each(no_spacing, 300_000.0))
+  expect area_fault(earth, region, pieces) is none
+  expect times_covered(pieces, 88.0 * north, 90.0) == 0
+  expect times_covered(pieces, 83.0 * north, 90.0) == 1
 }
