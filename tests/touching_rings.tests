@@ -193,3 +193,23 @@ test "a side that's shared over a pole may run along the date line" {
   expect times_covered(pieces, 88.0 * north, 90.0) == 0
   expect times_covered(pieces, 83.0 * north, 90.0) == 1
 }
+
+// It holds both poles and the whole date line, and its farthest corners north and south are also
+// its farthest east and west.
+fn slanted(latitude: F64, longitude: F64) -> List<(F64, F64)> {
+  half = [
+    (80.0, 170.0),
+    (latitude, 90.0),
+    (latitude, 0.0),
+    (latitude, -90.0),
+    (latitude, -longitude),
+  ]
+  half.list() + half.map(corner => (-corner.0, -corner.1))
+}
+
+test "a ring around both poles gets its slit, even if a hole shares the corners that it starts at" {
+  region = Region(rewritten(slanted(70.0, 160.0)), [ring(slanted(75.0, 165.0))])
+  pieces = Ellipsoid.wgs84().split_region(region, each(no_spacing, 3e6))
+  expect area_fault(earth, region, pieces) is none
+  expect times_covered(pieces, 72.0, 1.0) == 1 and times_covered(pieces, 0.0, 1.0) == 0
+}
