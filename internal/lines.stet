@@ -56,7 +56,7 @@ pub fn Line.turn(edit self) {
 pub fn Line.slit_to<E>(edit self, inner: Line, divide: fn(Point, Point) -> List<Point> fails E)
     fails E {
   slits = [90.0, -90.0].filter_map(pole => @slit_toward(pole, inner))
-  slit = slits.max_by(each => each.mouth.latitude.abs()) else return
+  slit = slits.max_by(each => each.mouth.latitude.abs()) else @slit_beside(inner)
   added = divide(slit.mouth, inner.points[slit.corner])
   var whole = Line(@first())
   for point in @points[..slit.step] { whole.run_to(point) }
@@ -90,6 +90,19 @@ fn Line.slit_toward(self, pole: F64, inner: Line) -> Slit? {
   }
 
   Slit { corner, step, mouth }
+}
+
+// No step need pass north or south of the inner ring's tips, if the rings touch there.
+fn Line.slit_beside(self, inner: Line) -> Slit {
+  tip = inner.first()
+  var step: Size = 0
+  for i, point in @points {
+    if (point.longitude - tip.longitude).abs() < (@points[step].longitude - tip.longitude).abs() {
+      step = i
+    }
+  }
+
+  Slit { corner: 0, step, mouth: @points[step] }
 }
 
 // The points of the line, closed if it isn't yet, and running the given way on the map. A ring with
