@@ -230,6 +230,9 @@ fn Ellipsoid.pieces(self, region: Region, edit spacing: Spacing) -> List<Region>
   for i, hole in take inland_holes {
     if hole.number > 0 and holders[i] is some(n) {
       pieces[n].holes.push(hole.outline.into_ring(false))
+    } else if hole.number == 0 and holders[i] is none {
+      // It only looked inside out, because it crosses itself by rounding.
+      pieces.push(Region(hole.outline.into_ring(true)))
     }
   }
 

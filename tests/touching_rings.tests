@@ -213,3 +213,10 @@ test "a ring around both poles gets its slit, even if a hole shares the corners 
   expect area_fault(earth, region, pieces) is none
   expect times_covered(pieces, 72.0, 1.0) == 1 and times_covered(pieces, 0.0, 1.0) == 0
 }
+
+test "a ring keeps its ground if a tail of no width passes a pole on both sides" {
+  hair = each(1e-13, -1e-13)
+  tail = [(70.0, 7.0), (70.0, hair - 173.0), (65.0, -173.0), (70.0, -hair - 173.0)].list()
+  region = Region(rewritten(tail + [(70.0, 7.0), (60.0, 0.0), (60.0, 14.0)].list()))
+  expect area_fault(earth, region, Ellipsoid.wgs84().split_region(region)) is none
+}
