@@ -11,8 +11,9 @@ import ./regions { extent_of }
 pub type Knot = (Int, Int)
 
 // `points` has each spoke's knots, beginning with the hub. If `is_whole`, the spokes run from pole
-// to pole.
-pub data Web { globe: Globe, points: List<List<Point>>, is_whole: Bool }
+// to pole. If `is_blurred`, their knots are off by a last digit, as worked-out points are, so that
+// legs which go straight over a pole can pass on either side of it.
+pub data Web { globe: Globe, points: List<List<Point>>, is_whole: Bool, is_blurred: Bool = false }
 
 // It's from a few meters to over a radius across.
 pub fn web_around(edit rng: Rng, globe: Globe, hub: Point) -> Web {
@@ -25,8 +26,7 @@ pub fn web_around(edit rng: Rng, globe: Globe, hub: Point) -> Web {
   Web { globe, points, is_whole: false }
 }
 
-// Its spokes are meridians. Their knots may be off by a last digit, as worked-out points are, so
-// that legs which go straight over a pole can pass on either side of it.
+// Its spokes are meridians.
 pub fn whole_web(edit rng: Rng, globe: Globe) -> Web {
   (levels, hair) = (3 + rng.below(3), [0.0, 1e-13][rng.below(2)])
   points = any_directions(edit rng).map(degrees => {
@@ -36,7 +36,7 @@ pub fn whole_web(edit rng: Rng, globe: Globe) -> Web {
     })
   })
 
-  Web { globe, points, is_whole: true }
+  Web { globe, points, is_whole: true, is_blurred: hair > 0.0 }
 }
 
 // In degrees. Each has an opposite, and some are close together.
@@ -102,7 +102,9 @@ pub fn Web.any_patchwork(self, edit rng: Rng) -> Patchwork {
   allowed = @cells().filter(cell => not is_framed or @is_by_frame(cell) or rng.chance(0.2))
   outer = @grown(edit rng, allowed, [], rng.below(if is_framed { 600 } else { 150 }))
   var ground = copy outer.cells, fences = sides(outer.ring), holes = List<List<Point>>()
-  for _ in 0..rng.below(6) {
+
+  // At a pole, a blurred web's rings cross by rounding. Only two rings are sure to come out right.
+  for _ in 0..if @is_blurred { 1 } else { rng.below(6) } {
     if ground.size < 2 { break }
     hole = @grown(edit rng, ground, fences, rng.below([10, 10, 200][rng.below(3)]))
     ground.retain(cell => not hole.cells.has(cell))
@@ -133,6 +135,7 @@ fn Web.grown(self, edit rng: Rng, allowed: [Knot], fences: [(Knot, Knot)], tries
     detour = begun_at(corners, corners.find(ring[0]) else panic("it has that side"))
     wider = without_spikes(detour + ring[2..])
     if not may_slit and sides(wider).any(((from, to)) => sides(wider).has((to, from))) { continue }
+    if @is_blurred and Set.of(wider).size < wider.size { continue }
     patch = Patch { cells: patch.cells + [cell], ring: wider }
     area += @area(cell)
   }
@@ -156,13 +159,11 @@ fn without_spikes(take ring: List<Knot>) -> List<Knot> {
 }
 
 // Some knots that the ring passes straight through are left out, so that a neighbor shares only
-// part of that leg, or touches it in the middle. A pole that the ring meets twice is kept, since a
-// leg that missed it by a hair would make the ring cross itself.
+// part of that leg, or touches it in the middle.
 fn Web.written(self, edit rng: Rng, knots: [Knot]) -> List<Point> {
   var ring: List<Knot> = begun_at(knots, rng.below(knots.size))
   for i in reverse 0..ring.size {
     (before, after) = (ring[(i + ring.size - 1) % ring.size], ring[(i + 1) % ring.size])
-    if @is_whole and @is_hub(ring[i]) and knots.count(knot => knot == ring[i]) > 1 { continue }
     if @is_straight(before, ring[i], after) and rng.chance(0.5) { _ = ring.remove(i) }
   }
 
