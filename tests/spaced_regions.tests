@@ -228,3 +228,12 @@ test "a leg along the map's edge doesn't count against max_points" {
   pieces = Ellipsoid.wgs84().split_region(sliver, 100_000.0)
   expect Ellipsoid.wgs84().split_region(sliver, 100_000.0, points_of(pieces).size) == pieces
 }
+
+test "a refusal for too many points doesn't call the region a route" {
+  _ = Ellipsoid.wgs84().split_region(Region(fiji()), 1e-6) catch problem {
+    expect "{problem}" == "there would be more points than max_points allows"
+    return
+  }
+
+  panic("it wasn't refused")
+}
