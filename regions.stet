@@ -189,20 +189,20 @@ fn Ellipsoid.pieces(self, region: Region, edit spacing: Spacing) -> List<Region>
     every piece in result { is_drawable(piece) }
   }
 
-  surface = Surface(@shape)
-  var border = @border(surface, region.outer, 0, edit spacing) else return []
+  var drawn = @borders(region, edit spacing)
+  if drawn.is_empty() { return [] }
+  var border = drawn.remove(0).1
 
   // A ring around both poles and the whole date line is itself a hole on the map.
   var inland_holes = List<Hole>()
   if border.take_inside_out() is some(outline) { inland_holes.push(Hole { number: 0, outline }) }
-  for i, corners in region.holes {
-    hole = @border(surface, corners, i + 1, edit spacing) else continue
+  for (number, hole) in take drawn {
     var hole_outlines = (copy hole).close(@shape)
     if borders.reach_both_edges(hole_outlines) {
       border.take_away(hole)
     } else {
       for edit outline in hole_outlines { outline.turn() }
-      for outline in take hole_outlines { inland_holes.push(Hole { number: i + 1, outline }) }
+      for outline in take hole_outlines { inland_holes.push(Hole { number, outline }) }
     }
   }
 
@@ -248,6 +248,29 @@ pub spec fn is_closed_ring(ring: [Point]) -> Bool {
   ring.size > 0
     and ring[0] == ring[ring.size - 1]
     and every i in 1..ring.size { lines.is_step(ring[i - 1], ring[i]) }
+}
+
+// The borders of the rings that enclose something, with their numbers. There are none unless the
+// outer ring is the first.
+fn Ellipsoid.borders(self, region: Region, edit spacing: Spacing) -> List<(Size, Border)>
+    fails Problem {
+  // If the rings' legs would add too many points, that's found before any are made.
+  claim if fails :too_many_points {
+    Ellipsoid.points_along never called and Ellipsoid.add_leg never called
+  }
+
+  surface = Surface(@shape)
+  var drawn = List<(Size, Border)>()
+  for number in 0..=region.holes.size {
+    corners = if number == 0 { region.outer[..] } else { region.holes[number - 1][..] }
+    if @border(surface, corners, number, edit spacing) is some(border) {
+      drawn.push((number, border))
+    }
+
+    if drawn.is_empty() { break }
+  }
+
+  drawn
 }
 
 // It's none if the ring encloses nothing.
