@@ -260,42 +260,58 @@ fn Ellipsoid.borders(self, region: Region, edit spacing: Spacing) -> List<(Size,
   }
 
   surface = Surface(@shape)
-  var drawn = List<(Size, Border)>()
+  var plans = List<Plan>(), stuck: (Size, Size)? = none
   for number in 0..=region.holes.size {
     corners = if number == 0 { region.outer[..] } else { region.holes[number - 1][..] }
-    if @border(surface, corners, number, edit spacing) is some(border) {
-      drawn.push((number, border))
+    found = @plan(surface, corners, number, edit spacing) catch :ring_not_converged(ring, leg) {
+      stuck = (ring, leg)
+      break
     }
 
-    if drawn.is_empty() { break }
+    if take found is some(plan) { plans.push(plan) }
+    if plans.is_empty() { break }
   }
 
+  var drawn = List<(Size, Border)>()
+  for plan in take plans {
+    ring_strands =
+      strands.draw(@shape, plan.corners, @divide_ring(plan), plan.number, @max_search_steps)
+    drawn.push((plan.number, Border(surface, plan.ring, ring_strands)))
+  }
+
+  // This has waited, so that the first ring that doesn't converge is the one that's named.
+  if stuck is some((ring, leg)) { fail :ring_not_converged(ring, leg) }
   drawn
 }
 
+// A ring that's been measured, and has had its points counted. It has no `legs` without a spacing.
+data Plan { number: Size, corners: List<Point>, ring: Ring, legs: List<Leg> }
+  where legs.size <= corners.size
+
 // It's none if the ring encloses nothing.
-fn Ellipsoid.border(
+fn Ellipsoid.plan(
   self,
   surface: Surface,
   given: [Point],
   number: Size,
   edit spacing: Spacing,
-) -> Border? fails Problem {
+) -> Plan? fails Problem {
   corners = given.map(date_line.snapped)
   if not rings.has_three_corners(corners) { return none }
   ring = @measure_ring(surface, corners, number)
   if ring.is_empty() { return none }
-  added = @divide_ring(corners, number, edit spacing)
-  Border(surface, ring, strands.draw(@shape, corners, added, number, @max_search_steps))
+  legs = @legs_to_divide(corners, number, edit spacing)
+  Plan { number, corners, ring, legs }
 }
 
-// The points to add to each leg. They're counted first, so that too many take no memory.
-fn Ellipsoid.divide_ring(
+fn Ellipsoid.legs_to_divide(
   self,
   corners: [Point],
   number: Size,
   edit spacing: Spacing,
-) -> List<List<Point>> fails Problem {
+) -> List<Leg> fails Problem {
+  claim if succeeds { result.size <= corners.size }
+
   if not spacing.max_step.is_finite() { return [] }
 
   ends = List.filled_by(corners.size, i => rings.leg(corners, i).1)
@@ -311,12 +327,21 @@ fn Ellipsoid.divide_ring(
     legs.push(leg)
   }
 
-  untraced = @points_along(legs)
+  legs
+}
+
+// The points to add to each leg.
+fn Ellipsoid.divide_ring(self, plan: Plan) -> List<List<Point>> fails Problem {
+  untraced = @points_along(plan.legs)
   var added = List<List<Point>>(), used: Size = 0
-  for i, leg in legs {
+  for i, leg in plan.legs {
     var points = List<Point>()
-    if not @add_leg(leg, untraced, edit used, edit points) { fail :ring_not_converged(number, i) }
-    if strands.is_followed_backward(corners[i], ends[i]) { points.reverse() }
+    if not @add_leg(leg, untraced, edit used, edit points) {
+      fail :ring_not_converged(plan.number, i)
+    }
+
+    (from, to) = rings.leg(plan.corners, i)
+    if strands.is_followed_backward(from, to) { points.reverse() }
     added.push(points)
   }
 

@@ -26,7 +26,7 @@ pub Problem is Shown {
       :bad_distance => "a distance must be finite"
       :bad_spacing => "the spacing must be above 0"
       :different_sizes => "there must be as many ends as starts"
-      :too_many_points => "the route would have more points than max_points allows"
+      :too_many_points => "there would be more points than max_points allows"
       :step_too_long => "a piece would have a step that's longer than the spacing"
       :leg_not_converged(i) => "the leg that starts at index {i} didn't converge"
       :ring_not_converged(ring, i) => {

@@ -261,4 +261,7 @@ test "a leg that doesn't converge is named, with its ring" {
   // Finding a cut takes steps too, and a ring with two corners isn't needed.
   expect hurried.split_region(Region(horseshoe()[1..].list())) fails :ring_not_converged(0, 1)
   expect hurried.split_region(Region(parcel(), [hard_ring()[1..].list()])).size == 1
+
+  // The first ring that fails is named, even if it only fails at a cut.
+  expect hurried.split_region(Region(horseshoe(), [hard_ring()])) fails :ring_not_converged(0, _)
 }
