@@ -35,3 +35,10 @@ test "strands that meet the frame at the same point don't cross there" {
   inner: List<(F64, F64)> = [(0.0, 180.0), (-1.0, 175.0), (1.0, 175.0), (0.0, 180.0)]
   expect closed(0.0, [outer, inner]) == "0,180 9,170 -9,170 0,180 -1,175 1,175 0,180"
 }
+
+test "a slit stays with the ring that it meets, even if it sets out across that ring" {
+  outer: List<(F64, F64)> = [(0.0, 180.0), (9.0, 170.0), (-9.0, 170.0), (-9.0, 180.0)]
+  slit: List<(F64, F64)> = [(0.0, 180.0), (20.0, 175.0), (0.0, 172.0)]
+  inner: List<(F64, F64)> = [(-1.0, 171.0), (1.0, 171.0)]
+  expect not closed(0.0, [outer, slit + inner + slit.reversed()]).contains("|")
+}

@@ -11,7 +11,7 @@ import ./inverse_search
 import ./lines { Line }
 import ./rings { degrees_from_north, patient_steps }
 import ./shape { Shape }
-import ./strands { is_along_frame }
+import ./strands { blur, is_along_frame }
 import ./values { Point, Problem }
 
 // Rings may touch, most likely at a corner or halfway along a leg. So a hole is tried this far
@@ -116,7 +116,7 @@ fn point_on(shape: Shape, ring: [Point]) -> Point? {
   :converged(way) = inverse_search.solve(shape, start, end, patient_steps) else return none
   point = try date_line.point_along(shape, start, way, probe_fraction, patient_steps)
   width = min(rings.gap(start, point).abs(), rings.gap(point, end).abs())
-  if width < interior.safe_depth(shape) { none } else { point }
+  if width < blur(shape) { none } else { point }
 }
 
 // Roughly the degrees by which a step misses a point. They're positive if it passes to the north.

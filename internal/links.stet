@@ -28,6 +28,7 @@ data Mark {
   strand: Size,
   point: Point,
   inland: Point,
+  is_slit: Bool,
   // The shortest way inland, which is only worked out where strands meet. Its heading grows around
   // the frame, and its length is in equatorial radii.
   heading: F64 = 0.0,
@@ -55,8 +56,8 @@ fn Mark.place(self) -> (Int, F64) {
 pub fn link(shape: Shape, strands: [Line], cover: F64) -> List<Link> {
   claim result.size == strands.size and result.all(link => link.next < strands.size)
 
-  (heads, tails) = (marks_of(strands, false), marks_of(strands, true))
-  var starts = settled(shape, heads, tails), ends = settled(shape, tails, heads)
+  var starts = settled(shape, marks_of(shape, strands, false))
+  var ends = settled(shape, marks_of(shape, strands, true))
   var joined = Groups(strands.size)
   for i, each in pair_off(ends, starts, cover) { _ = joined.join(i, each.next) }
   join_ties(edit ends, edit joined)
@@ -67,21 +68,29 @@ pub fn link(shape: Shape, strands: [Line], cover: F64) -> List<Link> {
 spec fn are_below(marks: [Mark], count: Int) -> Bool { marks.all(mark => mark.strand < count) }
 
 // The strands' beginnings or their ends, in order around the frame.
-fn marks_of(strands: [Line], at_end: Bool) -> List<Mark> {
+fn marks_of(shape: Shape, strands: [Line], at_end: Bool) -> List<Mark> {
   claim result.size == strands.size and are_below(result, result.size)
 
   marks = List.filled_by(strands.size, i => {
     points = strands[i].points
     last = points.size - 1
     (at, next) = if at_end { (last, max(last - 1, 0)) } else { (0, min(last, 1)) }
-    Mark { strand: i, point: points[at], inland: points[next] }
+    Mark { strand: i, point: points[at], inland: points[next], is_slit: is_slit(shape, strands[i]) }
   })
 
   marks.sorted_by(mark => mark.place())
 }
 
-// Orders the marks that are at about the same point. `others` are those of the opposite kind.
-fn settled(shape: Shape, marks: [Mark], others: [Mark]) -> List<Mark> {
+// Whether a strand comes back along its first step. A slit may cross other strands, since it has no
+// width, so its heading doesn't say where it belongs.
+fn is_slit(shape: Shape, strand: Line) -> Bool {
+  [first, second, .., next_to_last, last] = strand.points else return false
+  north = second.latitude - next_to_last.latitude
+  first == last and north.hypot(second.longitude - next_to_last.longitude) <= blur(shape)
+}
+
+// Orders the marks that are at about the same point.
+fn settled(shape: Shape, marks: [Mark]) -> List<Mark> {
   proved require are_below(marks, marks.size)
   claim result.size == marks.size and are_below(result, result.size)
 
@@ -94,38 +103,30 @@ fn settled(shape: Shape, marks: [Mark], others: [Mark]) -> List<Mark> {
     if done.size == i {
       done.push(mark)
     } else {
-      done.append(meeting(shape, marks[done.size..i + 1], others))
+      done.append(meeting(shape, marks[done.size..i + 1]))
     }
   }
 
   done
 }
 
-fn meeting(shape: Shape, marks: [Mark], others: [Mark]) -> List<Mark> {
-  proved require marks.size > 0
+// Shortest ways may set out from a point in another order than the map's straight lines do.
+fn meeting(shape: Shape, marks: [Mark]) -> List<Mark> {
   claim result.size == marks.size
   claim every count: Int {
     if are_below(marks, count) { are_below(result, count) }
   }
 
-  ((side, from), (_, to)) = (marks[0].place(), marks[marks.size - 1].place())
-  beyond = others[others.partition_point(mark => mark.place() < (side, from - blur(shape)))..]
-  near = beyond[..beyond.partition_point(mark => mark.place() <= (side, to + blur(shape)))]
-  all = by_heading(shape, marks + near)
-  is_sure = List
-    .filled_by(all.size - 1, i => {
-      (all[i + 1].heading - all[i].heading) * min(all[i].length, all[i + 1].length)
-    })
-    .all(gap => gap > blur(shape))
+  var ordered = marks.map(mark => mark.aimed(shape)).sorted_by(mark => (mark.place(), mark.heading))
+  var is_sure = not ordered.any(mark => mark.is_slit)
+  for i in 1..ordered.size {
+    (before, after) = (ordered[i - 1], ordered[i])
+    gap = (after.heading - before.heading) * min(before.length, after.length)
+    if gap <= blur(shape) { is_sure = false }
+  }
 
-  var ordered = by_heading(shape, marks)
   for i in 1..ordered.size { ordered[i].is_tied = not is_sure }
   ordered
-}
-
-// Shortest ways may set out from a point in another order than the map's straight lines do.
-fn by_heading(shape: Shape, marks: [Mark]) -> List<Mark> {
-  marks.map(mark => mark.aimed(shape)).sorted_by(mark => (mark.place(), mark.heading))
 }
 
 // Strands that meet a pole at the same longitude have no heading to tell them apart.

@@ -220,3 +220,17 @@ test "a ring keeps its ground if a tail of no width passes a pole on both sides"
   region = Region(rewritten(tail + [(70.0, 7.0), (60.0, 0.0), (60.0, 14.0)].list()))
   expect area_fault(earth, region, Ellipsoid.wgs84().split_region(region)) is none
 }
+
+test "parts that meet on the date line stay separate if a hole shares a side that ends there" {
+  outer = ring([
+    (0.0, 170.0),
+    (0.0, -170.0),
+    (10.0, -170.0),
+    (10.0, 170.0),
+    (6.0, 170.0),
+    (5.0, 180.0),
+    (4.0, 170.0),
+  ])
+  hole = ring([(5.0, 180.0), (6.0, 170.0), (8.0, 175.0), (8.0, -175.0)])
+  expect split(Region(outer, [hole]), no_spacing).size == 3
+}
