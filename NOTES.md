@@ -1,9 +1,7 @@
 # Notes
 
 ## Open questions
-1. **Should a split with a spacing have a limit on its points?** The ticket gives none, but a tiny spacing would use up the caller's memory, against rule 9. So it has a route's `max_points`, with the same default.
-2. **Where a route and a ring take different ways, which gets the points?** The ticket asks for a route's points, but those would move the cuts and break rule 10. So they go on the ring's way. That's the northern one where two tie, and a more precise one on a leg of more than 2 equatorial radii.
-3. **Should a split be refused where it would break rule 13?** That can happen if rings cross or a hole isn't inside, or on a globe where a float's rounding exceeds the millimeter. Elsewhere, nothing is refused for rounding. But rule 13 holds whenever there are pieces, so the split fails with `step_too_long`.
+1. **Should a split take a leg that misses a pole by rounding to go over it,** as it does a corner by the date line? That would mend the rare wrong ground that README.md describes at a pole. But it would change the pieces of every such leg, so the leg is left as it's given.
 
 ## Rules that must always hold
 1. A distance is within a millimeter of the plain version's, and it's the length of the shortest way, even between nearly opposite points.
@@ -15,10 +13,11 @@
 7. A coordinate or a radius that makes no sense is refused, and never turns into a number.
 8. No call panics or loops forever.
 9. Unless I raise the limit myself, adding points never gives me more than 50,000,000 of them. Whatever the spacing, I get a route, pieces or a refusal that I can catch.
-10. Splitting a region neither loses nor gains ground: the pieces' areas add up to the region's, to within a strip of a millimeter along their perimeters.
+10. Splitting a region neither loses nor gains ground. If no rings cross and the holes are inside, the pieces cover its ground once and no other, and their areas add up to the region's, to within a strip of a millimeter along their perimeters. That holds where rings touch or share a side, with any spacing or none.
 11. Every ring of every piece is closed, and never jumps across the map.
 12. A region with a leg that never converges gets no area or perimeter.
 13. Whenever I give a spacing and get pieces, no step is more than a millimeter longer than it, except along the map's edge, top or bottom.
+14. Splitting a piece again keeps its ground and its area.
 
 ## Other rules
 - Lengths are in meters, and angles are in degrees.
@@ -42,15 +41,17 @@
 - A leg from pole to pole follows the meridian that's halfway between its corners' longitudes, as for a pair. So corners at a pole are only repeats if their longitudes are the same too.
 - A region's leg converges if `measure` finds its way. Making a long leg's way precise, and finding the piece that holds a hole, don't count against `max_search_steps`.
 - A split needs every leg of every ring that has three corners or more, to tell which side is the smaller. It needs no hole's if the outer ring encloses nothing. Its failure counts the outer ring as 0 and the holes from 1, and names a leg by the index of its first corner, with or without a spacing.
-- A piece leaves out repeated corners, and any on the date line or at a pole that only lie along the map's edge. Parts that only meet at a point on that edge are separate pieces.
+- A piece leaves out repeated corners, and any on the date line or at a pole that only lie along the map's edge. Parts that only meet at a point on that edge are separate pieces. They may be one piece if a ring doubles back on itself there, or if their legs cross or come within a millimeter of each other without meeting exactly.
+- A loop that a ring leaves out stays part of its piece's outline, and doesn't become a hole.
 - A region that holds both poles and the whole date line is joined to its piece's outline by a slit of no width, so the point at the slit appears twice. As a hole in the whole map, it would measure 0.
 - A hole that runs along the date line, or touches a pole, without crossing the line stays a hole.
-- A corner that's only a hair across the date line is still kept, and so gets a tiny piece.
+- A corner that's just over 1e-12 degrees across the date line gets a tiny piece. That limit is in longitude, whatever the latitude.
+- A ring that's left inside out by crossing another at a pole, by rounding, is joined to its piece by a slit.
 - A region isn't refused where only rounding exceeds the strip, as at a leg between nearly opposite points. Its pieces' areas may then not add up.
-- With a spacing, each leg of each ring is divided from corner to corner as a route's is, and then cut where it would be without one. What runs along the map's edge, top or bottom gets no points.
+- With a spacing, each leg of each ring is divided from corner to corner as a route's is, but along the ring's own way, and then cut where it would be without one. What runs along the map's edge, top or bottom gets no points.
 - A spacing that isn't above 0 is refused, even if the region encloses nothing. An infinite one is the same as none, and `max_points` doesn't apply to it.
 - An added point that's within 0.1 mm of a cut or a pole may be left out. One that rounding puts on or across the map's edge is moved just inside it.
 - A slit is divided too, with the same points there and back, and may begin at an added point. Placing its points doesn't count against `max_search_steps`.
-- A split's `max_points` counts all the points of all the pieces, with their closing repeats. It's also refused if its legs alone would add more than that, where a leg over a pole counts in full even if part of it runs along the map's edge.
+- A split's `max_points` counts all the points of all the pieces, with their closing repeats. It's also refused if its legs alone would add more than that, where a leg over a pole counts in full even if part of it runs along the map's edge. That refusal comes before any failure to place a point or a cut.
 - Whether a piece's ring runs counterclockwise goes by the map's straight lines between all its points, added ones too. Which piece holds a hole goes by the shortest ways.
 - An area or a perimeter that's too large for a float is infinity. For an area, that takes a radius over 1e153 m.

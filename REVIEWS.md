@@ -39,7 +39,7 @@ All of it went through a built caller. Points are (latitude, longitude), on WGS 
 - Antarctica as it's published, in 18 roundings and with longitudes from 0 to 360, holes that share a side with the outer ring, hemispheres, lunes, and both sides of `max_points`.
 - The time for 1.3 million added points: 0.08 s on the Earth, and 6 s on Saturn.
 
-### Bugs, not yet fixed
+### Bugs, both since fixed
 1. **`split_region` can drop a hole that shares a side with the outer ring, with no warning.** That's a lake or a parcel on a region's border.
    - Input: the ring (0, 170), (0, -170), (-10, -170), (-10, 170), with the hole (0, 172), (0, 175), (-3, 174). The hole is inside, and no rings cross.
    - Right answer: the piece at longitude 170 leaves out the hole's ground, and the pieces add up to the 2,418,832 km² that `measure_regions` gives (rule 10).
@@ -51,6 +51,7 @@ All of it went through a built caller. Points are (latitude, longitude), on WGS 
    - What it did: two pieces that add up to 70,430,293 km². Both fill (0, 0), which is far outside the region. With the first ring reversed, both splits are right.
 
 ### For the owner to decide
+The owner has since settled both, and README.md has the rules.
 1. **Should a ring that crosses itself only by rounding still split properly?** README.md allows any answer if rings cross, but a longitude that's a hair over 180 is easy to get from a conversion, and hard to see. Take Antarctica as (-84.71338, -180), (-70, -90), (-70, 0), (-70, 90), (-84.71338, 180.00000000000014), (-90, 180.00000000000014), (-90, -180), whose two sides overlap by less than 2 nanometers.
    - Without a spacing, its piece is closed straight across the map at latitude -84.71, so a map leaves the 1.1 million km² south of that empty. There's no warning, and the piece's measured area is still right, so checking the sum doesn't show it.
    - With a spacing of 100,000, it fails with `step_too_long`. With exactly 180, it's right either way.
@@ -68,8 +69,7 @@ All of it went through a new project that adds the package. Points are (latitude
 - 6,000 mixed calls in five builds: plain, development, without AVX-512, JavaScript and Wasm. The answers were the same to the last bit. `stet prove deps` passes in the new project.
 - 500,000 crossings of the date line in one ring (1 to 3 s, or 7 s on Saturn), 100,000 notches (0.5 s), and the peak memory of splits near `max_points`.
 
-### Bugs, not yet fixed
-The last review's two are still open as well.
+### Bugs, all since fixed
 1. **A ring that touches itself on the date line can have the ground that it leaves out returned as a piece, with no warning.** Some formats and tools write a lake that touches the shore in this way, as a loop in the outer ring. It's rare: in the cases seen, the loop lay between a neighboring leg's shortest way and the map's straight line for that leg.
    - Input: split the ring (50, 120), (50, 180), (60, 180), (60.5, 170), (61.5, 170), (60, 180), (60, 120). It doesn't cross itself, since its northern leg passes longitude 170 at latitude 61.99.
    - Right answer: pieces that leave out the loop, and add up to the 3,820,833 km² that `measure_regions` gives (rule 10).

@@ -62,8 +62,8 @@ pub fn reach_both_edges(outlines: [Line]) -> Bool {
   })
 }
 
-// Whether an outline only meets the frame to follow it backward, once at a pole or once at each. It
-// crossed another ring there by rounding, and is around ground that's left out.
+// Whether an outline only meets the frame to follow it backward, once at a pole or once at each. If
+// it crossed another ring there by rounding, it's around ground that's left out.
 pub fn is_inside_out(outline: Line) -> Bool {
   var north = 0.0, south = 0.0, other_steps: Size = 0
   for i in 1..outline.points.size {

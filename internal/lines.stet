@@ -92,7 +92,8 @@ fn Line.slit_toward(self, pole: F64, inner: Line) -> Slit? {
   Slit { corner, step, mouth }
 }
 
-// No step need pass north or south of the inner ring's tips, if the rings touch there.
+// If the rings touch at the inner one's tips, there may be no step beyond them. The slit
+// then goes to the point that's nearest in longitude.
 fn Line.slit_beside(self, inner: Line) -> Slit {
   tip = inner.first()
   var step: Size = 0
