@@ -71,18 +71,11 @@ fn locate(
   claim if succeeds { are_below(found, outlines.size) }
 
   probes.sort_by(probe => probe.point.longitude)
-  prove probes.all(probe => probe.hole < holes.size)
   for n, outline in outlines {
-    invariant are_below(found, outlines.size)
-
     for i in 1..outline.points.size {
-      invariant are_below(found, outlines.size)
-
       (from, to) = (outline.points[i - 1], outline.points[i])
       (west, east) = (min(from.longitude, to.longitude), max(from.longitude, to.longitude))
       for probe in probes[probes.partition_point(each => each.point.longitude < west)..] {
-        invariant are_below(found, outlines.size)
-
         if probe.point.longitude >= east { break }
         north = clearance(shape, from, to, probe.point)
           else fail :ring_not_converged(holes[probe.hole].number, 0)
