@@ -28,6 +28,10 @@ test "a point on the line joins its own piece's edge, however it's written" {
   expect split([-170.0, line, -line, 170.0]) == "-170 -180 -180 | 180 170"
 }
 
+test "a route's point that's a last digit across the line is taken as it's given" {
+  expect split([170.0, 180.00000000000006]) == "170 180 | -180 -179.99999999999994"
+}
+
 test "a leg that runs straight over a pole isn't cut" {
   expect split([90.0, -90.0]) == "90 -90"
   expect split([0.0, 180.0]) == "0 180"

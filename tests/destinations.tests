@@ -47,6 +47,16 @@ test "a thousand laps of the equator" {
   expect apart(earth.position(end.point), earth.position(Point(0.0, 90.0))) <= millimeter
 }
 
+test "a trip is placed up to 5,000 laps, forward or backward, and no farther" {
+  sphere = Globe { a: 6_371_000.0, b: 6_371_000.0 }
+  (start, forward) = (Point(0.0, 0.0), each(1.0, -1.0))
+  lap = forward * sphere.a * 360.0.to_radians()
+  end = arrival(sphere, Trip(start, 90.0, 4999.25 * lap))
+  expect sphere.chord(end.point, Point(0.0, 90.0 * forward)) <= millimeter
+  expect Ellipsoid(sphere.a, sphere.b).destinations([Trip(start, 90.0, 5000.25 * lap)])
+    == [:not_converged]
+}
+
 test "a trip that's too long to place gets no made-up destination" {
   globe = Ellipsoid(6_371_000.0, each(6_371_000.0, 6_350_000.0, 1.0))
   trip = Trip(Point(10.0, 20.0), 30.0, each(1e12, -1e300, F64.max_value()))

@@ -57,7 +57,12 @@ test "any finite angle is brought into range as the library's remainder has it" 
 }
 
 test "a problem can be shown to a person" {
+  expect "{Problem.bad_radii}" == "the radii must have 0 < polar <= equatorial <= 1e307"
   expect "{Problem.bad_latitude}" == "a latitude must be from -90 to 90 degrees"
+  expect "{Problem.bad_longitude}" == "a longitude must be finite"
+  expect "{Problem.bad_bearing}" == "a bearing must be finite"
+  expect "{Problem.bad_distance}" == "a distance must be finite"
+  expect "{Problem.bad_spacing}" == "the spacing must be above 0"
   expect "{Problem.leg_not_converged(3)}" == "the leg that starts at index 3 didn't converge"
   expect "{Problem.ring_not_converged(0, 3)}"
     == "in the outer ring, the leg that starts at index 3 didn't converge"

@@ -25,6 +25,17 @@ test "along the equator and a meridian" {
   expect south.start_bearing == 180.0 and south.end_bearing == 180.0
 }
 
+test "a way from or to a pole has its bearing there read on the pole's own meridian" {
+  (pole, equator) = (Point(each(90.0, -90.0), 30.0), Point(0.0, 120.0))
+  (away, toward) = if pole.latitude > 0.0 { (180.0, 0.0) } else { (0.0, 180.0) }
+  (start, end, start_bearing, end_bearing) =
+    each((pole, equator, 90.0, away), (equator, pole, toward, 270.0))
+  way = measured(earth, start, end)
+  expect way.distance.to_fixed(3) == "10001965.729"
+  expect degrees_apart(way.start_bearing, start_bearing) <= 1e-12
+  expect degrees_apart(way.end_bearing, end_bearing) <= 1e-12
+}
+
 test "a place is no distance from itself, however it's written" {
   (start, end) = each(
     (Point(51.5, -0.1), Point(51.5, -0.1)),

@@ -215,6 +215,12 @@ test "a tiny spacing is refused before it takes the memory" {
     .split_region(Region(fiji()), each(0.03, 1e-6, 5e-324)) fails :too_many_points
 }
 
+test "too many points are refused before a cut that doesn't converge is found" {
+  hurried = Ellipsoid(earth.a, earth.b, max_search_steps: 0)
+  expect hurried.split_region(Region(fiji()), 100_000.0) fails :ring_not_converged(0, 0)
+  expect hurried.split_region(Region(fiji()), 0.000_001) fails :too_many_points
+}
+
 test "max_points counts every point of every piece, and only applies with a spacing" {
   (globe, region) = (Ellipsoid.wgs84(), Region(fiji(), fiji_holes()))
   expect points_of(globe.split_region(region, 100_000.0, max_points: 49)).size == 49

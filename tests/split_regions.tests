@@ -142,6 +142,12 @@ test "a corner that's more than 1e-12 degrees across the date line is kept" {
   expect split([Point(-1.0, 170.0), tip, Point(6.0, 170.0)]).size == 2
 }
 
+test "a corner that's a last digit across the date line is moved onto it" {
+  pieces = split(ring([(0.0, 170.0), (0.0, 180.00000000000006), (10.0, 170.0)]))
+  expect pieces.size == 1
+  expect runs_through(pieces[0].outer, [(0.0, 170.0), (0.0, 180.0), (10.0, 170.0)])
+}
+
 test "a ring around a pole is closed along the bottom, and splits the same way again" {
   cut = -75.57008148
   published =
@@ -264,4 +270,11 @@ test "a leg that doesn't converge is named, with its ring" {
 
   // The first ring that fails is named, even if it only fails at a cut.
   expect hurried.split_region(Region(horseshoe(), [hard_ring()])) fails :ring_not_converged(0, _)
+}
+
+test "a split needs no hole's legs if the outer ring encloses nothing, but measuring does" {
+  hurried = Ellipsoid(earth.a, earth.b, max_search_steps: 0)
+  region = Region(ring([(0.0, 0.0), (0.0, 1.0)]), [hard_ring()])
+  expect hurried.split_region(region).is_empty()
+  expect hurried.measure_regions([region]) == [:not_converged]
 }

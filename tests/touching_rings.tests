@@ -100,6 +100,21 @@ test "a hole whose widest side grazes a pole can share it with sides that reach 
   expect area_fault(earth, region, Ellipsoid.wgs84().split_region(region)) is none
 }
 
+test "holes that meet at a pole are all left out, whether they stay holes or become notches" {
+  outer = ring([(60.0, 0.0), (60.0, 90.0), (60.0, 180.0), (60.0, -90.0)])
+  holes = [(10.0, 50.0), (50.0, 100.0), (150.0, -150.0)].map(((west, east)) => {
+    ring([(90.0, 0.0), (80.0, west), (80.0, east)])
+  })
+
+  pieces = split(Region(outer, holes), each(no_spacing, 200_000.0))
+  expect pieces.size == 1 and pieces[0].holes.size == 2
+  expect square_kilometers(pieces).round() == 22_022_437.0
+  for longitude in [120.0, -60.0] { expect times_covered(pieces, 85.0, longitude) == 1 }
+  for longitude in [30.0, 70.0, 170.0, -170.0] {
+    expect times_covered(pieces, 85.0, longitude) == 0
+  }
+}
+
 fn antarctica(west: F64, east: F64) -> List<(F64, F64)> {
   coast = [(-84.71338, west), (-70.0, -90.0), (-70.0, 0.0), (-70.0, 90.0), (-84.71338, east)]
   coast.list() + [(-90.0, east), (-90.0, west)].list()
