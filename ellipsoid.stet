@@ -12,14 +12,14 @@ part routes, regions, proofs/split
 import masks
 import ./internal/borders { Border }
 import ./internal/date_line { edge_beside, is_on_date_line, on_side_of }
-import ./internal/direct_lanes
+import ./internal/direct_patient
 import ./internal/direct_quick
 import ./internal/direct_search
 import ./internal/holes { Hole }
-import ./internal/inverse_lanes
+import ./internal/inverse_patient
 import ./internal/inverse_quick
 import ./internal/inverse_search
-import ./internal/lanes { gathered, lane_count, width }
+import ./internal/lanes { gathered, patient_width, quick_width }
 import ./internal/lines { Line }
 import ./internal/rings { Ring }
 import ./internal/shape { Shape }
@@ -85,14 +85,14 @@ pub fn Ellipsoid.measure(self, starts: [Point], ends: [Point]) -> List<Solution<
   var solutions = List<Solution<Geodesic>>(), unsettled = List<Size>()
   var block = inverse_quick.Block()
   solutions.reserve_exact(starts.size)
-  for first in 0..starts.size by width {
+  for first in 0..starts.size by quick_width {
     invariant solutions.size == min(first, starts.size) and unsettled.all(i => i < solutions.size)
     invariant solutions.size < starts.size or unsettled.is_empty()
     invariant every i in 0..solutions.size {
       @is_measured(starts[i], ends[i], solutions[i]) or unsettled.has(i)
     }
 
-    end = min(first + width, starts.size)
+    end = min(first + quick_width, starts.size)
     block.measure(@shape, starts[first..end], ends[first..end], edit solutions, edit unsettled)
     if unsettled.size >= max_unsettled or end == starts.size {
       @measure_patiently(starts, ends, unsettled, edit solutions)
@@ -114,7 +114,7 @@ spec fn Ellipsoid.is_measured(
   identical(@searched_way(start, end), solution)
     or (solution is :converged(way)
       and (inverse_quick.settles_on(@shape, start, end, way)
-        or inverse_lanes.settles_on(@shape, start, end, way)))
+        or inverse_patient.settles_on(@shape, start, end, way)))
 }
 
 // Only claims call this. It's optional because to a proof, a call that doesn't return gives none.
@@ -140,7 +140,7 @@ fn Ellipsoid.measure_patiently(
     }
   }
 
-  for first in 0..indexes.size by lane_count {
+  for first in 0..indexes.size by patient_width {
     invariant every i in 0..solutions.size {
       if indexes[..min(first, indexes.size)].has(i) {
         @is_measured(starts[i], ends[i], solutions[i])
@@ -149,8 +149,8 @@ fn Ellipsoid.measure_patiently(
       }
     }
 
-    group = indexes[first..min(first + lane_count, indexes.size)]
-    block = inverse_lanes.solve(@shape, gathered(starts, group), gathered(ends, group))
+    group = indexes[first..min(first + patient_width, indexes.size)]
+    block = inverse_patient.solve(@shape, gathered(starts, group), gathered(ends, group))
     for k, i in group {
       invariant every j in 0..solutions.size {
         if indexes[..first + k].has(j) {
@@ -176,14 +176,14 @@ pub fn Ellipsoid.destinations(self, trips: [Trip]) -> List<Solution<Arrival>> {
 
   var solutions = List<Solution<Arrival>>(), unsettled = List<Size>(), block = direct_quick.Block()
   solutions.reserve_exact(trips.size)
-  for first in 0..trips.size by width {
+  for first in 0..trips.size by quick_width {
     invariant solutions.size == min(first, trips.size) and unsettled.all(i => i < solutions.size)
     invariant solutions.size < trips.size or unsettled.is_empty()
     invariant every i in 0..solutions.size {
       @is_followed(trips[i], solutions[i]) or unsettled.has(i)
     }
 
-    end = min(first + width, trips.size)
+    end = min(first + quick_width, trips.size)
     block.follow(@shape, trips[first..end], edit solutions, edit unsettled)
     if unsettled.size >= max_unsettled or end == trips.size {
       @follow_patiently(trips, unsettled, edit solutions)
@@ -199,7 +199,7 @@ spec fn Ellipsoid.is_followed(self, trip: Trip, solution: Solution<Arrival>) -> 
   identical(@searched_trip(trip), solution)
     or (solution is :converged(arrival)
       and (direct_quick.settles_on(@shape, trip, arrival)
-        or direct_lanes.settles_on(@shape, trip, @max_patient_arc(), arrival)))
+        or direct_patient.settles_on(@shape, trip, @max_patient_arc(), arrival)))
 }
 
 fn Ellipsoid.searched_trip(self, trip: Trip) -> Solution<Arrival>? {
@@ -225,9 +225,9 @@ fn Ellipsoid.follow_patiently(
     }
   }
 
-  for first in 0..indexes.size by lane_count {
-    group = indexes[first..min(first + lane_count, indexes.size)]
-    block = direct_lanes.solve(@shape, gathered(trips, group), @max_patient_arc())
+  for first in 0..indexes.size by patient_width {
+    group = indexes[first..min(first + patient_width, indexes.size)]
+    block = direct_patient.solve(@shape, gathered(trips, group), @max_patient_arc())
     for k, i in group {
       invariant every j in 0..solutions.size {
         if indexes[..first + k].has(j) {

@@ -4,7 +4,7 @@ import ./direct_search
 import ./integrals
 import ./inverse_quick
 import ./inverse_search
-import ./lanes { width }
+import ./lanes { quick_width }
 import ./quick_trig { eastward_angle, half_turn_angle, half_turn_degrees }
 import ./series { Arc }
 import ./shape { Shape }
@@ -63,7 +63,7 @@ pub fn on_side_of(point: Point, neighbor: Point) -> Point {
 // round counts as a step. It returns none for a leg that it can't be trusted with.
 fn iterate(shape: Shape, start: Point, end: Point, max_steps: Size) -> F64? {
   var block = inverse_quick.Block()
-  block.solve(shape, [start; width], [end; width])
+  block.solve(shape, [start; quick_width], [end; quick_width])
   way = try block.settled_way(0)
   max_arc = min(shape.series.max_quick_arc / 2.0, max_radians)
   if not (way.distance < max_arc * shape.polar_radius) { return none }

@@ -5,7 +5,8 @@
 // takes Newton's step. Each trip is mirrored so that it sets out eastward.
 import math { pi }
 import ./lanes {
-  Mask, Remembered, WideAngles, WideArcs, WideLane, WideRow, mask_of, padded, wide_zeros, width,
+  Mask, Remembered, WideAngles, WideArcs, WideLane, WideRow, mask_of, padded, wide_zeros,
+  quick_width,
 }
 import ./quick_trig {
   any_angle, any_degrees, compass_bearing, eastward_angle, half_turn_degrees, inverse_root,
@@ -28,7 +29,7 @@ const min_cos_square = 1e-6
 // The fields are private, so that the numbers in a lane that hasn't settled can't get out.
 pub type Block {
   settled: Mask = 0,
-  points: [Point; width] = [Point.in_range(0.0, 0.0); width],
+  points: [Point; quick_width] = [Point.in_range(0.0, 0.0); quick_width],
   bearings: WideRow = wide_zeros,
   latitudes: Remembered = Remembered {},
   distances: Remembered = Remembered {},
@@ -60,7 +61,7 @@ pub spec fn settles_on(shape: Shape, trip: Trip, arrival: Arrival) -> Bool {
 
   any before: Block, trips: List<Trip>, k: WideLane {
     before.is_for(shape)
-      and trips.size == width
+      and trips.size == quick_width
       and identical(trips[k], trip)
       and solved(before, shape, trips) is some(after)
       and identical(after.settled_arrival(k), arrival)
@@ -69,7 +70,7 @@ pub spec fn settles_on(shape: Shape, trip: Trip, arrival: Arrival) -> Bool {
 
 // This is `solve`, in a form that a claim can call.
 fn solved(block: Block, shape: Shape, trips: [Trip]) -> Block? {
-  require trips.size == width
+  require trips.size == quick_width
 
   var after = block
   after.solve(shape, trips)
@@ -84,7 +85,7 @@ pub inline fn Block.follow(
   edit solutions: List<Solution<Arrival>>,
   edit unsettled: List<Size>,
 ) {
-  require 1 <= trips.size <= width
+  require 1 <= trips.size <= quick_width
   proved require @is_for(shape)
   spec first = old solutions.size
 
@@ -101,16 +102,16 @@ pub inline fn Block.follow(
   claim every i in old unsettled { unsettled.has(i) }
   claim if (old unsettled).all(i => i < first) { unsettled.all(i => i < solutions.size) }
 
-  if trips.size == width { @solve(shape, trips) } else { @solve(shape, padded(trips)) }
+  if trips.size == quick_width { @solve(shape, trips) } else { @solve(shape, padded(trips)) }
   lanes.add_solutions(@settled, trips.size, edit solutions, edit unsettled, k => @get(k))
 }
 
 pub simd fn Block.solve(edit self, shape: Shape, trips: [Trip]) {
-  require trips.size == width
+  require trips.size == quick_width
   claim if (old self).is_for(shape) { @is_for(shape) }
 
   var from = wide_zeros, longitude = wide_zeros, compass = wide_zeros, distance = wide_zeros
-  for k in 0..width {
+  for k in 0..quick_width {
     (from[k], longitude[k]) = (trips[k].start.latitude, trips[k].start.longitude)
     (compass[k], distance[k]) = (trips[k].bearing, trips[k].distance)
   }
@@ -125,11 +126,11 @@ pub simd fn Block.solve(edit self, shape: Shape, trips: [Trip]) {
   start = @latitudes.angles
 
   var bearing = WideAngles {}
-  for k in 0..width { bearing.set(k, eastward_angle(compass[k])) }
+  for k in 0..quick_width { bearing.set(k, eastward_angle(compass[k])) }
 
   // A direction times the cosine of its latitude has the same eastward part all along the circle.
   var east = wide_zeros, north = wide_zeros, meters = wide_zeros, ripple = wide_zeros
-  for k in 0..width {
+  for k in 0..quick_width {
     (east[k], north[k]) = (start.cos[k] * bearing.sin[k], start.cos[k] * bearing.cos[k])
     meters[k] = shape.series.meters_per_radian(east[k])
     ripple[k] = shape.series.ripple(east[k])
@@ -137,7 +138,7 @@ pub simd fn Block.solve(edit self, shape: Shape, trips: [Trip]) {
 
   // The first round only needs the first term of the excess.
   var radians = wide_zeros, step = wide_zeros
-  for k in 0..width {
+  for k in 0..quick_width {
     angle = @distances.angles.get(k)
     height = sin_latitude(start.sin[k], north[k], angle)
     arc = Arc.between(distance[k] * radians_per_meter, angle, east[k], start.sin[k] * height)
@@ -147,53 +148,53 @@ pub simd fn Block.solve(edit self, shape: Shape, trips: [Trip]) {
   }
 
   var angle = WideAngles {}, height = wide_zeros, arcs = WideArcs {}, excess = wide_zeros
-  for k in 0..width {
+  for k in 0..quick_width {
     angle.set(k, @distances.angles.get(k).plus(slight_angle(step[k])))
   }
 
-  for k in 0..width {
+  for k in 0..quick_width {
     height[k] = sin_latitude(start.sin[k], north[k], angle.get(k))
     arcs.set(k, Arc.between(radians[k], angle.get(k), east[k], start.sin[k] * height[k]))
   }
 
-  for k in 0..width { excess[k] = arcs.get(k).excess(ripple[k]) }
-  for k in 0..width {
+  for k in 0..quick_width { excess[k] = arcs.get(k).excess(ripple[k]) }
+  for k in 0..quick_width {
     step[k] = meters[k].mul_add(excess[k] - radians[k], distance[k]) * shape.series.pace(height[k])
     (sin, cos) = (angle.sin[k], angle.cos[k])
     angle.set(k, Angle { sin: step[k].mul_add(cos, sin), cos: step[k].mul_add(-sin, cos) })
   }
 
   var shift = wide_zeros, end_north = wide_zeros, cos_square = wide_zeros, secant = wide_zeros
-  for k in 0..width {
+  for k in 0..quick_width {
     height[k] = sin_latitude(start.sin[k], north[k], angle.get(k))
     end_north[k] = start.sin[k].mul_add(-angle.sin[k], north[k] * angle.cos[k])
     cos_square[k] = east[k].mul_add(east[k], end_north[k] * end_north[k])
   }
 
-  for k in 0..width { secant[k] = inverse_root(cos_square[k]) }
+  for k in 0..quick_width { secant[k] = inverse_root(cos_square[k]) }
 
   // The step only matters to the shift's first term.
-  for k in 0..width { arcs.radians[k] += step[k] }
-  for k in 0..width { shift[k] = arcs.get(k).longitude_shift(shape.series) }
+  for k in 0..quick_width { arcs.radians[k] += step[k] }
+  for k in 0..quick_width { shift[k] = arcs.get(k).longitude_shift(shape.series) }
 
   var latitude = wide_zeros, on_sphere = wide_zeros
-  for k in 0..width {
+  for k in 0..quick_width {
     latitude[k] = shape.quick_latitude(Angle { sin: height[k], cos: cos_square[k] * secant[k] })
   }
 
-  for k in 0..width {
+  for k in 0..quick_width {
     across = angle.sin[k] * secant[k]
     along =
       (start.sin[k] * bearing.cos[k]).mul_add(-across, start.cos[k] * angle.cos[k] * secant[k])
     on_sphere[k] = any_degrees(Angle { sin: across * bearing.sin[k], cos: along })
   }
 
-  for k in 0..width {
+  for k in 0..quick_width {
     gap = shift[k].mul_add(-180.0 / pi, on_sphere[k])
     longitude[k] = wrapped(if compass[k] > 180.0 { longitude[k] - gap } else { longitude[k] + gap })
   }
 
-  for k in 0..width {
+  for k in 0..quick_width {
     degrees = half_turn_degrees(Angle { sin: east[k] * secant[k], cos: end_north[k] * secant[k] })
     @bearings[k] = compass_bearing(degrees, compass[k] > 180.0)
   }

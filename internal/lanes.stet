@@ -6,19 +6,19 @@ import ./values { Geodesic, Point, Solution }
 
 // The quick lanes get every problem first. A row is several vectors, so that the processor has
 // other work while one waits for its last step. Only a short loop over such a row is unrolled,
-// which is why the solvers are written as many.
-pub const width = 32
+// which is why the solvers are written as many. The types and constants that say "wide" are theirs.
+pub const quick_width = 32
 
 // The patient lanes get the few problems that are left, and iterate until all have settled.
-pub const lane_count = 16
+pub const patient_width = 16
 
-pub type Lane = Int where 0 <= it < lane_count
-pub type WideLane = Int where 0 <= it < width
-pub type Row = [F64; lane_count]
-pub type WideRow = [F64; width]
+pub type Lane = Int where 0 <= it < patient_width
+pub type WideLane = Int where 0 <= it < quick_width
+pub type Row = [F64; patient_width]
+pub type WideRow = [F64; quick_width]
 
-pub const zeros: Row = [0.0; lane_count]
-pub const wide_zeros: WideRow = [0.0; width]
+pub const zeros: Row = [0.0; patient_width]
+pub const wide_zeros: WideRow = [0.0; quick_width]
 
 // A bit for each quick lane.
 pub type Mask = u32
@@ -90,7 +90,7 @@ pub inline fn WideWays.get(self, lane: WideLane) -> Geodesic {
 // Copies some lanes from another row.
 pub inline fn WideWays.overlay(edit self, other: WideWays, lanes: Mask) {
   @settled = (@settled & ~lanes) | (other.settled & lanes)
-  for k in 0..width {
+  for k in 0..quick_width {
     is_copied = (lanes >> k) & 1 != 0
     @distance[k] = if is_copied { other.distance[k] } else { @distance[k] }
     @start_bearing[k] = if is_copied { other.start_bearing[k] } else { @start_bearing[k] }
@@ -100,7 +100,7 @@ pub inline fn WideWays.overlay(edit self, other: WideWays, lanes: Mask) {
 
 // Returns the lanes whose numbers are on the globe. The other lanes' points mean nothing.
 pub inline fn store_points(latitude: WideRow, longitude: WideRow, edit points: [Point]) -> Mask {
-  require points.size == width
+  require points.size == quick_width
 
   for k in 0..16 { points[k] = point_or_zeros(latitude[k], longitude[k]) }
   for k in 0..16 {
@@ -119,32 +119,35 @@ inline fn point_or_zeros(latitude: F64, longitude: F64) -> Point {
 
 // The angles of the last row of numbers that was seen. A row of a table has the same start in every
 // block, so its angles are only worked out once. No number equals the NaNs that this begins with.
-pub data Remembered { numbers: WideRow = [F64.nan(); width], angles: WideAngles = WideAngles {} }
+pub data Remembered {
+  numbers: WideRow = [F64.nan(); quick_width],
+  angles: WideAngles = WideAngles {},
+}
 
 // Each number that has been seen has its own angle.
 pub spec fn Remembered.is_of(self, angle_of: pure fn(F64) -> Angle) -> Bool {
-  every k in 0..width {
+  every k in 0..quick_width {
     @numbers[k].is_nan() or identical(@angles.get(k), angle_of(@numbers[k]))
   }
 }
 
 pub inline fn Remembered.update(edit self, numbers: WideRow, angle_of: pure fn(F64) -> Angle) {
   claim if (old self).is_of(angle_of) { @is_of(angle_of) }
-  claim every k in 0..width { @numbers[k] == numbers[k] or numbers[k].is_nan() }
+  claim every k in 0..quick_width { @numbers[k] == numbers[k] or numbers[k].is_nan() }
 
   if mask_of(k => numbers[k] != @numbers[k]) == 0 { return }
-  for k in 0..width {
+  for k in 0..quick_width {
     @numbers[k] = numbers[k]
     @angles.set(k, angle_of(numbers[k]))
   }
 }
 
 // Fills the spare lanes with the first item.
-pub fn padded<T: Plain>(items: [T]) -> [T; width] {
-  require 1 <= items.size <= width
+pub fn padded<T: Plain>(items: [T]) -> [T; quick_width] {
+  require 1 <= items.size <= quick_width
   claim every k in 0..items.size { identical(result[k], items[k]) }
 
-  var block = [items[0]; width]
+  var block = [items[0]; quick_width]
   block[..items.size].copy_from(items)
   block
 }
@@ -158,7 +161,7 @@ pub inline fn add_solutions<T: Plain>(
   edit unsettled: List<Size>,
   answer: pure fn(WideLane) -> T,
 ) {
-  require count <= width
+  require count <= quick_width
   spec start = old solutions.size
 
   claim solutions.size == start + count
@@ -182,7 +185,7 @@ pub inline fn add_solutions<T: Plain>(
   spec var done = 0
   while rest != 0 and masks.first_set_bit(rest) < count {
     invariant every k in 0..64 {
-      has_bit(rest, k) == (done <= k < width and not has_bit(settled, k))
+      has_bit(rest, k) == (done <= k < quick_width and not has_bit(settled, k))
     }
 
     invariant every i in first..solutions.size {
@@ -202,12 +205,12 @@ pub inline fn add_solutions<T: Plain>(
 }
 
 // The items at some indexes. Spare lanes get the first of them, which adds no rounds to the block.
-pub fn gathered<T: Plain>(items: [T], indexes: [Size]) -> [T; lane_count] {
-  require 1 <= indexes.size <= lane_count
+pub fn gathered<T: Plain>(items: [T], indexes: [Size]) -> [T; patient_width] {
+  require 1 <= indexes.size <= patient_width
   require indexes.all(i => i < items.size)
   claim every k in 0..indexes.size { identical(result[k], items[indexes[k]]) }
 
-  var block = [items[indexes[0]]; lane_count]
+  var block = [items[indexes[0]]; patient_width]
   for k, i in indexes { block[k] = items[i] }
   block
 }

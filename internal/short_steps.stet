@@ -5,7 +5,7 @@
 // their series will do, and the second is written as a factor near 1. Each pair is mirrored to head
 // east.
 import math { pi }
-import ./lanes { WideAngles, WideRow, WideWays, mask_of, wide_zeros, width }
+import ./lanes { WideAngles, WideRow, WideWays, mask_of, wide_zeros, quick_width }
 import ./quick_trig { compass_bearing, half_turn_degrees, inverse_root, latitude_angle }
 import ./shape { Shape }
 import ./trig { Angle }
@@ -28,14 +28,14 @@ inline fn extent(from: F64, to: F64, gap: F64) -> F64 {
 // An answer only means something if its pair is short.
 pub inline fn solve(shape: Shape, from: WideRow, to: WideRow, gap: WideRow, edit ways: WideWays) {
   var middle = WideAngles {}, scale = wide_zeros
-  for k in 0..width { middle.set(k, latitude_angle((from[k] + to[k]) * 0.5)) }
-  for k in 0..width { scale[k] = shape.reducing_scale(middle.sin[k]) }
+  for k in 0..quick_width { middle.set(k, latitude_angle((from[k] + to[k]) * 0.5)) }
+  for k in 0..quick_width { scale[k] = shape.reducing_scale(middle.sin[k]) }
 
   // By the guess, the step goes this many degrees on the auxiliary sphere, and its bearing turns by
   // this many. Its longitude there is the hypotenuse of `east` and `turn`.
   var east = wide_zeros, north = wide_zeros, turn = wide_zeros
   per_axis_ratio = 1.0 / shape.axis_ratio
-  for k in 0..width {
+  for k in 0..quick_width {
     east[k] = gap[k].abs() * middle.cos[k] * per_axis_ratio
     north[k] = (to[k] - from[k]) * (shape.axis_ratio * scale[k]) * scale[k]
     turn[k] = gap[k].abs() * middle.sin[k]
@@ -45,7 +45,7 @@ pub inline fn solve(shape: Shape, from: WideRow, to: WideRow, gap: WideRow, edit
   // linear in the latitude.
   f = shape.flattening * square_degree
   var refined = wide_zeros, bend = wide_zeros
-  for k in 0..width {
+  for k in 0..quick_width {
     (north_square, cos_square) = (north[k] * north[k], middle.cos[k] * middle.cos[k])
     spread = cos_square * (north_square - turn[k] * turn[k])
     refined[k] = spread.mul_add(f * (1.0 / 6.0), north_square.mul_add(f * -0.25, 1.0))
@@ -54,14 +54,14 @@ pub inline fn solve(shape: Shape, from: WideRow, to: WideRow, gap: WideRow, edit
 
   // By Delambre's analogies, these are the chord's parts along the mean of the two bearings.
   var chord_east = wide_zeros, chord_north = wide_zeros, half_turn = wide_zeros
-  for k in 0..width {
+  for k in 0..quick_width {
     longitude_square = east[k] * east[k] + turn[k] * turn[k]
     both = bend[k].mul_add(f * 0.5, refined[k])
     factor = (north[k] * north[k]).mul_add(f * -0.5, both)
     chord_east[k] = east[k] * longitude_square.mul_add(-square_degree / 24.0, factor)
   }
 
-  for k in 0..width {
+  for k in 0..quick_width {
     longitude_square = east[k] * east[k] + turn[k] * turn[k]
     factor = (north[k] * north[k]).mul_add(
       f.mul_add(-1.0 / 6.0, -square_degree / 24.0),
@@ -70,7 +70,7 @@ pub inline fn solve(shape: Shape, from: WideRow, to: WideRow, gap: WideRow, edit
     chord_north[k] = north[k] * longitude_square.mul_add(-square_degree / 8.0, factor)
   }
 
-  for k in 0..width {
+  for k in 0..quick_width {
     both = bend[k].mul_add(f * 0.5, refined[k])
     factor = (north[k] * north[k]).mul_add(square_degree / 8.0, both)
     half_turn[k] = 0.5 * turn[k] * (east[k] * east[k]).mul_add(square_degree / 12.0, factor)
@@ -78,12 +78,12 @@ pub inline fn solve(shape: Shape, from: WideRow, to: WideRow, gap: WideRow, edit
 
   meters_per_degree = shape.polar_radius * (pi / 180.0)
   var square = wide_zeros, per_chord = wide_zeros, mean_bearing = WideAngles {}
-  for k in 0..width {
+  for k in 0..quick_width {
     square[k] = chord_east[k].mul_add(chord_east[k], chord_north[k] * chord_north[k])
   }
 
-  for k in 0..width { per_chord[k] = inverse_root(square[k]) }
-  for k in 0..width {
+  for k in 0..quick_width { per_chord[k] = inverse_root(square[k]) }
+  for k in 0..quick_width {
     mean_bearing.set(k, Angle {
       sin: chord_east[k] * per_chord[k],
       cos: chord_north[k] * per_chord[k],
@@ -95,12 +95,12 @@ pub inline fn solve(shape: Shape, from: WideRow, to: WideRow, gap: WideRow, edit
 
   // From a place to itself, the bearings are 0.
   var degrees = wide_zeros
-  for k in 0..width {
+  for k in 0..quick_width {
     degrees[k] = if square[k] == 0.0 { 0.0 } else { half_turn_degrees(mean_bearing.get(k)) }
   }
 
   // Next to a pole, rounding can take a bearing of 0 just below it.
-  for k in 0..width {
+  for k in 0..quick_width {
     ways.start_bearing[k] = compass_bearing((degrees[k] - half_turn[k]).abs(), gap[k] < 0.0)
     ways.end_bearing[k] = compass_bearing((degrees[k] + half_turn[k]).abs(), gap[k] < 0.0)
   }

@@ -4,7 +4,7 @@
 // "Algorithms for geodesics" (2013), and no point needs an iteration. Arcs are measured from where
 // the circle crosses the equator going north, and the circle is mirrored so that it runs east.
 import math { pi }
-import ./lanes { Mask, WideAngles, all_lanes, store_points, wide_zeros, width }
+import ./lanes { Mask, WideAngles, all_lanes, store_points, wide_zeros, quick_width }
 import ./quick_trig {
   any_angle, any_degrees, eastward_angle, inverse_root, latitude_angle, slight_angle, wrapped,
 }
@@ -15,7 +15,7 @@ import ./values { Geodesic, Point }
 
 // Each block's angles are the last one's, turned. They're worked out afresh after this many points,
 // before their rounding can add up.
-const points_per_run = 8 * width
+const points_per_run = 8 * quick_width
 
 // The meters by which a course may miss its leg's end. The series are allowed half of this.
 const max_miss = 0.001
@@ -136,48 +136,48 @@ simd fn add_run(
   claim points.size == old points.size + count
   claim every i in 0..old points.size { identical(points[i], (old points)[i]) }
 
-  var mean_arc = wide_zeros, mean = WideAngles {}, block = [Point.in_range(0.0, 0.0); width]
-  for k in 0..width {
+  var mean_arc = wide_zeros, mean = WideAngles {}, block = [Point.in_range(0.0, 0.0); quick_width]
+  for k in 0..quick_width {
     mean_arc[k] = (F64(first) + F64(k)).mul_add(course.mean_step, course.start_mean_arc)
   }
 
-  for k in 0..width { mean.set(k, any_angle(mean_arc[k] * (180.0 / pi))) }
-  stride = course.mean_step * F64(width)
+  for k in 0..quick_width { mean.set(k, any_angle(mean_arc[k] * (180.0 / pi))) }
+  stride = course.mean_step * F64(quick_width)
   turn = Angle.of_radians(stride)
   var on_globe = all_lanes
-  for done in 0..count by width {
+  for done in 0..count by quick_width {
     var excess = wide_zeros, angle = WideAngles {}, shift = wide_zeros
-    for k in 0..width {
+    for k in 0..quick_width {
       excess[k] =
         mean.sin[k] * mean.cos[k] * polynomial(mean.sin[k] * mean.sin[k], course.excess_terms)
     }
 
-    for k in 0..width { angle.set(k, mean.get(k).plus(slight_angle(excess[k]))) }
-    for k in 0..width {
+    for k in 0..quick_width { angle.set(k, mean.get(k).plus(slight_angle(excess[k]))) }
+    for k in 0..quick_width {
       ripple = polynomial(angle.sin[k] * angle.sin[k], course.shift_terms)
       sum = (angle.sin[k] * angle.cos[k]).mul_add(ripple, mean_arc[k] + excess[k])
       shift[k] = sum.mul_add(course.shift_per_radian, course.start_gap)
     }
 
     var east = wide_zeros, cos_square = wide_zeros, secant = wide_zeros
-    for k in 0..width {
+    for k in 0..quick_width {
       east[k] = course.azimuth.sin * angle.sin[k]
       cos_square[k] = east[k].mul_add(east[k], angle.cos[k] * angle.cos[k])
     }
 
-    for k in 0..width { secant[k] = inverse_root(cos_square[k]) }
+    for k in 0..quick_width { secant[k] = inverse_root(cos_square[k]) }
 
     var latitude = wide_zeros, longitude = wide_zeros
-    for k in 0..width {
+    for k in 0..quick_width {
       reduced = Angle { sin: course.azimuth.cos * angle.sin[k], cos: cos_square[k] * secant[k] }
       latitude[k] = shape.quick_latitude(reduced)
     }
 
-    for k in 0..width {
+    for k in 0..quick_width {
       longitude[k] = any_degrees(Angle { sin: east[k] * secant[k], cos: angle.cos[k] * secant[k] })
     }
 
-    for k in 0..width {
+    for k in 0..quick_width {
       longitude[k] =
         wrapped((longitude[k] - shift[k]).mul_add(course.eastward, course.start_longitude))
       mean_arc[k] += stride
@@ -185,7 +185,7 @@ simd fn add_run(
     }
 
     on_globe &= store_points(latitude, longitude, edit block)
-    points.extend(block[..min(width, count - done)])
+    points.extend(block[..min(quick_width, count - done)])
   }
 
   on_globe

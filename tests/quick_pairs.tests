@@ -1,9 +1,9 @@
 // The quick lanes against the patient ones, which work out every round in full until it settles.
 import ellipsoid { Ellipsoid, Geodesic, Point }
 import random { Rng }
-import ../internal/inverse_lanes
+import ../internal/inverse_patient
 import ../internal/inverse_quick
-import ../internal/lanes { gathered, width }
+import ../internal/lanes { gathered, quick_width }
 import ../internal/shape { Shape }
 import ./helpers {
   any_point, awkward_end, awkward_point, degrees_apart, earth, flattest, globes, measured,
@@ -18,7 +18,7 @@ fn compare(globe: Globe, starts: [Point], ends: [Point]) -> Int {
   block.solve(shape, starts, ends)
   for half in [0, 16] {
     indexes = List<Size>.filled_by(16, k => half + k)
-    patient = inverse_lanes.solve(shape, gathered(starts, indexes), gathered(ends, indexes))
+    patient = inverse_patient.solve(shape, gathered(starts, indexes), gathered(ends, indexes))
     for k in 0..16 {
       way = block.settled_way(half + k) else continue
       expected = patient.settled_way(k) else panic("only the quick lanes settled this pair")
@@ -47,11 +47,11 @@ fn expect_same(globe: Globe, way: Geodesic, expected: Geodesic) {
 test "nearly all pairs on the Earth settle in the quick lanes" {
   var rng = random.new(1), settled = 0
   for _ in 0..100 {
-    starts = List.filled_by(width, _ => any_point(edit rng))
+    starts = List.filled_by(quick_width, _ => any_point(edit rng))
     settled += compare(earth, starts, starts.map(_ => any_point(edit rng)))
   }
 
-  expect settled >= 99 * width
+  expect settled >= 99 * quick_width
 }
 
 // Around where the quick lanes give up.
@@ -63,7 +63,7 @@ fn far_from(edit rng: Rng, start: Point) -> Point {
 test "awkward pairs get the patient lanes' answers, on any globe" (seed: u32) {
   var rng = random.new(seed)
   for globe in globes.list() + [flattest] {
-    starts = List.filled_by(width, _ => awkward_point(edit rng))
+    starts = List.filled_by(quick_width, _ => awkward_point(edit rng))
     _ = compare(globe, starts, starts.map(start => awkward_end(edit rng, start)))
     _ = compare(globe, starts, starts.map(start => far_from(edit rng, start)))
   }
@@ -72,7 +72,7 @@ test "awkward pairs get the patient lanes' answers, on any globe" (seed: u32) {
 test "short steps get the patient lanes' answers, alone or among longer ones" (seed: u32) {
   var rng = random.new(seed)
   for globe in globes.list() + [flattest] {
-    starts = List.filled_by(width, _ => awkward_point(edit rng))
+    starts = List.filled_by(quick_width, _ => awkward_point(edit rng))
     for reach in [0.001, 0.05, 0.07] {
       _ = compare(globe, starts, starts.map(start => near(edit rng, start, reach)))
     }
@@ -82,10 +82,10 @@ test "short steps get the patient lanes' answers, alone or among longer ones" (s
 test "a track's steps all settle in the quick lanes, and agree with the textbook's" (seed: u32) {
   var rng = random.new(seed)
   var track: List<Point> = [Point(rng.float() * 160.0 - 80.0, each(179.95, 10.0))]
-  for i in 0..width { track.push(near(edit rng, track[i], 0.05)) }
-  expect compare(earth, track[..width], track[1..]) == width
+  for i in 0..quick_width { track.push(near(edit rng, track[i], 0.05)) }
+  expect compare(earth, track[..quick_width], track[1..]) == quick_width
 
-  for i, solution in Ellipsoid.wgs84().measure(track[..width], track[1..]) {
+  for i, solution in Ellipsoid.wgs84().measure(track[..quick_width], track[1..]) {
     expected = earth.vincenty(track[i], track[i + 1]) else panic("a short step always settles")
     way = solved(solution)
     expect (way.distance - expected.distance).abs() <= millimeter / 50.0
@@ -133,8 +133,8 @@ test "a start that's remembered from the last block changes no answer" (seed: u3
 test "a start at 0 is measured the same after a block of starts at -0" {
   zero = each(0.0, -0.0)
   end = Point(each(0.0, -0.0, 40.0, -90.0), each(0.0, 30.0, -150.0, 180.0))
-  starts = List.filled(width, Point(-zero, 0.0)) + List.filled(width, Point(zero, 0.0))
-  last = Ellipsoid.wgs84().measure(starts, List.filled(starts.size, end))[width]
+  starts = List.filled(quick_width, Point(-zero, 0.0)) + List.filled(quick_width, Point(zero, 0.0))
+  last = Ellipsoid.wgs84().measure(starts, List.filled(starts.size, end))[quick_width]
   expect way_bits(solved(last)) == way_bits(measured(earth, Point(zero, 0.0), end))
 }
 

@@ -1,9 +1,9 @@
 // The quick lanes against the patient ones, which work out every round in full until it settles.
 import ellipsoid { Ellipsoid, Point, Trip }
 import random
-import ../internal/direct_lanes
+import ../internal/direct_patient
 import ../internal/direct_quick
-import ../internal/lanes { gathered, width }
+import ../internal/lanes { gathered, quick_width }
 import ../internal/shape { Shape }
 import ./helpers {
   any_point, arrival_bits, awkward_point, awkward_trip, earth, flattest, globes, millimeter, solved,
@@ -17,7 +17,7 @@ fn compare(globe: Globe, trips: [Trip]) -> Int {
   block.solve(shape, trips)
   for half in [0, 16] {
     indexes = List<Size>.filled_by(16, k => half + k)
-    patient = direct_lanes.solve(shape, gathered(trips, indexes), shape.series.max_arc)
+    patient = direct_patient.solve(shape, gathered(trips, indexes), shape.series.max_arc)
     for k in 0..16 {
       end = block.settled_arrival(half + k) else continue
       other = patient.settled_arrival(k) else panic("only the quick lanes settled this trip")
@@ -35,18 +35,18 @@ fn compare(globe: Globe, trips: [Trip]) -> Int {
 test "trips of up to a lap on the Earth settle in the quick lanes" {
   var rng = random.new(1)
   for _ in 0..50 {
-    trips = List.filled_by(width, _ => {
+    trips = List.filled_by(quick_width, _ => {
       Trip(any_point(edit rng), rng.float() * 360.0, (rng.float() * 2.0 - 1.0) * 4e7)
     })
 
-    expect compare(earth, trips) == width
+    expect compare(earth, trips) == quick_width
   }
 }
 
 test "awkward trips get the patient lanes' answers, on any globe" (seed: u32) {
   var rng = random.new(seed)
   for globe in globes.list() + [flattest] {
-    _ = compare(globe, List.filled_by(width, _ => awkward_trip(edit rng, globe)))
+    _ = compare(globe, List.filled_by(quick_width, _ => awkward_trip(edit rng, globe)))
   }
 }
 
@@ -75,7 +75,9 @@ test "a trip with a 0 in it ends the same after a block that had -0 there" {
   before = Trip(Point(-zero, zero), bearing, -distance)
   trip = Trip(Point(zero, zero), bearing, distance)
   globe = Ellipsoid.wgs84()
-  last = globe.destinations(List.filled(width, before) + List.filled(width, trip))[width]
+  last = globe.destinations(
+    List.filled(quick_width, before) + List.filled(quick_width, trip)
+  )[quick_width]
   expect arrival_bits(solved(last)) == arrival_bits(solved(globe.destinations([trip])[0]))
 }
 

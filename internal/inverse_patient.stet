@@ -4,7 +4,7 @@
 // The unknown is the shift: how much farther apart in longitude the points are on the auxiliary
 // sphere than on the globe. A guess gives an arc, and the arc gives a better guess. The shift is
 // small, so each round turns the first round's angles by a short series, and calls no full sine.
-import ./lanes { AngleRow, Lane, Row, lane_count, zeros }
+import ./lanes { AngleRow, Lane, Row, patient_width, zeros }
 import ./series { Arc }
 import ./shape { Shape }
 import ./trig { Angle, atan2, bearing_of, max_small_angle }
@@ -16,7 +16,12 @@ const max_rounds = 12
 // Within this many radians of the opposite point, rounding decides which way the arc leads.
 const min_sine_near_antipode = 1e-6
 
-pub type Block { settled: [u64; lane_count], distance: Row, start_bearing: Row, end_bearing: Row }
+pub type Block {
+  settled: [u64; patient_width],
+  distance: Row,
+  start_bearing: Row,
+  end_bearing: Row,
+}
 
 pub inline fn Block.settled_way(self, lane: Lane) -> Geodesic? {
   if @settled[lane] == 0 { return none }
@@ -31,7 +36,7 @@ pub inline fn Block.settled_way(self, lane: Lane) -> Geodesic? {
 pub spec fn settles_on(shape: Shape, start: Point, end: Point, way: Geodesic) -> Bool {
   opaque
 
-  any starts: [Point; lane_count], ends: [Point; lane_count], k: Lane {
+  any starts: [Point; patient_width], ends: [Point; patient_width], k: Lane {
     identical(starts[k], start)
       and identical(ends[k], end)
       and solved(shape, starts, ends) is some(block)
@@ -40,14 +45,18 @@ pub spec fn settles_on(shape: Shape, start: Point, end: Point, way: Geodesic) ->
 }
 
 // This is `solve`, in a form that a claim can call.
-fn solved(shape: Shape, starts: [Point; lane_count], ends: [Point; lane_count]) -> Block? {
+fn solved(shape: Shape, starts: [Point; patient_width], ends: [Point; patient_width]) -> Block? {
   solve(shape, starts, ends)
 }
 
 // A pair that's too far apart for the series is left unsettled.
-pub simd fn solve(shape: Shape, starts: [Point; lane_count], ends: [Point; lane_count]) -> Block {
+pub simd fn solve(
+  shape: Shape,
+  starts: [Point; patient_width],
+  ends: [Point; patient_width],
+) -> Block {
   var start = AngleRow {}, end = AngleRow {}, gap = AngleRow {}
-  for k in 0..lane_count {
+  for k in 0..patient_width {
     start.set(k, shape.reduced_latitude(starts[k].latitude))
     end.set(k, shape.reduced_latitude(ends[k].latitude))
     gap.set(k, Angle.of_degrees(ends[k].longitude - starts[k].longitude))
@@ -55,7 +64,7 @@ pub simd fn solve(shape: Shape, starts: [Point; lane_count], ends: [Point; lane_
 
   // The first round guesses that there's no shift.
   var first_angle = AngleRow {}, first_radians = zeros, shift = zeros
-  for k in 0..lane_count {
+  for k in 0..patient_width {
     pair = Pair { start: start.get(k), end: end.get(k), gap: gap.get(k) }
     angle = pair.separation()
     arc = pair.arc(angle, atan2(angle.sin, angle.cos))
@@ -65,7 +74,7 @@ pub simd fn solve(shape: Shape, starts: [Point; lane_count], ends: [Point; lane_
   }
 
   var block = Block {
-    settled: [0; lane_count],
+    settled: [0; patient_width],
     distance: zeros,
     start_bearing: zeros,
     end_bearing: zeros,
@@ -75,7 +84,7 @@ pub simd fn solve(shape: Shape, starts: [Point; lane_count], ends: [Point; lane_
   var radians = zeros, sin_azimuth = zeros, middle = zeros
   for _ in 1..max_rounds {
     var all_settled: u64 = 1
-    for k in 0..lane_count {
+    for k in 0..patient_width {
       pair = Pair {
         start: start.get(k),
         end: end.get(k),
@@ -106,7 +115,7 @@ pub simd fn solve(shape: Shape, starts: [Point; lane_count], ends: [Point; lane_
     if all_settled != 0 { break }
   }
 
-  for k in 0..lane_count {
+  for k in 0..patient_width {
     pair = Pair { start: start.get(k), end: end.get(k), gap: shifted_gap.get(k) }
     arc = Arc {
       radians: radians[k],

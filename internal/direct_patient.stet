@@ -4,7 +4,7 @@
 // The unknown is the excess: how much the trip's arc on the auxiliary sphere differs from the arc
 // that its length would take on average.
 import ./departure { Departure, Landing }
-import ./lanes { AngleRow, Lane, Row, lane_count, zeros }
+import ./lanes { AngleRow, Lane, Row, patient_width, zeros }
 import ./series { Arc }
 import ./shape { Shape }
 import ./trig { Angle }
@@ -13,7 +13,7 @@ import ./values { Arrival, Trip }
 // A trip that's short enough for the series settles in three or four rounds.
 const max_rounds = 6
 
-pub type Block { settled: [u64; lane_count], latitude: Row, longitude: Row, bearing: Row }
+pub type Block { settled: [u64; patient_width], latitude: Row, longitude: Row, bearing: Row }
 
 pub inline fn Block.settled_arrival(self, lane: Lane) -> Arrival? {
   if @settled[lane] == 0 { return none }
@@ -28,21 +28,21 @@ pub inline fn Block.settled_arrival(self, lane: Lane) -> Arrival? {
 pub spec fn settles_on(shape: Shape, trip: Trip, max_arc: F64, arrival: Arrival) -> Bool {
   opaque
 
-  any trips: [Trip; lane_count], k: Lane {
+  any trips: [Trip; patient_width], k: Lane {
     identical(trips[k], trip) and identical(solved(shape, trips, max_arc, k), arrival)
   }
 }
 
 // This is `solve`, in a form that a claim can call.
-fn solved(shape: Shape, trips: [Trip; lane_count], max_arc: F64, lane: Lane) -> Arrival? {
+fn solved(shape: Shape, trips: [Trip; patient_width], max_arc: F64, lane: Lane) -> Arrival? {
   solve(shape, trips, max_arc).settled_arrival(lane)
 }
 
 // A trip of `max_arc` radians or more is left unsettled.
-pub simd fn solve(shape: Shape, trips: [Trip; lane_count], max_arc: F64) -> Block {
+pub simd fn solve(shape: Shape, trips: [Trip; patient_width], max_arc: F64) -> Block {
   var latitude = AngleRow {}, bearing = AngleRow {}, phase = AngleRow {}, mean_angle = AngleRow {}
   var sin_azimuth = zeros, mean_radians = zeros, ripple = zeros
-  for k in 0..lane_count {
+  for k in 0..patient_width {
     departure = Departure.of(shape, trips[k])
     latitude.set(k, departure.latitude)
     bearing.set(k, departure.bearing)
@@ -53,11 +53,17 @@ pub simd fn solve(shape: Shape, trips: [Trip; lane_count], max_arc: F64) -> Bloc
     mean_angle.set(k, Angle.of_radians(mean_radians[k]))
   }
 
-  var block = Block { settled: [0; lane_count], latitude: zeros, longitude: zeros, bearing: zeros }
+  var block = Block {
+    settled: [0; patient_width],
+    latitude: zeros,
+    longitude: zeros,
+    bearing: zeros,
+  }
+
   var excess = zeros, last_angle = AngleRow {}, middle = zeros
   for _ in 0..max_rounds {
     var all_settled: u64 = 1
-    for k in 0..lane_count {
+    for k in 0..patient_width {
       angle = mean_angle.get(k).plus(Angle.of_small(excess[k]))
       middle_phase = phase.get(k).plus(angle)
       arc = Arc {
@@ -87,7 +93,7 @@ pub simd fn solve(shape: Shape, trips: [Trip; lane_count], max_arc: F64) -> Bloc
     if all_settled != 0 { break }
   }
 
-  for k in 0..lane_count {
+  for k in 0..patient_width {
     arc = Arc {
       radians: mean_radians[k] + excess[k],
       angle: last_angle.get(k),
