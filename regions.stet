@@ -104,7 +104,7 @@ pub fn Ellipsoid.split_region(
   claim if not (max_spacing > 0.0) { fails :bad_spacing }
   claim if succeeds and max_spacing.is_finite() { result.sum(point_count) <= max_points }
   claim if succeeds and max_spacing.is_finite() {
-    every piece in result { @patient().is_spaced(piece, max_spacing) }
+    every piece in result { @with_full_search().is_spaced(piece, max_spacing) }
   }
 
   if not (max_spacing > 0.0) { fail :bad_spacing }
@@ -115,10 +115,10 @@ pub fn Ellipsoid.split_region(
 
   // Rings that cross can be closed straight across the map, and on a huge or very flat globe,
   // rounding can exceed the millimeter.
-  patient = @patient()
+  globe = @with_full_search()
   for piece in pieces {
-    is_fine_enough = patient.keeps_spacing(piece.outer, max_spacing)
-      and piece.holes.all(hole => patient.keeps_spacing(hole, max_spacing))
+    is_fine_enough = globe.keeps_spacing(piece.outer, max_spacing)
+      and piece.holes.all(hole => globe.keeps_spacing(hole, max_spacing))
     if not is_fine_enough { fail :step_too_long }
   }
 
@@ -354,8 +354,8 @@ fn Ellipsoid.divide_slit(self, from: Point, to: Point, spacing: Spacing) -> List
     fails Problem {
   if not spacing.max_step.is_finite() { return [] }
 
-  (patient, ends) = (@patient(), [from, to])
-  slit = patient.add_points(ends, spacing.max_step, spacing.room) catch :leg_not_converged(_) {
+  (globe, ends) = (@with_full_search(), [from, to])
+  slit = globe.add_points(ends, spacing.max_step, spacing.room) catch :leg_not_converged(_) {
     fail :ring_not_converged(0, 0)
   }
 
@@ -363,6 +363,6 @@ fn Ellipsoid.divide_slit(self, from: Point, to: Point, spacing: Spacing) -> List
 }
 
 // The same globe, for work that doesn't count against `max_search_steps`.
-fn Ellipsoid.patient(self) -> Ellipsoid {
-  Ellipsoid { ..self, max_search_steps: rings.patient_steps }
+fn Ellipsoid.with_full_search(self) -> Ellipsoid {
+  Ellipsoid { ..self, max_search_steps: full_search.max_steps }
 }

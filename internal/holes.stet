@@ -5,11 +5,10 @@
 //
 // A hole is tried at a point on its side. If an outline shares that side, only rounding would
 // decide, so the hole is tried again at a point that's well inside it, which takes longer to find.
-import ./date_line
 import ./interior
-import ./inverse_search
+import ./full_search
 import ./lines { Line }
-import ./rings { degrees_from_north, patient_steps }
+import ./rings { degrees_from_north }
 import ./shape { Shape }
 import ./strands { blur, is_along_frame }
 import ./values { Point, Problem }
@@ -106,8 +105,7 @@ fn point_on(shape: Shape, ring: [Point]) -> Point? {
     (from != to and not is_along_frame(from, to), (to.longitude - from.longitude).abs())
   })
 
-  :converged(way) = inverse_search.solve(shape, start, end, patient_steps) else return none
-  point = try date_line.point_along(shape, start, way, probe_fraction, patient_steps)
+  point = try full_search.point_between(shape, start, end, probe_fraction)
   width = min(rings.gap(start, point).abs(), rings.gap(point, end).abs())
   if width < blur(shape) { none } else { point }
 }
@@ -126,8 +124,8 @@ fn clearance(shape: Shape, from: Point, to: Point, point: Point) -> F64? {
   // Shortest ways from the same start never cross, so the one that sets out more northerly stays
   // so.
   (start, end) = rings.as_measured((from, to))
-  :converged(step) = inverse_search.solve(shape, start, end, patient_steps) else return none
-  :converged(aside) = inverse_search.solve(shape, start, point, patient_steps) else return none
+  step = try full_search.way(shape, start, end)
+  aside = try full_search.way(shape, start, point)
   angle = degrees_from_north(aside.start_bearing) - degrees_from_north(step.start_bearing)
   angle * (aside.distance / shape.equatorial_radius)
 }

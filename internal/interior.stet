@@ -1,7 +1,7 @@
 // Finds a point that's well inside a closed ring on the map, whose steps are shortest ways.
-import ./date_line
+import ./full_search
 import ./lines { Line }
-import ./rings { patient_steps }
+import ./rings
 import ./shape { Shape }
 import ./strands { is_along_frame }
 import ./values { Point }
@@ -81,7 +81,7 @@ fn latitude_at(shape: Shape, from: Point, to: Point, longitude: F64) -> F64? {
 
   (start, end) = rings.as_measured((from, to))
   (turned_start, turned_end) = (try turned(start, longitude), try turned(end, longitude))
-  date_line.crossing(shape, turned_start, turned_end, patient_steps)?.latitude
+  full_search.crossing(shape, turned_start, turned_end)?.latitude
 }
 
 fn turned(point: Point, longitude: F64) -> Point? {

@@ -11,9 +11,9 @@
 // whatever the order.
 import ./date_line { is_on_date_line }
 import ./groups { Groups }
-import ./inverse_search
+import ./full_search
 import ./lines { Line }
-import ./rings { degrees_from_north, patient_steps }
+import ./rings { degrees_from_north }
 import ./shape { Shape }
 import ./strands { blur }
 import ./values { Point }
@@ -135,7 +135,7 @@ fn Mark.aimed(self, shape: Shape) -> Mark {
 
   if not is_on_date_line(@point) { return self }
   (start, end) = rings.as_measured((@point, @inland))
-  :converged(way) = inverse_search.solve(shape, start, end, patient_steps) else return self
+  way = full_search.way(shape, start, end) else return self
   from_north = if start == @point {
     degrees_from_north(way.start_bearing)
   } else {

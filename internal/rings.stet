@@ -3,7 +3,7 @@
 // The triangles between its legs and one pole add up to the area on its left, give or take whole
 // globes. That holds wherever the poles are, so nothing here asks whether the ring goes around one.
 import math { pi }
-import ./inverse_search
+import ./full_search
 import ./triangles { Surface, nearest_to_zero }
 import ./trig { Angle }
 import ./values { Geodesic, Point }
@@ -12,9 +12,6 @@ import ./values { Geodesic, Point }
 // equatorial radii, a way from the lanes isn't precise enough for an area, and is searched for
 // again.
 pub const max_lane_length = 2.0
-
-// The hardest pairs take about half this many steps.
-pub const patient_steps = 200
 
 // A ring that's no wider than this on average, in equatorial radii, could be all rounding.
 const min_width = 1e-14
@@ -126,12 +123,8 @@ pub fn Ring.add(edit self, surface: Surface, from: Point, to: Point, way: Geodes
 // The triangle with the north pole if `side` is 1, or with the south pole if it's -1.
 fn mirrored_triangle(surface: Surface, side: F64, start: Point, end: Point, way: Geodesic) -> F64? {
   shape = surface.shape
-  var precise = way
-  if way.distance > max_lane_length * shape.equatorial_radius {
-    :converged(searched) = inverse_search.solve(shape, start, end, patient_steps) else return none
-    precise = searched
-  }
-
+  is_long = way.distance > max_lane_length * shape.equatorial_radius
+  precise = if is_long { try full_search.way(shape, start, end) } else { way }
   surface.triangle(
     shape.reduced_latitude(side * start.latitude),
     shape.reduced_latitude(side * end.latitude),

@@ -5,9 +5,9 @@
 // each strand goes from the frame to the frame, and meets it nowhere else. A ring that never meets
 // it is one strand, which ends where it began.
 import ./date_line { edge_beside, is_on_date_line, on_side_of }
-import ./inverse_search
+import ./full_search
 import ./lines { Line }
-import ./rings { gap, is_half_a_turn, is_pole_to_pole, patient_steps }
+import ./rings { gap, is_half_a_turn, is_pole_to_pole }
 import ./shape { Shape }
 import ./tracing { Leg }
 import ./values { Geodesic, Point, Problem }
@@ -56,8 +56,7 @@ pub fn leg_to_divide(shape: Shape, from: Point, to: Point, way: Geodesic, added:
   is_long = way.distance > rings.max_lane_length * shape.equatorial_radius
   if added == 0 or not (is_backward or is_long) { return Leg(from, to, way, added) }
   (start, end) = if is_backward { (to, from) } else { (from, to) }
-  :converged(precise) = inverse_search.solve(shape, start, end, patient_steps) else return none
-  Leg(start, end, precise, added)
+  Leg(start, end, try full_search.way(shape, start, end), added)
 }
 
 // `added` has the points that divide each leg into equal steps, or is empty if there's no spacing.
@@ -138,8 +137,8 @@ fn on_meridians(from: Point, to: Point) -> (Point, Point) {
 // since along a leg that hugs the date line, their longitudes are mostly rounding.
 fn parted(shape: Shape, from: Point, added: [Point], to: Point, cut: Point) -> ([Point], [Point])? {
   if added.is_empty() { return (added, added) }
-  :converged(before) = inverse_search.solve(shape, from, cut, patient_steps) else return none
-  :converged(after) = inverse_search.solve(shape, cut, to, patient_steps) else return none
+  before = try full_search.way(shape, from, cut)
+  after = try full_search.way(shape, cut, to)
   step = (before.distance + after.distance) / F64(added.size + 1)
   count_before = ((before.distance - min_clearance) / step).floor().to_int_clamped(0, added.size)
   count_after = ((after.distance - min_clearance) / step).floor().to_int_clamped(0, added.size)

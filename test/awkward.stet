@@ -72,15 +72,15 @@ fn is_in_range(way: Geodesic) -> Bool {
 
 // With its search cut short, a pair gets either no answer or the one that it would have had.
 fn try_hurried(globe: Globe, starts: [Point], ends: [Point]) {
-  patient = Ellipsoid(globe.a, globe.b).measure(starts, ends)
+  unhurried = Ellipsoid(globe.a, globe.b).measure(starts, ends)
   hurried = Ellipsoid(globe.a, globe.b, max_search_steps: 0).measure(starts, ends)
-  expect_none_made_up(globe, hurried, patient)
+  expect_none_made_up(globe, hurried, unhurried)
 }
 
-fn expect_none_made_up<T: Equal>(globe: Globe, hurried: [Solution<T>], patient: [Solution<T>]) {
+fn expect_none_made_up<T: Equal>(globe: Globe, hurried: [Solution<T>], unhurried: [Solution<T>]) {
   if hurried.all(solution => solution is :converged(_)) { panic("all converged on {globe}") }
   for i, solution in hurried {
-    if solution is :converged(_) and solution != patient[i] {
+    if solution is :converged(_) and solution != unhurried[i] {
       panic("answer {i} on {globe} is made up")
     }
   }

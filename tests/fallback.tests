@@ -40,9 +40,9 @@ test "a pair that never converges is reported, and the rest of its batch is stil
   starts = [Point(10.0, 10.0), Point(0.0, 0.0), Point(-20.0, 5.0)]
   ends = [Point(20.0, 20.0), Point(0.0, 179.5), Point(45.0, 100.0)]
   hurried = Ellipsoid(earth.a, earth.b, max_search_steps: each(0, 2)).measure(starts, ends)
-  patient = Ellipsoid(earth.a, earth.b).measure(starts, ends)
-  expect hurried == [patient[0], :not_converged, patient[2]]
-  expect patient[1] is :converged(_)
+  unhurried = Ellipsoid(earth.a, earth.b).measure(starts, ends)
+  expect hurried == [unhurried[0], :not_converged, unhurried[2]]
+  expect unhurried[1] is :converged(_)
 }
 
 test "awkward pairs are within a millimeter of the plain version, on any globe" (seed: u32) {
