@@ -22,7 +22,7 @@ import ./internal/inverse_quick
 import ./internal/inverse_search
 import ./internal/lanes { gathered, patient_width, quick_width }
 import ./internal/lines { Line }
-import ./internal/rings { Ring }
+import ./internal/rings { RingSums }
 import ./internal/shape { Shape }
 import ./internal/strands
 import ./internal/tracing { Leg }

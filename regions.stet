@@ -60,25 +60,25 @@ fn Ellipsoid.extent(self, surface: Surface, region: Region) -> Extent? {
   }
 }
 
-fn enclosed(ring: Ring, corners: [Point]) -> F64 {
-  if rings.has_three_corners(corners) { ring.signed_area().abs() } else { 0.0 }
+fn enclosed(sums: RingSums, corners: [Point]) -> F64 {
+  if rings.has_three_corners(corners) { sums.signed_area().abs() } else { 0.0 }
 }
 
 // `number` is only for naming the ring in a failure.
-fn Ellipsoid.measure_ring(self, surface: Surface, corners: [Point], number: Size) -> Ring
+fn Ellipsoid.measure_ring(self, surface: Surface, corners: [Point], number: Size) -> RingSums
     fails Problem {
   claim if succeeds { @has_ring_ways(corners) }
 
   starts = List.filled_by(corners.size, i => rings.as_measured(rings.leg(corners, i)).0)
   ends = List.filled_by(corners.size, i => rings.as_measured(rings.leg(corners, i)).1)
-  var ring = Ring(corners)
+  var sums = RingSums(corners)
   for i, solution in @measure(starts, ends) {
     (from, to) = rings.leg(corners, i)
     :converged(way) = solution else fail :ring_not_converged(number, i)
-    if not ring.add(surface, from, to, way) { fail :ring_not_converged(number, i) }
+    if not sums.add(surface, from, to, way) { fail :ring_not_converged(number, i) }
   }
 
-  ring
+  sums
 }
 
 // Cuts a region into the pieces that it has on a flat map, in no special order. They're fit for
@@ -276,7 +276,7 @@ fn Ellipsoid.borders(self, region: Region, edit spacing: Spacing) -> List<(Size,
   for plan in take plans {
     ring_strands =
       strands.draw(@shape, plan.corners, @divide_ring(plan), plan.number, @max_search_steps)
-    drawn.push((plan.number, Border(surface, plan.ring, ring_strands)))
+    drawn.push((plan.number, Border(surface, plan.sums, ring_strands)))
   }
 
   // This has waited, so that the first ring that doesn't converge is the one that's named.
@@ -285,7 +285,7 @@ fn Ellipsoid.borders(self, region: Region, edit spacing: Spacing) -> List<(Size,
 }
 
 // A ring that's been measured, and has had its points counted. It has no `legs` without a spacing.
-data Plan { number: Size, corners: List<Point>, ring: Ring, legs: List<Leg> }
+data Plan { number: Size, corners: List<Point>, sums: RingSums, legs: List<Leg> }
   where legs.size <= corners.size
 
 // It's none if the ring encloses nothing.
@@ -298,10 +298,10 @@ fn Ellipsoid.plan(
 ) -> Plan? fails Problem {
   corners = given.map(date_line.snapped)
   if not rings.has_three_corners(corners) { return none }
-  ring = @measure_ring(surface, corners, number)
-  if ring.is_empty() { return none }
+  sums = @measure_ring(surface, corners, number)
+  if sums.is_empty() { return none }
   legs = @legs_to_divide(corners, number, edit spacing)
-  Plan { number, corners, ring, legs }
+  Plan { number, corners, sums, legs }
 }
 
 fn Ellipsoid.legs_to_divide(

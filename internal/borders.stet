@@ -1,9 +1,9 @@
-// Closes a region's strands into rings along the map's frame.
+// Closes a region's strands into outlines along the map's frame.
 import math { pi }
 import ./date_line { is_on_date_line }
 import ./lines { Line }
 import ./links { Laps, link, side_of }
-import ./rings { Ring }
+import ./rings { RingSums }
 import ./shape { Shape }
 import ./strands { is_along_frame, is_on_frame }
 import ./triangles { Surface }
@@ -23,8 +23,8 @@ const max_meridian_rounding = 1e-6
 pub data Border { strands: List<Line>, cover: F64 }
 
 // The border of the side that a ring encloses, given the ring as it was measured and drawn.
-pub fn Border.new(surface: Surface, ring: Ring, take strands: List<Line>) -> Border {
-  is_turned = not ring.encloses_left(surface)
+pub fn Border.new(surface: Surface, sums: RingSums, take strands: List<Line>) -> Border {
+  is_turned = not sums.encloses_left(surface)
 
   // The area is what the ground has of the map's top and bottom, less what's under the strands.
   // Covering the corner adds all of both, which is a whole globe, so rounding can't sway this.
@@ -34,8 +34,8 @@ pub fn Border.new(surface: Surface, ring: Ring, take strands: List<Line>) -> Bor
     at_poles += poles_ahead(strand.last()) - poles_ahead(strand.first())
   }
 
-  under = if is_turned { -ring.under } else { ring.under }
-  globes = (ring.signed_area().abs() + under - at_poles.to_radians()) / (4.0 * pi)
+  under = if is_turned { -sums.under } else { sums.under }
+  globes = (sums.signed_area().abs() + under - at_poles.to_radians()) / (4.0 * pi)
   Border { strands, cover: globes.round() }
 }
 
@@ -55,7 +55,7 @@ pub fn Border.take_away(edit self, take hole: Border) {
   @strands.append(take hole.strands)
 }
 
-// Ground that crosses the date line has rings that reach both of the map's edges.
+// Ground that crosses the date line has outlines that reach both of the map's edges.
 pub fn reach_both_edges(outlines: [Line]) -> Bool {
   [180.0, -180.0].all(edge => {
     outlines.any(outline => outline.points.any(point => point.longitude == edge))
@@ -87,7 +87,7 @@ fn poles_ahead(point: Point) -> F64 {
   [540.0 - point.longitude, 360.0, 180.0 + point.longitude, 0.0][side_of(point)]
 }
 
-// The rings around the ground, with the ground on their left. Each ends where it began.
+// The outlines of the ground, with the ground on their left. Each ends where it began.
 pub fn Border.close(take self, shape: Shape) -> List<Line> {
   var closed = List<Line>(), open = List<Line>()
   for strand in take @strands {
@@ -105,18 +105,18 @@ pub fn Border.close(take self, shape: Shape) -> List<Line> {
   for first in 0..open.size {
     if is_used[first] { continue }
 
-    var ring = Line(open[first].first()), at = first
+    var outline = Line(open[first].first()), at = first
     while not is_used[at] {
       decreases is_used.count(used => not used)
 
       is_used[at] = true
-      ring.join(open[at])
-      follow_frame(edit ring, open[links[at].next].first(), links[at].laps)
+      outline.join(open[at])
+      follow_frame(edit outline, open[links[at].next].first(), links[at].laps)
       at = links[at].next
     }
 
-    if ring.points.size == 3 { widen(edit ring) }
-    if ring.points.size > 3 { closed.push(ring) }
+    if outline.points.size == 3 { widen(edit outline) }
+    if outline.points.size > 3 { closed.push(outline) }
   }
 
   closed
@@ -124,15 +124,15 @@ pub fn Border.close(take self, shape: Shape) -> List<Line> {
 
 // By a pole, a hair can be the map's whole width. So if rounding has put the next strand behind,
 // the frame is followed backward around that pole.
-fn follow_frame(edit ring: Line, to: Point, laps: Laps) {
-  from = ring.last()
+fn follow_frame(edit outline: Line, to: Point, laps: Laps) {
+  from = outline.last()
   (first, last) = (side_of(from), side_of(to) + 4 * laps)
-  for side in first..last { ring.run_to(corner_after(side)) }
+  for side in first..last { outline.run_to(corner_after(side)) }
   if are_in_one_hemisphere(from, to) {
-    for side in reverse last..first { ring.run_to(corner_after(side)) }
+    for side in reverse last..first { outline.run_to(corner_after(side)) }
   }
 
-  ring.run_to(to)
+  outline.run_to(to)
 }
 
 fn corner_after(side: Int) -> Point {
@@ -143,16 +143,16 @@ fn corner_after(side: Int) -> Point {
 fn are_in_one_hemisphere(from: Point, to: Point) -> Bool { from.latitude * to.latitude > 0.0 }
 
 // A corner that's barely across the date line can have both of its legs cut at the same point. To
-// be kept, it needs a ring with a third.
-fn widen(edit ring: Line) {
-  require ring.points.size == 3
+// be kept, it needs an outline with a third.
+fn widen(edit outline: Line) {
+  require outline.points.size == 3
 
-  cut = ring.first()
+  cut = outline.first()
   if not is_on_date_line(cut) { return }
 
   var wider = Line(cut)
-  wider.run_to(ring.points[1])
+  wider.run_to(outline.points[1])
   wider.run_to(Point.in_range(cut.latitude - hair.copysign(cut.latitude), cut.longitude))
   wider.run_to(cut)
-  ring = wider
+  outline = wider
 }

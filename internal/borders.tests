@@ -5,8 +5,8 @@ fn closed(cover: F64, strands: [List<(F64, F64)>]) -> Text {
     line
   })
 
-  rings = Border { strands: lines, cover }.close(Shape(6_378_137.0, 6_356_752.314245179))
-  texts = rings.map(ring => ring.points.map(point => "{point.latitude},{point.longitude}"))
+  outlines = Border { strands: lines, cover }.close(Shape(6_378_137.0, 6_356_752.314245179))
+  texts = outlines.map(outline => outline.points.map(point => "{point.latitude},{point.longitude}"))
   texts.map(points => points.join(" ")).join(" | ")
 }
 

@@ -1,4 +1,4 @@
-// Finds a point that's well inside a closed ring on the map, whose steps are shortest ways.
+// Finds a point that's well inside an outline on the map, whose steps are shortest ways.
 import ./full_search
 import ./lines { Line }
 import ./rings
@@ -9,18 +9,18 @@ import ./values { Point }
 // A point that's this many degrees from a step is plainly on one side of it.
 pub fn safe_depth(shape: Shape) -> F64 { 100.0 * strands.blur(shape) }
 
-// A few meridians nearly always give a safe depth. If the ring is pinched on all of those, more and
-// more are tried.
-pub fn point_in(shape: Shape, ring: Line) -> Point? {
-  meridians = meridians_between(shape, ring.points)
-  var spot = Spot { point: ring.first(), depth: 0.0 }, stride = meridians.size + 1
+// A few meridians nearly always give a safe depth. If the outline is pinched on all of those, more
+// and more are tried.
+pub fn point_in(shape: Shape, outline: Line) -> Point? {
+  meridians = meridians_between(shape, outline.points)
+  var spot = Spot { point: outline.first(), depth: 0.0 }, stride = meridians.size + 1
   while spot.depth < safe_depth(shape) and stride > 1 {
     decreases stride
 
     stride = stride.ceil_div(8)
     var few = List<F64>()
     for i in 0..meridians.size by stride { few.push(meridians[i]) }
-    spot = try deepest(shape, ring, few)
+    spot = try deepest(shape, outline, few)
   }
 
   spot.point
@@ -46,11 +46,12 @@ data Spot { point: Point, depth: F64 }
 // Where a step passes a meridian. `level` is 1 if it runs east or west, and near 0 if it's steep.
 data Passing { longitude: F64, latitude: F64, level: F64 }
 
-// The point that's farthest inside the ring, on any of some meridians, which go from west to east.
-fn deepest(shape: Shape, ring: Line, meridians: [F64]) -> Spot? {
+// The point that's farthest inside the outline, on any of some meridians, which go from west to
+// east.
+fn deepest(shape: Shape, outline: Line, meridians: [F64]) -> Spot? {
   var passings = List<Passing>()
-  for i in 1..ring.points.size {
-    (from, to) = (ring.points[i - 1], ring.points[i])
+  for i in 1..outline.points.size {
+    (from, to) = (outline.points[i - 1], outline.points[i])
     (west, east) = (min(from.longitude, to.longitude), max(from.longitude, to.longitude))
     for longitude in meridians[meridians.partition_point(each => each < west)..] {
       if longitude >= east { break }
@@ -62,7 +63,7 @@ fn deepest(shape: Shape, ring: Line, meridians: [F64]) -> Spot? {
 
   // Going north along a meridian, the steps lead in and out by turns.
   passings.sort_by(passing => (passing.longitude, passing.latitude))
-  var best = Spot { point: ring.first(), depth: 0.0 }
+  var best = Spot { point: outline.first(), depth: 0.0 }
   for i in 1..passings.size by 2 {
     (south, north) = (passings[i - 1], passings[i])
     half = (north.latitude - south.latitude) / 2.0

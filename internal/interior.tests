@@ -1,10 +1,10 @@
 fn point_among(corners: [(F64, F64)]) -> Point {
-  var ring = Line(Point(corners[0].0, corners[0].1))
+  var outline = Line(Point(corners[0].0, corners[0].1))
   for (latitude, longitude) in corners[1..] + corners[..1] {
-    ring.run_to(Point(latitude, longitude))
+    outline.run_to(Point(latitude, longitude))
   }
 
-  point_in(Shape(6_378_137.0, 6_356_752.314245179), ring) else panic("it didn't converge")
+  point_in(Shape(6_378_137.0, 6_356_752.314245179), outline) else panic("it didn't converge")
 }
 
 test "the point is between the shortest ways, and not the map's straight lines" {

@@ -1,4 +1,4 @@
-// A line on a flat map, from which the rings of a region's pieces are made.
+// A line on a flat map. One that's closed is an outline, and becomes a ring of a region's piece.
 import math { ExactSum }
 import ./values { Point }
 
@@ -50,9 +50,9 @@ pub fn Line.turn(edit self) {
   @points.reverse()
 }
 
-// Makes a ring that's inside this one part of it, by a slit of no width. That follows a meridian to
-// the map's top or bottom if it can, and otherwise goes to a nearby point. `divide` gives the
-// points to add on the way from one end to the other.
+// Makes an outline that's inside this one part of it, by a slit of no width. That follows a
+// meridian to the map's top or bottom if it can, and otherwise goes to a nearby point. `divide`
+// gives the points to add on the way from one end to the other.
 pub fn Line.slit_to<E>(edit self, inner: Line, divide: fn(Point, Point) -> List<Point> fails E)
     fails E {
   slits = [90.0, -90.0].filter_map(pole => @slit_toward(pole, inner))
@@ -69,14 +69,14 @@ pub fn Line.slit_to<E>(edit self, inner: Line, divide: fn(Point, Point) -> List<
   self = whole
 }
 
-// It leads from one of the inner ring's points to the outer ring's step that ends at `step`.
+// It leads from one of the inner outline's points to the outer one's step that ends at `step`.
 data Slit { corner: Size, step: Size, mouth: Point }
 
 fn Line.slit_toward(self, pole: F64, inner: Line) -> Slit? {
   corner = try inner.points.find_max_by(point => point.latitude * pole)
   tip = inner.points[corner]
 
-  // A counterclockwise ring heads west where it passes to the north, and east to the south.
+  // A counterclockwise outline heads west where it passes to the north, and east to the south.
   passing = List.filled_by(@points.size - 1, i => i + 1).filter(i => {
     @points[i].longitude * pole <= tip.longitude * pole < @points[i - 1].longitude * pole
   })
@@ -92,7 +92,7 @@ fn Line.slit_toward(self, pole: F64, inner: Line) -> Slit? {
   Slit { corner, step, mouth }
 }
 
-// If the rings touch at the inner one's tips, there may be no step beyond them. The slit
+// If the outlines touch at the inner one's tips, there may be no step beyond them. The slit
 // then goes to the point that's nearest in longitude.
 fn Line.slit_beside(self, inner: Line) -> Slit {
   tip = inner.first()

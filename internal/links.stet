@@ -1,14 +1,14 @@
 // Finds which strand follows which, around the map's frame.
 //
-// The ground is on a strand's left. So from where one strand ends, the ring follows the frame
+// The ground is on a strand's left. So from where one strand ends, the outline follows the frame
 // counterclockwise to where the next begins. Ends and beginnings take turns around the frame, but
 // rounding can swap two that are a hair apart, and the next beginning is then a whole lap away. So
 // they're paired off by rank, and the area says where the pairing starts.
 //
-// Where several strands meet the frame at one point, a wrong order could close a ring around ground
-// that's left out, and make it a piece. If they set out along the same way, or only rounding parts
-// them, their order can't be told. So their rings are joined into one, which has the right ground
-// whatever the order.
+// Where several strands meet the frame at one point, a wrong order could close an outline around
+// ground that's left out, and make it a piece. If they set out along the same way, or only rounding
+// parts them, their order can't be told. So their outlines are joined into one, which has the right
+// ground whatever the order.
 import ./date_line { is_on_date_line }
 import ./groups { Groups }
 import ./full_search
@@ -56,8 +56,8 @@ fn Mark.place(self) -> (Int, F64) {
 pub fn link(shape: Shape, strands: [Line], cover: F64) -> List<Link> {
   claim result.size == strands.size and result.all(link => link.next < strands.size)
 
-  var starts = settled(shape, marks_of(shape, strands, false))
-  var ends = settled(shape, marks_of(shape, strands, true))
+  var starts = with_meetings_ordered(shape, marks_of(shape, strands, false))
+  var ends = with_meetings_ordered(shape, marks_of(shape, strands, true))
   var joined = Groups(strands.size)
   for i, each in pair_off(ends, starts, cover) { _ = joined.join(i, each.next) }
   join_ties(edit ends, edit joined)
@@ -90,7 +90,7 @@ fn is_slit(shape: Shape, strand: Line) -> Bool {
 }
 
 // Orders the marks that are at about the same point.
-fn settled(shape: Shape, marks: [Mark]) -> List<Mark> {
+fn with_meetings_ordered(shape: Shape, marks: [Mark]) -> List<Mark> {
   proved require are_below(marks, marks.size)
   claim result.size == marks.size and are_below(result, result.size)
 
@@ -160,7 +160,7 @@ fn pair_off(ends: [Mark], starts: [Mark], cover: F64) -> List<Link> {
   links
 }
 
-// Two strands that are in different rings make one ring of them by trading places.
+// Two strands that are in different outlines make one of them by trading places.
 fn join_ties(edit marks: [Mark], edit joined: Groups) {
   proved require joined.parents.size == marks.size, are_below(marks, marks.size)
   claim joined.parents.size == marks.size and are_below(marks, marks.size)

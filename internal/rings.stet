@@ -83,8 +83,9 @@ fn Sum.add(edit self, x: F64) {
   @total = total
 }
 
-// The legs of a ring so far. `pole` is 1 if their triangles are with the north pole, or else -1.
-pub type Ring {
+// The running sums over a ring's legs. `pole` is 1 if their triangles are with the north pole, or
+// else -1.
+pub type RingSums {
   pole: F64,
   lengths: Sum = Sum {},
   triangles: Sum = Sum {},
@@ -94,12 +95,14 @@ pub type Ring {
 }
 
 // The nearer pole keeps a small ring's triangles small.
-pub fn Ring.new(corners: [Point]) -> Ring {
-  Ring { pole: if corners.first() is some(first) and first.latitude < 0.0 { -1.0 } else { 1.0 } }
+pub fn RingSums.new(corners: [Point]) -> RingSums {
+  RingSums {
+    pole: if corners.first() is some(first) and first.latitude < 0.0 { -1.0 } else { 1.0 },
+  }
 }
 
 // `way` joins the leg's ends as they're measured. It returns false if the leg doesn't converge.
-pub fn Ring.add(edit self, surface: Surface, from: Point, to: Point, way: Geodesic) -> Bool {
+pub fn RingSums.add(edit self, surface: Surface, from: Point, to: Point, way: Geodesic) -> Bool {
   radians = gap(from, to).to_radians()
   (pole, triangle) = if pole_on(from, to) is some(latitude) {
     // From pole to pole, half of the gap is crossed at each. Otherwise it's all crossed at one.
@@ -135,15 +138,15 @@ fn mirrored_triangle(surface: Surface, side: F64, start: Point, end: Point, way:
 }
 
 // In equatorial radii.
-pub fn Ring.length(self) -> F64 { @lengths.total }
+pub fn RingSums.length(self) -> F64 { @lengths.total }
 
 // The steradians on the ring's smaller side. They're negative if that's on its right.
-pub fn Ring.signed_area(self) -> F64 { nearest_to_zero(@pole * @triangles.total, 4.0 * pi) }
+pub fn RingSums.signed_area(self) -> F64 { nearest_to_zero(@pole * @triangles.total, 4.0 * pi) }
 
-pub fn Ring.is_empty(self) -> Bool { @signed_area().abs() <= min_width * @length() }
+pub fn RingSums.is_empty(self) -> Bool { @signed_area().abs() <= min_width * @length() }
 
 // The left is also enclosed if a thin strip would even out the two sides.
-pub fn Ring.encloses_left(self, surface: Surface) -> Bool {
+pub fn RingSums.encloses_left(self, surface: Surface) -> Bool {
   width = (0.000_25 / surface.shape.equatorial_radius).clamp(min_width, 1e-9)
   area = @signed_area()
   area > 0.0 or (2.0 * pi + area) * surface.steradian <= width * @length()
