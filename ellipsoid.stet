@@ -25,6 +25,7 @@ import ./internal/lines { Line }
 import ./internal/rings { RingSums }
 import ./internal/shape { Shape }
 import ./internal/strands
+import ./internal/tolerances { max_overshoot }
 import ./internal/tracing { Leg }
 import ./internal/triangles { Surface }
 import ./internal/values

@@ -2,9 +2,6 @@
 
 part of ellipsoid
 
-// The meters by which a piece's step may be longer than the spacing.
-const max_overshoot = 0.001
-
 // A ring's steps are measured this many at a time, so that their ways take little memory.
 const steps_per_batch = 1024
 

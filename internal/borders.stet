@@ -6,17 +6,12 @@ import ./links { Laps, link, side_of }
 import ./rings { RingSums }
 import ./shape { Shape }
 import ./strands { is_along_frame, is_on_frame }
+import ./tolerances { hair, max_meridian_rounding }
 import ./triangles { Surface }
 import ./values { Point }
 
 // Where each of the frame's sides ends.
 const corners = [(-90.0, 180.0), (90.0, 180.0), (90.0, -180.0), (-90.0, -180.0)]
-
-// In degrees. It's 0.00001 mm on the Earth.
-const hair = 1e-13
-
-// The degrees by which two legs along the same meridian may differ where they reach a pole.
-const max_meridian_rounding = 1e-6
 
 // The strands that have some ground on their left. `cover` is 1 if that ground reaches the map's
 // bottom left corner, and otherwise 0, give or take any rings that overlap there by rounding.

@@ -8,6 +8,7 @@ import ./lanes { quick_width }
 import ./quick_trig { eastward_angle, half_turn_angle, half_turn_degrees }
 import ./series { Arc }
 import ./shape { Shape }
+import ./tolerances { max_corner_rounding }
 import ./trig { Angle, wrap_degrees }
 import ./values { Geodesic, Point, Trip }
 
@@ -25,10 +26,7 @@ const min_sin_azimuth = 1e-3
 const max_rounds = 6
 
 // In degrees. It's 0.001 mm on the Earth.
-const latitude_tolerance = 1e-11
-
-// In degrees. Converted data often has a longitude such as 180.00000000000014.
-const max_corner_rounding = 1e-12
+pub const latitude_tolerance = 1e-11
 
 // The ends have to be on opposite sides, with the date line on the shorter way between them.
 // It returns none if a search doesn't converge.

@@ -10,7 +10,8 @@ import ./full_search
 import ./lines { Line }
 import ./rings { degrees_from_north }
 import ./shape { Shape }
-import ./strands { blur, is_along_frame }
+import ./strands { is_along_frame }
+import ./tolerances { blur, safe_depth }
 import ./values { Point, Problem }
 
 // Rings may touch, most likely at a corner or halfway along a leg. So a hole is tried this far
@@ -78,7 +79,7 @@ fn locate(
         if probe.point.longitude >= east { break }
         north = clearance(shape, from, to, probe.point)
           else fail :ring_not_converged(holes[probe.hole].number, 0)
-        if north.abs() < interior.safe_depth(shape) { is_sure[probe.hole] = false }
+        if north.abs() < safe_depth(shape) { is_sure[probe.hole] = false }
 
         // Each step to the north takes the hole in or out, unless an earlier outline holds it.
         if north > 0.0 and found[probe.hole] is none {

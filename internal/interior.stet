@@ -4,10 +4,12 @@ import ./lines { Line }
 import ./rings
 import ./shape { Shape }
 import ./strands { is_along_frame }
+import ./tolerances { blur, safe_depth }
 import ./values { Point }
 
-// A point that's this many degrees from a step is plainly on one side of it.
-pub fn safe_depth(shape: Shape) -> F64 { 100.0 * strands.blur(shape) }
+// Each pass tries up to this many times as many meridians as the last, and walks the whole outline.
+// So the first is cheap, and even a million corners take only seven.
+const growth_per_pass = 8
 
 // A few meridians nearly always give a safe depth. If the outline is pinched on all of those, more
 // and more are tried.
@@ -17,7 +19,7 @@ pub fn point_in(shape: Shape, outline: Line) -> Point? {
   while spot.depth < safe_depth(shape) and stride > 1 {
     decreases stride
 
-    stride = stride.ceil_div(8)
+    stride = stride.ceil_div(growth_per_pass)
     var few = List<F64>()
     for i in 0..meridians.size by stride { few.push(meridians[i]) }
     spot = try deepest(shape, outline, few)
@@ -30,7 +32,7 @@ pub fn point_in(shape: Shape, outline: Line) -> Point? {
 fn meridians_between(shape: Shape, points: [Point]) -> List<F64> {
   longitudes = points.map(point => point.longitude).sorted()
   [west, .., east] = longitudes else return []
-  min_gap = min(strands.blur(shape), (east - west) / F64(longitudes.size))
+  min_gap = min(blur(shape), (east - west) / F64(longitudes.size))
   var meridians = List<F64>()
   for i in 1..longitudes.size {
     gap = longitudes[i] - longitudes[i - 1]

@@ -15,7 +15,7 @@ import ./full_search
 import ./lines { Line }
 import ./rings { degrees_from_north }
 import ./shape { Shape }
-import ./strands { blur }
+import ./tolerances { blur }
 import ./values { Point }
 
 // The strand that follows another, and how often the way there passes the bottom left corner.

@@ -4,6 +4,7 @@
 // globes. That holds wherever the poles are, so nothing here asks whether the ring goes around one.
 import math { pi }
 import ./full_search
+import ./tolerances { min_ring_width, tie_width }
 import ./triangles { Surface, nearest_to_zero }
 import ./trig { Angle }
 import ./values { Geodesic, Point }
@@ -12,9 +13,6 @@ import ./values { Geodesic, Point }
 // equatorial radii, a way from the lanes isn't precise enough for an area, and is searched for
 // again.
 pub const max_lane_length = 2.0
-
-// A ring that's no wider than this on average, in equatorial radii, could be all rounding.
-const min_width = 1e-14
 
 // The ends of the leg that starts at a corner.
 pub fn leg(corners: [Point], index: Size) -> (Point, Point) {
@@ -143,11 +141,10 @@ pub fn RingSums.length(self) -> F64 { @lengths.total }
 // The steradians on the ring's smaller side. They're negative if that's on its right.
 pub fn RingSums.signed_area(self) -> F64 { nearest_to_zero(@pole * @triangles.total, 4.0 * pi) }
 
-pub fn RingSums.is_empty(self) -> Bool { @signed_area().abs() <= min_width * @length() }
+pub fn RingSums.is_empty(self) -> Bool { @signed_area().abs() <= min_ring_width * @length() }
 
 // The left is also enclosed if a thin strip would even out the two sides.
 pub fn RingSums.encloses_left(self, surface: Surface) -> Bool {
-  width = (0.000_25 / surface.shape.equatorial_radius).clamp(min_width, 1e-9)
   area = @signed_area()
-  area > 0.0 or (2.0 * pi + area) * surface.steradian <= width * @length()
+  area > 0.0 or (2.0 * pi + area) * surface.steradian <= tie_width(surface.shape) * @length()
 }

@@ -9,24 +9,13 @@ import ./full_search
 import ./lines { Line }
 import ./rings { gap, is_half_a_turn, is_pole_to_pole }
 import ./shape { Shape }
+import ./tolerances { max_cut_rounding, min_clearance }
 import ./tracing { Leg }
 import ./values { Geodesic, Point, Problem }
-
-// In degrees. It's 0.01 mm on the Earth.
-const max_cut_rounding = 1e-10
-
-// In meters. An added point that's nearer than this to a cut or a pole would all but repeat it.
-const min_clearance = 0.000_1
 
 // The last floats before the frame.
 const max_inland_latitude = 89.99999999999999
 const max_inland_longitude = 179.99999999999997
-
-// The degrees by which a cut or an added point may miss its leg. That's a millimeter, except that
-// it shrinks with a small globe, and grows with a huge one.
-pub fn blur(shape: Shape) -> F64 {
-  (0.001 / shape.equatorial_radius).clamp(1e-13, 1e-8).to_degrees()
-}
 
 pub fn is_on_frame(point: Point) -> Bool { is_on_date_line(point) or point.latitude.abs() == 90.0 }
 
