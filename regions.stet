@@ -149,7 +149,7 @@ fn Ellipsoid.keeps_spacing(self, ring: [Point], max_spacing: F64) -> Bool fails 
     (starts, ends) = (ring[first - 1..end - 1], ring[first..end])
     for i, solution in @measure(starts, ends) {
       is_short = solution is :converged(way) and way.distance <= max_spacing + max_overshoot
-      if not (is_short or strands.is_along_frame(starts[i], ends[i])) { return false }
+      if not (is_short or is_along_frame(starts[i], ends[i])) { return false }
     }
   }
 

@@ -1,17 +1,14 @@
 // Closes a region's strands into outlines along the map's frame.
 import math { pi }
 import ./date_line { is_on_date_line }
+import ./frame { are_in_one_hemisphere, is_along_frame, is_on_frame, poles_ahead }
 import ./lines { Line }
-import ./links { Laps, link, side_of }
+import ./links { link }
 import ./rings { RingSums }
 import ./shape { Shape }
-import ./strands { is_along_frame, is_on_frame }
 import ./tolerances { hair, max_meridian_rounding }
 import ./triangles { Surface }
 import ./values { Point }
-
-// Where each of the frame's sides ends.
-const corners = [(-90.0, 180.0), (90.0, 180.0), (90.0, -180.0), (-90.0, -180.0)]
 
 // The strands that have some ground on their left. `cover` is 1 if that ground reaches the map's
 // bottom left corner, and otherwise 0, give or take any rings that overlap there by rounding.
@@ -77,11 +74,6 @@ pub fn is_inside_out(outline: Line) -> Bool {
   backward_count > 0 and backward_count == other_steps
 }
 
-// The degrees of the map's bottom and top that the frame still has after this point.
-fn poles_ahead(point: Point) -> F64 {
-  [540.0 - point.longitude, 360.0, 180.0 + point.longitude, 0.0][side_of(point)]
-}
-
 // The outlines of the ground, with the ground on their left. Each ends where it began.
 pub fn Border.close(take self, shape: Shape) -> List<Line> {
   var closed = List<Line>(), open = List<Line>()
@@ -89,11 +81,7 @@ pub fn Border.close(take self, shape: Shape) -> List<Line> {
     if is_on_frame(strand.first()) { open.push(strand) } else { closed.push(strand) }
   }
 
-  if open.is_empty() and @cover > 0.0 {
-    var frame = Line(Point.in_range(-90.0, -180.0))
-    follow_frame(edit frame, Point.in_range(-90.0, -180.0), 1)
-    closed.push(frame)
-  }
+  if open.is_empty() and @cover > 0.0 { closed.push(frame.whole()) }
 
   links = link(shape, open, @cover)
   var is_used = List.filled(open.size, false)
@@ -106,7 +94,7 @@ pub fn Border.close(take self, shape: Shape) -> List<Line> {
 
       is_used[at] = true
       outline.join(open[at])
-      follow_frame(edit outline, open[links[at].next].first(), links[at].laps)
+      frame.follow(edit outline, open[links[at].next].first(), links[at].laps)
       at = links[at].next
     }
 
@@ -116,26 +104,6 @@ pub fn Border.close(take self, shape: Shape) -> List<Line> {
 
   closed
 }
-
-// By a pole, a hair can be the map's whole width. So if rounding has put the next strand behind,
-// the frame is followed backward around that pole.
-fn follow_frame(edit outline: Line, to: Point, laps: Laps) {
-  from = outline.last()
-  (first, last) = (side_of(from), side_of(to) + 4 * laps)
-  for side in first..last { outline.run_to(corner_after(side)) }
-  if are_in_one_hemisphere(from, to) {
-    for side in reverse last..first { outline.run_to(corner_after(side)) }
-  }
-
-  outline.run_to(to)
-}
-
-fn corner_after(side: Int) -> Point {
-  (latitude, longitude) = corners[side.floor_mod(4)]
-  Point.in_range(latitude, longitude)
-}
-
-fn are_in_one_hemisphere(from: Point, to: Point) -> Bool { from.latitude * to.latitude > 0.0 }
 
 // A corner that's barely across the date line can have both of its legs cut at the same point. To
 // be kept, it needs an outline with a third.

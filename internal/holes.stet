@@ -6,11 +6,11 @@
 // A hole is tried at a point on its side. If an outline shares that side, only rounding would
 // decide, so the hole is tried again at a point that's well inside it, which takes longer to find.
 import ./interior
+import ./frame { is_along_frame }
 import ./full_search
 import ./lines { Line }
 import ./rings { degrees_from_north }
 import ./shape { Shape }
-import ./strands { is_along_frame }
 import ./tolerances { blur, safe_depth }
 import ./values { Point, Problem }
 

@@ -1,9 +1,9 @@
 // Finds a point that's well inside an outline on the map, whose steps are shortest ways.
+import ./frame { is_along_frame }
 import ./full_search
 import ./lines { Line }
 import ./rings
 import ./shape { Shape }
-import ./strands { is_along_frame }
 import ./tolerances { blur, safe_depth }
 import ./values { Point }
 

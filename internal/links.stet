@@ -11,6 +11,7 @@
 // ground whatever the order.
 import ./date_line { is_on_date_line }
 import ./groups { Groups }
+import ./frame { Laps, place }
 import ./full_search
 import ./lines { Line }
 import ./rings { degrees_from_north }
@@ -18,10 +19,8 @@ import ./shape { Shape }
 import ./tolerances { blur }
 import ./values { Point }
 
-// The strand that follows another, and how often the way there passes the bottom left corner.
+// The strand that follows another, and how often the way there passes the frame's origin.
 pub data Link { next: Size, laps: Laps }
-
-pub type Laps = Int where -1 <= it <= 2
 
 // One end of a strand, and its next point inland.
 data Mark {
@@ -35,21 +34,6 @@ data Mark {
   length: F64 = 0.0,
   // Whether it could just as well come before the mark that it follows.
   is_tied: Bool = false,
-}
-
-// The frame's sides are the bottom, the right, the top and the left.
-pub fn side_of(point: Point) -> Int {
-  if is_on_date_line(point) {
-    if point.longitude > 0.0 { 1 } else { 3 }
-  } else {
-    if point.latitude < 0.0 { 0 } else { 2 }
-  }
-}
-
-// How far around the frame a mark is.
-fn Mark.place(self) -> (Int, F64) {
-  side = side_of(@point)
-  (side, [@point.longitude, @point.latitude, -@point.longitude, -@point.latitude][side])
 }
 
 // Each strand has to begin and end on the frame. `cover` is its border's.
@@ -78,7 +62,7 @@ fn marks_of(shape: Shape, strands: [Line], at_end: Bool) -> List<Mark> {
     Mark { strand: i, point: points[at], inland: points[next], is_slit: is_slit(shape, strands[i]) }
   })
 
-  marks.sorted_by(mark => mark.place())
+  marks.sorted_by(mark => place(mark.point))
 }
 
 // Whether a strand comes back along its first step. A slit may cross other strands, since it has no
@@ -98,8 +82,8 @@ fn with_meetings_ordered(shape: Shape, marks: [Mark]) -> List<Mark> {
   for i, mark in marks {
     invariant done.size <= i and (i < marks.size or done.size == i) and are_below(done, marks.size)
 
-    (side, along) = mark.place()
-    if i + 1 < marks.size and marks[i + 1].place() <= (side, along + blur(shape)) { continue }
+    (side, along) = place(mark.point)
+    if i + 1 < marks.size and place(marks[i + 1].point) <= (side, along + blur(shape)) { continue }
     if done.size == i {
       done.push(mark)
     } else {
@@ -117,7 +101,8 @@ fn meeting(shape: Shape, marks: [Mark]) -> List<Mark> {
     if are_below(marks, count) { are_below(result, count) }
   }
 
-  var ordered = marks.map(mark => mark.aimed(shape)).sorted_by(mark => (mark.place(), mark.heading))
+  var ordered =
+    marks.map(mark => mark.aimed(shape)).sorted_by(mark => (place(mark.point), mark.heading))
   var is_sure = not ordered.any(mark => mark.is_slit)
   for i in 1..ordered.size {
     (before, after) = (ordered[i - 1], ordered[i])

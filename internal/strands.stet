@@ -1,10 +1,10 @@
-// Draws a ring on a flat map. The map's frame is the date line on either side, and the poles along
-// the top and bottom.
+// Draws a ring on a flat map, as strands.
 //
-// The ring is broken wherever it meets the frame, and what lies along the frame is left out. So
+// The ring is broken wherever it meets the map's frame, and what lies along that is left out. So
 // each strand goes from the frame to the frame, and meets it nowhere else. A ring that never meets
 // it is one strand, which ends where it began.
 import ./date_line { edge_beside, is_on_date_line, on_side_of }
+import ./frame { is_along_frame, is_on_frame }
 import ./full_search
 import ./lines { Line }
 import ./rings { gap, is_half_a_turn, is_pole_to_pole }
@@ -16,13 +16,6 @@ import ./values { Geodesic, Point, Problem }
 // The last floats before the frame.
 const max_inland_latitude = 89.99999999999999
 const max_inland_longitude = 179.99999999999997
-
-pub fn is_on_frame(point: Point) -> Bool { is_on_date_line(point) or point.latitude.abs() == 90.0 }
-
-pub fn is_along_frame(from: Point, to: Point) -> Bool {
-  (is_on_date_line(from) and is_on_date_line(to))
-    or (from.latitude.abs() == 90.0 and to.latitude == from.latitude)
-}
 
 // Whether all of a leg is left out.
 pub fn is_leg_along_frame(from: Point, to: Point) -> Bool {
