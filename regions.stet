@@ -191,12 +191,12 @@ fn Ellipsoid.pieces(self, region: Region, edit spacing: Spacing) -> List<Region>
   var border = drawn.remove(0).1
 
   // A ring around both poles and the whole date line is itself a hole on the map.
-  var inland_holes = List<Hole>()
+  var inland_holes = List<Hole>(), notches = List<Border>()
   if border.take_inside_out() is some(outline) { inland_holes.push(Hole { number: 0, outline }) }
   for (number, hole) in take drawn {
     var hole_outlines = (copy hole).close(@shape)
     if borders.reach_both_edges(hole_outlines) {
-      border.take_away(hole)
+      notches.push(hole)
     } else {
       for edit outline in hole_outlines { outline.turn() }
       for outline in take hole_outlines { inland_holes.push(Hole { number, outline }) }
@@ -204,7 +204,7 @@ fn Ellipsoid.pieces(self, region: Region, edit spacing: Spacing) -> List<Region>
   }
 
   var outlines = List<Line>()
-  for outline in take border.close(@shape) {
+  for outline in take border.close(@shape, notches) {
     if borders.is_inside_out(outline) {
       inland_holes.push(Hole { number: 0, outline })
     } else {

@@ -10,16 +10,16 @@ import ./tolerances { hair, max_meridian_rounding }
 import ./triangles { Surface }
 import ./values { Point }
 
-// The strands that have some ground on their left. `cover` is 1 if that ground reaches the map's
-// bottom left corner, and otherwise 0, give or take any rings that overlap there by rounding.
-pub data Border { strands: List<Line>, cover: F64 }
+// The strands that have some ground on their left. `layers_at_origin` counts how many times that
+// ground covers the frame's origin. It's 0 or 1, give or take any rings that overlap there.
+pub data Border { strands: List<Line>, layers_at_origin: Int }
 
 // The border of the side that a ring encloses, given the ring as it was measured and drawn.
 pub fn Border.new(surface: Surface, sums: RingSums, take strands: List<Line>) -> Border {
   is_turned = not sums.encloses_left(surface)
 
   // The area is what the ground has of the map's top and bottom, less what's under the strands.
-  // Covering the corner adds all of both, which is a whole globe, so rounding can't sway this.
+  // Covering the origin adds all of both, which is a whole globe, so rounding can't sway this.
   var at_poles = 0.0
   for edit strand in strands {
     if is_turned { strand.turn() }
@@ -28,23 +28,16 @@ pub fn Border.new(surface: Surface, sums: RingSums, take strands: List<Line>) ->
 
   under = if is_turned { -sums.under } else { sums.under }
   globes = (sums.signed_area().abs() + under - at_poles.to_radians()) / (4.0 * pi)
-  Border { strands, cover: globes.round() }
+  Border { strands, layers_at_origin: globes.round().to_int_clamped() }
 }
 
 // Removes a ring that never meets the frame, if the ground is outside it on the map.
 pub fn Border.take_inside_out(edit self) -> Line? {
-  if @cover > 0.0 and @strands.all(strand => not is_on_frame(strand.first())) {
+  if @layers_at_origin > 0 and @strands.all(strand => not is_on_frame(strand.first())) {
     @strands.pop()
   } else {
     none
   }
-}
-
-// Takes a hole's ground away, which leaves a notch wherever the hole meets the frame.
-pub fn Border.take_away(edit self, take hole: Border) {
-  @cover -= hole.cover
-  for edit strand in hole.strands { strand.turn() }
-  @strands.append(take hole.strands)
 }
 
 // Ground that crosses the date line has outlines that reach both of the map's edges.
@@ -74,16 +67,24 @@ pub fn is_inside_out(outline: Line) -> Bool {
   backward_count > 0 and backward_count == other_steps
 }
 
-// The outlines of the ground, with the ground on their left. Each ends where it began.
-pub fn Border.close(take self, shape: Shape) -> List<Line> {
+// The outlines of the ground, with the ground on their left. The ground inside `notches` is taken
+// away first, which leaves a notch wherever one of those meets the frame.
+pub fn Border.close(take self, shape: Shape, take notches: List<Border> = []) -> List<Line> {
+  layers = i128(@layers_at_origin) - notches.sum(notch => i128(notch.layers_at_origin))
+  for notch in take notches {
+    var strands = take notch.strands
+    for edit strand in strands { strand.turn() }
+    @strands.append(strands)
+  }
+
   var closed = List<Line>(), open = List<Line>()
   for strand in take @strands {
     if is_on_frame(strand.first()) { open.push(strand) } else { closed.push(strand) }
   }
 
-  if open.is_empty() and @cover > 0.0 { closed.push(frame.whole()) }
+  if open.is_empty() and layers > 0 { closed.push(frame.whole()) }
 
-  links = link(shape, open, @cover)
+  links = link(shape, open, layers)
   var is_used = List.filled(open.size, false)
   for first in 0..open.size {
     if is_used[first] { continue }

@@ -36,17 +36,17 @@ data Mark {
   is_tied: Bool = false,
 }
 
-// Each strand has to begin and end on the frame. `cover` is its border's.
-pub fn link(shape: Shape, strands: [Line], cover: F64) -> List<Link> {
+// Each strand has to begin and end on the frame. `layers` counts the ground at its origin.
+pub fn link(shape: Shape, strands: [Line], layers: i128) -> List<Link> {
   claim result.size == strands.size and result.all(link => link.next < strands.size)
 
   var starts = with_meetings_ordered(shape, marks_of(shape, strands, false))
   var ends = with_meetings_ordered(shape, marks_of(shape, strands, true))
   var joined = Groups(strands.size)
-  for i, each in pair_off(ends, starts, cover) { _ = joined.join(i, each.next) }
+  for i, each in pair_off(ends, starts, layers) { _ = joined.join(i, each.next) }
   join_ties(edit ends, edit joined)
   join_ties(edit starts, edit joined)
-  pair_off(ends, starts, cover)
+  pair_off(ends, starts, layers)
 }
 
 spec fn are_below(marks: [Mark], count: Int) -> Bool { marks.all(mark => mark.strand < count) }
@@ -131,13 +131,15 @@ fn Mark.aimed(self, shape: Shape) -> Mark {
   Mark { ..self, heading, length: way.distance / shape.equatorial_radius }
 }
 
-fn pair_off(ends: [Mark], starts: [Mark], cover: F64) -> List<Link> {
+fn pair_off(ends: [Mark], starts: [Mark], layers: i128) -> List<Link> {
   proved require ends.size == starts.size, are_below(ends, ends.size), are_below(starts, ends.size)
   claim result.size == ends.size and result.all(link => link.next < ends.size)
 
+  // Each layer puts the pairing one rank on. Only rings that cross could put it beyond a lap.
+  shift = Int(layers.clamp(-starts.size, starts.size + 1))
   var links = List.filled(ends.size, Link { next: 0, laps: 0 })
   for rank, end in ends {
-    next = rank + cover.to_int_clamped(-starts.size, starts.size + 1)
+    next = rank + shift
     start = starts[next.floor_mod(starts.size)]
     links[end.strand] = Link { next: start.strand, laps: next.floor_div(starts.size) }
   }
