@@ -15,6 +15,7 @@ import ./internal/date_line { edge_beside, is_on_date_line, on_side_of }
 import ./internal/direct_patient
 import ./internal/direct_quick
 import ./internal/direct_search
+import ./internal/divider { Divider }
 import ./internal/frame { is_along_frame }
 import ./internal/full_search
 import ./internal/holes { Hole }

@@ -252,9 +252,7 @@ pub spec fn is_closed_ring(ring: [Point]) -> Bool {
 fn Ellipsoid.borders(self, region: Region, edit spacing: Spacing) -> List<(Size, Border)>
     fails Problem {
   // If the rings' legs would add too many points, that's found before any are made.
-  claim if fails :too_many_points {
-    Ellipsoid.points_along never called and Ellipsoid.add_leg never called
-  }
+  claim if fails :too_many_points { Divider.new never called and Divider.add_next never called }
 
   surface = Surface(@shape)
   var plans = List<Plan>(), stuck: (Size, Size)? = none
@@ -329,11 +327,11 @@ fn Ellipsoid.legs_to_divide(
 
 // The points to add to each leg.
 fn Ellipsoid.divide_ring(self, plan: Plan) -> List<List<Point>> fails Problem {
-  untraced = @points_along(plan.legs)
-  var added = List<List<Point>>(), used: Size = 0
-  for i, leg in plan.legs {
+  var divider = Divider(@shape, plan.legs, trips => @destinations(trips))
+  var added = List<List<Point>>()
+  for i in 0..plan.legs.size {
     var points = List<Point>()
-    if not @add_leg(leg, untraced, edit used, edit points) {
+    divider.add_next(edit points) catch :leg_not_converged(_) {
       fail :ring_not_converged(plan.number, i)
     }
 

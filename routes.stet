@@ -5,12 +5,6 @@ part of ellipsoid
 // That's enough to go once round the Earth with a point every meter, and takes 800 MB.
 pub const default_max_points = 50_000_000
 
-// Added points are worked out this many at a time, so that their trips stay in the cache.
-const trips_per_batch = 1024
-
-// A leg with fewer added points than this costs more to trace than to follow trip by trip.
-const min_traced_points = 16
-
 // `original_indexes` says where each of the given points went, so that a caller can carry over what
 // it knows about them, such as their names or times.
 pub data FilledRoute { points: List<Point>, original_indexes: List<Size> }
@@ -30,7 +24,7 @@ pub fn Ellipsoid.add_points(
 
   // A route that's too long is refused before any of its points are made.
   claim if fails :too_many_points {
-    Ellipsoid.points_along never called and Ellipsoid.interleave never called
+    Divider.new never called and Ellipsoid.interleave never called
   }
 
   if not (max_spacing > 0.0) { fail :bad_spacing }
@@ -40,21 +34,21 @@ pub fn Ellipsoid.add_points(
   // Count first, so that too many points are refused before they take any memory.
   var legs = List<Leg>(), total: Size = route.size
   for i, solution in @measure(route[..route.size - 1], route[1..]) {
-    invariant total == route.size + legs.sum(leg => leg.added) and total <= max_points
+    invariant total == route.size + legs.sum(leg => leg.added_count) and total <= max_points
 
     :converged(way) = solution else fail :leg_not_converged(i)
-    added = points_to_add(way, max_spacing, max_points - total) else fail :too_many_points
-    legs.push(Leg(route[i], route[i + 1], way, added))
-    total += added
+    count = points_to_add(way, max_spacing, max_points - total) else fail :too_many_points
+    legs.push(Leg(route[i], route[i + 1], way, count))
+    total += count
   }
 
-  @interleave(route, legs, @points_along(legs), total)
+  @interleave(route, legs, total)
 }
 
 // The fewest points that leave no step longer than the spacing, or none if there's no room for
 // them.
 fn points_to_add(way: Geodesic, max_spacing: F64, room: Size) -> Size? {
-  claim if result is some(added) { added <= room }
+  claim if result is some(count) { count <= room }
 
   steps = max((way.distance / max_spacing).ceil(), 1.0)
   (steps - 1.0).to_int(0, room)
@@ -75,87 +69,27 @@ pub spec fn keeps_route(points: [Point], indexes: [Size], route: [Point]) -> Boo
     }
 }
 
-// A leg's points come from tracing.stet if it's traced, and otherwise each is a trip's destination.
-fn Ellipsoid.is_traced(self, leg: Leg) -> Bool {
-  max_distance = @shape.series.max_quick_arc * @shape.polar_radius
-  leg.added >= min_traced_points and leg.step * (F64(leg.added) + 1.0) < max_distance
-}
-
-// The added points of all the legs that aren't traced, in order, up to the first that doesn't
-// converge. Legs share batches, so that short ones fill the lanes.
-fn Ellipsoid.points_along(self, legs: [Leg]) -> List<Point> fails Problem {
-  var points = List<Point>(), trips = List<Trip>()
-  for leg in legs {
-    if @is_traced(leg) { continue }
-    for n in 1..=leg.added {
-      trips.push(Trip(leg.start, leg.bearing, leg.step * F64(n)))
-      if trips.size == trips_per_batch and not @finish_trips(edit trips, edit points) {
-        return points
-      }
-    }
-  }
-
-  if not trips.is_empty() { _ = @finish_trips(edit trips, edit points) }
-  points
-}
-
-// Empties `trips`, and adds their destinations to `points`. It stops and returns false at one that
-// doesn't converge.
-fn Ellipsoid.finish_trips(self, edit trips: List<Trip>, edit points: List<Point>) -> Bool {
-  solutions = @destinations(trips)
-  trips.clear()
-  for solution in solutions {
-    :converged(arrival) = solution else return false
-    points.push(arrival.point)
-  }
-
-  true
-}
-
-fn Ellipsoid.interleave(
-  self,
-  route: [Point],
-  legs: [Leg],
-  added: [Point],
-  total: Size,
-) -> FilledRoute fails Problem {
+fn Ellipsoid.interleave(self, route: [Point], legs: [Leg], total: Size) -> FilledRoute
+    fails Problem {
   require route.size == legs.size + 1
   claim if succeeds { keeps_route(result.points, result.original_indexes, route) }
   claim if succeeds {
-    result.points.size == route.size + legs.sum(leg => leg.added)
+    result.points.size == route.size + legs.sum(leg => leg.added_count)
   }
 
-  var points = List<Point>(), original_indexes = List<Size>(), used: Size = 0
+  var divider = Divider(@shape, legs, trips => @destinations(trips))
+  var points = List<Point>(), original_indexes = List<Size>()
   points.reserve_exact(total)
   original_indexes.reserve_exact(route.size)
   points.push(route[0])
   original_indexes.push(0)
-  for i, leg in legs {
-    if not @add_leg(leg, added, edit used, edit points) { fail :leg_not_converged(i) }
+  for i in 0..legs.size {
+    divider.add_next(edit points)
     original_indexes.push(points.size)
     points.push(route[i + 1])
   }
 
   FilledRoute { points, original_indexes }
-}
-
-// Adds the points between a leg's ends, and returns false if they don't converge. `untraced` is
-// from `points_along`, and `used` counts those that earlier legs took.
-fn Ellipsoid.add_leg(
-  self,
-  leg: Leg,
-  untraced: [Point],
-  edit used: Size,
-  edit points: List<Point>,
-) -> Bool {
-  claim if result { points.size == old points.size + leg.added }
-  claim every i in 0..old points.size { identical(points[i], (old points)[i]) }
-
-  if @is_traced(leg) { return tracing.add_steps(@shape, leg, edit points) }
-  if leg.added > untraced.size - used { return false }
-  points.extend(untraced[used..used + leg.added])
-  used += leg.added
-  true
 }
 
 // Cuts a route wherever it crosses the 180th meridian, so that each piece can be drawn on a flat

@@ -31,14 +31,14 @@ pub fn is_followed_backward(from: Point, to: Point) -> Bool {
     and rings.is_measured_backward(from, to)
 }
 
-// A leg to add points to, given the way that it has as a route. They have to be on the way that's
-// cut and measured, or else the pieces would gain or lose ground.
-pub fn leg_to_divide(shape: Shape, from: Point, to: Point, way: Geodesic, added: Size) -> Leg? {
+// A leg to add `count` points to, given the way that it has as a route. They have to be on the way
+// that's cut and measured, or else the pieces would gain or lose ground.
+pub fn leg_to_divide(shape: Shape, from: Point, to: Point, way: Geodesic, count: Size) -> Leg? {
   is_backward = is_followed_backward(from, to)
   is_long = way.distance > rings.max_lane_length * shape.equatorial_radius
-  if added == 0 or not (is_backward or is_long) { return Leg(from, to, way, added) }
+  if count == 0 or not (is_backward or is_long) { return Leg(from, to, way, count) }
   (start, end) = if is_backward { (to, from) } else { (from, to) }
-  Leg(start, end, try full_search.way(shape, start, end), added)
+  Leg(start, end, try full_search.way(shape, start, end), count)
 }
 
 // `added` has the points that divide each leg into equal steps, or is empty if there's no spacing.

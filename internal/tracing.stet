@@ -20,22 +20,23 @@ const points_per_run = 8 * quick_width
 // The meters by which a course may miss its leg's end. The series are allowed half of this.
 const max_miss = 0.001
 
-// A way from `start` to `end`, in steps that are `step` meters long. `added` counts the points that
-// go between its ends.
-pub data Leg { start: Point, end: Point, bearing: F64, step: F64, added: Size }
+// A way from `start` to `end`, in steps that are `step` meters long. `added_count` is how many
+// points go between its ends.
+pub data Leg { start: Point, end: Point, bearing: F64, step: F64, added_count: Size }
 
-pub fn Leg.new(start: Point, end: Point, way: Geodesic, added: Size) -> Leg {
-  Leg { start, end, bearing: way.start_bearing, step: way.distance / F64(added + 1), added }
+pub fn Leg.new(start: Point, end: Point, way: Geodesic, added_count: Size) -> Leg {
+  step = way.distance / F64(added_count + 1)
+  Leg { start, end, bearing: way.start_bearing, step, added_count }
 }
 
 // Adds a leg's points, which have to be within the quick lanes' longest arc. No iteration checks
 // them, so this takes one more step, and returns whether that arrived at the leg's end.
 pub fn add_steps(shape: Shape, leg: Leg, edit points: List<Point>) -> Bool {
-  claim points.size == old points.size + leg.added
+  claim points.size == old points.size + leg.added_count
   claim every i in 0..old points.size { identical(points[i], (old points)[i]) }
 
   course = Course(shape, leg.start, leg.bearing, leg.step)
-  steps = leg.added + 1
+  steps = leg.added_count + 1
   var on_globe = all_lanes
   for done in 0..steps by points_per_run {
     on_globe &= add_run(shape, course, done + 1, min(points_per_run, steps - done), edit points)

@@ -186,7 +186,7 @@ test "a traced leg is only accepted if one more step arrives at its end" {
     end: earth.known_trip(end, each(0.0, 90.0, 225.0), miss).end,
     bearing: way.start_bearing,
     step: way.distance / F64(added + 1),
-    added,
+    added_count: added,
   }
 
   var points = List<Point>()
