@@ -7,7 +7,7 @@ pub module
 // Whatever a caller passes, it gets an answer, `not_converged` or a Problem.
 must not panic
 
-part routes, regions, proofs/split
+part routes, regions, splitting, spacing, proofs/split
 
 import masks
 import ./internal/borders { Border }

@@ -1,0 +1,166 @@
+// Splits a region into the pieces that it has on a flat map.
+
+part of ellipsoid
+
+// Cuts a region into the pieces that it has on a flat map, in no special order. They're fit for
+// GeoJSON: each ring ends by repeating its first point, outer rings run counterclockwise, and holes
+// clockwise. A piece is closed along the map's edge, top or bottom wherever it reaches them. A
+// corner that's within 1e-12 degrees of the date line is taken to be on it.
+//
+// With a finite `max_spacing`, each leg is first divided as in `add_points`, so that the map's
+// straight lines follow it. What runs along the map's edge, top or bottom isn't. The split then
+// fails with `too_many_points` if the pieces would have more than `max_points` between them, and
+// with `step_too_long` rather than give a step that's more than a millimeter over the spacing.
+pub fn Ellipsoid.split_region(
+  self,
+  region: Region,
+  max_spacing: F64 = F64.infinity(),
+  max_points: Size = default_max_points,
+) -> List<Region> fails Problem {
+  claim terminates
+  claim if succeeds {
+    every piece in result { is_drawable(piece) }
+  }
+
+  claim if not (max_spacing > 0.0) { fails :bad_spacing }
+  claim if succeeds and max_spacing.is_finite() { result.sum(point_count) <= max_points }
+  claim if succeeds and max_spacing.is_finite() {
+    every piece in result { @with_full_search().is_spaced(piece, max_spacing) }
+  }
+
+  if not (max_spacing > 0.0) { fail :bad_spacing }
+  var spacing = Spacing { max_step: max_spacing, room: max_points }
+  pieces = @pieces(region, edit spacing)
+  if not max_spacing.is_finite() { return pieces }
+  if not have_at_most(pieces, max_points) { fail :too_many_points }
+
+  // Rings that cross can be closed straight across the map, and on a huge or very flat globe,
+  // rounding can exceed the millimeter.
+  globe = @with_full_search()
+  for piece in pieces {
+    is_fine_enough = globe.keeps_spacing(piece.outer, max_spacing)
+      and piece.holes.all(hole => globe.keeps_spacing(hole, max_spacing))
+    if not is_fine_enough { fail :step_too_long }
+  }
+
+  pieces
+}
+
+fn Ellipsoid.pieces(self, region: Region, edit spacing: Spacing) -> List<Region> fails Problem {
+  claim terminates
+  claim if succeeds {
+    every piece in result { is_drawable(piece) }
+  }
+
+  var drawn = @borders(region, edit spacing)
+  if drawn.is_empty() { return [] }
+  var border = drawn.remove(0).1
+
+  // A ring around both poles and the whole date line is itself a hole on the map.
+  var inland_holes = List<Hole>(), notches = List<Border>()
+  if border.take_inside_out() is some(outline) { inland_holes.push(Hole { number: 0, outline }) }
+  for (number, hole) in take drawn {
+    var hole_outlines = (copy hole).close(@shape)
+    if borders.reach_both_edges(hole_outlines) {
+      notches.push(hole)
+    } else {
+      for edit outline in hole_outlines { outline.turn() }
+      for outline in take hole_outlines { inland_holes.push(Hole { number, outline }) }
+    }
+  }
+
+  var outlines = List<Line>()
+  for outline in take border.close(@shape, notches) {
+    if borders.is_inside_out(outline) {
+      inland_holes.push(Hole { number: 0, outline })
+    } else {
+      outlines.push(outline)
+    }
+  }
+
+  holders = holes.holders(@shape, outlines, inland_holes)
+
+  // A piece with an inside-out ring for a hole could have an outer ring around more than half of
+  // the globe, and would be measured by its other side.
+  for i, hole in inland_holes {
+    if hole.number == 0 and holders[i] is some(n) {
+      outlines[n].slit_to(hole.outline, (from, to) => @divide_slit(from, to, spacing))
+    }
+  }
+
+  var pieces = List<Region>()
+  for outline in take outlines { pieces.push(Region(outline.into_ring(true))) }
+  for i, hole in take inland_holes {
+    if hole.number > 0 and holders[i] is some(n) {
+      pieces[n].holes.push(hole.outline.into_ring(false))
+    } else if hole.number == 0 and holders[i] is none {
+      // It only looked inside out, because it crosses itself by rounding.
+      pieces.push(Region(hole.outline.into_ring(true)))
+    }
+  }
+
+  pieces
+}
+
+// Each of the piece's rings ends at its first point, and never jumps across the map.
+pub spec fn is_drawable(piece: Region) -> Bool {
+  is_closed_ring(piece.outer) and every hole in piece.holes { is_closed_ring(hole) }
+}
+
+pub spec fn is_closed_ring(ring: [Point]) -> Bool {
+  ring.size > 0
+    and ring[0] == ring[ring.size - 1]
+    and every i in 1..ring.size { lines.is_step(ring[i - 1], ring[i]) }
+}
+
+// The borders of the rings that enclose something, with their numbers. There are none unless the
+// outer ring is the first.
+fn Ellipsoid.borders(self, region: Region, edit spacing: Spacing) -> List<(Size, Border)>
+    fails Problem {
+  // If the rings' legs would add too many points, that's found before any are made.
+  claim if fails :too_many_points { Divider.new never called and Divider.add_next never called }
+
+  surface = Surface(@shape)
+  var plans = List<Plan>(), stuck: (Size, Size)? = none
+  for number in 0..=region.holes.size {
+    corners = if number == 0 { region.outer[..] } else { region.holes[number - 1][..] }
+    found = @plan(surface, corners, number, edit spacing) catch :ring_not_converged(ring, leg) {
+      stuck = (ring, leg)
+      break
+    }
+
+    if take found is some(plan) { plans.push(plan) }
+    if plans.is_empty() { break }
+  }
+
+  var drawn = List<(Size, Border)>()
+  for plan in take plans {
+    ring_strands =
+      strands.draw(@shape, plan.corners, @divide_ring(plan), plan.number, @max_search_steps)
+    drawn.push((plan.number, Border(surface, plan.sums, ring_strands)))
+  }
+
+  // This has waited, so that the first ring that doesn't converge is the one that's named.
+  if stuck is some((ring, leg)) { fail :ring_not_converged(ring, leg) }
+  drawn
+}
+
+// A ring that's been measured, and has had its points counted. It has no `legs` without a spacing.
+data Plan { number: Size, corners: List<Point>, sums: RingSums, legs: List<Leg> }
+  where legs.size <= corners.size
+
+// It's none if the ring encloses nothing.
+fn Ellipsoid.plan(
+  self,
+  surface: Surface,
+  given: [Point],
+  number: Size,
+  edit spacing: Spacing,
+) -> Plan? fails Problem {
+  corners = given.map(date_line.snapped)
+  if not rings.has_three_corners(corners) { return none }
+  sums = @measure_ring(surface, corners, number)
+  if sums.is_empty() { return none }
+  legs = @legs_to_divide(corners, number, edit spacing)
+  Plan { number, corners, sums, legs }
+}
