@@ -5,7 +5,8 @@ part of ellipsoid
 // A ring's steps are measured this many at a time, so that their ways take little memory.
 const steps_per_batch = 1024
 
-// `room` is how many more points may be added.
+// `max_step` is finite, since a split without a spacing has none of these. `room` is how many more
+// points may be added.
 data Spacing { max_step: F64, room: Size }
 
 fn Ellipsoid.legs_to_divide(
@@ -14,17 +15,19 @@ fn Ellipsoid.legs_to_divide(
   number: Size,
   edit spacing: Spacing,
 ) -> List<Leg> fails Problem {
-  claim if succeeds { result.size <= corners.size }
-
-  if not spacing.max_step.is_finite() { return [] }
+  claim if succeeds { result.size == corners.size }
 
   ends = List.filled_by(corners.size, i => rings.leg(corners, i).1)
   var legs = List<Leg>()
   for i, solution in @measure(corners, ends) {
     (from, to) = (corners[i], ends[i])
     :converged(way) = solution else fail :ring_not_converged(number, i)
-    max_step = if strands.is_leg_along_frame(from, to) { F64.infinity() } else { spacing.max_step }
-    count = points_to_add(way, max_step, spacing.room) else fail :too_many_points
+    count = if strands.is_leg_along_frame(from, to) {
+      0
+    } else {
+      points_to_add(way, spacing.max_step, spacing.room) else fail :too_many_points
+    }
+
     spacing.room -= count
     leg = strands.leg_to_divide(@shape, from, to, way, count)
       else fail :ring_not_converged(number, i)
@@ -35,16 +38,20 @@ fn Ellipsoid.legs_to_divide(
 }
 
 // The points to add to each leg.
-fn Ellipsoid.divide_ring(self, plan: Plan) -> List<List<Point>> fails Problem {
-  var divider = Divider(@shape, plan.legs, trips => @destinations(trips))
+fn Ellipsoid.divide_ring(self, corners: [Point], legs: [Leg], number: Size) -> List<List<Point>>
+    fails Problem {
+  proved require legs.size == corners.size
+  claim if succeeds { result.size == corners.size }
+
+  var divider = Divider(@shape, legs, trips => @destinations(trips))
   var added = List<List<Point>>()
-  for i in 0..plan.legs.size {
+  for i in 0..legs.size {
     var points = List<Point>()
     divider.add_next(edit points) catch :leg_not_converged(_) {
-      fail :ring_not_converged(plan.number, i)
+      fail :ring_not_converged(number, i)
     }
 
-    (from, to) = rings.leg(plan.corners, i)
+    (from, to) = rings.leg(corners, i)
     if strands.is_followed_backward(from, to) { points.reverse() }
     added.push(points)
   }
@@ -56,8 +63,6 @@ fn Ellipsoid.divide_ring(self, plan: Plan) -> List<List<Point>> fails Problem {
 // is known to fail. If one did, it would be blamed on the outer ring's first leg.
 fn Ellipsoid.divide_slit(self, from: Point, to: Point, spacing: Spacing) -> List<Point>
     fails Problem {
-  if not spacing.max_step.is_finite() { return [] }
-
   (globe, ends) = (@with_full_search(), [from, to])
   slit = globe.add_points(ends, spacing.max_step, spacing.room) catch :leg_not_converged(_) {
     fail :ring_not_converged(0, 0)
@@ -69,6 +74,20 @@ fn Ellipsoid.divide_slit(self, from: Point, to: Point, spacing: Spacing) -> List
 // The same globe, for work that doesn't count against `max_search_steps`.
 fn Ellipsoid.with_full_search(self) -> Ellipsoid {
   Ellipsoid { ..self, max_search_steps: full_search.max_steps }
+}
+
+// Rings that cross can be closed straight across the map, and on a huge or very flat globe,
+// rounding can exceed the millimeter.
+fn Ellipsoid.check_steps(self, pieces: [Region], max_spacing: F64) fails Problem {
+  claim if succeeds {
+    every piece in pieces { @is_spaced(piece, max_spacing) }
+  }
+
+  for piece in pieces {
+    is_fine_enough = @keeps_spacing(piece.outer, max_spacing)
+      and piece.holes.all(hole => @keeps_spacing(hole, max_spacing))
+    if not is_fine_enough { fail :step_too_long }
+  }
 }
 
 spec fn Ellipsoid.is_spaced(self, piece: Region, max_spacing: F64) -> Bool {

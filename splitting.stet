@@ -29,24 +29,15 @@ pub fn Ellipsoid.split_region(
   }
 
   if not (max_spacing > 0.0) { fail :bad_spacing }
-  var spacing = Spacing { max_step: max_spacing, room: max_points }
-  pieces = @pieces(region, edit spacing)
-  if not max_spacing.is_finite() { return pieces }
+  if not max_spacing.is_finite() { return @pieces(region, none) }
+
+  pieces = @pieces(region, Spacing { max_step: max_spacing, room: max_points })
   if not have_at_most(pieces, max_points) { fail :too_many_points }
-
-  // Rings that cross can be closed straight across the map, and on a huge or very flat globe,
-  // rounding can exceed the millimeter.
-  globe = @with_full_search()
-  for piece in pieces {
-    is_fine_enough = globe.keeps_spacing(piece.outer, max_spacing)
-      and piece.holes.all(hole => globe.keeps_spacing(hole, max_spacing))
-    if not is_fine_enough { fail :step_too_long }
-  }
-
+  @with_full_search().check_steps(pieces, max_spacing)
   pieces
 }
 
-fn Ellipsoid.pieces(self, region: Region, edit spacing: Spacing) -> List<Region> fails Problem {
+fn Ellipsoid.pieces(self, region: Region, take spacing: Spacing?) -> List<Region> fails Problem {
   claim terminates
   claim if succeeds {
     every piece in result { is_drawable(piece) }
@@ -84,7 +75,9 @@ fn Ellipsoid.pieces(self, region: Region, edit spacing: Spacing) -> List<Region>
   // the globe, and would be measured by its other side.
   for i, hole in inland_holes {
     if hole.number == 0 and holders[i] is some(n) {
-      outlines[n].slit_to(hole.outline, (from, to) => @divide_slit(from, to, spacing))
+      outlines[n].slit_to(hole.outline, (from, to) => {
+        if spacing is some(given) { @divide_slit(from, to, given) } else { [] }
+      })
     }
   }
 
@@ -115,7 +108,7 @@ pub spec fn is_closed_ring(ring: [Point]) -> Bool {
 
 // The borders of the rings that enclose something, with their numbers. There are none unless the
 // outer ring is the first.
-fn Ellipsoid.borders(self, region: Region, edit spacing: Spacing) -> List<(Size, Border)>
+fn Ellipsoid.borders(self, region: Region, edit spacing: Spacing?) -> List<(Size, Border)>
     fails Problem {
   // If the rings' legs would add too many points, that's found before any are made.
   claim if fails :too_many_points { Divider.new never called and Divider.add_next never called }
@@ -135,8 +128,13 @@ fn Ellipsoid.borders(self, region: Region, edit spacing: Spacing) -> List<(Size,
 
   var drawn = List<(Size, Border)>()
   for plan in take plans {
-    ring_strands =
-      strands.draw(@shape, plan.corners, @divide_ring(plan), plan.number, @max_search_steps)
+    added = if plan.legs is some(legs) {
+      some(@divide_ring(plan.corners, legs, plan.number))
+    } else {
+      none
+    }
+
+    ring_strands = strands.draw(@shape, plan.corners, added, plan.number, @max_search_steps)
     drawn.push((plan.number, Border(surface, plan.sums, ring_strands)))
   }
 
@@ -145,22 +143,23 @@ fn Ellipsoid.borders(self, region: Region, edit spacing: Spacing) -> List<(Size,
   drawn
 }
 
-// A ring that's been measured, and has had its points counted. It has no `legs` without a spacing.
-data Plan { number: Size, corners: List<Point>, sums: RingSums, legs: List<Leg> }
-  where legs.size <= corners.size
+// A ring that's been measured, and with a spacing, has had its `legs`' points counted.
+data Plan { number: Size, corners: List<Point>, sums: RingSums, legs: List<Leg>? }
+  where legs is not some(all) or all.size == corners.size
 
 // It's none if the ring encloses nothing.
 fn Ellipsoid.plan(
   self,
   surface: Surface,
-  given: [Point],
+  ring: [Point],
   number: Size,
-  edit spacing: Spacing,
+  edit spacing: Spacing?,
 ) -> Plan? fails Problem {
-  corners = given.map(date_line.snapped)
+  corners = ring.map(date_line.snapped)
   if not rings.has_three_corners(corners) { return none }
   sums = @measure_ring(surface, corners, number)
   if sums.is_empty() { return none }
-  legs = @legs_to_divide(corners, number, edit spacing)
+  var legs: List<Leg>? = none
+  if edit spacing is some(given) { legs = @legs_to_divide(corners, number, edit given) }
   Plan { number, corners, sums, legs }
 }

@@ -41,19 +41,21 @@ pub fn leg_to_divide(shape: Shape, from: Point, to: Point, way: Geodesic, count:
   Leg(start, end, try full_search.way(shape, start, end), count)
 }
 
-// `added` has the points that divide each leg into equal steps, or is empty if there's no spacing.
+// With a spacing, `added` has the points that divide each leg into equal steps.
 // `number` is only for naming the ring in a failure.
 pub fn draw(
   shape: Shape,
   corners: [Point],
-  added: [List<Point>],
+  added: List<List<Point>>?,
   number: Size,
   max_steps: Size,
 ) -> List<Line> fails Problem {
+  proved require added is not some(by_leg) or by_leg.size == corners.size
+
   var strands = List<Line>()
   for i in 0..corners.size {
     (from, to) = rings.leg(corners, i)
-    between = if i < added.size { added[i][..] } else { [] }
+    between = if added is some(by_leg) { by_leg[i][..] } else { [] }
     if rings.pole_on(from, to) is some(pole) {
       (start, end) = on_meridians(from, to)
       (reaching, leaving) =

@@ -1,9 +1,13 @@
 fn points_at(places: [(F64, F64)]) -> List<Point> { places.map(place => Point(place.0, place.1)) }
 
+fn on_first_leg(added: [(F64, F64)], leg_count: Size) -> List<List<Point>> {
+  List.filled_by(leg_count, i => if i == 0 { points_at(added) } else { [] })
+}
+
 // The added points are the first leg's.
 fn drawn(corners: [(F64, F64)], added: [(F64, F64)] = []) -> Text {
   earth = Shape(6_378_137.0, 6_356_752.314245179)
-  strands = draw(earth, points_at(corners), [points_at(added)], 0, 200)
+  strands = draw(earth, points_at(corners), on_first_leg(added, corners.size), 0, 200)
   strands
     .map(strand => {
       strand.points.map(point => "{point.latitude.round()},{point.longitude}").join(" ")
@@ -54,7 +58,7 @@ test "added points keep to a pole's meridians, and those along the frame are lef
 
 test "an added point on a pole that its leg just misses is kept off the frame" {
   corners = points_at([(80.0, 0.0), (80.0, 179.9999999999999), (50.0, 90.0)])
-  strands = draw(Shape(1e6, 1e6), corners, [points_at([(90.0, 90.0)])], 0, 200)
+  strands = draw(Shape(1e6, 1e6), corners, on_first_leg([(90.0, 90.0)], 3), 0, 200)
   expect strands.size == 1 and strands[0].points.size == 5
   expect not strands[0].points.any(point => is_on_frame(point))
 }
