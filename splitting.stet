@@ -114,52 +114,69 @@ fn Ellipsoid.borders(self, region: Region, edit spacing: Spacing?) -> List<(Size
   claim if fails :too_many_points { Divider.new never called and Divider.add_next never called }
 
   surface = Surface(@shape)
-  var plans = List<Plan>(), stuck: (Size, Size)? = none
-  for number in 0..=region.holes.size {
-    corners = if number == 0 { region.outer[..] } else { region.holes[number - 1][..] }
-    found = @plan(surface, corners, number, edit spacing) catch :ring_not_converged(ring, leg) {
-      stuck = (ring, leg)
-      break
-    }
-
-    if take found is some(plan) { plans.push(plan) }
-    if plans.is_empty() { break }
-  }
-
   var drawn = List<(Size, Border)>()
-  for plan in take plans {
-    added = if plan.legs is some(legs) {
-      some(@divide_ring(plan.corners, legs, plan.number))
-    } else {
-      none
+  for plan in take @plan_rings(surface, region, edit spacing) {
+    match plan {
+      :measured(ring) => drawn.push((ring.number, @draw_ring(surface, ring)))
+      :not_converged(number, leg) => fail :ring_not_converged(number, leg)
     }
-
-    ring_strands = strands.draw(@shape, plan.corners, added, plan.number, @max_search_steps)
-    drawn.push((plan.number, Border(surface, plan.sums, ring_strands)))
   }
 
-  // This has waited, so that the first ring that doesn't converge is the one that's named.
-  if stuck is some((ring, leg)) { fail :ring_not_converged(ring, leg) }
   drawn
 }
 
-// A ring that's been measured, and with a spacing, has had its `legs`' points counted.
-data Plan { number: Size, corners: List<Point>, sums: RingSums, legs: List<Leg>? }
+// A ring that doesn't converge keeps its place among the plans. An earlier ring may yet fail when
+// it's drawn, and it's the first that has to be named.
+type Plan = measured(MeasuredRing) | not_converged(Size, Size)
+
+// With a spacing, `legs` says how many points each leg gets.
+data MeasuredRing { number: Size, corners: List<Point>, sums: RingSums, legs: List<Leg>? }
   where legs is not some(all) or all.size == corners.size
 
+// The plans for the rings that enclose something, up to the first that doesn't converge. If the
+// outer ring encloses nothing, its holes aren't looked at.
+fn Ellipsoid.plan_rings(
+  self,
+  surface: Surface,
+  region: Region,
+  edit spacing: Spacing?,
+) -> List<Plan> fails Problem {
+  var plans = List<Plan>()
+  for number in 0..=region.holes.size {
+    corners = if number == 0 { region.outer[..] } else { region.holes[number - 1][..] }
+    found = @plan_ring(surface, corners, number, edit spacing) catch :ring_not_converged(_, leg) {
+      plans.push(:not_converged(number, leg))
+      break
+    }
+
+    if take found is some(ring) { plans.push(:measured(ring)) } else if number == 0 { break }
+  }
+
+  plans
+}
+
 // It's none if the ring encloses nothing.
-fn Ellipsoid.plan(
+fn Ellipsoid.plan_ring(
   self,
   surface: Surface,
   ring: [Point],
   number: Size,
   edit spacing: Spacing?,
-) -> Plan? fails Problem {
+) -> MeasuredRing? fails Problem {
   corners = ring.map(date_line.snapped)
   if not rings.has_three_corners(corners) { return none }
   sums = @measure_ring(surface, corners, number)
   if sums.is_empty() { return none }
   var legs: List<Leg>? = none
   if edit spacing is some(given) { legs = @legs_to_divide(corners, number, edit given) }
-  Plan { number, corners, sums, legs }
+  MeasuredRing { number, corners, sums, legs }
+}
+
+fn Ellipsoid.draw_ring(self, surface: Surface, ring: MeasuredRing) -> Border fails Problem {
+  claim never fails :too_many_points
+
+  var added: List<List<Point>>? = none
+  if ring.legs is some(legs) { added = @divide_ring(ring.corners, legs, ring.number) }
+  drawn = strands.draw(@shape, ring.corners, added, ring.number, @max_search_steps)
+  Border(surface, ring.sums, drawn)
 }
