@@ -18,12 +18,12 @@ import ./internal/direct_search
 import ./internal/divider { Divider }
 import ./internal/frame { is_along_frame }
 import ./internal/full_search
-import ./internal/holes { Hole }
 import ./internal/inverse_patient
 import ./internal/inverse_quick
 import ./internal/inverse_search
 import ./internal/lanes { gathered, patient_width, quick_width }
-import ./internal/lines { Line }
+import ./internal/layout { Layout, Piece }
+import ./internal/lines
 import ./internal/rings { RingSums }
 import ./internal/shape { Shape }
 import ./internal/strands

@@ -1,4 +1,22 @@
-// Splits a region into the pieces that it has on a flat map.
+// Splits a region into the pieces that it has on a flat map. The stages are these, and apart from
+// spacing.stet, the modules that they name are in internal/.
+//
+// 1. Plan. Each ring is measured, which tells the side that it encloses. With a spacing, the points
+//    that its legs will get are counted (spacing.stet).
+// 2. Draw. Each ring is broken into strands where it meets the map's frame (strands, frame). A
+//    strand is a Line, which never jumps across the map (lines). One ring's strands, turned to have
+//    its ground on their left, are a Border (borders).
+// 3. Lay out. A border is closed into outlines, which are Lines that end where they began, by going
+//    along the frame from each strand to the next (links). A hole that crosses the date line is
+//    closed with the outer ring, and leaves notches. Any other hole becomes a cutout, and so does
+//    an outline that's inside out (layout).
+// 4. Assemble. Each cutout goes to the outline that holds it (cutouts), which may take a point
+//    that's well inside it (interior). There it's a hole, or if it's inside out, it's joined on by
+//    a slit.
+// 5. Wind. The outlines become rings that run the way that GeoJSON has them.
+//
+// With a spacing, the pieces are then checked against it. What each stage puts down to rounding is
+// in tolerances.stet.
 
 part of ellipsoid
 
@@ -45,54 +63,25 @@ fn Ellipsoid.pieces(self, region: Region, take spacing: Spacing?) -> List<Region
 
   var drawn = @borders(region, edit spacing)
   if drawn.is_empty() { return [] }
-  var border = drawn.remove(0).1
 
-  // A ring around both poles and the whole date line is itself a hole on the map.
-  var inland_holes = List<Hole>(), notches = List<Border>()
-  if border.take_inside_out() is some(outline) { inland_holes.push(Hole { number: 0, outline }) }
-  for (number, hole) in take drawn {
-    var hole_outlines = (copy hole).close(@shape)
-    if borders.reach_both_edges(hole_outlines) {
-      notches.push(hole)
-    } else {
-      for edit outline in hole_outlines { outline.turn() }
-      for outline in take hole_outlines { inland_holes.push(Hole { number, outline }) }
-    }
-  }
+  outer = drawn.remove(0).1
+  layout = Layout(@shape, outer, drawn)
+  pieces = layout.assemble(@shape, (from, to) => {
+    if spacing is some(given) { @divide_slit(from, to, given) } else { [] }
+  })
 
-  var outlines = List<Line>()
-  for outline in take border.close(@shape, notches) {
-    if borders.is_inside_out(outline) {
-      inland_holes.push(Hole { number: 0, outline })
-    } else {
-      outlines.push(outline)
-    }
-  }
+  var regions = List<Region>()
+  for piece in take pieces { regions.push(wound(piece)) }
+  regions
+}
 
-  holders = holes.holders(@shape, outlines, inland_holes)
+// The outer ring runs counterclockwise, and the holes clockwise.
+fn wound(take piece: Piece) -> Region {
+  claim is_drawable(result)
 
-  // A piece with an inside-out ring for a hole could have an outer ring around more than half of
-  // the globe, and would be measured by its other side.
-  for i, hole in inland_holes {
-    if hole.number == 0 and holders[i] is some(n) {
-      outlines[n].slit_to(hole.outline, (from, to) => {
-        if spacing is some(given) { @divide_slit(from, to, given) } else { [] }
-      })
-    }
-  }
-
-  var pieces = List<Region>()
-  for outline in take outlines { pieces.push(Region(outline.into_ring(true))) }
-  for i, hole in take inland_holes {
-    if hole.number > 0 and holders[i] is some(n) {
-      pieces[n].holes.push(hole.outline.into_ring(false))
-    } else if hole.number == 0 and holders[i] is none {
-      // It only looked inside out, because it crosses itself by rounding.
-      pieces.push(Region(hole.outline.into_ring(true)))
-    }
-  }
-
-  pieces
+  var holes = List<List<Point>>()
+  for hole in take piece.holes { holes.push(hole.into_ring(false)) }
+  Region((take piece.outline).into_ring(true), holes)
 }
 
 // Each of the piece's rings ends at its first point, and never jumps across the map.

@@ -31,8 +31,9 @@ pub fn Border.new(surface: Surface, sums: RingSums, take strands: List<Line>) ->
   Border { strands, layers_at_origin: globes.round().to_int_clamped() }
 }
 
-// Removes a ring that never meets the frame, if the ground is outside it on the map.
-pub fn Border.take_inside_out(edit self) -> Line? {
+// Removes a ring that holds both poles and the whole date line. It never meets the frame, and its
+// ground is outside it on the map.
+pub fn Border.take_ring_around_frame(edit self) -> Line? {
   if @layers_at_origin > 0 and @strands.all(strand => not is_on_frame(strand.first())) {
     @strands.pop()
   } else {
@@ -49,7 +50,7 @@ pub fn reach_both_edges(outlines: [Line]) -> Bool {
 
 // Whether an outline only meets the frame to follow it backward, once at a pole or once at each. If
 // it crossed another ring there by rounding, it's around ground that's left out.
-pub fn is_inside_out(outline: Line) -> Bool {
+pub fn only_runs_backward(outline: Line) -> Bool {
   var north = 0.0, south = 0.0, other_steps: Size = 0
   for i in 1..outline.points.size {
     (from, to) = (outline.points[i - 1], outline.points[i])

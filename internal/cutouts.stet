@@ -1,73 +1,84 @@
-// Finds which of a region's pieces holds each hole.
+// Finds which of a region's outlines holds each cutout.
 //
 // A point is inside an outline if an odd number of its steps pass to the north. A step is the
-// shortest way and not the map's straight line, since a hole can lie between the two.
+// shortest way and not the map's straight line, since a cutout can lie between the two.
 //
-// A hole is tried at a point on its side. If an outline shares that side, only rounding would
-// decide, so the hole is tried again at a point that's well inside it, which takes longer to find.
-import ./interior
+// A cutout is tried at a point on its side. If an outline shares that side, only rounding would
+// decide, so the cutout is tried again at a point that's well inside it, which takes longer to
+// find.
 import ./frame { is_along_frame }
 import ./full_search
+import ./interior
 import ./lines { Line }
 import ./rings { degrees_from_north }
 import ./shape { Shape }
 import ./tolerances { blur, safe_depth }
 import ./values { Point, Problem }
 
-// Rings may touch, most likely at a corner or halfway along a leg. So a hole is tried this far
+// Rings may touch, most likely at a corner or halfway along a leg. So a cutout is tried this far
 // along.
 const probe_fraction = 0.381966
 
-// `number` is its ring's.
-pub data Hole { number: Size, outline: Line }
+// An outline around ground that's left out. It comes from the hole with that number, or else from
+// an outline of the region's own ground that's inside out on the map.
+pub data Cutout { kind: Kind, outline: Line }
 
-data Probe { hole: Size, point: Point }
+pub type Kind = hole(Size) | inside_out
 
-// For each hole, the index of the outline that holds it, if one does. No search here is known to
-// fail. If one did, it would be blamed on the hole's first leg.
-pub fn holders(shape: Shape, outlines: [Line], holes: [Hole]) -> List<Size?> fails Problem {
+// No search here is known to fail. If one did, it would be blamed on a ring's first leg.
+fn Cutout.problem(self) -> Problem {
+  match @kind {
+    :hole(number) => :ring_not_converged(number, 0)
+    :inside_out => :ring_not_converged(0, 0)
+  }
+}
+
+data Probe { cutout: Size, point: Point }
+
+// For each cutout, the index of the outline that holds it, if one does.
+pub fn holders(shape: Shape, outlines: [Line], cutouts: [Cutout]) -> List<Size?> fails Problem {
   claim if succeeds {
-    result.size == holes.size and are_below(result, outlines.size)
+    result.size == cutouts.size and are_below(result, outlines.size)
   }
 
-  if outlines.size == 1 { return List.filled(holes.size, some(0)) }
+  if outlines.size == 1 { return List.filled(cutouts.size, some(0)) }
 
-  var on_sides = List<Probe>(), is_sure = List.filled(holes.size, false)
-  for i, hole in holes {
-    point = point_on(shape, hole.outline.points) else continue
-    on_sides.push(Probe { hole: i, point })
+  var on_sides = List<Probe>(), is_sure = List.filled(cutouts.size, false)
+  for i, cutout in cutouts {
+    point = point_on(shape, cutout.outline.points) else continue
+    on_sides.push(Probe { cutout: i, point })
     is_sure[i] = true
   }
 
-  var found: List<Size?> = List.filled(holes.size, none), inside = List<Probe>()
-  locate(shape, outlines, holes, on_sides, edit found, edit is_sure)
-  for i, hole in holes {
+  var found: List<Size?> = List.filled(cutouts.size, none), inside = List<Probe>()
+  locate(shape, outlines, cutouts, on_sides, edit found, edit is_sure)
+  for i, cutout in cutouts {
     if is_sure[i] { continue }
-    point = interior.point_in(shape, hole.outline) else fail :ring_not_converged(hole.number, 0)
-    inside.push(Probe { hole: i, point })
+    point = interior.point_in(shape, cutout.outline) else fail cutout.problem()
+    inside.push(Probe { cutout: i, point })
     found[i] = none
   }
 
   if not inside.is_empty() {
-    locate(shape, outlines, holes, inside, edit found, edit is_sure)
+    locate(shape, outlines, cutouts, inside, edit found, edit is_sure)
   }
 
   found
 }
 
-// Fills in the holders of the probes' holes, and clears `is_sure` where a probe is by an outline.
+// Fills in the holders of the probes' cutouts, and clears `is_sure` where a probe is by an outline.
 fn locate(
   shape: Shape,
   outlines: [Line],
-  holes: [Hole],
+  cutouts: [Cutout],
   take probes: List<Probe>,
   edit found: [Size?],
   edit is_sure: [Bool],
 ) fails Problem {
-  proved require found.size == holes.size,
-    is_sure.size == holes.size,
+  proved require found.size == cutouts.size,
+    is_sure.size == cutouts.size,
     are_below(found, outlines.size)
-  proved require probes.all(probe => probe.hole < holes.size)
+  proved require probes.all(probe => probe.cutout < cutouts.size)
   claim if succeeds { are_below(found, outlines.size) }
 
   probes.sort_by(probe => probe.point.longitude)
@@ -77,15 +88,14 @@ fn locate(
       (west, east) = (min(from.longitude, to.longitude), max(from.longitude, to.longitude))
       for probe in probes[probes.partition_point(each => each.point.longitude < west)..] {
         if probe.point.longitude >= east { break }
-        north = clearance(shape, from, to, probe.point)
-          else fail :ring_not_converged(holes[probe.hole].number, 0)
-        if north.abs() < safe_depth(shape) { is_sure[probe.hole] = false }
+        north = clearance(shape, from, to, probe.point) else fail cutouts[probe.cutout].problem()
+        if north.abs() < safe_depth(shape) { is_sure[probe.cutout] = false }
 
-        // Each step to the north takes the hole in or out, unless an earlier outline holds it.
-        if north > 0.0 and found[probe.hole] is none {
-          found[probe.hole] = n
-        } else if north > 0.0 and found[probe.hole] == n {
-          found[probe.hole] = none
+        // Each step to the north takes the cutout in or out, unless an earlier outline holds it.
+        if north > 0.0 and found[probe.cutout] is none {
+          found[probe.cutout] = n
+        } else if north > 0.0 and found[probe.cutout] == n {
+          found[probe.cutout] = none
         }
       }
     }
