@@ -61,11 +61,8 @@ fn Ellipsoid.pieces(self, region: Region, take spacing: Spacing?) -> List<Region
     every piece in result { is_drawable(piece) }
   }
 
-  var drawn = @borders(region, edit spacing)
-  if drawn.is_empty() { return [] }
-
-  outer = drawn.remove(0).1
-  layout = Layout(@shape, outer, drawn)
+  drawn = @borders(region, edit spacing) else return []
+  layout = Layout(@shape, take drawn.outer, take drawn.holes)
   pieces = layout.assemble(@shape, (from, to) => {
     if spacing is some(given) { @divide_slit(from, to, given) } else { [] }
   })
@@ -95,23 +92,22 @@ pub spec fn is_closed_ring(ring: [Point]) -> Bool {
     and every i in 1..ring.size { lines.is_step(ring[i - 1], ring[i]) }
 }
 
-// The borders of the rings that enclose something, with their numbers. There are none unless the
-// outer ring is the first.
-fn Ellipsoid.borders(self, region: Region, edit spacing: Spacing?) -> List<(Size, Border)>
-    fails Problem {
+// Each hole comes with its ring's number. One that encloses nothing is left out.
+data Borders { outer: Border, holes: List<(Size, Border)> }
+
+// It's none if the outer ring encloses nothing.
+fn Ellipsoid.borders(self, region: Region, edit spacing: Spacing?) -> Borders? fails Problem {
   // If the rings' legs would add too many points, that's found before any are made.
   claim if fails :too_many_points { Divider.new never called and Divider.add_next never called }
 
   surface = Surface(@shape)
-  var drawn = List<(Size, Border)>()
-  for plan in take @plan_rings(surface, region, edit spacing) {
-    match plan {
-      :measured(ring) => drawn.push((ring.number, @draw_ring(surface, ring)))
-      :not_converged(number, leg) => fail :ring_not_converged(number, leg)
-    }
-  }
+  var plans = @plan_rings(surface, region, edit spacing)
+  if plans.is_empty() { return none }
 
-  drawn
+  outer = @draw_ring(surface, plans.remove(0)).1
+  var holes = List<(Size, Border)>()
+  for plan in take plans { holes.push(@draw_ring(surface, plan)) }
+  Borders { outer, holes }
 }
 
 // A ring that doesn't converge keeps its place among the plans. An earlier ring may yet fail when
@@ -161,11 +157,21 @@ fn Ellipsoid.plan_ring(
   MeasuredRing { number, corners, sums, legs }
 }
 
-fn Ellipsoid.draw_ring(self, surface: Surface, ring: MeasuredRing) -> Border fails Problem {
+// Returns the ring's number and its border.
+fn Ellipsoid.draw_ring(self, surface: Surface, plan: Plan) -> (Size, Border) fails Problem {
   claim never fails :too_many_points
 
-  var added: List<List<Point>>? = none
-  if ring.legs is some(legs) { added = @divide_ring(ring.corners, legs, ring.number) }
-  drawn = strands.draw(@shape, ring.corners, added, ring.number, @max_search_steps)
-  Border(surface, ring.sums, drawn)
+  match plan {
+    :measured(ring) => {
+      added = if ring.legs is some(legs) {
+        some(@divide_ring(ring.corners, legs, ring.number))
+      } else {
+        none
+      }
+
+      drawn = strands.draw(@shape, ring.corners, added, ring.number, @max_search_steps)
+      (ring.number, Border(surface, ring.sums, drawn))
+    }
+    :not_converged(number, leg) => fail :ring_not_converged(number, leg)
+  }
 }
