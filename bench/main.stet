@@ -1,16 +1,12 @@
 // Times the package against the plain version, on random pairs of points on the Earth.
 import ellipsoid { Ellipsoid, Point, Trip }
-import random { Rng }
+import random
 import extra/timing
-import ../tests/plain { Globe }
+import ../tests/helpers { any_point, earth, saturn }
 
 const batch_size = 4096
 
 data Pairs { starts: List<Point>, ends: List<Point> }
-
-fn any_point(edit rng: Rng) -> Point {
-  Point((rng.float() * 2.0 - 1.0).asin().to_degrees(), rng.float() * 360.0 - 180.0)
-}
 
 fn main() {
   var rng = random.new(1)
@@ -30,23 +26,22 @@ fn main() {
   trips = starts.map(start => Trip(start, rng.float() * 360.0, rng.float() * 2e7))
   any_trips = timing.inputs_with_size([trips], "trips", list => list.size)
 
-  saturn = Ellipsoid(60_268_000.0, 54_364_000.0)
-  earth = Ellipsoid.wgs84()
-  plain_earth = Globe { a: 6_378_137.0, b: 6_356_752.314245179 }
+  flat = Ellipsoid(saturn.a, saturn.b)
+  wgs84 = Ellipsoid.wgs84()
   report = timing.run((edit bench) => {
     bench.time("plain Vincenty", anywhere, pairs => {
-      List.filled_by(pairs.starts.size, i => plain_earth.vincenty(pairs.starts[i], pairs.ends[i]))
+      List.filled_by(pairs.starts.size, i => earth.vincenty(pairs.starts[i], pairs.ends[i]))
     })
 
-    bench.time("measure", anywhere, pairs => earth.measure(pairs.starts, pairs.ends))
+    bench.time("measure", anywhere, pairs => wgs84.measure(pairs.starts, pairs.ends))
     bench.time(
       "measure, nearly opposite",
       nearly_opposite,
-      pairs => earth.measure(pairs.starts, pairs.ends),
+      pairs => wgs84.measure(pairs.starts, pairs.ends),
     )
-    bench.time("measure, on Saturn", anywhere, pairs => saturn.measure(pairs.starts, pairs.ends))
-    bench.time("destinations", any_trips, list => earth.destinations(list))
-    bench.time("destinations, on Saturn", any_trips, list => saturn.destinations(list))
+    bench.time("measure, on Saturn", anywhere, pairs => flat.measure(pairs.starts, pairs.ends))
+    bench.time("destinations", any_trips, list => wgs84.destinations(list))
+    bench.time("destinations, on Saturn", any_trips, list => flat.destinations(list))
   })
 
   Console.print(report.comparison_text("plain Vincenty"))

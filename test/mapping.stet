@@ -2,23 +2,21 @@
 // real vectors, and compares the answers with the plain versions.
 import ellipsoid { Ellipsoid, Point, Trip }
 import random { Rng }
-import ../tests/helpers { any_point, degrees_apart }
-import ../tests/plain { Globe, apart }
-
-const plain_earth = Globe { a: 6_378_137.0, b: 6_356_752.314245179 }
+import ../tests/helpers { any_point, degrees_apart, earth }
+import ../tests/plain { apart }
 
 // The most meters by which a distance is off, or by which a bearing would miss the other end.
 fn worst_way(starts: [Point], ends: [Point]) -> F64 {
   var worst = 0.0
   for i, solution in Ellipsoid.wgs84().measure(starts, ends) {
     :converged(way) = solution else panic("pair {i} didn't converge")
-    expected = plain_earth.vincenty(starts[i], ends[i]) else continue
+    expected = earth.vincenty(starts[i], ends[i]) else continue
     turn = max(
       degrees_apart(way.start_bearing, expected.start_bearing),
       degrees_apart(way.end_bearing, expected.end_bearing),
     )
 
-    miss = turn.to_radians() * plain_earth.a * (way.distance / plain_earth.a).sin().abs()
+    miss = turn.to_radians() * earth.a * (way.distance / earth.a).sin().abs()
     worst = max(worst, max(miss, (way.distance - expected.distance).abs()))
   }
 
@@ -47,8 +45,8 @@ fn ring(edit rng: Rng) -> F64 {
   var worst = 0.0
   for i, solution in Ellipsoid.wgs84().destinations(trips) {
     :converged(arrival) = solution else panic("trip {i} didn't converge")
-    walked = plain_earth.walk(center, F64(i), radius)
-    worst = max(worst, apart(plain_earth.position(arrival.point), walked.position))
+    walked = earth.walk(center, F64(i), radius)
+    worst = max(worst, apart(earth.position(arrival.point), walked.position))
   }
 
   worst
@@ -57,20 +55,19 @@ fn ring(edit rng: Rng) -> F64 {
 // Each added point and each cut is held against the plain version's way from the leg's start.
 fn route(edit rng: Rng) -> F64 {
   (start, end) = (any_point(edit rng), any_point(edit rng))
-  way = plain_earth.vincenty(start, end) else return 0.0
-  earth = Ellipsoid.wgs84()
-  points = earth.add_points([start, end], 50_000.0).points
+  way = earth.vincenty(start, end) else return 0.0
+  wgs84 = Ellipsoid.wgs84()
+  points = wgs84.add_points([start, end], 50_000.0).points
   var worst = 0.0
   for n in 1..points.size {
-    walked =
-      plain_earth.walk(start, way.start_bearing, way.distance * F64(n) / F64(points.size - 1))
-    worst = max(worst, apart(plain_earth.position(points[n]), walked.position))
+    walked = earth.walk(start, way.start_bearing, way.distance * F64(n) / F64(points.size - 1))
+    worst = max(worst, apart(earth.position(points[n]), walked.position))
   }
 
-  for piece in earth.split_at_date_line(points)[1..] {
-    to_cut = plain_earth.vincenty(start, piece[0]) else continue
-    walked = plain_earth.walk(start, way.start_bearing, to_cut.distance)
-    worst = max(worst, apart(plain_earth.position(piece[0]), walked.position))
+  for piece in wgs84.split_at_date_line(points)[1..] {
+    to_cut = earth.vincenty(start, piece[0]) else continue
+    walked = earth.walk(start, way.start_bearing, to_cut.distance)
+    worst = max(worst, apart(earth.position(piece[0]), walked.position))
   }
 
   worst

@@ -2,7 +2,9 @@ import ellipsoid { Ellipsoid, Point, Trip }
 import random
 import ../internal/shape { Shape }
 import ../internal/tracing { Leg }
-import ./helpers { awkward_route, earth, flattest, globes, measured, millimeter, solved }
+import ./helpers {
+  awkward_route, earth, flattest, giant, globes, mars, measured, millimeter, solved, sphere, sun,
+}
 import ./plain { Globe, apart }
 
 test "a leg is divided into as few equal steps as will do" {
@@ -135,7 +137,7 @@ test "the original points are kept, and the new ones are evenly spaced on the sh
 
 test "a leg with many points has them where its trips would end" (seed: u32) {
   var rng = random.new(seed)
-  for globe in globes[..5].list() + [flattest] {
+  for globe in [earth, sphere, mars, sun, giant, flattest] {
     route = awkward_route(edit rng)
     model = Ellipsoid(globe.a, globe.b)
     longest = (model.measure(route[..route.size - 1], route[1..])

@@ -2,7 +2,9 @@ import ellipsoid { Ellipsoid, Point }
 import random
 import ../internal/date_line
 import ../internal/shape { Shape }
-import ./helpers { awkward_point, awkward_route, earth, flattest, globes, measured, millimeter }
+import ./helpers {
+  awkward_point, awkward_route, earth, flattest, globes, mars, measured, millimeter, sphere,
+}
 import ./plain { apart }
 
 // Splits a route along the equator, and writes out its pieces' longitudes.
@@ -100,7 +102,7 @@ test "the pieces join up, keep the route's points, and add nothing to its length
 
 test "a cut is where the slow search puts it, on a short leg or a long one" (seed: u32) {
   var rng = random.new(seed)
-  for globe in globes[..3].list() + [flattest] {
+  for globe in [earth, sphere, mars, flattest] {
     reach = [0.01, 0.5, 20.0, 89.0][rng.below(4)]
     side = if rng.chance(0.5) { 1.0 } else { -1.0 }
     latitude = awkward_point(edit rng).latitude

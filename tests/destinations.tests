@@ -1,8 +1,8 @@
 import ellipsoid { Arrival, Ellipsoid, Point, Trip }
 import random
 import ./helpers {
-  any_point, awkward_end, awkward_point, awkward_trip, degrees_apart, earth, globes, measured,
-  millimeter, solved,
+  any_point, awkward_end, awkward_point, awkward_trip, degrees_apart, earth, giant, globes, lens,
+  mars, measured, millimeter, solved, sphere,
 }
 import ./plain { Globe, apart }
 
@@ -33,7 +33,7 @@ test "a trip that ends right on a pole still heads the way that it came" {
 test "a trip that ends a hair from a pole heads the way that a walk does" {
   (globe, trip) = each(
     (earth, Trip(Point(-73.0, 0.0), 7e-7, 18_105_687.0)),
-    (globes[6], Trip(Point(-89.99999999999305, 0.0), 179.99999918181666, 6.064240745213386e-7)),
+    (lens, Trip(Point(-89.99999999999305, 0.0), 179.99999918181666, 6.064240745213386e-7)),
   )
 
   end = arrival(globe, trip)
@@ -48,7 +48,6 @@ test "a thousand laps of the equator" {
 }
 
 test "a trip is placed up to 5,000 laps, forward or backward, and no farther" {
-  sphere = Globe { a: 6_371_000.0, b: 6_371_000.0 }
   (start, forward) = (Point(0.0, 0.0), each(1.0, -1.0))
   lap = forward * sphere.a * 360.0.to_radians()
   end = arrival(sphere, Trip(start, 90.0, 4999.25 * lap))
@@ -99,7 +98,8 @@ test "a trip that's aimed at a landmark arrives heading the way that a walk does
 
 test "a trip's answer is the same in any batch, to the last bit" (seed: u32, size: u8) {
   var rng = random.new(seed)
-  mars = globes[2]  // Some of its trips are too long for the lanes.
+
+  // Some trips on Mars are too long for the lanes.
   trips = List.filled_by(size % 70, _ => awkward_trip(edit rng, mars))
   for i, solution in Ellipsoid(mars.a, mars.b).destinations(trips) {
     expect solved(solution) == arrival(mars, trips[i])
@@ -141,7 +141,7 @@ test "a measured bearing and distance lead to the other point" (seed: u32) {
 // The series are at their worst just before the search takes over, so this tries lengths from 1% of
 // the radius to several laps. Their share of the millimeter is a half.
 test "the lanes hand over to the search before their series drift" {
-  globe = each(earth, globes[2], globes[4])
+  globe = each(earth, mars, giant)
   bearing = each(0.0, 45.0, 90.0)
   start = Point(each(0.0, 30.0, 60.0, 90.0), 0.0)
   for step in 0..18 {

@@ -6,20 +6,27 @@ import ./plain { Globe }
 pub const millimeter = 0.001
 
 pub const earth = Globe { a: 6_378_137.0, b: 6_356_752.314245179 }
+pub const sphere = Globe { a: 6_371_000.0, b: 6_371_000.0 }
+pub const sun = Globe { a: 696_342_000.0, b: 696_336_000.0 }
 
-// On Mars and the globe after the Sun, only shorter ways fit the lanes. On the last two, none do.
-pub const globes = [
-  earth,
-  Globe { a: 6_371_000.0, b: 6_371_000.0 },
-  Globe { a: 3_396_190.0, b: 3_376_200.0 },      // Mars
-  Globe { a: 696_342_000.0, b: 696_336_000.0 },  // The Sun
-  Globe { a: 100_000_000.0, b: 99_340_000.0 },
-  Globe { a: 60_268_000.0, b: 54_364_000.0 },  // Saturn
-  Globe { a: 1_000_000.0, b: 200_000.0 },
-]
+// On these, only shorter ways fit the lanes.
+pub const mars = Globe { a: 3_396_190.0, b: 3_376_200.0 }
+pub const giant = Globe { a: 100_000_000.0, b: 99_340_000.0 }
+
+// On these, no ways do.
+pub const saturn = Globe { a: 60_268_000.0, b: 54_364_000.0 }
+pub const lens = Globe { a: 1_000_000.0, b: 200_000.0 }
+
+pub const globes = [earth, sphere, mars, sun, giant, saturn, lens]
 
 // As flat as the series allow, and small enough for them to reach all the way around.
 pub const flattest = Globe { a: 100_000.0, b: 99_334.0 }
+
+pub fn any_globe(edit rng: Rng) -> Globe { globes[rng.below(globes.size)] }
+
+pub fn earth_or_saturn(edit rng: Rng) -> Globe {
+  if rng.chance(0.8) { earth } else { saturn }
+}
 
 pub fn solved<T: Copy>(solution: Solution<T>) -> T {
   :converged(answer) = solution else panic("it didn't converge")

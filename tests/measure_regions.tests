@@ -1,10 +1,9 @@
 import ellipsoid { Ellipsoid, Extent, Point, Region, max_radius }
 import random
-import ./helpers { awkward_point, earth, globes, millimeter, solved }
+import ./helpers { awkward_point, earth, globes, millimeter, saturn, solved, sun }
 import ./plain { Globe }
 import ./regions {
-  cap, equator, extent_of, fiji, fiji_holes, hard_ring, has_area, horseshoe, parcel, ring, saturn,
-  sector,
+  cap, equator, extent_of, fiji, fiji_holes, hard_ring, has_area, horseshoe, parcel, ring, sector,
 }
 
 test "the ticket's regions have its areas and perimeters, whichever way they run" {
@@ -48,7 +47,7 @@ test "a thin triangle on the Sun has the area that's seen from above" {
     (-89.99944185282764, -135.836734474903),
   ])
 
-  expect has_area(globes[3], Region(corners), globes[3].flat_area(corners))
+  expect has_area(sun, Region(corners), sun.flat_area(corners))
 }
 
 test "repeating a corner changes nothing" {

@@ -1,16 +1,13 @@
 import ellipsoid { Ellipsoid, Point, Region }
 import random { Rng }
-import ./helpers { awkward_point, awkward_route, earth, globes }
+import ./helpers { any_globe, awkward_route, earth_or_saturn, globes }
 import ./pieces { area_fault, checked_split, fills, map_fault, rings_of }
-import ./plain { Globe }
-import ./regions {
-  awkward_triangle, extent_of, has_area, has_opposite_corners, saturn, star_with_hole,
-}
+import ./regions { awkward_triangle, extent_of, has_area, has_opposite_corners, star_with_hole }
 import ./tiles { Tile, Tiling, any_tiling, columns, degrees, rows }
 
 test "tiled regions have their tiles' area, and their pieces fill just those tiles" (seed: u32) {
   var rng = random.new(seed)
-  globe = if rng.chance(0.8) { earth } else { saturn }
+  globe = earth_or_saturn(edit rng)
   shift = [0.0, 0.0, degrees / 2.0, 3e-14, -1e-12, 2e-12, 1e-8][rng.below(7)]
   tiling = any_tiling(edit rng)
   region = tiling.region(edit rng, shift)
@@ -77,7 +74,7 @@ fn parts_on_map(tiles: [Tile]) -> Size {
 
 test "a star of any size keeps its ground, with a hole, around an awkward point" (seed: u32) {
   var rng = random.new(seed)
-  globe = globes[rng.below(globes.size)]
+  globe = any_globe(edit rng)
   expect not checked_split(globe, star_with_hole(edit rng, globe)).is_empty()
 }
 
@@ -97,7 +94,7 @@ test "any three awkward corners keep their ground" (seed: u32) {
 
 test "rings that cross still get an area that isn't negative, and closed pieces" (seed: u32) {
   var rng = random.new(seed)
-  globe = globes[rng.below(globes.size)]
+  globe = any_globe(edit rng)
   region =
     Region(awkward_route(edit rng), List.filled_by(rng.below(3), _ => awkward_route(edit rng)))
   expect extent_of(globe, region).area >= 0.0

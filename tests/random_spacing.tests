@@ -1,11 +1,9 @@
 import ellipsoid { Ellipsoid, Point, Region }
 import random { Rng }
-import ./helpers {
-  any_point, awkward_point, awkward_route, earth, flattest, globes, millimeter, near,
-}
-import ./pieces { area_fault, fills, is_inland, ring_fault, text_of }
+import ./helpers { any_globe, any_point, awkward_route, earth_or_saturn, flattest, globes, near }
+import ./pieces { area_fault, fills, is_inland }
 import ./plain { Globe }
-import ./regions { awkward_triangle, extent_of, has_opposite_corners, saturn, star_with_hole }
+import ./regions { awkward_triangle, extent_of, has_opposite_corners, star_with_hole }
 import ./spaced { checked_spaced_split, points_of, spacing_fault, step_fault }
 import ./tiles { any_tiling, columns, degrees, rows }
 
@@ -16,7 +14,7 @@ fn any_spacing(edit rng: Rng, globe: Globe, region: Region) -> F64 {
 
 test "with a spacing, tiled regions' pieces still fill just their tiles" (seed: u32) {
   var rng = random.new(seed)
-  globe = if rng.chance(0.8) { earth } else { saturn }
+  globe = earth_or_saturn(edit rng)
   shift = [0.0, 0.0, degrees / 2.0, 3e-14, -1e-12, 2e-12, 1e-8][rng.below(7)]
   tiling = any_tiling(edit rng)
   region = tiling.region(edit rng, shift)
@@ -34,7 +32,7 @@ test "with a spacing, tiled regions' pieces still fill just their tiles" (seed: 
 
 test "with a spacing, a star of any size keeps its ground and its hole" (seed: u32) {
   var rng = random.new(seed)
-  globe = globes[rng.below(globes.size)]
+  globe = any_globe(edit rng)
   region = star_with_hole(edit rng, globe)
   expect not checked_spaced_split(globe, region, any_spacing(edit rng, globe, region)).is_empty()
 }
@@ -53,7 +51,7 @@ test "with a spacing, any three awkward corners keep their ground" (seed: u32) {
 
 test "a ring's inland points are the ones that it gets as a route" (seed: u32) {
   var rng = random.new(seed)
-  globe = globes[rng.below(globes.size)]
+  globe = any_globe(edit rng)
   model = Ellipsoid(globe.a, globe.b)
   middle = any_point(edit rng)
   corners =
@@ -66,7 +64,7 @@ test "a ring's inland points are the ones that it gets as a route" (seed: u32) {
 
 test "rings that cross get pieces that keep to the spacing, or a refusal" (seed: u32) {
   var rng = random.new(seed)
-  globe = globes[rng.below(globes.size)]
+  globe = any_globe(edit rng)
   region =
     Region(awkward_route(edit rng), List.filled_by(rng.below(3), _ => awkward_route(edit rng)))
   spacing = any_spacing(edit rng, globe, region)

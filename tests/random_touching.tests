@@ -1,14 +1,10 @@
 import ellipsoid { Ellipsoid, Point, Region }
 import random { Rng }
-import ./helpers { earth }
+import ./helpers { earth_or_saturn }
 import ./pieces { area_fault, checked_split, covers, ring_fault }
 import ./plain { Globe }
-import ./regions { extent_of, saturn }
+import ./regions { extent_of }
 import ./webs { Web, web_around, whole_web }
-
-fn any_globe(edit rng: Rng) -> Globe {
-  if rng.chance(0.8) { earth } else { saturn }
-}
 
 // It's none, or else divides the region's rings into about 5 to 150 steps in all.
 fn any_spacing(edit rng: Rng, globe: Globe, region: Region) -> F64 {
@@ -35,7 +31,7 @@ fn check_patchwork(edit rng: Rng, web: Web) {
 
 test "rings that touch near the date line keep just their ground" (seed: u32) {
   var rng = random.new(seed)
-  globe = any_globe(edit rng)
+  globe = earth_or_saturn(edit rng)
   offset = (rng.float() - 0.5) * 10.0.pow(2.0 - 8.0 * rng.float())
   hub = Point(178.0 * rng.float() - 89.0, 180.0 + offset)
   check_patchwork(edit rng, web_around(edit rng, globe, hub))
@@ -43,13 +39,13 @@ test "rings that touch near the date line keep just their ground" (seed: u32) {
 
 test "so do rings that touch anywhere from pole to pole" (seed: u32) {
   var rng = random.new(seed)
-  globe = any_globe(edit rng)
+  globe = earth_or_saturn(edit rng)
   check_patchwork(edit rng, whole_web(edit rng, globe))
 }
 
 test "so do rings that touch on the date line" (seed: u32) {
   var rng = random.new(seed)
-  globe = any_globe(edit rng)
+  globe = earth_or_saturn(edit rng)
   hub = Point([0.0, 60.0, -75.0, 178.0 * rng.float() - 89.0][rng.below(4)], 180.0)
   check_patchwork(edit rng, web_around(edit rng, globe, hub))
 }
@@ -60,7 +56,7 @@ test "a ring's loops at one point of the date line are left out, or are separate
   seed: u32,
 ) {
   var rng = random.new(seed)
-  globe = any_globe(edit rng)
+  globe = earth_or_saturn(edit rng)
   hub = Point(160.0 * rng.float() - 80.0, 180.0)
   first = 20.0 + 100.0 * rng.float() + [0.0, 180.0][rng.below(2)]
   reach = 10.0.pow(-3.0 * rng.float())

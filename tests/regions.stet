@@ -4,8 +4,6 @@ import random { Rng }
 import ./helpers { awkward_point, awkward_route, millimeter, solved }
 import ./plain { Globe }
 
-pub const saturn = Globe { a: 60_268_000.0, b: 54_364_000.0 }
-
 pub fn ring(corners: [(F64, F64)]) -> List<Point> {
   corners.map(corner => Point(corner.0, corner.1))
 }

@@ -1,5 +1,5 @@
 import ellipsoid { Ellipsoid, Point, Region }
-import ./helpers { earth, globes }
+import ./helpers { earth, lens, sun }
 import ./pieces { checked_split, map_area, runs_through }
 import ./regions {
   around_date_line, cap, equator, extent_of, fiji, fiji_holes, hard_ring, has_area, horseshoe,
@@ -238,7 +238,7 @@ test "nor does it when it's cut a hair from its end, or its end is moved onto th
   (globe, corners) = each(
     (earth, ring([(30.0, 0.2), (-30.0, across), (10.0, 100.0)])),
     (earth, ring([(0.0, 0.2), (-1e-15, across), (10.0, 100.0)])),
-    (globes[6], ring([(-3.65e-15, across), (18.67, -180.0), (0.0, 137.046)])),
+    (lens, ring([(-3.65e-15, across), (18.67, -180.0), (0.0, 137.046)])),
   )
 
   expect checked_split(globe, Region(each(corners, corners.reversed()))).size == count
@@ -247,7 +247,7 @@ test "nor does it when it's cut a hair from its end, or its end is moved onto th
 test "nor does it on a flat globe, beside the equator" {
   latitude = 5.564728720438049e-9
   corners = ring([(latitude, 107.9), (-latitude, -179.9999999999982), (9.7, 180.0)])
-  expect checked_split(globes[6], Region(each(corners, corners.reversed()))).size == 2
+  expect checked_split(lens, Region(each(corners, corners.reversed()))).size == 2
 }
 
 test "even a sliver runs counterclockwise" {
@@ -256,7 +256,7 @@ test "even a sliver runs counterclockwise" {
     (-8.832982651555381e-16, -180.0),
     (0.0, 179.99999999999756),
   ])
-  expect checked_split(globes[3], Region(corners)).all(piece => map_area(piece.outer) > 0.0)
+  expect checked_split(sun, Region(corners)).all(piece => map_area(piece.outer) > 0.0)
 }
 
 test "a leg that doesn't converge is named, with its ring" {
