@@ -37,7 +37,11 @@ pub fn measured(globe: Globe, start: Point, end: Point) -> Geodesic {
   solved(Ellipsoid(globe.a, globe.b).measure([start], [end])[0])
 }
 
+pub type PointBits = (u64, u64)
+
 // Unlike `==`, these tell 0 from -0.
+pub fn point_bits(point: Point) -> PointBits { (point.latitude.bits(), point.longitude.bits()) }
+
 pub fn way_bits(way: Geodesic) -> [u64; 3] {
   [way.distance.bits(), way.start_bearing.bits(), way.end_bearing.bits()]
 }

@@ -1,7 +1,7 @@
 // What has to be true of any region's pieces, checked in plain ways.
-import ellipsoid { Ellipsoid, Point, Region }
+import ellipsoid { Point, Region }
 import math { exact_dot }
-import ./helpers { degrees_apart, measured, millimeter }
+import ./helpers { PointBits, degrees_apart, earth, measured, millimeter, point_bits }
 import ./plain { Globe }
 import ./regions { extent_of }
 
@@ -10,20 +10,6 @@ pub fn is_inland(point: Point) -> Bool {
 }
 
 pub fn rings_of(region: Region) -> List<List<Point>> { [region.outer] + region.holes }
-
-// Splits a region, and panics if the pieces break a rule.
-pub fn checked_split(globe: Globe, region: Region) -> List<Region> {
-  pieces = Ellipsoid(globe.a, globe.b).split_region(region)
-  if (area_fault(globe, region, pieces) else map_fault(region, pieces)) is some(reason) {
-    panic("{reason}, on {globe}: {text_of(region)} became {pieces.map(piece => text_of(piece))}")
-  }
-
-  pieces
-}
-
-pub fn text_of(region: Region) -> Text {
-  "{rings_of(region).map(ring => ring.map(point => (point.latitude, point.longitude)))}"
-}
 
 pub fn area_fault(globe: Globe, region: Region, pieces: [Region]) -> Str? {
   whole = extent_of(globe, region)
@@ -80,23 +66,19 @@ fn as_split(corner: Point) -> Point {
   if corner.longitude.abs() < 179.999999999999 { corner } else { Point(corner.latitude, 180.0) }
 }
 
-type Bits = (u64, u64)
-
-fn bits(point: Point) -> Bits { (point.latitude.bits(), point.longitude.bits()) }
-
-fn inland_bits(rings: [List<Point>]) -> List<Bits> {
-  rings.flat_map(ring => ring.filter(point => is_inland(point)).map(point => bits(point)))
+fn inland_bits(rings: [List<Point>]) -> List<PointBits> {
+  rings.flat_map(ring => ring.filter(point => is_inland(point)).map(point => point_bits(point)))
 }
 
 // Whichever way they run.
-fn inland_steps(ring: [Point]) -> List<(Bits, Bits)> {
+fn inland_steps(ring: [Point]) -> List<(PointBits, PointBits)> {
   steps = List.filled_by(ring.size, i => (ring[i], ring[(i + 1) % ring.size]))
   steps
     .filter(((from, to)) => from != to and is_inland(from) and is_inland(to))
-    .map(((from, to)) => if bits(from) < bits(to) {
-      (bits(from), bits(to))
+    .map(((from, to)) => if point_bits(from) < point_bits(to) {
+      (point_bits(from), point_bits(to))
     } else {
-      (bits(to), bits(from))
+      (point_bits(to), point_bits(from))
     })
 }
 
@@ -107,13 +89,28 @@ pub fn map_area(ring: [Point]) -> F64 {
   exact_dot(xs[..last] + xs[1..], ys[1..] + ys[..last].map(y => -y)) / 2.0
 }
 
-// Whether a closed ring has these points, to 8 places, whichever of them it begins at.
+// Whether a closed ring has these points, with their latitudes to 8 places and their longitudes
+// exactly.
 pub fn runs_through(ring: [Point], expected: [(F64, F64)]) -> Bool {
-  ring.size == expected.size + 1 and List.filled_by(expected.size, i => i).any(shift => {
-    List.filled_by(expected.size, i => i).all(i => {
-      point = ring[(i + shift) % expected.size]
-      (point.latitude - expected[i].0).abs() <= 1e-8 and point.longitude == expected[i].1
-    })
+  matches_in_order(ring, expected, (point, (latitude, longitude)) => {
+    (point.latitude - latitude).abs() <= 1e-8 and point.longitude == longitude
+  })
+}
+
+// Whether a closed ring has these points, to a millimeter on the Earth and on the same side of the
+// map. That suits added points, whose longitudes are worked out too.
+pub fn runs_near(ring: [Point], expected: [(F64, F64)]) -> Bool {
+  places = expected.map(((latitude, longitude)) => Point(latitude, longitude))
+  matches_in_order(ring, places, (point, place) => {
+    earth.chord(point, place) <= millimeter and (point.longitude - place.longitude).abs() <= 1e-6
+  })
+}
+
+// The ring may begin at any of the expected points.
+fn matches_in_order<T>(ring: [Point], expected: [T], matches: fn(Point, T) -> Bool) -> Bool {
+  indexes = List.filled_by(expected.size, i => i)
+  ring.size == expected.size + 1 and indexes.any(shift => {
+    indexes.all(i => matches(ring[(i + shift) % expected.size], expected[i]))
   })
 }
 

@@ -1,8 +1,9 @@
 import ellipsoid { Ellipsoid, Point, Region }
 import random { Rng }
 import ./helpers { any_globe, awkward_route, earth_or_saturn, globes }
-import ./pieces { area_fault, checked_split, fills, map_fault, rings_of }
+import ./pieces { area_fault, fills, map_fault, rings_of }
 import ./regions { awkward_triangle, extent_of, has_area, has_opposite_corners, star_with_hole }
+import ./splits { checked_split, no_spacing }
 import ./tiles { Tile, Tiling, any_tiling, columns, degrees, rows }
 
 test "tiled regions have their tiles' area, and their pieces fill just those tiles" (seed: u32) {
@@ -51,7 +52,7 @@ test "moving each corner on the date line by up to 1e-12 degrees changes no piec
     }
   }))
 
-  (globe, spacing) = (Ellipsoid.wgs84(), [F64.infinity(), 700_000.0][rng.below(2)])
+  (globe, spacing) = (Ellipsoid.wgs84(), [no_spacing, 700_000.0][rng.below(2)])
   pieces = globe.split_region(Region(moved[0], moved[1..]), spacing)
   expect pieces == globe.split_region(Region(exact[0], exact[1..]), spacing)
 }

@@ -2,15 +2,10 @@ import ellipsoid { Ellipsoid, Point, Region }
 import random { Rng }
 import ./helpers { any_globe, any_point, awkward_route, earth_or_saturn, flattest, globes, near }
 import ./pieces { area_fault, fills, is_inland }
-import ./plain { Globe }
-import ./regions { awkward_triangle, extent_of, has_opposite_corners, star_with_hole }
-import ./spaced { checked_spaced_split, points_of, spacing_fault, step_fault }
+import ./regions { awkward_triangle, has_opposite_corners, star_with_hole }
+import ./spaced { points_of, spacing_fault, step_fault }
+import ./splits { any_spacing, checked_split }
 import ./tiles { any_tiling, columns, degrees, rows }
-
-// It divides the region's rings into about 2 to 60 steps in all.
-fn any_spacing(edit rng: Rng, globe: Globe, region: Region) -> F64 {
-  max(extent_of(globe, region).perimeter, 1e-9) / (2.0 * 30.0.pow(rng.float()))
-}
 
 test "with a spacing, tiled regions' pieces still fill just their tiles" (seed: u32) {
   var rng = random.new(seed)
@@ -18,7 +13,7 @@ test "with a spacing, tiled regions' pieces still fill just their tiles" (seed: 
   shift = [0.0, 0.0, degrees / 2.0, 3e-14, -1e-12, 2e-12, 1e-8][rng.below(7)]
   tiling = any_tiling(edit rng)
   region = tiling.region(edit rng, shift)
-  pieces = checked_spaced_split(globe, region, globe.a * (0.06 + 0.2 * rng.float()))
+  pieces = checked_split(globe, region, globe.a * (0.06 + 0.2 * rng.float()))
   expect pieces.size == Ellipsoid(globe.a, globe.b).split_region(region).size
   for row in 0..rows {
     for column in 0..columns {
@@ -34,7 +29,7 @@ test "with a spacing, a star of any size keeps its ground and its hole" (seed: u
   var rng = random.new(seed)
   globe = any_globe(edit rng)
   region = star_with_hole(edit rng, globe)
-  expect not checked_spaced_split(globe, region, any_spacing(edit rng, globe, region)).is_empty()
+  expect not checked_split(globe, region, any_spacing(edit rng, globe, region)).is_empty()
 }
 
 test "with a spacing, any three awkward corners keep their ground" (seed: u32) {

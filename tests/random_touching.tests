@@ -1,16 +1,9 @@
 import ellipsoid { Ellipsoid, Point, Region }
 import random { Rng }
 import ./helpers { earth_or_saturn }
-import ./pieces { area_fault, checked_split, covers, ring_fault }
-import ./plain { Globe }
-import ./regions { extent_of }
+import ./pieces { area_fault, covers, ring_fault }
+import ./splits { any_spacing, checked_split, no_spacing }
 import ./webs { Web, web_around, whole_web }
-
-// It's none, or else divides the region's rings into about 5 to 150 steps in all.
-fn any_spacing(edit rng: Rng, globe: Globe, region: Region) -> F64 {
-  if rng.chance(0.5) { return F64.infinity() }
-  extent_of(globe, region).perimeter / (5.0 * 30.0.pow(rng.float()))
-}
 
 // The pieces have to cover the cells of its ground once, cover no others, and add up. So do the
 // pieces of those pieces.
@@ -18,7 +11,12 @@ fn check_patchwork(edit rng: Rng, web: Web) {
   (globe, patchwork) = (web.globe, web.any_patchwork(edit rng))
   var pieces: List<Region> = [patchwork.region]
   for _ in 0..2 {
-    spacing = any_spacing(edit rng, globe, patchwork.region)
+    spacing = if rng.chance(0.5) {
+      no_spacing
+    } else {
+      any_spacing(edit rng, globe, patchwork.region, min_steps: 5.0)
+    }
+
     pieces = pieces.flat_map(piece => Ellipsoid(globe.a, globe.b).split_region(piece, spacing))
     expect (area_fault(globe, patchwork.region, pieces) else ring_fault(pieces)) is none
     for cell in web.cells() {

@@ -1,19 +1,8 @@
 // What has to be true of the pieces that a region has with a spacing, checked in plain ways.
 import ellipsoid { Ellipsoid, Point, Region }
-import ./helpers { millimeter }
-import ./pieces { area_fault, is_inland, ring_fault, rings_of, text_of }
+import ./helpers { millimeter, point_bits }
+import ./pieces { is_inland, ring_fault, rings_of }
 import ./plain { Globe }
-
-// Splits a region with a spacing, and panics if the pieces break a rule.
-pub fn checked_spaced_split(globe: Globe, region: Region, spacing: F64) -> List<Region> {
-  pieces = Ellipsoid(globe.a, globe.b).split_region(region, spacing)
-  fault = area_fault(globe, region, pieces) else spacing_fault(globe, region, spacing, pieces)
-  if fault is some(reason) {
-    panic("{reason}, on {globe} with {spacing}: {text_of(region)}")
-  }
-
-  pieces
-}
 
 pub fn points_of(pieces: [Region]) -> List<Point> {
   pieces.flat_map(piece => rings_of(piece).flat_map(ring => ring))
@@ -24,8 +13,8 @@ pub fn spacing_fault(globe: Globe, region: Region, spacing: F64, pieces: [Region
 
   unspaced = points_of(Ellipsoid(globe.a, globe.b).split_region(region))
   points = points_of(pieces)
-  kept = Set.of(points.map(point => bits(point)))
-  if unspaced.any(point => is_inland(point) and not kept.has(bits(point))) {
+  kept = Set.of(points.map(point => point_bits(point)))
+  if unspaced.any(point => is_inland(point) and not kept.has(point_bits(point))) {
     return "a corner is lost"
   }
 
@@ -56,20 +45,7 @@ pub fn step_fault(globe: Globe, spacing: F64, pieces: [Region]) -> Str? {
   none
 }
 
-fn bits(point: Point) -> (u64, u64) { (point.latitude.bits(), point.longitude.bits()) }
-
 fn is_on_edge(from: Point, to: Point) -> Bool {
   (from.longitude == to.longitude and to.longitude.abs() == 180.0)
     or (from.latitude == to.latitude and to.latitude.abs() == 90.0)
-}
-
-// Whether a closed ring has these points, to a millimeter and on the same side of the map,
-// whichever of them it begins at.
-pub fn follows(globe: Globe, ring: [Point], expected: [Point]) -> Bool {
-  places = List.filled_by(expected.size, i => i)
-  ring.size == expected.size + 1 and places.any(shift => places.all(i => {
-    point = ring[(i + shift) % expected.size]
-    globe.chord(point, expected[i]) <= millimeter
-      and (point.longitude - expected[i].longitude).abs() <= 1e-6
-  }))
 }

@@ -1,24 +1,14 @@
 import ellipsoid { Ellipsoid, Point, Region }
 import ./helpers { earth, measured, millimeter, solved }
-import ./regions {
-  around_date_line, cap, extent_of, fiji, fiji_holes, hard_ring, parcel, ring, sector,
-}
-import ./spaced { checked_spaced_split, follows, points_of }
-
-// The largest piece comes first.
-fn split(outer: [Point], spacing: F64, holes: [List<Point>] = []) -> List<Region> {
-  pieces = checked_spaced_split(earth, Region(outer, holes), spacing)
-  pieces.sorted_by(piece => -extent_of(earth, piece).area)
-}
-
-fn runs_through(points: [Point], expected: [(F64, F64)]) -> Bool {
-  follows(earth, points, ring(expected))
-}
+import ./pieces { runs_near }
+import ./regions { around_date_line, cap, fiji, fiji_holes, hard_ring, parcel, ring, sector }
+import ./spaced { points_of }
+import ./splits { split }
 
 test "the box around Fiji has its legs divided, and then cut" {
-  pieces = split(each(fiji(), fiji().reversed()), 300_000.0)
+  pieces = split(each(fiji(), fiji().reversed()), spacing: 300_000.0)
   expect pieces.size == 2
-  expect runs_through(pieces[0].outer, [
+  expect runs_near(pieces[0].outer, [
     (-20.0, 177.0),
     (-20.01764572, 179.5),
     (-20.01693986, 180.0),
@@ -27,7 +17,7 @@ test "the box around Fiji has its legs divided, and then cut" {
     (-16.0, 177.0),
     (-18.00020608, 177.0),
   ])
-  expect runs_through(pieces[1].outer, [
+  expect runs_near(pieces[1].outer, [
     (-20.01693986, -180.0),
     (-20.0, -178.0),
     (-18.00020608, -178.0),
@@ -45,9 +35,9 @@ test "a spacing that's no shorter than any leg adds nothing" {
 }
 
 test "holes and notches get points too" {
-  pieces = split(fiji(), 100_000.0, fiji_holes())
+  pieces = split(fiji(), fiji_holes(), 100_000.0)
   expect pieces.map(piece => (piece.outer.size - 1, piece.holes.size)) == [(21, 1), (19, 0)]
-  expect runs_through(pieces[0].holes[0], [
+  expect runs_near(pieces[0].holes[0], [
     (-17.5, 177.5),
     (-17.00016569, 177.75066294),
     (-16.5, 178.0),
@@ -58,20 +48,15 @@ test "holes and notches get points too" {
 }
 
 test "a ring runs counterclockwise by the points that it now has" {
-  corners = ring([(60.0, 0.0), (60.0, 90.0), (62.0, 45.0)])
-  pieces = split(corners, 2_500_000.0)
+  corners = [(60.0, 0.0), (60.0, 90.0), (62.0, 45.0)]
+  pieces = split(ring(corners), spacing: 2_500_000.0)
   expect pieces.size == 1
-  expect runs_through(pieces[0].outer, [
-    (60.0, 0.0),
-    (62.0, 45.0),
-    (60.0, 90.0),
-    (67.80156866, 45.0),
-  ])
-  expect follows(earth, Ellipsoid.wgs84().split_region(Region(corners))[0].outer, corners)
+  expect runs_near(pieces[0].outer, [(60.0, 0.0), (62.0, 45.0), (60.0, 90.0), (67.80156866, 45.0)])
+  expect runs_near(Ellipsoid.wgs84().split_region(Region(ring(corners)))[0].outer, corners)
 }
 
 test "a ring around a pole gets no points where it's closed" {
-  pieces = split(cap(-70.0, 4), 1_100_000.0)
+  pieces = split(cap(-70.0, 4), spacing: 1_100_000.0)
   (cut, added) = (-75.57008148, -74.84989356)
   east = [
     (cut, 180.0),
@@ -85,16 +70,13 @@ test "a ring around a pole gets no points where it's closed" {
 
   west = east.reversed().map(((latitude, longitude)) => (latitude, -longitude))
   expect pieces.size == 1
-  expect runs_through(
-    pieces[0].outer,
-    east + west + [(-90.0, -180.0), (-90.0, 0.0), (-90.0, 180.0)],
-  )
+  expect runs_near(pieces[0].outer, east + west + [(-90.0, -180.0), (-90.0, 0.0), (-90.0, 180.0)])
 }
 
 test "a leg to or from a pole has its points on the other end's meridian" {
-  pieces = split(each(sector(), sector().reversed()), 2_000_000.0)
+  pieces = split(each(sector(), sector().reversed()), spacing: 2_000_000.0)
   expect pieces.size == 2
-  expect runs_through(pieces[0].outer, [
+  expect runs_near(pieces[0].outer, [
     (-90.0, -180.0),
     (-90.0, -150.0),
     (-75.00969094, -150.0),
@@ -102,7 +84,7 @@ test "a leg to or from a pole has its points on the other end's meridian" {
     (-62.38251980, -175.0),
     (-62.29256626, -180.0),
   ])
-  expect runs_through(pieces[1].outer, [
+  expect runs_near(pieces[1].outer, [
     (-90.0, 160.0),
     (-90.0, 180.0),
     (-62.29256626, 180.0),
@@ -112,10 +94,12 @@ test "a leg to or from a pole has its points on the other end's meridian" {
 }
 
 test "a leg along the date line gets no points" {
-  pieces =
-    split(ring([(0.0, 170.0), (0.0, 180.0), (10.0, each(180.0, -180.0)), (10.0, 170.0)]), 600_000.0)
+  pieces = split(
+    ring([(0.0, 170.0), (0.0, 180.0), (10.0, each(180.0, -180.0)), (10.0, 170.0)]),
+    spacing: 600_000.0,
+  )
   expect pieces.size == 1
-  expect runs_through(pieces[0].outer, [
+  expect runs_near(pieces[0].outer, [
     (0.0, 170.0),
     (0.0, 175.0),
     (0.0, 180.0),
@@ -128,25 +112,25 @@ test "a leg along the date line gets no points" {
 
 test "a leg over a pole has its points on both meridians, but not on the date line" {
   corners = ring([(60.0, 90.0), (70.0, -90.0), (50.0, 0.0)])
-  points = points_of(split(each(corners, corners.reversed()), 1_000_000.0))
+  points = points_of(split(each(corners, corners.reversed()), spacing: 1_000_000.0))
   over = Ellipsoid.wgs84().add_points(corners[..2], 1_000_000.0).points
   expect over.size == 7
     and over.all(added => points.any(point => earth.chord(point, added) <= 1e-4))
 
-  edge = points_of(split(ring([(60.0, 0.0), (60.0, 180.0), (50.0, 90.0)]), 1_200_000.0))
+  edge = points_of(split(ring([(60.0, 0.0), (60.0, 180.0), (50.0, 90.0)]), spacing: 1_200_000.0))
   expect edge.count(point => point.longitude == 0.0 and 60.0 < point.latitude < 90.0) == 2
 }
 
 test "a leg with two equally short ways has its points on the one that's measured" {
   (west, east) = each((0.0, 179.8), (100.0, -80.2), (100.0, -80.0))
   corners = ring([(30.0, west), (-30.0, east), (10.0, west + 100.0)])
-  expect not split(each(corners, corners.reversed()), each(500_000.0, 3e6)).is_empty()
+  expect not split(each(corners, corners.reversed()), spacing: each(500_000.0, 3e6)).is_empty()
 }
 
 test "a very long leg has its points on the precise way, where a route's can be millimeters off" {
   known = earth.known_way(Point(each(0.0, 10.0, -20.0), -100.0), each(45.0, 60.0, 120.0), 3.0)
   corners = [known.start, known.end, Point(known.start.latitude + 1.0, -100.0)]
-  points = points_of(split(corners, known.way.distance / 1.9))
+  points = points_of(split(corners, spacing: known.way.distance / 1.9))
   middle = earth.known_trip(known.start, known.way.start_bearing, known.way.distance / 2.0).end
   expect points.any(point => earth.chord(point, middle) <= millimeter / 5.0)
 }
@@ -159,13 +143,13 @@ test "a leg that hugs the date line, or just misses a pole, keeps to the spacing
     ring([(60.0, 90.0), (60.0, -90.0 - hair), (30.0, 10.0)]),
   )
 
-  expect not split(each(corners, corners.reversed()), 700_000.0).is_empty()
+  expect not split(each(corners, corners.reversed()), spacing: 700_000.0).is_empty()
 }
 
 test "a slit keeps to the spacing, and still has no width" {
   corners = around_date_line(20.0, 70.0)
   holes = each(List<List<Point>>(), [cap(85.0, 4)].list(), [cap(85.0, 4), cap(-85.0, 4)].list())
-  pieces = split(each(corners, corners.reversed()), 300_000.0, holes)
+  pieces = split(each(corners, corners.reversed()), holes, 300_000.0)
   expect pieces.size == 1 and pieces[0].holes.is_empty()
 
   // The ring meets each of the slit's points twice, and in the opposite order on its way back.

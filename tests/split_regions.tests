@@ -1,15 +1,11 @@
 import ellipsoid { Ellipsoid, Point, Region }
 import ./helpers { earth, lens, sun }
-import ./pieces { checked_split, map_area, runs_through }
+import ./pieces { map_area, runs_through }
 import ./regions {
-  around_date_line, cap, equator, extent_of, fiji, fiji_holes, hard_ring, has_area, horseshoe,
-  parcel, ring, sector,
+  around_date_line, cap, equator, fiji, fiji_holes, hard_ring, has_area, horseshoe, parcel, ring,
+  sector,
 }
-
-// The largest piece comes first.
-fn split(outer: [Point], holes: [List<Point>] = []) -> List<Region> {
-  checked_split(earth, Region(outer, holes)).sorted_by(piece => -extent_of(earth, piece).area)
-}
+import ./splits { checked_split, split }
 
 fn have_areas(pieces: [Region], areas: [F64]) -> Bool {
   pieces.size == areas.size

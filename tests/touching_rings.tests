@@ -1,21 +1,14 @@
 import ellipsoid { Ellipsoid, Point, Region }
 import ./helpers { earth }
-import ./pieces { area_fault, checked_split, covers, fills, runs_through }
+import ./pieces { area_fault, covers, fills, runs_through }
 import ./regions { around_date_line, cap, extent_of, ring }
-import ./spaced { checked_spaced_split }
-
-const no_spacing = F64.infinity()
+import ./splits { no_spacing, split }
 
 // The ring in either direction, and begun at any corner.
 fn rewritten(corners: [(F64, F64)]) -> List<Point> {
   start = each(0..corners.size)
   points = ring(corners[start..] + corners[..start])
   each(points, points.reversed())
-}
-
-fn split(region: Region, spacing: F64) -> List<Region> {
-  if spacing == no_spacing { return checked_split(earth, region) }
-  checked_spaced_split(earth, region, spacing)
 }
 
 fn square_kilometers(pieces: [Region]) -> F64 {
@@ -29,7 +22,7 @@ fn times_covered(pieces: [Region], latitude: F64, longitude: F64) -> Size {
 test "a hole that lies along part of the outer ring's side is left out" {
   outer = rewritten([(0.0, 170.0), (0.0, -170.0), (-10.0, -170.0), (-10.0, 170.0)])
   hole = rewritten([(0.0, 172.0), (0.0, 175.0), (-3.0, 174.0)])
-  pieces = split(Region(outer, [hole]), each(no_spacing, 300_000.0, 100_000.0, 10_000.0))
+  pieces = split(outer, [hole], each(no_spacing, 300_000.0, 100_000.0, 10_000.0))
   expect square_kilometers(pieces).round() == 2_418_832.0
   expect times_covered(pieces, -1.0, 174.0) == 0 and times_covered(pieces, -4.0, 174.0) == 1
 }
@@ -47,7 +40,7 @@ test "a hole that shares a whole side with the outer ring is left out" {
   (side, tip, middle, area) =
     each((-20.0, -19.0, -19.7, 222_798.0), (-16.0, -17.0, -16.3, 222_597.0))
   hole = rewritten([(side, 177.0), (side, 179.0), (tip, 178.0)])
-  pieces = split(Region(outer, [hole]), each(no_spacing, 300_000.0, 100_000.0, 10_000.0))
+  pieces = split(outer, [hole], each(no_spacing, 300_000.0, 100_000.0, 10_000.0))
   expect square_kilometers(pieces).round() == area
   expect times_covered(pieces, middle, 178.0) == 0
 }
@@ -67,7 +60,7 @@ test "a hole from pole to pole, whose sides are all meridians, can share one" {
   (east, west) = each((-170.0, -171.0), (170.0, 171.0))
   outer = ring([(90.0, 0.0), (0.0, 170.0), (-90.0, 0.0), (0.0, -170.0)])
   hole = rewritten([(90.0, 0.0), (0.0, east), (-90.0, 0.0), (0.0, west)])
-  expect split(Region(outer, [hole]), no_spacing).sum(piece => piece.holes.size) == 1
+  expect split(outer, [hole]).sum(piece => piece.holes.size) == 1
 }
 
 test "a shared side may run over a pole, even if rounding has its rings pass on different sides" {
@@ -106,7 +99,7 @@ test "holes that meet at a pole are all left out, whether they stay holes or bec
     ring([(90.0, 0.0), (80.0, west), (80.0, east)])
   })
 
-  pieces = split(Region(outer, holes), each(no_spacing, 200_000.0))
+  pieces = split(outer, holes, each(no_spacing, 200_000.0))
   expect pieces.size == 1 and pieces[0].holes.size == 2
   expect square_kilometers(pieces).round() == 22_022_437.0
   for longitude in [120.0, -60.0] { expect times_covered(pieces, 85.0, longitude) == 1 }
@@ -151,7 +144,7 @@ test "a corner within 1e-12 degrees of the date line is on it, and one that's fa
 test "a loop that a ring leaves out, where it touches the date line, doesn't become a piece" {
   lake = [(60.0, 180.0), (60.5, 170.0), (61.5, 170.0), (60.0, 180.0)].list()
   corners = rewritten([(50.0, 120.0), (50.0, 180.0)].list() + lake + [(60.0, 120.0)].list())
-  pieces = split(Region(corners), each(no_spacing, 1_000_000.0))
+  pieces = split(corners, spacing: each(no_spacing, 1_000_000.0))
   expect pieces.size == 1 and square_kilometers(pieces).round() == 3_820_833.0
   expect times_covered(pieces, 61.0, 171.0) == 0 and times_covered(pieces, 60.0, 171.0) == 1
 }
@@ -167,19 +160,19 @@ test "nor does it if the legs are short" {
     (60.0, 178.0),
   ])
 
-  expect square_kilometers(split(Region(corners), no_spacing)).to_fixed(1) == "12614.9"
+  expect square_kilometers(split(corners)).to_fixed(1) == "12614.9"
 }
 
 test "parts that meet on the date line are separate, even if their straight lines overlap" {
   south = [(60.0, 180.0), (61.5, 170.0), (60.5, 170.0)].list()
   north = [(60.0, 180.0), (70.0, 170.0), (60.0, 120.0)].list()
-  expect split(Region(rewritten(south + north)), no_spacing).size == 2
+  expect split(rewritten(south + north)).size == 2
 }
 
 test "a piece whose slit runs along a hole's side splits the same way again" {
   outer = rewritten(around_date_line(20.0, 70.0).map(point => (point.latitude, point.longitude)))
   hole = rewritten([(90.0, 0.0), (85.0, -20.0), (85.0, -150.0), (85.0, 150.0)])
-  pieces = split(Region(outer, [hole]), no_spacing)
+  pieces = split(outer, [hole])
   expect pieces.size == 1 and square_kilometers(pieces).round() == 69_920_613.0
 
   again = Ellipsoid.wgs84().split_region(pieces[0], each(no_spacing, 1_000_000.0))
@@ -247,5 +240,5 @@ test "parts that meet on the date line stay separate if a hole shares a side tha
     (4.0, 170.0),
   ])
   hole = ring([(5.0, 180.0), (6.0, 170.0), (8.0, 175.0), (8.0, -175.0)])
-  expect split(Region(outer, [hole]), no_spacing).size == 3
+  expect split(outer, [hole]).size == 3
 }
