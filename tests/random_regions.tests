@@ -1,37 +1,28 @@
 import ellipsoid { Ellipsoid, Point, Region }
 import random { Rng }
-import ./helpers { any_globe, awkward_route, earth_or_saturn, globes }
-import ./pieces { area_fault, fills, map_fault, rings_of }
+import ./helpers { any_globe, awkward_route, globes }
+import ./pieces { area_fault, map_fault, rings_of }
 import ./regions { awkward_triangle, extent_of, has_area, has_opposite_corners, star_with_hole }
 import ./splits { checked_split, no_spacing }
-import ./tiles { Tile, Tiling, any_tiling, columns, degrees, rows }
+import ./tiles { Tile, Tiling, all_tiles, any_tiled_region, any_tiling, rows }
 
 test "tiled regions have their tiles' area, and their pieces fill just those tiles" (seed: u32) {
   var rng = random.new(seed)
-  globe = earth_or_saturn(edit rng)
-  shift = [0.0, 0.0, degrees / 2.0, 3e-14, -1e-12, 2e-12, 1e-8][rng.below(7)]
-  tiling = any_tiling(edit rng)
-  region = tiling.region(edit rng, shift)
-  pieces = checked_split(globe, region)
-  again = pieces.flat_map(piece => checked_split(globe, piece))
+  tiled = any_tiled_region(edit rng)
+  (globe, tiling) = (tiled.globe, tiled.tiling)
+  pieces = checked_split(globe, tiled.region)
+  expect tiled.misfilled_tile(pieces) is none
+  expect tiled.misfilled_tile(pieces.flat_map(piece => checked_split(globe, piece))) is none
 
-  var area = 0.0
-  for row in 0..rows {
-    one_tile = extent_of(globe, Tiling { outer: [(row, 0)], holes: [] }.region(edit rng, 0.0)).area
-    for column in 0..columns {
-      count = if tiling.is_ground((row, column)) { 1 } else { 0 }
-      area += F64(count) * one_tile
-      for across in [0.25, 0.75] {
-        longitude = (F64(column) + across) * degrees - 180.0 + shift
-        point = Point((F64(row) + 0.5) * degrees - 90.0, longitude)
-        expect pieces.count(piece => fills(piece, point)) == count
-        expect again.count(piece => fills(piece, point)) == count
-      }
-    }
+  areas_by_row = List.filled_by(rows, row => {
+    extent_of(globe, Tiling { outer: [(row, 0)], holes: [] }.region(edit rng, 0.0)).area
+  })
+
+  ground = all_tiles().filter(tile => tiling.is_ground(tile))
+  expect has_area(globe, tiled.region, ground.sum(((row, _)) => areas_by_row[row]))
+  if tiled.shift == 0.0 and tiling.holes.is_empty() {
+    expect pieces.size == parts_on_map(tiling.outer)
   }
-
-  expect has_area(globe, region, area)
-  if shift == 0.0 and tiling.holes.is_empty() { expect pieces.size == parts_on_map(tiling.outer) }
 }
 
 test "moving each corner on the date line by up to 1e-12 degrees changes no piece" (seed: u32) {

@@ -1,28 +1,19 @@
 import ellipsoid { Ellipsoid, Point, Region }
 import random { Rng }
-import ./helpers { any_globe, any_point, awkward_route, earth_or_saturn, flattest, globes, near }
-import ./pieces { area_fault, fills, is_inland }
+import ./helpers { any_globe, any_point, awkward_route, flattest, globes, near }
+import ./pieces { area_fault, is_inland }
 import ./regions { awkward_triangle, has_opposite_corners, star_with_hole }
 import ./spaced { points_of, spacing_fault, step_fault }
 import ./splits { any_spacing, checked_split }
-import ./tiles { any_tiling, columns, degrees, rows }
+import ./tiles { any_tiled_region }
 
 test "with a spacing, tiled regions' pieces still fill just their tiles" (seed: u32) {
   var rng = random.new(seed)
-  globe = earth_or_saturn(edit rng)
-  shift = [0.0, 0.0, degrees / 2.0, 3e-14, -1e-12, 2e-12, 1e-8][rng.below(7)]
-  tiling = any_tiling(edit rng)
-  region = tiling.region(edit rng, shift)
+  tiled = any_tiled_region(edit rng)
+  (globe, region) = (tiled.globe, tiled.region)
   pieces = checked_split(globe, region, globe.a * (0.06 + 0.2 * rng.float()))
   expect pieces.size == Ellipsoid(globe.a, globe.b).split_region(region).size
-  for row in 0..rows {
-    for column in 0..columns {
-      longitude = (F64(column) + 0.25) * degrees - 180.0 + shift
-      point = Point((F64(row) + 0.5) * degrees - 90.0, longitude)
-      count = if tiling.is_ground((row, column)) { 1 } else { 0 }
-      expect pieces.count(piece => fills(piece, point)) == count
-    }
-  }
+  expect tiled.misfilled_tile(pieces) is none
 }
 
 test "with a spacing, a star of any size keeps its ground and its hole" (seed: u32) {

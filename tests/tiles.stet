@@ -2,10 +2,13 @@
 // run along the date line, touch a pole or go around one.
 import ellipsoid { Point, Region }
 import random { Rng }
+import ./helpers { earth_or_saturn }
+import ./pieces { fills }
+import ./plain { Globe }
 
 pub const rows = 12
-pub const columns = 24
-pub const degrees = 15.0
+const columns = 24
+const degrees = 15.0
 
 // A row from the south, and a column from the west. It also names the tile's southwest corner.
 pub type Tile = (Int, Int)
@@ -16,9 +19,36 @@ pub fn Tiling.is_ground(self, tile: Tile) -> Bool {
   @outer.has(tile) and not @holes.any(hole => hole.has(tile))
 }
 
+// A tiling's region, on a grid that's been moved east by `shift` degrees.
+pub data TiledRegion { globe: Globe, shift: F64, tiling: Tiling, region: Region }
+
+// Its corners are often on the date line, or a hair from it.
+pub fn any_tiled_region(edit rng: Rng) -> TiledRegion {
+  globe = earth_or_saturn(edit rng)
+  shift = [0.0, 0.0, degrees / 2.0, 3e-14, -1e-12, 2e-12, 1e-8][rng.below(7)]
+  tiling = any_tiling(edit rng)
+  TiledRegion { globe, shift, tiling, region: tiling.region(edit rng, shift) }
+}
+
+// The pieces have to fill each tile of the ground once, and no others.
+pub fn TiledRegion.misfilled_tile(self, pieces: [Region]) -> Tile? {
+  all_tiles().first_where(((row, column)) => {
+    count = if @tiling.is_ground((row, column)) { 1 } else { 0 }
+    [0.25, 0.75].any(across => {
+      longitude = (F64(column) + across) * degrees - 180.0 + @shift
+      point = Point((F64(row) + 0.5) * degrees - 90.0, longitude)
+      pieces.count(piece => fills(piece, point)) != count
+    })
+  })
+}
+
+pub fn all_tiles() -> List<Tile> {
+  List.filled_by(rows * columns, i => (i / columns, i % columns))
+}
+
 // It has under half of the globe.
 pub fn any_tiling(edit rng: Rng) -> Tiling {
-  everywhere = List.filled_by(rows * columns, i => (i / columns, i % columns))
+  everywhere = all_tiles()
   (width, height) = (1 + rng.below(columns), 1 + rng.below(rows))
   allowed = match rng.below(4) {
     0 => everywhere.filter(((row, column)) => row < 3 or row > 8 or column < 2 or column > 21)
