@@ -7,7 +7,7 @@ fn point_among(corners: [(F64, F64)]) -> Point {
   point_in(Shape(6_378_137.0, 6_356_752.314245179), outline) else panic("it didn't converge")
 }
 
-test "the point is between the shortest ways, and not the map's straight lines" {
+test "an inner point is between the shortest ways, and not the map's straight lines" {
   point = point_among([(60.0, 0.0), (60.0, 100.0), (69.6, 50.0)])
   expect point.latitude > 67.0 and (point.longitude - 50.0).abs() == 25.0
 }
@@ -28,7 +28,7 @@ test "a side that's a hair off a meridian doesn't get the point" {
   expect point.longitude.is_near(0.5, 1e-9)
 }
 
-test "nor does one that's a last digit off" {
+test "a side that's a last digit off a meridian doesn't get the point" {
   point = point_among([(-90.0, 100.0), (9.0, 100.0.nextafter(101.0)), (0.0, 101.0), (-90.0, 101.0)])
   expect point.longitude.is_near(100.5, 1e-9)
 }

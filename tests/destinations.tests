@@ -10,7 +10,7 @@ fn arrival(globe: Globe, trip: Trip) -> Arrival {
   solved(Ellipsoid(globe.a, globe.b).destinations([trip])[0])
 }
 
-test "the example in Karney's paper" {
+test "a trip ends where the example in Karney's paper does" {
   end = arrival(earth, Trip(Point(40.0, 0.0), 30.0, 10_000_000.0))
   expect apart(earth.position(end.point), earth.position(Point(41.79331020506, 137.84490004377)))
     <= millimeter
@@ -41,7 +41,7 @@ test "a trip that ends a hair from a pole heads the way that a walk does" {
   expect apart(globe.walker(end.point, end.bearing).heading, walked.heading) <= 1e-11
 }
 
-test "a thousand laps of the equator" {
+test "a trip of a thousand laps of the equator ends within a millimeter" {
   laps = each(1000.25, -999.75)
   end = arrival(earth, Trip(Point(0.0, 0.0), 90.0, earth.a * (laps * 360.0).to_radians()))
   expect apart(earth.position(end.point), earth.position(Point(0.0, 90.0))) <= millimeter

@@ -93,7 +93,7 @@ test "the smallest and the largest globes give distances and bearings that are i
   }
 }
 
-test "a globe that's as thin as a disc" {
+test "a globe that's as thin as a disc has a disc's distances" {
   disc = Globe { a: 1000.0, b: each(1e-30, 1e-160, 5e-324) }
   expect (measured(disc, Point(90.0, 0.0), Point(-90.0, 0.0)).distance - 2000.0).abs() <= 1e-9
 

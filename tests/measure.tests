@@ -15,7 +15,7 @@ test "Flinders Peak to Buninyong, from the Australian datum's manual" {
   expect degrees_apart(way.end_bearing, degrees(307.0, 10.0, 25.07)) <= 0.01 / 3600.0
 }
 
-test "along the equator and a meridian" {
+test "ways along the equator and a meridian have their known lengths" {
   east = measured(earth, Point(0.0, 135.0), Point(0.0, -135.0))
   expect (east.distance - 10_018_754.171395).abs() <= millimeter
   expect east.start_bearing == 90.0 and east.end_bearing == 90.0

@@ -6,7 +6,7 @@ import ./regions {
   cap, equator, extent_of, fiji, fiji_holes, hard_ring, has_area, horseshoe, parcel, ring, sector,
 }
 
-test "the ticket's regions have its areas and perimeters, whichever way they run" {
+test "known regions have the right areas and perimeters, whichever way they run" {
   octant = ring([(90.0, 0.0), (0.0, 0.0), (0.0, 90.0)])
   (globe, region, area, perimeter) = each(
     (earth, Region(parcel()), 463.547, 86.167),

@@ -35,13 +35,13 @@ test "rings that touch near the date line keep just their ground" (seed: u32) {
   check_patchwork(edit rng, web_around(edit rng, globe, hub))
 }
 
-test "so do rings that touch anywhere from pole to pole" (seed: u32) {
+test "rings that touch anywhere from pole to pole keep just their ground" (seed: u32) {
   var rng = random.new(seed)
   globe = earth_or_saturn(edit rng)
   check_patchwork(edit rng, whole_web(edit rng, globe))
 }
 
-test "so do rings that touch on the date line" (seed: u32) {
+test "rings that touch on the date line keep just their ground" (seed: u32) {
   var rng = random.new(seed)
   globe = earth_or_saturn(edit rng)
   hub = Point([0.0, 60.0, -75.0, 178.0 * rng.float() - 89.0][rng.below(4)], 180.0)

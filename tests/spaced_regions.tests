@@ -34,7 +34,7 @@ test "a spacing that's no shorter than any leg adds nothing" {
   expect points_of(globe.split_region(Region(fiji()), longest.nextafter(0.0))).size == 11
 }
 
-test "holes and notches get points too" {
+test "a spacing adds points to holes and notches" {
   pieces = split(fiji(), fiji_holes(), 100_000.0)
   expect pieces.map(piece => (piece.outer.size - 1, piece.holes.size)) == [(21, 1), (19, 0)]
   expect runs_near(pieces[0].holes[0], [
@@ -47,7 +47,7 @@ test "holes and notches get points too" {
   ])
 }
 
-test "a ring runs counterclockwise by the points that it now has" {
+test "with a spacing, a ring runs counterclockwise by its added points too" {
   corners = [(60.0, 0.0), (60.0, 90.0), (62.0, 45.0)]
   pieces = split(ring(corners), spacing: 2_500_000.0)
   expect pieces.size == 1

@@ -180,7 +180,7 @@ test "a region with both poles and the whole date line is one piece, with a slit
   expect split(pieces[0].outer, pieces[0].holes).size == 1
 }
 
-test "if that region has a hole around one pole, the slit goes to the other" {
+test "a region with both poles and a hole around one has its slit to the other" {
   latitude = each(85.0, -85.0)
   pieces = split(around_date_line(20.0, 70.0), [cap(latitude, 4), fiji()])
   expect pieces.size == 1 and pieces[0].holes.is_empty()
@@ -189,7 +189,7 @@ test "if that region has a hole around one pole, the slit goes to the other" {
   ) == 2
 }
 
-test "if its holes hide both poles, it still keeps its ground" {
+test "a region around the whole date line keeps its ground if holes hide both poles" {
   holes = each([cap(85.0, 4), cap(-85.0, 4)].list(), [around_date_line(10.0, 80.0)].list())
   pieces = split(around_date_line(20.0, 70.0), holes)
   expect pieces.size == 1 and pieces[0].holes.is_empty()
@@ -229,7 +229,7 @@ test "a leg with two equally short ways loses no ground when its ring is turned"
   expect not split(each(corners, corners.reversed())).is_empty()
 }
 
-test "nor does it when it's cut a hair from its end, or its end is moved onto the date line" {
+test "a tied leg loses no ground if it ends a hair across the date line, or is moved onto it" {
   (across, count) = each((-179.99999999999898, 2), (-179.99999999999997, 1))
   (globe, corners) = each(
     (earth, ring([(30.0, 0.2), (-30.0, across), (10.0, 100.0)])),
@@ -240,7 +240,7 @@ test "nor does it when it's cut a hair from its end, or its end is moved onto th
   expect checked_split(globe, Region(each(corners, corners.reversed()))).size == count
 }
 
-test "nor does it on a flat globe, beside the equator" {
+test "a tied leg beside the equator of a flat globe loses no ground when it's cut" {
   latitude = 5.564728720438049e-9
   corners = ring([(latitude, 107.9), (-latitude, -179.9999999999982), (9.7, 180.0)])
   expect checked_split(lens, Region(each(corners, corners.reversed()))).size == 2

@@ -74,7 +74,7 @@ test "a shared side may run over a pole, even if rounding has its rings pass on 
   expect times_covered(pieces, 80.0 * north, side) == 0 and times_covered(pieces, 0.0, 1.0) == 0
 }
 
-test "it may run over both poles, if the hole has all of the date line" {
+test "a shared side may run over both poles, if the hole has all of the date line" {
   (north, south) = (each(0.0, 1e-13, -1e-13), each(0.0, 1e-13, -1e-13))
   (east, west) = ([(13.0, 7.0), (18.0, 97.0), (79.0, 97.0), (72.0, 7.0)], -173.0)
   outer = ring(east.list() + [(66.0, west), (-32.0, west), (-23.0, -83.0), (-90.0, 0.0)].list())
@@ -149,7 +149,7 @@ test "a loop that a ring leaves out, where it touches the date line, doesn't bec
   expect times_covered(pieces, 61.0, 171.0) == 0 and times_covered(pieces, 60.0, 171.0) == 1
 }
 
-test "nor does it if the legs are short" {
+test "a left-out loop of short legs at the date line adds no ground" {
   corners = rewritten([
     (59.0, 178.0),
     (59.0, 180.0),
