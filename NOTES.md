@@ -25,6 +25,7 @@ These are the ones that neither SPEC.md nor README.md gives.
 - Where two ways are equally short, as between opposite points or from (30, 0) to (-30, 179.8), the one that sets out toward the start's own pole is chosen. From the equator, it's the northern one. On a sphere, where every way between opposite points ties, it's the one over that pole.
 - A trip may have any finite bearing, and a negative distance goes backward. One of more than 5,000 laps is `not_converged`, since rounding would spoil its answer. Laps are counted in swings north and south, which come faster near the equator of a very flat globe.
 - A route's leg that runs straight over a pole, with its ends exactly 180 degrees of longitude apart, isn't cut. Any other leg to or from a pole is cut at the pole, if its longitudes are more than 180 degrees apart.
+- A split may rewrite 180 as -180, or the reverse, only to match the edge of the map that the point's piece is on.
 - An empty route has no points added, and splits into no pieces.
 - Finding a cut counts against `max_search_steps`, in a route or a region. Most take 2 to 4 steps, but a leg that's nearly a meridian or nearly half a lap needs the slower search.
 
@@ -43,5 +44,6 @@ These are the ones that neither SPEC.md nor README.md gives.
 - A corner that's just over 1e-12 degrees across the date line gets a tiny piece. That limit is in longitude, whatever the latitude.
 - A ring that's inside out on the map is joined to its piece's outline by a slit, since as a hole it could leave the piece measuring 0. That's a ring around both poles and the whole date line, or one that crosses another at a pole by rounding. The slit's points appear twice, the same there and back, and with a spacing it may begin at an added point.
 - Whether a piece's ring runs counterclockwise goes by the map's straight lines between all its points, added ones too. Which piece holds a hole goes by the shortest ways.
+- With a spacing, a leg's points are a route's, except where those would change the area. A tied leg keeps its northern way. A leg of over 2 equatorial radii has its way made more precise, which on the Earth moves its points by up to 4 mm, unless its ends are within a degree of opposite.
 - An added point that's within 0.1 mm of a cut or a pole may be left out. One that rounding puts on or across the map's edge is moved just inside it.
 - `max_points` counts the pieces' closing repeats too. A split is also refused if its legs alone would add more than that, where a leg over a pole counts in full even if part of it runs along the map's edge. That refusal comes before any failure to place a point or a cut.
