@@ -83,7 +83,10 @@ pub fn Border.close(take self, shape: Shape, take notches: List<Border> = []) ->
     if is_on_frame(strand.first()) { open.push(strand) } else { closed.push(strand) }
   }
 
-  if open.is_empty() and layers > 0 { closed.push(frame.whole()) }
+  if open.is_empty() {
+    if layers > 0 { closed.push(frame.whole()) }
+    return closed
+  }
 
   links = link(shape, open, layers)
   var is_used = List.filled(open.size, false)
