@@ -68,12 +68,12 @@ fn Ellipsoid.pieces(self, region: Region, take spacing: Spacing?) -> List<Region
   })
 
   var regions = List<Region>()
-  for piece in take pieces { regions.push(wound(piece)) }
+  for piece in take pieces { regions.push(wind_rings(piece)) }
   regions
 }
 
 // The outer ring runs counterclockwise, and the holes clockwise.
-fn wound(take piece: Piece) -> Region {
+fn wind_rings(take piece: Piece) -> Region {
   claim is_drawable(result)
 
   var holes = List<List<Point>>()
